@@ -1,0 +1,72 @@
+// Discrete Laplace noise: a whole number k, with a chance in proportion to exp(-|k| / scale).
+//
+// It's drawn by Walker's alias method, which takes one roll and one lookup and has no branch, so a
+// vector of lanes can draw together. The roll's low bits choose a column, and its high bits choose
+// between that column's own value and one other.
+
+// Measured in people. The limit keeps every draw below 2^17, which the 32-bit lanes rely on.
+pub const max_scale = 10_000
+pub type Scale = Decimal(3) where 0 < it <= max_scale
+
+const all_rolls = 1 << 32
+
+pub type Sampler {
+  // Column i's own value is i - reach. Its low bits name the column whose value is the other
+  // choice, and its high bits count the rolls that choose its own.
+  pub readonly columns: List<u32>,
+  // The size of the largest draw. Anything larger has less than one chance in 2^33.
+  pub readonly reach: i32,
+} where 1 <= columns.size <= 1 << 18, 0 <= reach < 1 << 17
+
+pub fn Sampler.new(scale: Scale) -> Sampler {
+  rolls = rolls_by_value(scale)
+  Sampler { columns: alias_columns(rolls), reach: i32(rolls.size / 2) }
+}
+
+pub fn Sampler.draw(self, roll: u32) -> Int {
+  size = @columns.size
+  column = Int(roll) % size
+  entry = Int(@columns[column])
+  chosen = if Int(roll) / size < entry / size { column } else { entry % size }
+  chosen - @reach
+}
+
+// Divides the 2^32 rolls among the values from -reach to reach. Both tails are the same list, so
+// rounding can't make the noise lean either way.
+fn rolls_by_value(scale: Scale) -> List<Int> {
+  ratio = (-1000.0 / F64(scale.units)).exp()
+  var tail = List<Int>()
+  var exact = F64(all_rolls) * (1.0 - ratio) / (1.0 + ratio) * ratio
+  while exact >= 0.5 {
+    tail.push(Int(exact.round()))
+    exact *= ratio
+  }
+
+  tail.reversed() + [all_rolls - 2 * tail.sum()] + tail
+}
+
+// Fills each column that has too few rolls from one that has too many.
+fn alias_columns(rolls: [Int]) -> List<u32> {
+  size = 1 << (rolls.size - 1).bit_width()
+  capacity = all_rolls / size
+  var left = copy rolls
+  left.grow_to(size, 0)
+
+  // A column that ends up exactly full keeps itself as its other choice.
+  var columns = List.filled_by(size, column => u32(column))
+  var short = List<Size>()
+  for column, count in left {
+    if count < capacity { short.push(column) }
+  }
+
+  for donor in 0..size {
+    while left[donor] > capacity {
+      column = short.pop() else panic("the rolls exactly fill the columns")
+      columns[column] = u32(left[column] * size + donor)
+      left[donor] -= capacity - left[column]
+      if left[donor] < capacity { short.push(donor) }
+    }
+  }
+
+  columns
+}
