@@ -4,9 +4,11 @@
 // vector of lanes can draw together. The roll's low bits choose a column, and its high bits choose
 // between that column's own value and one other.
 
+pub type Thousandths = Decimal(3)
+
 // Measured in people. The limit keeps every draw below 2^17, which the 32-bit lanes rely on.
 pub const max_scale = 10_000
-pub type Scale = Decimal(3) where 0 < it <= max_scale
+pub type Scale = Thousandths where 0 < it <= max_scale
 
 const all_rolls = 1 << 32
 

@@ -1,0 +1,92 @@
+// What the review board asks for: its minimum noise, its targets and the settings to compare.
+import json { Json }
+import ./noise { Scale, Thousandths, max_scale }
+import ./places { Invalid, Population, Table }
+import ./setting { Setting, Share, TooNoisy }
+
+pub type Limit = Thousandths where it > 0, "must be above 0"
+pub type Boundary = Population where it >= 1, "must be at least 1"
+
+pub type Measure =
+  | average_error(depth: Size)  // The mean distance from the truth at one level, in people.
+  | town_bias                   // The largest bias of any size of town, in people.
+  | wrong_side                  // The percentage of towns on the wrong side of the worst threshold.
+
+pub data Target { measure: Measure, limit: Limit }
+
+pub data Board {
+  minimum_noise: Scale,
+  thresholds: List<Boundary>,  // A town is funded if its count is at least this. They ascend.
+  town_sizes: List<Boundary>,  // Where each band of sizes starts, after the one at 0. They ascend.
+  targets: List<Target>,
+  settings: List<Setting>,
+}
+
+data BoardFile is Json {
+  minimum_noise: Scale,
+  funding_thresholds: List<Boundary> = [],
+  town_sizes: List<Boundary> = [1, 10, 100, 1000, 10_000],
+  targets: TargetsFile,
+  settings: List<SettingFile>,
+}
+
+data TargetsFile is Json {
+  average_error: Map<Text, Limit> = Map(),
+  town_bias: Limit?,
+  wrong_side_percent: Limit?,
+}
+
+data SettingFile is Json { name: Text, noise: Scale, shares: Map<Text, Share> }
+
+// Reads the board's JSON, which names the levels of `table`.
+pub fn parse(text: Str, table: Table) -> Board {
+  file = json.decode_strict<BoardFile>(text) catch e { fail invalid("{e}") }
+  if file.settings.is_empty() { fail invalid("there are no settings") }
+  names = Set.of(file.settings.map(entry => entry.name))
+  if names.size < file.settings.size or names.any(name => name.is_blank()) {
+    fail invalid("each setting needs a name of its own")
+  }
+
+  if file.targets.wrong_side_percent is not none and file.funding_thresholds.is_empty() {
+    fail invalid("the target wrong_side_percent needs funding_thresholds")
+  }
+
+  Board {
+    minimum_noise: file.minimum_noise,
+    thresholds: Set.of(file.funding_thresholds).keys().sorted(),
+    town_sizes: Set.of(file.town_sizes).keys().sorted(),
+    targets: read_targets(file.targets, table),
+    settings: file.settings.map(entry => read_setting(entry, table)),
+  }
+}
+
+fn invalid(message: Str) -> Invalid { Invalid { message } }
+
+fn depth_of(name: Str, table: Table) -> Size {
+  table.levels.find_where(level => level.name == name)
+    else fail invalid("the table has no level named {name}")
+}
+
+fn read_targets(file: TargetsFile, table: Table) -> List<Target> {
+  var targets = List<Target>()
+  for name, limit in file.average_error {
+    targets.push(Target { measure: :average_error(depth_of(name, table)), limit })
+  }
+
+  if file.town_bias is some(limit) { targets.push(Target { measure: :town_bias, limit }) }
+  if file.wrong_side_percent is some(limit) { targets.push(Target { measure: :wrong_side, limit }) }
+  if targets.is_empty() { fail invalid("there are no targets") }
+  targets
+}
+
+fn read_setting(entry: SettingFile, table: Table) -> Setting {
+  for name, _ in entry.shares { _ = depth_of(name, table) }
+  shares = table.levels.map(level => {
+    entry.shares.get(level.name) else fail invalid("{entry.name} has no share for {level.name}")
+  })
+
+  Setting(entry.name, entry.noise, shares) catch TooNoisy { depth } {
+    level = table.levels[depth].name
+    fail invalid("{entry.name} would give {level} a noise of over {max_scale.with_commas()}")
+  }
+}

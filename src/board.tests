@@ -1,0 +1,58 @@
+import ./samples { table_of }
+
+const uneven = `{"name": "uneven", "noise": 2, "shares": {"town": 3, "total": 1}}`
+const valid = `
+  {
+    "minimum_noise": 1.5,
+    "funding_thresholds": [500, 50, 500],
+    "targets": {"average_error": {"town": 4}, "town_bias": 0.5, "wrong_side_percent": 1},
+    "settings": [{"name": "uneven", "noise": 2, "shares": {"town": 3, "total": 1}}]
+  }
+  `
+
+fn read(text: Str) -> Board { parse(text, table_of("town,population\na,1\n")) }
+
+test "a board is read, with its shares in the table's order" {
+  board = read(valid)
+  expect board.minimum_noise == 1.5
+  expect board.thresholds == [50, 500]
+  expect board.town_sizes == [1, 10, 100, 1000, 10_000]
+  expect board.targets == [
+    Target { measure: :average_error(1), limit: 4 },
+    Target { measure: :town_bias, limit: 0.5 },
+    Target { measure: :wrong_side, limit: 1 },
+  ]
+  expect board.settings[0].scales == [8, 2.667]
+}
+
+fn refusal(before: Str, after: Str) -> Text {
+  _ = read(valid.replace(before, after)) catch e { return e.message }
+  "accepted"
+}
+
+test "a board that doesn't make sense is refused" {
+  expect refusal(uneven, "") == "there are no settings"
+  expect refusal(uneven, "{uneven}, {uneven}") == "each setting needs a name of its own"
+  expect refusal(`"uneven"`, `" "`) == "each setting needs a name of its own"
+  expect refusal(`, "total": 1`, "") == "uneven has no share for total"
+  expect refusal(`"town": 3`, `"town": 3, "city": 3`) == "the table has no level named city"
+  expect refusal(`"town": 4`, `"city": 4`) == "the table has no level named city"
+  expect refusal(`"town": 3`, `"town": 5000`) == "uneven would give total a noise of over 10,000"
+  expect refusal("500, 50, 500", "") == "the target wrong_side_percent needs funding_thresholds"
+  expect refusal(`"average_error": {"town": 4}, "town_bias": 0.5, "wrong_side_percent": 1`, "")
+    == "there are no targets"
+}
+
+test "a faulty field is refused by name" {
+  expect refusal(`"minimum_noise": 1.5,`, "").contains("minimum_noise")
+  expect refusal("1.5", each("0", "-1", "10001", "1.5004")).contains("minimum_noise")
+  expect refusal("1.5,", `1.5, "minimum_noise": 1,`).contains("minimum_noise")
+}
+
+test "a faulty share, threshold or target is refused by name" {
+  expect refusal(`"town": 3`, `"town": 0`).contains("shares")
+  expect refusal(`"town": 3`, `"town": 3, "town": 1`).contains("shares")
+  expect refusal("500, 50", "0, 50").contains("funding_thresholds")
+  expect refusal("0.5", "0").contains("town_bias")
+  expect refusal("town_bias", "town_bais").contains("town_bais")
+}

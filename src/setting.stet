@@ -1,0 +1,52 @@
+// One way of dividing the noise among the levels.
+//
+// Noise of scale b on one level costs each resident a privacy loss of 1 / b, and the levels' losses
+// add up. A setting with an overall noise of n may spend 1 / n in all, and gives each level a share
+// of that. So a level with a larger share gets less noise.
+import ./noise { Scale, Thousandths }
+
+pub type Share = u32 where it >= 1, "must be at least 1"
+
+pub type Setting {
+  pub readonly name: Text,
+  pub readonly noise: Scale,
+  pub readonly scales: List<Scale>,
+}
+  // The levels together lose no more privacy than the overall noise says.
+  claim every unit: Size { privacy_loss(@scales, unit) * @noise.units <= unit }
+
+// The sum of 1 / scale, in fixed point with any precision that `unit` chooses.
+pub spec fn privacy_loss(scales: [Scale], unit: Int) -> Int {
+  scales.sum(scale => unit / scale.units)
+}
+
+// A level's share is so small that its noise would be over the largest scale.
+pub data TooNoisy { depth: Size }
+
+pub fn Setting.new(name: Str, noise: Scale, shares: [Share]) -> Setting {
+  require shares.size > 0
+  claim if succeeds { result.noise == noise and result.scales.size == shares.size }
+
+  all_shares = shares.sum(share => Int(share))
+  var scales = List<Scale>()
+  for depth, share in shares {
+    invariant scales.size == depth
+    invariant every unit: Size {
+      privacy_loss(scales, unit) * noise.units * all_shares
+        <= unit * shares[..depth].sum(each => Int(each))
+    }
+
+    // This rounds up, toward more noise.
+    units = (noise.units * all_shares).ceil_div(share)
+    scale = Scale.of(Thousandths.units(units)) else fail TooNoisy { depth }
+    prove every unit: Size { unit / units * noise.units * all_shares <= unit * share }
+    scales.push(scale)
+  }
+
+  Setting { name, noise, scales }
+}
+
+expect Setting("even", 2, [5, 5, 5]).scales == [6, 6, 6]
+expect Setting("uneven", 1, [1, 3]).scales == [4, 1.334]
+expect Setting("widest", 1, [9999, 1]).scales == [1.001, 10_000]
+expect Setting("too wide", 1, [10_000, 1]) fails TooNoisy { depth: 1 }
