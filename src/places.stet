@@ -31,12 +31,12 @@ pub fn Table.town_depth(self) -> Size { @levels.size - 1 }
 
 pub fn Table.towns(self) -> read Level { @levels[@town_depth()] }
 
-// Returns a place's name after those of the places that it's in, as in "North / Fell / Ashby".
-pub fn Table.full_name(self, depth: Size, place: Size) -> Text {
+// Returns the names that lead to a place, from the top down. The total's path is empty.
+pub fn Table.path(self, depth: Size, place: Size) -> List<Text> {
+  if depth == 0 { return [] }
   level = @levels[depth]
-  if depth <= 1 { return level.names[place] }
   parent = level.bounds.partition_point(start => start <= place) - 1
-  "{@full_name(depth - 1, parent)} / {level.names[place]}"
+  @path(depth - 1, parent) + [level.names[place]]
 }
 
 // Reads CSV whose header names the levels, from the top down, and then "population". Each row is a

@@ -17,9 +17,9 @@ test "towns add up into the places above them" {
       bounds: [0, 2, 3],
     },
   ]
-  expect table.full_name(0, 0) == "total"
-  expect table.full_name(2, 1) == "North / Weir"
-  expect table.full_name(2, 2) == "South / Ashby"
+  expect table.path(0, 0).is_empty()
+  expect table.path(2, 1) == ["North", "Weir"]
+  expect table.path(2, 2) == ["South", "Ashby"]
 }
 
 type Letter = u8 where 'a' <= it <= 'c'
@@ -33,7 +33,7 @@ test "each place counts the rows under it, in whatever order they come" (
   expect table == parse("region,county,town,population\n" + lines.reversed().join(""))
   expect table.towns().counts.size == rows.size
   for county, count in table.levels[2].counts {
-    name = table.full_name(2, county)
+    name = table.path(2, county).join(" / ")
     inside = rows.filter(row => "{Char(row.0)} / {Char(row.1)}" == name)
     expect count == inside.sum(row => Int(row.2))
   }

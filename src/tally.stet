@@ -2,11 +2,12 @@
 import parallel
 import cpu/simd
 import cpu/simd512
-import ./board { Boundary }
+import ./board { Board, Boundary }
 import ./lanes { Row, Scratch, lane_count }
 import ./noise { Sampler }
 import ./places { Population, Table }
 import ./plain
+import ./setting { Setting }
 
 pub type Runs = u32 where it >= 1, "must be at least 1"
 
@@ -18,6 +19,11 @@ pub data Errors { net: Int = 0, distance: Int = 0 }
 pub data Tally {
   errors: List<List<Errors>>,   // By depth, and then by place.
   wrong_side: List<List<u32>>,  // By threshold and then by town, the runs that wrongly crossed it.
+}
+
+pub fn Trial.new(board: Board, setting: Setting, seed: Int, runs: Runs) -> Trial {
+  samplers = setting.scales.map(scale => Sampler(scale))
+  Trial { samplers, thresholds: board.thresholds, seed, runs }
 }
 
 fn Tally.new(table: Table, trial: Trial) -> Tally {
