@@ -1,0 +1,46 @@
+import ./samples { table_of }
+import ./tally { Errors }
+
+fn mean(sum: i128, count: i128) -> Mean { Mean { sum, count } }
+
+// Ten runs of four towns, two of which are on either side of a band's start and a threshold.
+fn example() -> Summary {
+  table = table_of("town,population\na,0\nb,9\nc,10\nd,5000\n")
+  board = Board {
+    minimum_noise: 1,
+    thresholds: [10, 6000],
+    town_sizes: [10, 100, 1000],
+    targets: [],
+    settings: [],
+  }
+
+  towns =
+    [(30, 30), (5, 21), (-2, 24), (-40, 50)].map(((net, distance)) => Errors { net, distance })
+  tally = Tally {
+    errors: [[Errors { net: -7, distance: 15 }], towns],
+    wrong_side: [[1, 4, 3, 0], [0, 0, 0, 0]],
+  }
+
+  summarize(table, board, tally, 10)
+}
+
+test "bias is averaged within each size of town" {
+  expect example().bands == [
+    Band { low: 0, high: 9, towns: 2, bias: mean(35, 20) },
+    Band { low: 10, high: 99, towns: 1, bias: mean(-2, 10) },
+    Band { low: 1000, high: none, towns: 1, bias: mean(-40, 10) },
+  ]
+  expect example().town_biases.map(bias => bias.value()) == [3.0, 0.5, -0.2, -4.0]
+}
+
+test "towns below a threshold gain by crossing it, and the others lose" {
+  expect example().crossings[0]
+    == Crossings { threshold: 10, gained: mean(5, 10), lost: mean(3, 10), percent: mean(800, 40) }
+}
+
+test "a target covers every band and threshold, and bias of either sign" {
+  expect example().figures(:average_error(0)) == [mean(15, 10)]
+  expect example().figures(:average_error(1)) == [mean(125, 40)]
+  expect example().figures(:town_bias) == [mean(35, 20), mean(2, 10), mean(40, 10)]
+  expect example().figures(:wrong_side) == [mean(800, 40), mean(0, 40)]
+}
