@@ -4,7 +4,7 @@
   "targets": {
     "average_error": {"region": 45, "county": 25, "town": 9},
     "town_bias": 4,
-    "wrong_side_percent": 5
+    "wrong_side_percent": 6
   },
   "settings": [
     {"name": "even", "noise": 4, "shares": {"total": 25, "region": 25, "county": 25, "town": 25}},

@@ -1,17 +1,29 @@
 // The command line. Only this module reads files or prints.
 import cli
+import cores
 import io
 import system
 import ./board { Board }
 import ./listing
 import ./places { Invalid, Table }
+import ./report { Study }
+import ./summary
 import ./tally { Runs, Trial }
+import ./verdict { Outcome }
 
 // Shows what protective noise, and making the totals agree, does to small places.
 data Options { command: Command }
 
 type Command =
+  | report(table: cli.File, board: cli.File, ReportOptions)  // compare the board's settings
   | tables(table: cli.File, board: cli.File, TablesOptions)  // print simulated tables as CSV
+
+data ReportOptions {
+  runs: Runs = 10_000,  // how many tables to simulate for each setting
+  seed: Int = 1,        // the same seed gives the same report
+  towns: Size = 10,     // how many of the most inflated towns to list
+  plain: Bool,          // make one table at a time, without SIMD
+}
 
 data TablesOptions {
   setting: Text,   // the board's setting to simulate
@@ -21,6 +33,7 @@ data TablesOptions {
 }
 
 Options is cli.Cli { command as "COMMAND" }
+ReportOptions is cli.Cli
 TablesOptions is cli.Cli { setting as "--setting NAME" }
 
 fn read_file<T: Owned>(file: cli.File, parse: fn(Str) -> T fails Invalid) -> T {
@@ -34,6 +47,23 @@ fn read_inputs(table_file: cli.File, board_file: cli.File) -> (Table, Board) {
   (table, rules)
 }
 
+fn print_report(take table: Table, take rules: Board, options: ReportOptions) {
+  workers = cores.count()
+  outcomes = rules.settings.map(setting => {
+    trial = Trial(rules, setting, options.seed, options.runs)
+    counted = if options.plain {
+      tally.plain_tally(table, trial)
+    } else {
+      tally.fast_tally(table, trial, workers)
+    }
+
+    Outcome(setting, summary.summarize(table, rules, counted, options.runs), rules.targets)
+  })
+
+  study = Study { table, board: rules, seed: options.seed, runs: options.runs, outcomes }
+  io.with_stdout(add => add(study.report(options.towns)))
+}
+
 fn print_tables(table: Table, rules: Board, options: TablesOptions) {
   setting = rules.settings.first_where(each => each.name == options.setting)
     else fail Invalid { message: "the board has no setting named {options.setting}" }
@@ -43,6 +73,10 @@ fn print_tables(table: Table, rules: Board, options: TablesOptions) {
 
 fn run(command: Command) {
   match command {
+    :report(table_file, board_file, options) => {
+      (table, rules) = read_inputs(table_file, board_file)
+      print_report(table, rules, options)
+    }
     :tables(table_file, board_file, options) => {
       (table, rules) = read_inputs(table_file, board_file)
       print_tables(table, rules, options)

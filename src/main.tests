@@ -52,6 +52,48 @@ test "the seed alone decides the tables" with scenarios {
   })
 }
 
+// Its figures were worked out separately, from what `tables` prints for the same runs.
+const expected_report: [u8] = embed "../test/report.out"
+
+test "the report, from both versions" with scenarios {
+  with_tool(() => {
+    expect run_command("report towns board --runs 50 --towns 2{each("", " --plain")}")
+      == CommandResult { stdout: expected_report.utf8_lossy() }
+  })
+}
+
+fn report_with(before: Str, after: Str) -> Text {
+  scenarios.write_file("changed", rules.replace(before, after))
+  run_command("report towns changed --runs 50 --towns 0").stdout
+}
+
+test "nothing is recommended if every setting is under the minimum" with scenarios {
+  with_tool(() => {
+    expect report_with(`"minimum_noise": 1`, `"minimum_noise": 1.001`).lines().last_items(4) == [
+      "NO SETTING IS RECOMMENDED",
+      "Ruled out: exact has less noise than the minimum of 1.001.",
+      "Ruled out: even has less noise than the minimum of 1.001.",
+      "Ruled out: top has less noise than the minimum of 1.001.",
+    ]
+  })
+}
+
+test "a recommendation that misses a target says so" with scenarios {
+  with_tool(() => {
+    text = report_with(`"town": 4`, `"town": 0.1`)
+    expect text.contains("RECOMMENDED: even\nNo allowed setting meets every target.")
+    expect text.contains("This one comes closest, and misses: average error, town.\n")
+    expect not text.contains("MOST INFLATED")
+  })
+}
+
+test "a setting's name can't add a line to the report" with scenarios {
+  with_tool(() => {
+    lines = report_with("exact", `x\nRECOMMENDED: x`).lines()
+    expect lines.filter(line => line.starts_with("RECOMMENDED")) == ["RECOMMENDED: even"]
+  })
+}
+
 fn refused(message: Str) -> CommandResult {
   CommandResult { exit_code: 2, stderr: "privacy-noise: {message}\n" }
 }

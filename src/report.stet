@@ -1,0 +1,169 @@
+// Lays out the report. Each of its tables has a column for each setting.
+import printf
+import unicode { Align }
+import ./board { Board, Measure }
+import ./noise { Thousandths }
+import ./places { Table }
+import ./summary { Band, Mean }
+import ./tally { Runs }
+import ./verdict { Outcome, is_allowed, recommend }
+
+// The outcomes are those of the board's settings, in order.
+pub data Study { table: Table, board: Board, seed: Int, runs: Runs, outcomes: List<Outcome> }
+  where outcomes.size > 0
+
+type Cells = List<Text>
+
+pub fn Study.report(self, listed_towns: Size) -> Text {
+  var sections: List<Text> = [@introduction(), @noise_section(), @bias_section()]
+  if listed_towns > 0 { sections.push(@towns_section(listed_towns)) }
+  if not @board.thresholds.is_empty() { sections.push(@thresholds_section()) }
+  sections.push(@targets_section())
+  sections.push(@recommendation())
+  sections.join("\n")
+}
+
+fn Study.introduction(self) -> Text {
+  people = Int(@table.levels[0].counts[0]).with_commas()
+  towns = @table.towns().counts.size.with_commas()
+  runs = Int(@runs).with_commas()
+  facts = "Population: {people}. Towns: {towns}. Runs of each setting: {runs}. Seed: {@seed}."
+  "WHAT PRIVACY NOISE COSTS\n{facts}\n"
+}
+
+fn Study.noise_section(self) -> Text {
+  var rows: List<Cells> = [@row([""], outcome => outcome.setting.name)]
+  for depth, level in @table.levels {
+    rows.push(@row([level.name], outcome => exact(outcome.setting.scales[depth])))
+  }
+
+  rows.push(@row(["overall"], outcome => exact(outcome.setting.noise)))
+  rows.push(@row(["at least {exact(@board.minimum_noise)}?"], outcome => {
+    if is_allowed(outcome.setting, @board.minimum_noise) { "yes" } else { "NO" }
+  }))
+
+  section("NOISE, in people", rows)
+}
+
+fn Study.bias_section(self) -> Text {
+  var rows: List<Cells> = [@row(["true size", "towns"], outcome => outcome.setting.name)]
+  for i, band in @outcomes[0].summary.bands {
+    labels: Cells = [band_name(band), band.towns.with_commas()]
+    rows.push(@row(labels, outcome => signed(outcome.summary.bands[i].bias)))
+  }
+
+  section("BIAS BY TOWN SIZE, in people that the repair adds to the average town", rows)
+}
+
+// The towns are ranked by their bias over all the settings together.
+fn Study.towns_section(self, count: Size) -> Text {
+  truths = @table.towns().counts[..]
+  gains = List.filled_by(truths.size, town => {
+    @outcomes.sum(outcome => outcome.summary.town_biases[town].sum)
+  })
+
+  var ranked = List.filled_by(truths.size, town => town)
+  ranked.sort_by(town => -gains[town])
+
+  var rows: List<Cells> = [@row(["town", "true size"], outcome => outcome.setting.name)]
+  for town in ranked.first_items(count) {
+    labels: Cells = [
+      @table.path(@table.town_depth(), town).join(" / "),
+      Int(truths[town]).with_commas(),
+    ]
+    rows.push(@row(labels, outcome => signed(outcome.summary.town_biases[town])))
+  }
+
+  section("MOST INFLATED TOWNS, in people added", rows)
+}
+
+fn Study.thresholds_section(self) -> Text {
+  var rows: List<Cells> = [@row([""], outcome => outcome.setting.name)]
+  for i, threshold in @board.thresholds {
+    rows.push(["funded from {Int(threshold).with_commas()}"])
+    rows.push(@row(["  wrongly funded"], outcome => fixed(outcome.summary.crossings[i].gained)))
+    rows.push(@row(["  wrongly refused"], outcome => fixed(outcome.summary.crossings[i].lost)))
+    rows.push(@row(["  % of all towns"], outcome => fixed(outcome.summary.crossings[i].percent)))
+  }
+
+  section("FUNDING THRESHOLDS WRONGLY CROSSED, in towns per run", rows)
+}
+
+fn Study.targets_section(self) -> Text {
+  var rows: List<Cells> = [@row(["", "at most"], outcome => outcome.setting.name)]
+  for i, target in @board.targets {
+    rows.push(@row([@measure_name(target.measure), exact(target.limit)], outcome => {
+      score = outcome.scores[i]
+      "{if score.is_met() { "" } else { "* " }}{fixed(score.figure)}"
+    }))
+  }
+
+  rows.push(@row(["worst, as % of its target", ""], outcome => {
+    outcome.worst_strain().ceil_div(verdict.full_strain / 100).with_commas()
+  }))
+
+  section("ACCURACY TARGETS, where * is a miss", rows)
+}
+
+fn Study.recommendation(self) -> Text {
+  minimum = exact(@board.minimum_noise)
+  var lines = List<Text>()
+  if recommend(@outcomes, @board.minimum_noise) is some(best) {
+    lines.push("RECOMMENDED: {@outcomes[best].setting.name}")
+    lines.push(@misses(@outcomes[best]))
+  } else {
+    lines.push("NO SETTING IS RECOMMENDED")
+  }
+
+  for outcome in @outcomes {
+    if not is_allowed(outcome.setting, @board.minimum_noise) {
+      lines.push("Ruled out: {outcome.setting.name} has less noise than the minimum of {minimum}.")
+    }
+  }
+
+  lines.map(line => "{printf.replace_control_chars(line)}\n").join("")
+}
+
+fn Study.misses(self, outcome: Outcome) -> Text {
+  var missed = List<Text>()
+  for i, target in @board.targets {
+    if not outcome.scores[i].is_met() { missed.push(@measure_name(target.measure)) }
+  }
+
+  if missed.is_empty() { return "It meets every target." }
+  "No allowed setting meets every target. This one comes closest, and misses: {missed.join("; ")}."
+}
+
+fn Study.measure_name(self, measure: Measure) -> Text {
+  match measure {
+    :average_error(depth) => "average error, {@table.levels[depth].name}"
+    :town_bias => "bias, worst town size"
+    :wrong_side => "% wrong, worst threshold"
+  }
+}
+
+fn Study.row(self, labels: [Text], cell: fn(Outcome) -> Text) -> Cells {
+  var cells = copy labels
+  for outcome in @outcomes { cells.push(cell(outcome)) }
+  cells
+}
+
+fn section(title: Str, rows: [Cells]) -> Text {
+  alignments = List.filled_by(rows[0].size, i => if i == 0 { Align.left } else { Align.right })
+  "{title}\n{unicode.format_table(rows, alignments)}"
+}
+
+fn band_name(band: Band) -> Text {
+  low = band.low.with_commas()
+  high = band.high else return "{low} and up"
+  if high == band.low { low } else { "{low} to {high.with_commas()}" }
+}
+
+fn exact(number: Thousandths) -> Text { number.text().without_trailing_zeros() }
+
+fn fixed(mean: Mean) -> Text { mean.value().to_fixed(2) }
+
+fn signed(mean: Mean) -> Text {
+  size = mean.value().abs().to_fixed(2)
+  if size == "0.00" { size } else if mean.sum > 0 { "+{size}" } else { "-{size}" }
+}
