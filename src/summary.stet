@@ -1,7 +1,7 @@
 // Turns a tally of each place into the figures that the board looks at.
 import ./board { Board, Boundary, Measure }
 import ./places { Table }
-import ./tally { Runs, Tally }
+import ./tally { Crossed, Runs, Tally }
 
 // An exact average, so that rounding never decides whether a target is met.
 pub data Mean { sum: i128, count: i128 } where count > 0
@@ -29,7 +29,7 @@ pub fn summarize(table: Table, board: Board, tally: Tally, runs: Runs) -> Summar
     }),
     bands: bands(table, board.town_sizes, tally, runs),
     crossings: List.filled_by(board.thresholds.size, i => {
-      crossings(table, board.thresholds[i], tally.wrong_side[i], runs)
+      crossings(table, board.thresholds[i], tally.crossed[i], runs)
     }),
     town_biases: tally.errors[table.town_depth()].map(errors => Mean {
       sum: errors.net,
@@ -60,17 +60,13 @@ fn bands(table: Table, starts: [Boundary], tally: Tally, runs: Runs) -> List<Ban
   found
 }
 
-fn crossings(table: Table, threshold: Boundary, wrong_runs: [u32], runs: Runs) -> Crossings {
-  var gained: i128 = 0, lost: i128 = 0
-  for town, truth in table.towns().counts {
-    if truth < threshold { gained += wrong_runs[town] } else { lost += wrong_runs[town] }
-  }
-
+fn crossings(table: Table, threshold: Boundary, crossed: Crossed, runs: Runs) -> Crossings {
+  decisions = i128(table.towns().counts.size) * runs
   Crossings {
     threshold,
-    gained: Mean { sum: gained, count: runs },
-    lost: Mean { sum: lost, count: runs },
-    percent: Mean { sum: 100 * (gained + lost), count: i128(wrong_runs.size) * runs },
+    gained: Mean { sum: crossed.gained, count: runs },
+    lost: Mean { sum: crossed.lost, count: runs },
+    percent: Mean { sum: 100 * (i128(crossed.gained) + crossed.lost), count: decisions },
   }
 }
 

@@ -3,7 +3,7 @@ import ./tally { Errors }
 
 fn mean(sum: i128, count: i128) -> Mean { Mean { sum, count } }
 
-// Ten runs of four towns, two of which are on either side of a band's start and a threshold.
+// Ten runs of four towns, two of which are on either side of a band's start.
 fn example() -> Summary {
   table = table_of("town,population\na,0\nb,9\nc,10\nd,5000\n")
   board = Board {
@@ -18,7 +18,7 @@ fn example() -> Summary {
     [(30, 30), (5, 21), (-2, 24), (-40, 50)].map(((net, distance)) => Errors { net, distance })
   tally = Tally {
     errors: [[Errors { net: -7, distance: 15 }], towns],
-    wrong_side: [[1, 4, 3, 0], [0, 0, 0, 0]],
+    crossed: [Crossed { gained: 5, lost: 3 }, Crossed {}],
   }
 
   summarize(table, board, tally, 10)
@@ -33,7 +33,7 @@ test "bias is averaged within each size of town" {
   expect example().town_biases.map(bias => bias.value()) == [3.0, 0.5, -0.2, -4.0]
 }
 
-test "towns below a threshold gain by crossing it, and the others lose" {
+test "crossings are averaged over the runs, and over all towns for the percentage" {
   expect example().crossings[0]
     == Crossings { threshold: 10, gained: mean(5, 10), lost: mean(3, 10), percent: mean(800, 40) }
 }

@@ -3,7 +3,7 @@ import parallel
 import cpu/simd
 import cpu/simd512
 import ./board { Board, Boundary }
-import ./lanes { Row, Scratch, lane_count }
+import ./lanes { Row, Scratch, lane_count, run_batch }
 import ./noise { Sampler }
 import ./places { Population, Table }
 import ./plain
@@ -16,10 +16,16 @@ pub data Trial { samplers: List<Sampler>, thresholds: List<Boundary>, seed: Int,
 // Sums over the runs of published - true, and of its size.
 pub data Errors { net: Int = 0, distance: Int = 0 }
 
+// Sums over the runs of the towns that wrongly reached a threshold, and that wrongly fell short.
+pub data Crossed { gained: Int = 0, lost: Int = 0 }
+
 pub data Tally {
-  errors: List<List<Errors>>,   // By depth, and then by place.
-  wrong_side: List<List<u32>>,  // By threshold and then by town, the runs that wrongly crossed it.
+  errors: List<List<Errors>>,  // By depth, and then by place.
+  crossed: List<Crossed>,      // By threshold.
 }
+
+// One threshold's crossings so far, in each run of a batch.
+data LaneCrossed { threshold: Boundary, gained: Row = [0; lane_count], lost: Row = [0; lane_count] }
 
 pub fn Trial.new(board: Board, setting: Setting, seed: Int, runs: Runs) -> Trial {
   samplers = setting.scales.map(scale => Sampler(scale))
@@ -29,7 +35,7 @@ pub fn Trial.new(board: Board, setting: Setting, seed: Int, runs: Runs) -> Trial
 fn Tally.new(table: Table, trial: Trial) -> Tally {
   Tally {
     errors: table.levels.map(level => List.filled(level.counts.size, Errors {})),
-    wrong_side: trial.thresholds.map(_ => List.filled(table.towns().counts.size, u32(0))),
+    crossed: trial.thresholds.map(_ => Crossed {}),
   }
 }
 
@@ -47,8 +53,9 @@ pub fn plain_tally(table: Table, trial: Trial) -> Tally {
 
     for i, threshold in trial.thresholds {
       for town, truth in table.towns().counts {
-        is_funded = published[table.town_depth()][town] >= threshold
-        if is_funded != (truth >= threshold) { tally.wrong_side[i][town] += 1 }
+        count = published[table.town_depth()][town]
+        if truth < threshold <= count { tally.crossed[i].gained += 1 }
+        if count < threshold <= truth { tally.crossed[i].lost += 1 }
       }
     }
   }
@@ -76,8 +83,9 @@ fn Tally.merge(edit self, other: Tally) {
     }
   }
 
-  for i, edit towns in @wrong_side {
-    for town, edit runs in towns { runs += other.wrong_side[i][town] }
+  for i, edit crossed in @crossed {
+    crossed.gained += other.crossed[i].gained
+    crossed.lost += other.crossed[i].lost
   }
 }
 
@@ -85,43 +93,46 @@ simd fn tally_batches(table: Table, trial: Trial, worker: Size, workers: Size) -
   simd.enable_gathers()
   simd512.enable()
   var tally = Tally(table, trial), scratch = Scratch(table)
-  var first_run = worker * lane_count
-  while first_run < trial.runs {
-    // All ones in the lanes that count. The last batch may have more lanes than there are runs.
+  for first_run in worker * lane_count..Int(trial.runs) by workers * lane_count {
+    // The last batch may have more lanes than there are runs. `wanted` is all ones in those that
+    // count.
+    run_count = min(lane_count, trial.runs - first_run)
     var wanted: Row = [0; lane_count]
-    for k in 0..lane_count {
-      wanted[k] = if first_run + k < trial.runs { -1 } else { 0 }
-    }
+    wanted[..run_count].fill(-1)
 
-    lanes.run_batch(
+    var crossings = trial.thresholds.map(threshold => LaneCrossed { threshold })
+    run_batch(
       table,
       trial.samplers,
       trial.seed,
       first_run,
       edit scratch,
       (depth, first, family) => {
-        thresholds =
-          trial.thresholds[..if depth == table.town_depth() { trial.thresholds.size } else { 0 }]
         truths = table.levels[depth].counts[first..first + family.size]
-        edit sums = tally.errors[depth][first..first + family.size]
-        for at, row in family {
-          errors = row_errors(row, truths[at], wanted)
-          sums[at].net += errors.net
-          sums[at].distance += errors.distance
-          for i, threshold in thresholds {
-            // Most towns are further from a threshold than all of the batch's errors put together.
-            if (Int(truths[at]) - threshold).abs() <= errors.distance {
-              tally.wrong_side[i][first + at] += crossings(row, truths[at], threshold, wanted)
-            }
-          }
+        add_errors(edit tally.errors[depth][first..first + family.size], family, truths, wanted)
+        if depth == table.town_depth() {
+          for edit crossed in crossings { crossed.add(family, truths) }
         }
       },
     )
 
-    first_run += workers * lane_count
+    for i, crossed in crossings {
+      tally.crossed[i].gained += crossed.gained[..run_count].sum(count => Int(count))
+      tally.crossed[i].lost += crossed.lost[..run_count].sum(count => Int(count))
+    }
   }
 
   tally
+}
+
+inline fn add_errors(edit sums: [Errors], family: [Row], truths: [Population], wanted: Row) {
+  require sums.size == family.size, truths.size == family.size
+
+  for i, row in family {
+    errors = row_errors(row, truths[i], wanted)
+    sums[i].net += errors.net
+    sums[i].distance += errors.distance
+  }
 }
 
 // Each level adds less than 2^18 to an error, so 32 lanes of 100 levels' errors fit in an i32.
@@ -136,13 +147,22 @@ inline fn row_errors(row: Row, truth: Population, wanted: Row) -> Errors {
   Errors { net, distance: 2 * Int(above) - net }
 }
 
-inline fn crossings(row: Row, truth: Population, threshold: Boundary, wanted: Row) -> u32 {
-  var crossed: u32 = 0
-  for k in 0..lane_count {
-    // Two counts are on different sides if their differences from it have different signs.
-    signs = ((row[k] -% threshold) ^ (truth -% threshold)) & wanted[k]
-    crossed = crossed +% (u32.wrap(signs) >> 31)
+// A lane counts each town at most once, so it can't overflow.
+inline fn LaneCrossed.add(edit self, family: [Row], truths: [Population]) {
+  require truths.size == family.size
+
+  threshold: i32 = @threshold
+  var gained = @gained, lost = @lost
+  for i, row in family {
+    // No count is negative or reaches the largest i32, so one of the two tests always fails.
+    is_funded = truths[i] >= threshold
+    gains_from = if is_funded { i32.max_value() } else { threshold }
+    loses_below = if is_funded { threshold } else { 0 }
+    for k in 0..lane_count {
+      gained[k] = gained[k] +% if row[k] >= gains_from { 1 } else { 0 }
+      lost[k] = lost[k] +% if row[k] < loses_below { 1 } else { 0 }
+    }
   }
 
-  crossed
+  (@gained, @lost) = (gained, lost)
 }

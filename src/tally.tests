@@ -21,8 +21,8 @@ test "each run is counted once, at the edges of batches too" {
     == [Errors { net: counts.sum() - 5 * runs, distance: counts.sum(count => (count - 5).abs()) }]
 
   // A town that's exactly at a threshold is funded, so it can only lose by crossing.
-  expect tally.wrong_side[0][0] == counts.count(count => count <= 4)
-  expect tally.wrong_side[1][0] == counts.count(count => count >= 6)
+  expect tally.crossed[0] == Crossed { gained: 0, lost: counts.count(count => count <= 4) }
+  expect tally.crossed[1] == Crossed { gained: counts.count(count => count >= 6), lost: 0 }
 }
 
 test "the largest errors that the limits allow fit in a row's sums" {
