@@ -18,3 +18,16 @@ The spec is a short brief. These are the readings that the program takes.
 5. Any bias that I'm shown comes from the repair: the noise leans neither way, and no town gains from
    its place in a list.
 6. The report counts each run that I asked for once, and no others.
+
+## Other rules
+- Spaces around a name or a count in the table are ignored. A town that's listed twice under the same
+  parent is refused, and the order of the rows has no effect.
+- A level's noise is rounded up to a thousandth, so rounding never lessens it.
+- Every setting is simulated from the same seed, so adding or reordering settings changes no other's
+  figures. A report's runs are the first runs that `tables` prints for that seed.
+- Targets are judged on exact figures, so one that's printed as equal to its limit may still be a miss.
+- Settings are ranked to a millionth of a target. A tie goes to more noise, and then to the first listed.
+- The most inflated towns are ranked by their bias over all the settings, including any ruled out.
+- A size of town that the table doesn't have is left out. Thresholds and sizes may come in any order.
+- An unknown or repeated field in the board's file is refused, as is a target of 0.
+- A report that recommends nothing still exits with 0. Faulty input exits with 2, and lost output with 3.

@@ -56,6 +56,7 @@ pub fn parse(text: Str) -> Table {
     }
   }
 
+  // allow(slow-guard): it runs once, over the levels.
   Table {
     levels: List.filled_by(level_names.size, depth => gather(sorted, depth, level_names[depth])),
   }
