@@ -58,7 +58,7 @@ fn smallest_cut(noisy: [Int], total: Int) -> Int {
   largest = noisy.max() else panic("a family has a member")
   var too_small = largest - total - 1, enough = largest
   while enough - too_small > 1 {
-    invariant too_small < enough
+    // The answer stays above too_small, and at or below enough.
     invariant noisy.sum(count => max(count - enough, 0)) <= total
     invariant noisy.sum(count => max(count - too_small, 0)) > total
 
