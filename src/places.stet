@@ -1,6 +1,8 @@
 // The true population table: a grand total, divided level by level down to towns.
 import csv
+import parallel
 import unicode
+import ./names { Names }
 
 // These two limits let the simulation work in 32-bit lanes.
 pub const max_population = 2_000_000_000
@@ -10,8 +12,8 @@ pub type Population = i32 where 0 <= it <= max_population
 
 // All the places of one kind, such as counties. The parts of one parent are a *family*, and the
 // family of parent `p` in the level above is `bounds[p]..bounds[p + 1]`.
-pub data Level { name: Text, names: List<Text>, counts: List<Population>, bounds: List<Size> }
-  where names.size == counts.size,
+pub data Level { name: Text, names: Names, counts: List<Population>, bounds: List<Size> }
+  where names.size() == counts.size,
     bounds.size >= 2 and bounds[0] == 0 and bounds[bounds.size - 1] == counts.size,
     every i in 1..bounds.size { bounds[i - 1] < bounds[i] <= counts.size }
 
@@ -25,7 +27,15 @@ pub data Table { levels: List<Level> }
 
 pub data Invalid { message: Text }
 
-type Town { path: List<Text>, population: Population, line: Size }
+// One level's places, in the order that the rows first name them. `parents` has their positions in
+// the draft above.
+data Draft { names: Names = Names(), parents: List<Size> = [] }
+
+// What the rows say, before it's sorted. There's a draft for each level below the total.
+data Rows { drafts: List<Draft>, populations: List<Population> = [], lines: List<Size> = [] }
+
+// A draft's positions, sorted by parent and then by name, and where each family starts among them.
+data Sorted { order: List<Size>, bounds: List<Size> }
 
 pub fn Table.town_depth(self) -> Size { @levels.size - 1 }
 
@@ -36,40 +46,62 @@ pub fn Table.path(self, depth: Size, place: Size) -> List<Text> {
   if depth == 0 { return [] }
   level = @levels[depth]
   parent = level.bounds.partition_point(start => start <= place) - 1
-  @path(depth - 1, parent) + [level.names[place]]
+  @path(depth - 1, parent) + [Text(level.names.get(place))]
 }
 
 // Reads CSV whose header names the levels, from the top down, and then "population". Each row is a
 // town. The towns are sorted, so that the order of the rows has no effect on a simulation.
 pub fn parse(text: Str) -> Table {
-  (level_names, towns) = read_rows(text) catch csv.ParseError(e) { fail Invalid { message: "{e}" } }
-  if towns.is_empty() { fail Invalid { message: "there are no towns" } }
-  if towns.sum(town => Int(town.population)) > max_population {
+  (level_names, rows) = read_rows(text) catch csv.ParseError(e) { fail Invalid { message: "{e}" } }
+  if rows.populations.is_empty() { fail Invalid { message: "there are no towns" } }
+  if rows.populations.sum(people => Int(people)) > max_population {
     fail Invalid { message: "the total population is over {max_population.with_commas()}" }
   }
 
-  var sorted = take towns
-  sorted.sort_with((a, b) => a.path < b.path)
-  for i in 1..sorted.size {
-    if sorted[i].path == sorted[i - 1].path {
-      fail on_line(sorted[i].line, "this town is already on line {sorted[i - 1].line}")
-    }
+  var sorted = List<Sorted>()
+  for draft in rows.drafts {
+    sorted.push(
+      if sorted.last() is some(above) { draft.sort(above.order) } else { draft.sort([0]) }
+    )
   }
 
-  // allow(slow-guard): it runs once, over the levels.
-  Table {
-    levels: List.filled_by(level_names.size, depth => gather(sorted, depth, level_names[depth])),
-  }
+  refuse_repeats(rows, sorted[sorted.size - 1])
+  gather(level_names, rows, sorted)
 }
 
 fn on_line(line: Size, message: Str) -> Invalid { Invalid { message: "line {line}: {message}" } }
 
-fn read_rows(text: Str) -> (List<Text>, List<Town>) {
+fn read_rows(text: Str) -> (List<Text>, Rows) {
   var reader = csv.named_reader(text, ',')
   level_names = read_header(reader.names)
-  var towns = List<Town>()
-  while reader.next() { towns.push(read_town(reader.row, reader.line)) }
-  (level_names, towns)
+  above_towns = level_names.size - 2
+  var rows = Rows { drafts: List.filled(above_towns + 1, Draft {}) }
+
+  // A row usually has the same places above it as the last one, and then needs no lookup.
+  var known = List.filled(above_towns, Map<(Size, Text), Size>())
+  var latest = List<Size>.filled(above_towns, 0)
+  while reader.next() {
+    var parent: Size = 0
+    for i, edit draft in rows.drafts {
+      name = unicode.trim(reader.row[i])
+      if name.is_empty() { fail on_line(reader.line, "a place has no name") }
+      if i == above_towns {
+        _ = draft.add(parent, name)
+        break
+      }
+
+      if not draft.has_at(latest[i], parent, name) {
+        latest[i] = known[i].get_or_insert_by((parent, Text(name)), () => draft.add(parent, name))
+      }
+
+      parent = latest[i]
+    }
+
+    rows.populations.push(read_population(reader.row[above_towns + 1], reader.line))
+    rows.lines.push(reader.line)
+  }
+
+  (level_names, rows)
 }
 
 fn read_header(columns: [Text]) -> List<Text> {
@@ -90,34 +122,75 @@ fn read_header(columns: [Text]) -> List<Text> {
   names
 }
 
-fn read_town(cells: [Text], line: Size) -> Town {
-  var path = cells.map(cell => Text(unicode.trim(cell)))
-  digits = path.pop() else panic("a row has as many cells as the header")
-  if path.has("") { fail on_line(line, "a place has no name") }
+fn read_population(cell: Str, line: Size) -> Population {
+  digits = unicode.trim(cell)
   if digits.parse_digits(10) is some(number) and Population.of(number) is some(population) {
-    return Town { path, population, line }
+    return population
   }
 
   fail on_line(line, "a population is a whole number from 0 to {max_population.with_commas()}")
 }
 
-// Adds up sorted towns into the places whose paths have `depth` names.
-fn gather(towns: [Town], depth: Size, name: Str) -> Level {
-  var names = List<Text>(), counts = List<Population>(), bounds = List<Size>()
-  for i, town in towns {
-    if starts_place(towns, i, max(depth - 1, 0)) { bounds.push(counts.size) }
-    if starts_place(towns, i, depth) {
-      names.push(if depth == 0 { name } else { town.path[depth - 1] })
-      counts.push(0)
-    }
-
-    counts[counts.size - 1] += town.population
-  }
-
-  bounds.push(counts.size)
-  Level { name, names, counts, bounds }
+// Returns the new place's position.
+fn Draft.add(edit self, parent: Size, name: Str) -> Size {
+  @names.push(name)
+  @parents.push(parent)
+  @parents.size - 1
 }
 
-fn starts_place(towns: [Town], i: Size, depth: Size) -> Bool {
-  i == 0 or towns[i].path[..depth] != towns[i - 1].path[..depth]
+fn Draft.has_at(self, place: Size, parent: Size, name: Str) -> Bool {
+  place < @parents.size and @parents[place] == parent and @names.get(place) == name
+}
+
+// Groups the places into families, in their parents' order, and then sorts each family by name.
+// Places with the same name stay in the order of their rows.
+fn Draft.sort(self, parent_order: [Size]) -> Sorted {
+  var next = List<Size>.filled(parent_order.size, 0), bounds: List<Size> = [0]
+  for parent in @parents { next[parent] += 1 }
+  for i, parent in parent_order {
+    bounds.push(bounds[i] + replace(edit next[parent], bounds[i]))
+  }
+
+  var order = List<Size>.filled(@parents.size, 0)
+  for place, parent in @parents {
+    order[next[parent]] = place
+    next[parent] += 1
+  }
+
+  parallel.parts(edit order, bounds, (_, edit family) => family.sort_by(place => @names.get(place)))
+  Sorted { order, bounds }
+}
+
+fn refuse_repeats(rows: Rows, sorted: Sorted) {
+  towns = rows.drafts[rows.drafts.size - 1]
+  for i in 1..sorted.order.size {
+    (first, second) = (sorted.order[i - 1], sorted.order[i])
+    if towns.has_at(second, towns.parents[first], towns.names.get(first)) {
+      fail on_line(rows.lines[second], "this town is already on line {rows.lines[first]}")
+    }
+  }
+}
+
+// Adds up the towns into the places above them, from the bottom up.
+fn gather(level_names: [Text], rows: Rows, sorted: [Sorted]) -> Table {
+  var levels = List<Level>()
+  var counts = sorted[sorted.size - 1].order.map(town => rows.populations[town])
+  for i, draft in reverse rows.drafts {
+    bounds = sorted[i].bounds
+    totals = List.filled_by(bounds.size - 1, parent => {
+      Population(counts[bounds[parent]..bounds[parent + 1]].sum(count => Int(count)))
+    })
+
+    names = draft.names.select(sorted[i].order)
+    levels.push(Level { name: level_names[i + 1], names, counts, bounds })
+    counts = totals
+  }
+
+  var names = Names()
+  names.push(level_names[0])
+  levels.push(Level { name: level_names[0], names, counts, bounds: [0, 1] })
+  levels.reverse()
+
+  // allow(slow-guard): it runs once, over the levels.
+  Table { levels }
 }
