@@ -28,6 +28,58 @@ pub fn Dice.roll(edit self) -> u32 {
   bits
 }
 
+// A way to skip any number of rolls in at most 128. The generator is linear, so a later state is
+// the XOR of some of the next 128, and these bits say which. They're the coefficients of x^rolls,
+// modulo the generator's characteristic polynomial.
+pub data Leap { low: u64, high: u64 }
+
+// The characteristic polynomial, without its x^128.
+const modulus = Leap { low: 0x1b48_9db6_de18_fc01, high: 0x00fc_65a2_0062_54b1 }
+
+pub fn Leap.new(rolls: Size) -> Leap {
+  var power = Leap { low: 1, high: 0 }
+  for bit in reverse 0..rolls.bit_width() {
+    power = power.squared()
+    if (rolls >> bit) & 1 == 1 { power = power.times_x() }
+  }
+
+  power
+}
+
+// How many states the leap has to look at.
+pub fn Leap.size(self) -> Size {
+  if @high == 0 { @low.bit_width() } else { 64 + @high.bit_width() }
+}
+
+pub fn Leap.has(self, state: Size) -> Bool {
+  word = if state < 64 { @low } else { @high }
+  (word >> (state % 64)) & 1 == 1
+}
+
+fn Leap.plus(self, other: Leap) -> Leap { Leap { low: @low ^ other.low, high: @high ^ other.high } }
+
+fn Leap.times_x(self) -> Leap {
+  shifted = Leap { low: @low <<% 1, high: (@high <<% 1) | (@low >> 63) }
+  if @has(127) { shifted.plus(modulus) } else { shifted }
+}
+
+fn Leap.squared(self) -> Leap {
+  var product = Leap { low: 0, high: 0 }
+  for state in reverse 0..@size() {
+    product = product.times_x()
+    if @has(state) { product = product.plus(self) }
+  }
+
+  product
+}
+
+// These are the constants of the reference code's jump(), which skips 2^64 rolls.
+test "a leap agrees with xoshiro128++'s own jump" {
+  var leap = Leap(1 << 50)
+  for _ in 50..64 { leap = leap.squared() }
+  expect leap == Leap { low: 0xf542_d2d3_8764_000b, high: 0x77f2_db5b_6fa0_35c3 }
+}
+
 test "gives xoshiro128++'s reference sequence" {
   var dice = Dice { a: 1, b: 2, c: 3, d: 4 }
   for bits in [641, 1_573_767, 3_222_811_527, 3_517_856_514, 836_907_274, 4_247_214_768] {

@@ -6,10 +6,11 @@
 // cut that's tried. The one sum that could grow past that is capped, in `try_cut`.
 import cpu/simd
 import cpu/simd512
-import ./dice { Dice }
+import ./dice { Dice, Leap }
 import ./noise { Sampler }
 import ./places { Population, Table }
 import ./plain { Published }
+import ./sections { Section }
 
 // Two AVX-512 vectors or four of AVX2. Small families wait on each step of the search for their
 // cut, and this gives the processor more to do meanwhile.
@@ -24,55 +25,39 @@ data LaneDice { a: Rolls, b: Rolls, c: Rolls, d: Rolls }
 // What each lane would leave over at its cut, and how many of its counts reach that cut.
 data Cuts { cut: Row, left_over: Row, open: Row }
 
-// Working space for batches of one table. Towns are most of a table and nothing depends on them, so
-// only one family of them is held at a time, which stays in the cache.
-pub type Scratch { above: List<Row>, below: List<Row>, towns: List<Row> }
-
-pub fn Scratch.new(table: Table) -> Scratch {
-  bounds = table.towns().bounds
-  var widest = 0
-  for i in 1..bounds.size { widest = max(widest, bounds[i] - bounds[i - 1]) }
-  Scratch {
-    above: List.filled(bounds.size - 1, [0; lane_count]),
-    below: List.filled(bounds.size - 1, [0; lane_count]),
-    towns: List.filled(widest, [0; lane_count]),
-  }
-}
-
-// Simulates the runs from `first_run` on, and passes each family to `visit` as it's finished, with
-// its depth and the index of its first place. Call this from a `simd fn`.
+// Simulates one section in the runs from `first_run` on, and passes each family that it owns to
+// `visit`, with its depth and the index of its first place. Call this from a `simd fn`.
 pub inline fn run_batch(
   table: Table,
+  section: Section,
   samplers: [Sampler],
   seed: Int,
   first_run: Size,
-  edit scratch: Scratch,
   visit: fn(Size, Size, [Row]),
 ) {
-  var dice = LaneDice.for_runs(seed, first_run)
-  noisy_total = draw(table.levels[0].counts, samplers[0], edit dice, edit scratch.above[..1])
-  for k in 0..lane_count { scratch.above[0][k] = max(noisy_total[k], 0) }
-  visit(0, 0, scratch.above[..1])
+  start = LaneDice.for_runs(seed, first_run)
+  var dice = section.spans.map(span => start.after(span.leap))
 
-  for depth in 1..table.levels.size {
-    level = table.levels[depth]
-    is_towns = depth == table.town_depth()
-    for parent in 0..level.bounds.size - 1 {
-      (start, end) = (level.bounds[parent], level.bounds[parent + 1])
-      edit family = if is_towns { scratch.towns[..end - start] } else { scratch.below[start..end] }
-      largest = draw(level.counts[start..end], samplers[depth], edit dice, edit family)
-      cuts = find_cuts(family, scratch.above[parent], largest)
-      apply_cuts(edit family, scratch.above[parent], cuts, dice.roll())
-      visit(depth, start, family)
+  // Each level's latest family.
+  var rows = section.spans.map(span => List<Row>.filled(span.widest, [0; lane_count]))
+  section.each_family(table, family => {
+    depth = family.depth
+    truths = table.levels[depth].counts[family.start..family.end]
+    if depth == 0 {
+      rows[0][0] = publish_total(truths[0], samplers[0], edit dice[0])
+    } else {
+      totals = copy rows[depth - 1][family.parent]
+      divide(truths, totals, samplers[depth], edit dice[depth], edit rows[depth][..truths.size])
     }
 
-    swap(edit scratch.above, edit scratch.below)
-  }
+    if family.is_owned { visit(depth, family.start, rows[depth][..truths.size]) }
+  })
 }
 
 // Returns the whole table of each run in a batch.
 pub simd fn publish_batch(
   table: Table,
+  sections: [Section],
   samplers: [Sampler],
   seed: Int,
   first_run: Size,
@@ -84,14 +69,37 @@ pub simd fn publish_batch(
   simd.enable_gathers()
   simd512.enable()
   var tables = List.filled(lane_count, List.filled(table.levels.size, List<Int>()))
-  var scratch = Scratch(table)
-  run_batch(table, samplers, seed, first_run, edit scratch, (depth, _, family) => {
-    for k, edit published in tables {
-      for row in family { published[depth].push(row[k]) }
-    }
-  })
+  for section in sections {
+    run_batch(table, section, samplers, seed, first_run, (depth, _, family) => {
+      for k, edit published in tables {
+        for row in family { published[depth].push(row[k]) }
+      }
+    })
+  }
 
   tables
+}
+
+inline fn publish_total(truth: Population, sampler: Sampler, edit dice: LaneDice) -> Row {
+  var rows: [Row; 1] = [[0; lane_count]]
+  var total = draw([truth], sampler, edit dice, edit rows)
+  for k in 0..lane_count { total[k] = max(total[k], 0) }
+  total
+}
+
+// Divides each lane's published total among a family whose true counts are `truths`.
+inline fn divide(
+  truths: [Population],
+  totals: Row,
+  sampler: Sampler,
+  edit dice: LaneDice,
+  edit family: [Row],
+) {
+  var local = dice  // A local stays in registers.
+  largest = draw(truths, sampler, edit local, edit family)
+  cuts = find_cuts(family, totals, largest)
+  apply_cuts(edit family, totals, cuts, local.roll())
+  dice = local
 }
 
 fn LaneDice.for_runs(seed: Int, first_run: Size) -> LaneDice {
@@ -103,6 +111,25 @@ fn LaneDice.for_runs(seed: Int, first_run: Size) -> LaneDice {
   }
 
   lanes
+}
+
+simd fn LaneDice.after(self, leap: Leap) -> LaneDice {
+  simd512.enable()
+  zeros: Rolls = [0; lane_count]
+  var dice = self, sum = LaneDice { a: zeros, b: zeros, c: zeros, d: zeros }
+  for state in 0..leap.size() {
+    included: u32 = if leap.has(state) { u32.max_value() } else { 0 }
+    for k in 0..lane_count {
+      sum.a[k] ^= dice.a[k] & included
+      sum.b[k] ^= dice.b[k] & included
+      sum.c[k] ^= dice.c[k] & included
+      sum.d[k] ^= dice.d[k] & included
+    }
+
+    _ = dice.roll()
+  }
+
+  sum
 }
 
 inline fn LaneDice.roll(edit self) -> Rolls {

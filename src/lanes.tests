@@ -2,7 +2,7 @@ import ./repair
 import ./samples { any_samplers, any_table, table_of }
 
 fn expect_plain_tables(table: Table, samplers: [Sampler], seed: Int, first_run: Size) {
-  tables = publish_batch(table, samplers, seed, first_run)
+  tables = publish_batch(table, sections.split(table, each(0, 1000)), samplers, seed, first_run)
   expect tables.size == lane_count
   for k, published in tables {
     expect published == plain.publish(table, samplers, seed, first_run + k)
@@ -12,6 +12,14 @@ fn expect_plain_tables(table: Table, samplers: [Sampler], seed: Int, first_run: 
 test "each lane makes the plain version's table" (seed: Int, first_run: u32) {
   table = any_table(seed)
   expect_plain_tables(table, any_samplers(table, seed), seed, first_run)
+}
+
+test "a leap lands where rolling does" (seed: Int, count: u8) {
+  rolls = Int(count) * each(1, 37)
+  var dice = LaneDice.for_runs(seed, 0)
+  leapt = dice.after(Leap(rolls))
+  for _ in 0..rolls { _ = dice.roll() }
+  expect leapt == dice
 }
 
 const loudest = Sampler(10_000)

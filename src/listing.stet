@@ -3,18 +3,20 @@ import csv
 import ./lanes { lane_count }
 import ./places { Table }
 import ./plain { Published }
+import ./sections
 import ./tally { Trial }
 
 pub fn write_tables<E>(table: Table, trial: Trial, is_plain: Bool, add: fn([u8]) fails E) {
   var writer = csv.Writer.for_programs(',', line_ending: :lf)
   writer.write_row(["run"] + table.levels[1..].map(level => level.name) + ["true", "published"])
 
+  parts = sections.split(table)
   for first_run in 0..Int(trial.runs) by lane_count {
     count = min(lane_count, trial.runs - first_run)
     batch = if is_plain {
       List.filled_by(count, k => plain.publish(table, trial.samplers, trial.seed, first_run + k))
     } else {
-      lanes.publish_batch(table, trial.samplers, trial.seed, first_run)
+      lanes.publish_batch(table, parts, trial.samplers, trial.seed, first_run)
     }
 
     for k, published in batch[..count] {

@@ -41,12 +41,16 @@ pub fn Table.town_depth(self) -> Size { @levels.size - 1 }
 
 pub fn Table.towns(self) -> read Level { @levels[@town_depth()] }
 
+// This is also the position of the place's parent.
+pub fn Level.family_of(self, place: Size) -> Size {
+  @bounds.partition_point(start => start <= place) - 1
+}
+
 // Returns the names that lead to a place, from the top down. The total's path is empty.
 pub fn Table.path(self, depth: Size, place: Size) -> List<Text> {
   if depth == 0 { return [] }
   level = @levels[depth]
-  parent = level.bounds.partition_point(start => start <= place) - 1
-  @path(depth - 1, parent) + [Text(level.names.get(place))]
+  @path(depth - 1, level.family_of(place)) + [Text(level.names.get(place))]
 }
 
 // Reads CSV whose header names the levels, from the top down, and then "population". Each row is a

@@ -3,10 +3,11 @@ import parallel
 import cpu/simd
 import cpu/simd512
 import ./board { Board, Boundary }
-import ./lanes { Row, Scratch, lane_count, run_batch }
+import ./lanes { Row, lane_count, run_batch }
 import ./noise { Sampler }
 import ./places { Population, Table }
 import ./plain
+import ./sections
 import ./setting { Setting }
 
 pub type Runs = u32 where it >= 1, "must be at least 1"
@@ -92,7 +93,8 @@ fn Tally.merge(edit self, other: Tally) {
 simd fn tally_batches(table: Table, trial: Trial, worker: Size, workers: Size) -> Tally {
   simd.enable_gathers()
   simd512.enable()
-  var tally = Tally(table, trial), scratch = Scratch(table)
+  var tally = Tally(table, trial)
+  whole = sections.whole(table)
   for first_run in worker * lane_count..Int(trial.runs) by workers * lane_count {
     // The last batch may have more lanes than there are runs. `wanted` is all ones in those that
     // count.
@@ -101,20 +103,13 @@ simd fn tally_batches(table: Table, trial: Trial, worker: Size, workers: Size) -
     wanted[..run_count].fill(-1)
 
     var crossings = trial.thresholds.map(threshold => LaneCrossed { threshold })
-    run_batch(
-      table,
-      trial.samplers,
-      trial.seed,
-      first_run,
-      edit scratch,
-      (depth, first, family) => {
-        truths = table.levels[depth].counts[first..first + family.size]
-        add_errors(edit tally.errors[depth][first..first + family.size], family, truths, wanted)
-        if depth == table.town_depth() {
-          for edit crossed in crossings { crossed.add(family, truths) }
-        }
-      },
-    )
+    run_batch(table, whole, trial.samplers, trial.seed, first_run, (depth, first, family) => {
+      truths = table.levels[depth].counts[first..first + family.size]
+      add_errors(edit tally.errors[depth][first..first + family.size], family, truths, wanted)
+      if depth == table.town_depth() {
+        for edit crossed in crossings { crossed.add(family, truths) }
+      }
+    })
 
     for i, crossed in crossings {
       tally.crossed[i].gained += crossed.gained[..run_count].sum(count => Int(count))
