@@ -4,12 +4,10 @@
 // Nothing here overflows, so the wrapping operators only stand in for guards. A true count is at
 // most 2 billion and a draw is below 2^17, which leaves room in an i32 for a noisy count less any
 // cut that's tried. The one sum that could grow past that is capped, in `try_cut`.
-import cpu/simd
 import cpu/simd512
 import ./dice { Dice, Leap }
 import ./noise { Sampler }
 import ./places { Population, Table }
-import ./plain { Published }
 import ./sections { Section }
 
 // Two AVX-512 vectors or four of AVX2. Small families wait on each step of the search for their
@@ -52,32 +50,6 @@ pub inline fn run_batch(
 
     if family.is_owned { visit(depth, family.start, rows[depth][..truths.size]) }
   })
-}
-
-// Returns the whole table of each run in a batch.
-pub simd fn publish_batch(
-  table: Table,
-  sections: [Section],
-  samplers: [Sampler],
-  seed: Int,
-  first_run: Size,
-) -> List<Published> {
-  require samplers.size == table.levels.size
-  tested claim result
-    == List.filled_by(lane_count, k => plain.publish(table, samplers, seed, first_run + k))
-
-  simd.enable_gathers()
-  simd512.enable()
-  var tables = List.filled(lane_count, List.filled(table.levels.size, List<Int>()))
-  for section in sections {
-    run_batch(table, section, samplers, seed, first_run, (depth, _, family) => {
-      for k, edit published in tables {
-        for row in family { published[depth].push(row[k]) }
-      }
-    })
-  }
-
-  tables
 }
 
 inline fn publish_total(truth: Population, sampler: Sampler, edit dice: LaneDice) -> Row {

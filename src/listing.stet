@@ -1,29 +1,33 @@
 // Writes simulated tables as CSV, with a row for each place in each run.
+import cores
 import csv
+import ./batch { Piece }
+import ./labels { Labels }
 import ./lanes { lane_count }
 import ./places { Table }
 import ./plain { Published }
 import ./sections
 import ./tally { Trial }
 
-pub fn write_tables<E>(table: Table, trial: Trial, is_plain: Bool, add: fn([u8]) fails E) {
+// Enough to make a write worth its call, and few enough to stay in the cache.
+const rows_per_write = 4096
+
+// Some rows of one run, as positions in a piece of its batch.
+data Stretch { lane: Size, piece: Size, start: Size, end: Size }
+
+pub fn write_plain_tables<E>(table: Table, trial: Trial, write: fn([u8]) fails E) {
+  write(header(table))
+  var writer = csv.Writer.for_programs(',', line_ending: :lf)
+  for run in 0..Int(trial.runs) {
+    write_table(edit writer, table, run + 1, plain.publish(table, trial.samplers, trial.seed, run))
+    write(writer.take_text())
+  }
+}
+
+fn header(table: Table) -> Text {
   var writer = csv.Writer.for_programs(',', line_ending: :lf)
   writer.write_row(["run"] + table.levels[1..].map(level => level.name) + ["true", "published"])
-
-  parts = sections.split(table)
-  for first_run in 0..Int(trial.runs) by lane_count {
-    count = min(lane_count, trial.runs - first_run)
-    batch = if is_plain {
-      List.filled_by(count, k => plain.publish(table, trial.samplers, trial.seed, first_run + k))
-    } else {
-      lanes.publish_batch(table, parts, trial.samplers, trial.seed, first_run)
-    }
-
-    for k, published in batch[..count] {
-      write_table(edit writer, table, first_run + k + 1, published)
-      add(writer.take_text())
-    }
-  }
+  writer.take_text()
 }
 
 // A place above the towns leaves the names of the lower levels blank.
@@ -38,4 +42,70 @@ fn write_table(edit writer: csv.Writer, table: Table, run_number: Int, published
       writer.end_row()
     }
   }
+}
+
+// Writes what `write_plain_tables` does. The other cores lay out rows while one is writing.
+pub fn write_tables<E: Copy>(table: Table, trial: Trial, write: concurrent fn([u8]) fails E) {
+  write(header(table))
+  (labels, parts) = (Labels(table), sections.split(table))
+  for first_run in 0..Int(trial.runs) by lane_count {
+    pieces = batch.publish_batch(table, parts, trial.samplers, trial.seed, first_run)
+    _ = cores.fold(
+      plan_writes(pieces, min(lane_count, trial.runs - first_run), rows_per_write),
+      :in_order,
+      (),
+      stretches => lay_out(table, labels, pieces, first_run, stretches),
+      (edit _, take rows) => write(rows),
+    )
+  }
+}
+
+// Cuts the rows of the first `runs` lanes into writes of `size` rows each.
+fn plan_writes(pieces: [Piece], runs: Size, size: Size) -> List<List<Stretch>> {
+  var writes = List<List<Stretch>>(), room = 0
+  for lane in 0..runs {
+    for piece, each in pieces {
+      var start = 0
+      while start < each.size {
+        if room == 0 {
+          writes.push([])
+          room = size
+        }
+
+        end = min(start + room, each.size)
+        writes[writes.size - 1].push(Stretch { lane, piece, start, end })
+        (start, room) = (end, room - (end - start))
+      }
+    }
+  }
+
+  writes
+}
+
+fn lay_out(
+  table: Table,
+  labels: Labels,
+  pieces: [Piece],
+  first_run: Size,
+  stretches: [Stretch],
+) -> List<u8> {
+  var out = List<u8>()
+  for stretch in stretches {
+    piece = pieces[stretch.piece]
+    level = table.levels[piece.depth]
+    places = (piece.start + stretch.start, piece.start + stretch.end)
+    labels.add_rows(
+      edit out,
+      level,
+      piece.depth,
+      first_run + stretch.lane + 1,
+      places.0,
+      places.1,
+      place => {
+        level.counts[place] + piece.error(stretch.lane, place - piece.start)
+      },
+    )
+  }
+
+  out
 }

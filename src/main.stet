@@ -68,7 +68,11 @@ fn print_tables(table: Table, rules: Board, options: TablesOptions) {
   setting = rules.settings.first_where(each => each.name == options.setting)
     else fail Invalid { message: "the board has no setting named {options.setting}" }
   trial = Trial(rules, setting, options.seed, options.runs)
-  io.with_stdout(add => listing.write_tables(table, trial, options.plain, add))
+  if options.plain {
+    io.with_stdout(add => listing.write_plain_tables(table, trial, add))
+  } else {
+    listing.write_tables(table, trial, rows => io.with_stdout(add => add(rows)))
+  }
 }
 
 fn run(command: Command) {

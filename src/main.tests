@@ -52,6 +52,23 @@ test "the seed alone decides the tables" with scenarios {
   })
 }
 
+test "both versions print awkward names and large counts alike" with scenarios {
+  names: List<Text> = [
+    `"a ""b"""`,
+    "\"two\nlines\"",
+    "\"a\rb\"",
+    "\u{feff}é",
+    `\.`,
+    "long".repeat(20),
+  ]
+  rows = List.filled_by(36, i => "{names[i / 6]},{names[i % 6]},{10.pow(i % 9)}\n")
+  with_tool(() => {
+    scenarios.write_file("odd", "region,town,population\n" + rows.join(""))
+    command = "tables odd board --setting even --runs 11"
+    expect run_command(command) == CommandResult { stdout: run_command("{command} --plain").stdout }
+  })
+}
+
 // Its figures were worked out separately, from what `tables` prints for the same runs.
 const expected_report: [u8] = embed "../test/report.out"
 
