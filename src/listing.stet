@@ -4,10 +4,11 @@ import csv
 import ./batch { Piece }
 import ./labels { Labels }
 import ./lanes { lane_count }
+import ./noise { Sampler }
 import ./places { Table }
 import ./plain { Published }
 import ./sections
-import ./tally { Trial }
+import ./trial { Runs }
 
 // Enough to make a write worth its call, and few enough to stay in the cache.
 const rows_per_write = 4096
@@ -15,11 +16,17 @@ const rows_per_write = 4096
 // Some rows of one run, as positions in a piece of its batch.
 data Stretch { lane: Size, piece: Size, start: Size, end: Size }
 
-pub fn write_plain_tables<E>(table: Table, trial: Trial, write: fn([u8]) fails E) {
+pub fn write_plain_tables<E>(
+  table: Table,
+  samplers: [Sampler],
+  seed: Int,
+  runs: Runs,
+  write: fn([u8]) fails E,
+) {
   write(header(table))
   var writer = csv.Writer.for_programs(',', line_ending: :lf)
-  for run in 0..Int(trial.runs) {
-    write_table(edit writer, table, run + 1, plain.publish(table, trial.samplers, trial.seed, run))
+  for run in 0..Int(runs) {
+    write_table(edit writer, table, run + 1, plain.publish(table, samplers, seed, run))
     write(writer.take_text())
   }
 }
@@ -45,13 +52,19 @@ fn write_table(edit writer: csv.Writer, table: Table, run_number: Int, published
 }
 
 // Writes what `write_plain_tables` does. The other cores lay out rows while one is writing.
-pub fn write_tables<E: Copy>(table: Table, trial: Trial, write: concurrent fn([u8]) fails E) {
+pub fn write_tables<E: Copy>(
+  table: Table,
+  samplers: [Sampler],
+  seed: Int,
+  runs: Runs,
+  write: concurrent fn([u8]) fails E,
+) {
   write(header(table))
   (labels, parts) = (Labels(table), sections.split(table))
-  for first_run in 0..Int(trial.runs) by lane_count {
-    pieces = batch.publish_batch(table, parts, trial.samplers, trial.seed, first_run)
+  for first_run in 0..Int(runs) by lane_count {
+    pieces = batch.publish_batch(table, parts, samplers, seed, first_run)
     _ = cores.fold(
-      plan_writes(pieces, min(lane_count, trial.runs - first_run), rows_per_write),
+      plan_writes(pieces, min(lane_count, runs - first_run), rows_per_write),
       :in_order,
       (),
       stretches => lay_out(table, labels, pieces, first_run, stretches),

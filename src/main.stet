@@ -7,8 +7,10 @@ import ./board { Board }
 import ./listing
 import ./places { Invalid, Table }
 import ./report { Study }
+import ./sections
 import ./summary
-import ./tally { Runs, Trial }
+import ./tally
+import ./trial { Runs, Trial }
 import ./verdict { Outcome }
 
 // Shows what protective noise, and making the totals agree, does to small places.
@@ -48,30 +50,35 @@ fn read_inputs(table_file: cli.File, board_file: cli.File) -> (Table, Board) {
 }
 
 fn print_report(take table: Table, take rules: Board, options: ReportOptions) {
-  workers = cores.count()
-  outcomes = rules.settings.map(setting => {
-    trial = Trial(rules, setting, options.seed, options.runs)
-    counted = if options.plain {
-      tally.plain_tally(table, trial)
-    } else {
-      tally.fast_tally(table, trial, workers)
-    }
+  plan = Trial(rules, options.towns, options.seed, options.runs)
+  counted = if options.plain {
+    tally.plain_tally(table, plan)
+  } else {
+    parts = sections.split(table)
+    tally.fast_tally(table, plan, parts, tally.runs_per_job(plan.runs, parts.size, cores.count()))
+  }
 
-    Outcome(setting, summary.summarize(table, rules, counted, options.runs), rules.targets)
+  outcomes = List.filled_by(rules.settings.size, i => {
+    Outcome(
+      rules.settings[i],
+      summary.summarize(table, rules, counted, i, plan.runs),
+      rules.targets,
+    )
   })
 
-  study = Study { table, board: rules, seed: options.seed, runs: options.runs, outcomes }
-  io.with_stdout(add => add(study.report(options.towns)))
+  most_inflated = counted.most_inflated.map(gain => gain.town)
+  study = Study { table, board: rules, seed: plan.seed, runs: plan.runs, most_inflated, outcomes }
+  io.with_stdout(add => add(study.report()))
 }
 
 fn print_tables(table: Table, rules: Board, options: TablesOptions) {
   setting = rules.settings.first_where(each => each.name == options.setting)
     else fail Invalid { message: "the board has no setting named {options.setting}" }
-  trial = Trial(rules, setting, options.seed, options.runs)
+  (samplers, seed, runs) = (trial.samplers_of(setting), options.seed, options.runs)
   if options.plain {
-    io.with_stdout(add => listing.write_plain_tables(table, trial, add))
+    io.with_stdout(add => listing.write_plain_tables(table, samplers, seed, runs, add))
   } else {
-    listing.write_tables(table, trial, rows => io.with_stdout(add => add(rows)))
+    listing.write_tables(table, samplers, seed, runs, rows => io.with_stdout(add => add(rows)))
   }
 }
 

@@ -5,18 +5,24 @@ import ./board { Board, Measure }
 import ./noise { Thousandths }
 import ./places { Table }
 import ./summary { Band, Mean }
-import ./tally { Runs }
+import ./trial { Runs }
 import ./verdict { Outcome, is_allowed, recommend }
 
 // The outcomes are those of the board's settings, in order.
-pub data Study { table: Table, board: Board, seed: Int, runs: Runs, outcomes: List<Outcome> }
-  where outcomes.size > 0
+pub data Study {
+  table: Table,
+  board: Board,
+  seed: Int,
+  runs: Runs,
+  most_inflated: List<Size>,
+  outcomes: List<Outcome>,
+} where outcomes.size > 0
 
 type Cells = List<Text>
 
-pub fn Study.report(self, listed_towns: Size) -> Text {
+pub fn Study.report(self) -> Text {
   var sections: List<Text> = [@introduction(), @noise_section(), @bias_section()]
-  if listed_towns > 0 { sections.push(@towns_section(listed_towns)) }
+  if not @most_inflated.is_empty() { sections.push(@towns_section()) }
   if not @board.thresholds.is_empty() { sections.push(@thresholds_section()) }
   sections.push(@targets_section())
   sections.push(@recommendation())
@@ -55,23 +61,15 @@ fn Study.bias_section(self) -> Text {
   section("BIAS BY TOWN SIZE, in people that the repair adds to the average town", rows)
 }
 
-// The towns are ranked by their bias over all the settings together.
-fn Study.towns_section(self, count: Size) -> Text {
+fn Study.towns_section(self) -> Text {
   truths = @table.towns().counts[..]
-  gains = List.filled_by(truths.size, town => {
-    @outcomes.sum(outcome => outcome.summary.town_biases[town].sum)
-  })
-
-  var ranked = List.filled_by(truths.size, town => town)
-  ranked.sort_by(town => -gains[town])
-
   var rows: List<Cells> = [@row(["town", "true size"], outcome => outcome.setting.name)]
-  for town in ranked.first_items(count) {
+  for rank, town in @most_inflated {
     labels: Cells = [
       @table.path(@table.town_depth(), town).join(" / "),
       Int(truths[town]).with_commas(),
     ]
-    rows.push(@row(labels, outcome => signed(outcome.summary.town_biases[town])))
+    rows.push(@row(labels, outcome => signed(outcome.summary.town_biases[rank])))
   }
 
   section("MOST INFLATED TOWNS, in people added", rows)

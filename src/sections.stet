@@ -43,8 +43,6 @@ pub fn split(table: Table, ratio: Size = 64) -> List<Section> {
   found
 }
 
-pub fn whole(table: Table) -> Section { Section(table, 0, table.towns().bounds.size - 1) }
-
 fn cost_to_start(table: Table, town_family: Size) -> Int {
   var cost = 0, place = town_family
   for level in reverse table.levels[..table.town_depth()] {

@@ -27,5 +27,5 @@ test "a section is long enough to pay for the places that it repeats" {
   table = table_of("county,town,population\n" + rows.join(""))
   expect split(table, 0).size == 40
   expect split(table, 2).map(section => section.spans[2].end) == [15, 30, 40]
-  expect split(table) == [whole(table)]
+  expect split(table) == [Section(table, 0, 40)]
 }

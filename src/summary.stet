@@ -1,7 +1,9 @@
-// Turns a tally of each place into the figures that the board looks at.
+// Turns one setting's tally into the figures that the board looks at.
 import ./board { Board, Boundary, Measure }
+import ./job { Crossed }
 import ./places { Table }
-import ./tally { Crossed, Runs, Tally }
+import ./tally { Tally }
+import ./trial { Runs }
 
 // An exact average, so that rounding never decides whether a target is met.
 pub data Mean { sum: i128, count: i128 } where count > 0
@@ -16,35 +18,29 @@ pub data Summary {
   average_errors: List<Mean>,  // By depth.
   bands: List<Band>,           // A band with no towns is left out.
   crossings: List<Crossings>,
-  town_biases: List<Mean>,
+  town_biases: List<Mean>,  // Those of the most inflated towns, in order.
 }
 
 pub fn Mean.value(self) -> F64 { F64(@sum) / F64(@count) }
 
-pub fn summarize(table: Table, board: Board, tally: Tally, runs: Runs) -> Summary {
+pub fn summarize(table: Table, board: Board, tally: Tally, setting: Size, runs: Runs) -> Summary {
+  totals = tally.totals[setting]
   Summary {
-    average_errors: tally.errors.map(level => Mean {
-      sum: level.sum(errors => i128(errors.distance)),
-      count: i128(level.size) * runs,
+    average_errors: List.filled_by(table.levels.size, depth => Mean {
+      sum: totals.distances[depth],
+      count: i128(table.levels[depth].counts.size) * runs,
     }),
-    bands: bands(table, board.town_sizes, tally, runs),
+    bands: bands(table, board.town_sizes, totals.band_nets, runs),
     crossings: List.filled_by(board.thresholds.size, i => {
-      crossings(table, board.thresholds[i], tally.crossed[i], runs)
+      crossings(table, board.thresholds[i], totals.crossed[i], runs)
     }),
-    town_biases: tally.errors[table.town_depth()].map(errors => Mean {
-      sum: errors.net,
-      count: runs,
-    }),
+    town_biases: tally.most_inflated.map(gain => Mean { sum: gain.nets[setting], count: runs }),
   }
 }
 
-fn bands(table: Table, starts: [Boundary], tally: Tally, runs: Runs) -> List<Band> {
-  var towns = List.filled(starts.size + 1, 0), sums = List.filled(starts.size + 1, i128(0))
-  for town, truth in table.towns().counts {
-    band = starts.partition_point(start => start <= truth)
-    towns[band] += 1
-    sums[band] += tally.errors[table.town_depth()][town].net
-  }
+fn bands(table: Table, starts: [Boundary], sums: [i128], runs: Runs) -> List<Band> {
+  var towns = List.filled(starts.size + 1, 0)
+  for truth in table.towns().counts { towns[starts.partition_point(start => start <= truth)] += 1 }
 
   var found = List<Band>()
   for band, count in towns {

@@ -1,5 +1,5 @@
 import ./samples { table_of }
-import ./tally { Errors }
+import ./tally { Gain, Totals }
 
 fn mean(sum: i128, count: i128) -> Mean { Mean { sum, count } }
 
@@ -14,14 +14,18 @@ fn example() -> Summary {
     settings: [],
   }
 
-  towns =
-    [(30, 30), (5, 21), (-2, 24), (-40, 50)].map(((net, distance)) => Errors { net, distance })
-  tally = Tally {
-    errors: [[Errors { net: -7, distance: 15 }], towns],
+  totals = Totals {
+    distances: [15, 125],
+    band_nets: [35, -2, 0, -40],
     crossed: [Crossed { gained: 5, lost: 3 }, Crossed {}],
   }
 
-  summarize(table, board, tally, 10)
+  most_inflated = List.filled_by(4, town => {
+    net = [30, 5, -2, -40][town]
+    Gain { town, nets: [net], overall: net }
+  })
+
+  summarize(table, board, Tally { totals: [totals], most_inflated }, 0, 10)
 }
 
 test "bias is averaged within each size of town" {

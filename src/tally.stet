@@ -1,163 +1,153 @@
-// Runs one setting many times, and adds up each place's errors.
-import parallel
-import cpu/simd
-import cpu/simd512
-import ./board { Board, Boundary }
-import ./lanes { Row, lane_count, run_batch }
-import ./noise { Sampler }
-import ./places { Population, Table }
+// Runs every setting many times, and adds up the errors that the report needs. An *error* is
+// published - true.
+import cores
+import ./job { Crossed, Job, Sums }
+import ./lanes { lane_count }
+import ./places { Table }
 import ./plain
-import ./sections
-import ./setting { Setting }
+import ./sections { Section }
+import ./trial { Trial }
 
-pub type Runs = u32 where it >= 1, "must be at least 1"
-
-pub data Trial { samplers: List<Sampler>, thresholds: List<Boundary>, seed: Int, runs: Runs }
-
-// Sums over the runs of published - true, and of its size.
-pub data Errors { net: Int = 0, distance: Int = 0 }
-
-// Sums over the runs of the towns that wrongly reached a threshold, and that wrongly fell short.
-pub data Crossed { gained: Int = 0, lost: Int = 0 }
-
-pub data Tally {
-  errors: List<List<Errors>>,  // By depth, and then by place.
-  crossed: List<Crossed>,      // By threshold.
+// One setting's sums over all the runs.
+pub data Totals {
+  distances: List<i128>,   // The sizes of the errors, by depth.
+  band_nets: List<i128>,   // The towns' errors, by band of sizes.
+  crossed: List<Crossed>,  // By threshold.
 }
 
-// One threshold's crossings so far, in each run of a batch.
-data LaneCrossed { threshold: Boundary, gained: Row = [0; lane_count], lost: Row = [0; lane_count] }
+// One town's errors over all the runs, by setting, and over all the settings too.
+pub data Gain { town: Size, nets: List<Int>, overall: i128 }
 
-pub fn Trial.new(board: Board, setting: Setting, seed: Int, runs: Runs) -> Trial {
-  samplers = setting.scales.map(scale => Sampler(scale))
-  Trial { samplers, thresholds: board.thresholds, seed, runs }
+pub data Tally {
+  totals: List<Totals>,       // By setting.
+  most_inflated: List<Gain>,  // The largest gain is first, and a tie goes to the earlier town.
 }
 
 fn Tally.new(table: Table, trial: Trial) -> Tally {
-  Tally {
-    errors: table.levels.map(level => List.filled(level.counts.size, Errors {})),
+  zero = Totals {
+    distances: List.filled(table.levels.size, 0),
+    band_nets: List.filled(trial.town_sizes.size + 1, 0),
     crossed: trial.thresholds.map(_ => Crossed {}),
   }
+
+  Tally { totals: List.filled(trial.setting_count(), zero), most_inflated: [] }
 }
 
 pub fn plain_tally(table: Table, trial: Trial) -> Tally {
+  truths = table.towns().counts[..]
   var tally = Tally(table, trial)
-  for run in 0..trial.runs {
-    published = plain.publish(table, trial.samplers, trial.seed, run)
-    for depth, counts in published {
-      for place, count in counts {
-        error = count - table.levels[depth].counts[place]
-        tally.errors[depth][place].net += error
-        tally.errors[depth][place].distance += error.abs()
+  var gains = List.filled_by(truths.size, town => {
+    Gain { town, nets: List.filled(trial.setting_count(), 0), overall: 0 }
+  })
+
+  for setting, edit totals in tally.totals {
+    for run in 0..trial.runs {
+      published = plain.publish(table, trial.samplers[setting], trial.seed, run)
+      for depth, counts in published {
+        for place, count in counts {
+          totals.distances[depth] += (count - table.levels[depth].counts[place]).abs()
+        }
+      }
+
+      for town, count in published[table.town_depth()] {
+        truth = truths[town]
+        gains[town].nets[setting] += count - truth
+        gains[town].overall += count - truth
+        for i, threshold in trial.thresholds {
+          if truth < threshold <= count { totals.crossed[i].gained += 1 }
+          if count < threshold <= truth { totals.crossed[i].lost += 1 }
+        }
       }
     }
 
-    for i, threshold in trial.thresholds {
-      for town, truth in table.towns().counts {
-        count = published[table.town_depth()][town]
-        if truth < threshold <= count { tally.crossed[i].gained += 1 }
-        if count < threshold <= truth { tally.crossed[i].lost += 1 }
-      }
+    for town, gain in gains {
+      totals.band_nets[trial.band_of(truths[town])] += gain.nets[setting]
     }
   }
 
+  gains.sort_by(gain => -gain.overall)
+  tally.most_inflated = gains.first_items(trial.listed_towns).list()
   tally
 }
 
-// Deals the batches out among the workers. The sums are exact, so their number has no effect.
-pub fn fast_tally(table: Table, trial: Trial, workers: Int) -> Tally {
-  require workers >= 1
+// The tally of the jobs so far. A section's jobs come together, and `nets` adds up those of the
+// current one, as in `Sums`.
+data Progress { tally: Tally, nets: List<Int> = [] }
+
+// Shares the work among the cores. The sums are exact, so neither the sections nor the size of a
+// job has any effect on them.
+pub fn fast_tally(table: Table, trial: Trial, sections: [Section], runs_per_job: Size) -> Tally {
+  require runs_per_job >= 1
   tested claim same as plain_tally
 
-  busy = min(workers, Int(trial.runs).ceil_div(lane_count))
-  var tallies = parallel.filled_by(busy, worker => tally_batches(table, trial, worker, busy))
-  var total = tallies.pop() else panic("there is at least one run")
-  for tally in tallies { total.merge(tally) }
-  total
-}
-
-fn Tally.merge(edit self, other: Tally) {
-  for depth, edit level in @errors {
-    for place, edit errors in level {
-      errors.net += other.errors[depth][place].net
-      errors.distance += other.errors[depth][place].distance
+  var jobs = List<Job>()
+  for section in 0..sections.size {
+    for first_run in 0..Int(trial.runs) by runs_per_job {
+      jobs.push(Job { section, first_run, end_run: min(first_run + runs_per_job, trial.runs) })
     }
   }
 
-  for i, edit crossed in @crossed {
-    crossed.gained += other.crossed[i].gained
-    crossed.lost += other.crossed[i].lost
-  }
+  done = cores.fold(
+    jobs,
+    :in_order,
+    Progress { tally: Tally(table, trial) },
+    each => (each, job.run(table, trial, sections[each.section], each)),
+    (edit progress, take result) => {
+      (each, sums) = take result
+      first_town = table.towns().bounds[sections[each.section].spans[table.town_depth()].first]
+      progress.add(sums)
+      if each.end_run == trial.runs { progress.close_section(table, trial, first_town) }
+    },
+  )
+
+  done.tally
 }
 
-simd fn tally_batches(table: Table, trial: Trial, worker: Size, workers: Size) -> Tally {
-  simd.enable_gathers()
-  simd512.enable()
-  var tally = Tally(table, trial)
-  whole = sections.whole(table)
-  for first_run in worker * lane_count..Int(trial.runs) by workers * lane_count {
-    // The last batch may have more lanes than there are runs. `wanted` is all ones in those that
-    // count.
-    run_count = min(lane_count, trial.runs - first_run)
-    var wanted: Row = [0; lane_count]
-    wanted[..run_count].fill(-1)
+// Makes enough jobs to keep every core busy to the end, and not many more.
+pub fn runs_per_job(runs: Int, sections: Size, core_count: Int) -> Size {
+  few = (runs * sections).ceil_div(4 * core_count).round_up(lane_count)
+  many = (runs * sections).ceil_div(64 * core_count).round_up(job.block_runs)
+  min(few, many)
+}
 
-    var crossings = trial.thresholds.map(threshold => LaneCrossed { threshold })
-    run_batch(table, whole, trial.samplers, trial.seed, first_run, (depth, first, family) => {
-      truths = table.levels[depth].counts[first..first + family.size]
-      add_errors(edit tally.errors[depth][first..first + family.size], family, truths, wanted)
-      if depth == table.town_depth() {
-        for edit crossed in crossings { crossed.add(family, truths) }
-      }
-    })
-
-    for i, crossed in crossings {
-      tally.crossed[i].gained += crossed.gained[..run_count].sum(count => Int(count))
-      tally.crossed[i].lost += crossed.lost[..run_count].sum(count => Int(count))
+fn Progress.add(edit self, take sums: Sums) {
+  for setting, edit totals in @tally.totals {
+    for depth, edit distance in totals.distances { distance += sums.distances[setting][depth] }
+    for i, edit crossed in totals.crossed {
+      crossed.gained += sums.crossed[setting][i].gained
+      crossed.lost += sums.crossed[setting][i].lost
     }
   }
 
-  tally
-}
-
-inline fn add_errors(edit sums: [Errors], family: [Row], truths: [Population], wanted: Row) {
-  require sums.size == family.size, truths.size == family.size
-
-  for i, row in family {
-    errors = row_errors(row, truths[i], wanted)
-    sums[i].net += errors.net
-    sums[i].distance += errors.distance
+  if @nets.is_empty() {
+    @nets = sums.nets
+  } else {
+    for i, edit net in @nets { net += sums.nets[i] }
   }
 }
 
-// Each level adds less than 2^18 to an error, so 32 lanes of 100 levels' errors fit in an i32.
-inline fn row_errors(row: Row, truth: Population, wanted: Row) -> Errors {
-  var net: i32 = 0, above: i32 = 0
-  for k in 0..lane_count {
-    error = (row[k] -% truth) & wanted[k]
-    net = net +% error
-    above = above +% max(error, 0)
+// Keeps just what the report needs of a section's towns.
+fn Progress.close_section(edit self, table: Table, trial: Trial, first_town: Size) {
+  all_nets = replace(edit @nets, [])
+  edit leaders = @tally.most_inflated
+  to_beat = if leaders.size < trial.listed_towns { none } else { leaders.last()?.overall }
+  var contenders = List<(i128, Size)>()
+  for i in 0..all_nets.size / trial.setting_count() {
+    nets = all_nets.chunk(i, trial.setting_count())
+    band = trial.band_of(table.towns().counts[first_town + i])
+    for setting, net in nets { @tally.totals[setting].band_nets[band] += net }
+
+    overall = nets.sum(net => i128(net))
+    if trial.listed_towns == 0 or (to_beat is some(least) and overall <= least) { continue }
+    contenders.push((overall, i))
   }
 
-  Errors { net, distance: 2 * Int(above) - net }
-}
-
-// A lane counts each town at most once, so it can't overflow.
-inline fn LaneCrossed.add(edit self, family: [Row], truths: [Population]) {
-  require truths.size == family.size
-
-  threshold: i32 = @threshold
-  var gained = @gained, lost = @lost
-  for i, row in family {
-    // No count is negative or reaches the largest i32, so one of the two tests always fails.
-    is_funded = truths[i] >= threshold
-    gains_from = if is_funded { i32.max_value() } else { threshold }
-    loses_below = if is_funded { threshold } else { 0 }
-    for k in 0..lane_count {
-      gained[k] = gained[k] +% if row[k] >= gains_from { 1 } else { 0 }
-      lost[k] = lost[k] +% if row[k] < loses_below { 1 } else { 0 }
-    }
+  contenders.sort_by(((overall, _)) => -overall)
+  for (overall, i) in contenders.first_items(trial.listed_towns) {
+    nets = all_nets.chunk(i, trial.setting_count()).list()
+    leaders.push(Gain { town: first_town + i, nets, overall })
   }
 
-  (@gained, @lost) = (gained, lost)
+  leaders.sort_by(gain => -gain.overall)
+  leaders.truncate(trial.listed_towns)
 }

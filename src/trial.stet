@@ -1,0 +1,36 @@
+// What to simulate.
+import ./board { Board, Boundary }
+import ./noise { Sampler }
+import ./setting { Setting }
+
+pub type Runs = u32 where it >= 1, "must be at least 1"
+
+pub data Trial {
+  samplers: List<List<Sampler>>,  // By setting, and then by depth.
+  thresholds: List<Boundary>,
+  town_sizes: List<Boundary>,
+  listed_towns: Size,  // How many of the most inflated towns to keep.
+  seed: Int,
+  runs: Runs,
+}
+
+pub fn Trial.new(board: Board, listed_towns: Size, seed: Int, runs: Runs) -> Trial {
+  Trial {
+    samplers: board.settings.map(setting => samplers_of(setting)),
+    thresholds: board.thresholds,
+    town_sizes: board.town_sizes,
+    listed_towns,
+    seed,
+    runs,
+  }
+}
+
+pub fn samplers_of(setting: Setting) -> List<Sampler> {
+  setting.scales.map(scale => Sampler(scale))
+}
+
+pub fn Trial.setting_count(self) -> Size { @samplers.size }
+
+pub fn Trial.band_of(self, truth: Int) -> Size {
+  @town_sizes.partition_point(start => start <= truth)
+}
