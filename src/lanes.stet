@@ -16,9 +16,9 @@ pub const lane_count = 32
 
 // One place's count in each run of a batch.
 pub type Row = [i32; lane_count]
-type Rolls = [u32; lane_count]
+pub type Rolls = [u32; lane_count]
 
-data LaneDice { a: Rolls, b: Rolls, c: Rolls, d: Rolls }
+pub data LaneDice { a: Rolls, b: Rolls, c: Rolls, d: Rolls }
 
 // What each lane would leave over at its cut, and how many of its counts reach that cut.
 data Cuts { cut: Row, left_over: Row, open: Row }
@@ -74,7 +74,7 @@ inline fn divide(
   dice = local
 }
 
-fn LaneDice.for_runs(seed: Int, first_run: Size) -> LaneDice {
+pub fn LaneDice.for_runs(seed: Int, first_run: Size) -> LaneDice {
   zeros: Rolls = [0; lane_count]
   var lanes = LaneDice { a: zeros, b: zeros, c: zeros, d: zeros }
   for k in 0..lane_count {
@@ -104,7 +104,7 @@ simd fn LaneDice.after(self, leap: Leap) -> LaneDice {
   sum
 }
 
-inline fn LaneDice.roll(edit self) -> Rolls {
+pub inline fn LaneDice.roll(edit self) -> Rolls {
   var rolls: Rolls = [0; lane_count]
   for k in 0..lane_count {
     rolls[k] = (@a[k] +% @d[k]).rotate_left(7) +% @a[k]
