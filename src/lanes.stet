@@ -52,7 +52,7 @@ pub inline fn run_batch(
   })
 }
 
-inline fn publish_total(truth: Population, sampler: Sampler, edit dice: LaneDice) -> Row {
+pub inline fn publish_total(truth: Population, sampler: Sampler, edit dice: LaneDice) -> Row {
   var rows: [Row; 1] = [[0; lane_count]]
   var total = draw([truth], sampler, edit dice, edit rows)
   for k in 0..lane_count { total[k] = max(total[k], 0) }
@@ -60,7 +60,7 @@ inline fn publish_total(truth: Population, sampler: Sampler, edit dice: LaneDice
 }
 
 // Divides each lane's published total among a family whose true counts are `truths`.
-inline fn divide(
+pub inline fn divide(
   truths: [Population],
   totals: Row,
   sampler: Sampler,
@@ -85,7 +85,7 @@ pub fn LaneDice.for_runs(seed: Int, first_run: Size) -> LaneDice {
   lanes
 }
 
-simd fn LaneDice.after(self, leap: Leap) -> LaneDice {
+pub simd fn LaneDice.after(self, leap: Leap) -> LaneDice {
   simd512.enable()
   zeros: Rolls = [0; lane_count]
   var dice = self, sum = LaneDice { a: zeros, b: zeros, c: zeros, d: zeros }

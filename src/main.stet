@@ -50,24 +50,24 @@ fn read_inputs(table_file: cli.File, board_file: cli.File) -> (Table, Board) {
 }
 
 fn print_report(take table: Table, take rules: Board, options: ReportOptions) {
-  plan = Trial(rules, options.towns, options.seed, options.runs)
+  asked = Trial(rules, options.towns, options.seed, options.runs)
   counted = if options.plain {
-    tally.plain_tally(table, plan)
+    tally.plain_tally(table, asked)
   } else {
     parts = sections.split(table)
-    tally.fast_tally(table, plan, parts, tally.runs_per_job(plan.runs, parts.size, cores.count()))
+    tally.fast_tally(table, asked, parts, tally.runs_per_job(asked.runs, parts.size, cores.count()))
   }
 
   outcomes = List.filled_by(rules.settings.size, i => {
     Outcome(
       rules.settings[i],
-      summary.summarize(table, rules, counted, i, plan.runs),
+      summary.summarize(table, rules, counted, i, asked.runs),
       rules.targets,
     )
   })
 
   most_inflated = counted.most_inflated.map(gain => gain.town)
-  study = Study { table, board: rules, seed: plan.seed, runs: plan.runs, most_inflated, outcomes }
+  study = Study { table, board: rules, seed: asked.seed, runs: asked.runs, most_inflated, outcomes }
   io.with_stdout(add => add(study.report()))
 }
 

@@ -6,7 +6,7 @@
 // gives up on is repaired in 32-bit lanes.
 import masks
 import ./deck { Short, batch_size }
-import ./lanes { Rolls, lane_count }
+import ./lanes { Rolls, Row, lane_count }
 import ./places { Population }
 
 // With these limits, one place's draw, cut, error or turn can't overflow.
@@ -115,9 +115,21 @@ pub inline fn Search.try_cut(edit self, size: i16, smalls: [Short]) -> Bool {
 
 // Takes a step of Newton's method, as `lanes.find_cuts` does.
 pub inline fn Search.step(edit self) {
-  for k in 0..batch_size {
-    quotient = (F32(@left_over[k]) / F32(@open[k])).floor()
-    @cut[k] = @cut[k] -% i16.wrap(i32(quotient.to_int_clamped(-32_768, 32_767)))
+  for half in 0..2 {
+    var left_over: Row = [0; lane_count], open: Row = [0; lane_count], steps: Row = [0; lane_count]
+    for k in 0..lane_count {
+      left_over[k] = @left_over[half * lane_count + k]
+      open[k] = @open[half * lane_count + k]
+    }
+
+    // An F32 quotient of two i16s has the exact floor. The clamp never acts.
+    for k in 0..lane_count {
+      steps[k] = i32((F32(left_over[k]) / F32(open[k])).floor().to_int_clamped(-32_768, 32_767))
+    }
+
+    for k in 0..lane_count {
+      @cut[half * lane_count + k] = @cut[half * lane_count + k] -% i16.wrap(steps[k])
+    }
   }
 }
 

@@ -19,6 +19,7 @@ pub data Section { spans: List<Span> }  // By depth.
 
 pub data Family {
   depth: Size,
+  index: Size,
   start: Size,
   end: Size,
   parent: Size,  // The parent's position within its own family.
@@ -78,6 +79,10 @@ fn Section.new(table: Table, first_family: Size, end_family: Size) -> Section {
   Section { spans }
 }
 
+pub fn Section.first_town(self, table: Table) -> Size {
+  table.towns().bounds[@spans[table.town_depth()].first]
+}
+
 // A run takes a roll for each place, and one for each repair. The total has no repair.
 fn rolls_before(table: Table, depth: Size, family: Size) -> Size {
   if depth == 0 { return 0 }
@@ -93,6 +98,7 @@ pub inline fn Section.each_family(self, table: Table, visit: fn(Family)) {
     (bounds, index) = (table.levels[depth].bounds[..], next[depth])
     visit(Family {
       depth,
+      index,
       start: bounds[index],
       end: bounds[index + 1],
       parent: if depth == 0 {

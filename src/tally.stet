@@ -1,10 +1,11 @@
 // Runs every setting many times, and adds up the errors that the report needs. An *error* is
 // published - true.
 import cores
+import ./deck { batch_size }
 import ./job { Crossed, Job, Sums }
-import ./lanes { lane_count }
 import ./places { Table }
 import ./plain
+import ./plan { Plan, max_block_runs }
 import ./sections { Section }
 import ./trial { Trial }
 
@@ -80,6 +81,7 @@ pub fn fast_tally(table: Table, trial: Trial, sections: [Section], runs_per_job:
   require runs_per_job >= 1
   tested claim same as plain_tally
 
+  shared = Plan(table, trial, sections)
   var jobs = List<Job>()
   for section in 0..sections.size {
     for first_run in 0..Int(trial.runs) by runs_per_job {
@@ -91,10 +93,10 @@ pub fn fast_tally(table: Table, trial: Trial, sections: [Section], runs_per_job:
     jobs,
     :in_order,
     Progress { tally: Tally(table, trial) },
-    each => (each, job.run(table, trial, sections[each.section], each)),
+    each => (each, job.run(table, trial, shared, sections[each.section], each)),
     (edit progress, take result) => {
       (each, sums) = take result
-      first_town = table.towns().bounds[sections[each.section].spans[table.town_depth()].first]
+      first_town = sections[each.section].first_town(table)
       progress.add(sums)
       if each.end_run == trial.runs { progress.close_section(table, trial, first_town) }
     },
@@ -105,8 +107,8 @@ pub fn fast_tally(table: Table, trial: Trial, sections: [Section], runs_per_job:
 
 // Makes enough jobs to keep every core busy to the end, and not many more.
 pub fn runs_per_job(runs: Int, sections: Size, core_count: Int) -> Size {
-  few = (runs * sections).ceil_div(4 * core_count).round_up(lane_count)
-  many = (runs * sections).ceil_div(64 * core_count).round_up(job.block_runs)
+  few = (runs * sections).ceil_div(4 * core_count).round_up(batch_size)
+  many = (runs * sections).ceil_div(64 * core_count).round_up(max_block_runs)
   min(few, many)
 }
 
@@ -114,8 +116,8 @@ fn Progress.add(edit self, take sums: Sums) {
   for setting, edit totals in @tally.totals {
     for depth, edit distance in totals.distances { distance += sums.distances[setting][depth] }
     for i, edit crossed in totals.crossed {
-      crossed.gained += sums.crossed[setting][i].gained
-      crossed.lost += sums.crossed[setting][i].lost
+      crossed.gained += sums.crossed[setting][2 * i]
+      crossed.lost += sums.crossed[setting][2 * i + 1]
     }
   }
 

@@ -1,3 +1,4 @@
+import random
 import ./board { Boundary }
 import ./noise { Sampler }
 import ./samples { any_samplers, any_table, even_samplers, table_of }
@@ -17,13 +18,59 @@ test "any sections and jobs give the plain tally" (
 ) {
   table = any_table(seed)
   samplers = [any_samplers(table, seed), any_samplers(table, ~seed)]
-  plan = Trial {
+  asked = Trial {
     ..trial_of(samplers, [1, 2, 10, 2_000_000_000], seed, runs),
     listed_towns: listed % 30,
   }
 
-  expect fast_tally(table, plan, sections.split(table, each(0, 64)), job_runs)
-    == plain_tally(table, plan)
+  expect fast_tally(table, asked, sections.split(table, each(0, 64)), job_runs)
+    == plain_tally(table, asked)
+}
+
+fn expect_plain_tally(table: Table, asked: Trial) {
+  expect fast_tally(table, asked, sections.split(table, 1), asked.runs) == plain_tally(table, asked)
+}
+
+// From next to nothing, to the loudest that a deck holds, and past it.
+const mixed = [Sampler(0.001), Sampler(3), Sampler(12), Sampler(200), Sampler(250), Sampler(10_000)]
+
+test "groups of quiet and loud settings give the plain tally" (seed: Int) {
+  set_time_limit(120s)
+  table = any_table(seed)
+  var rng = random.stream(seed, 2)
+  samplers =
+    List.filled_by(4 + rng.below(7), _ => table.levels.map(_ => mixed[rng.below(mixed.size)]))
+  expect_plain_tally(table, trial_of(samplers, [1, 10, 300, 9000], seed, u32(1 + rng.below(70))))
+}
+
+// Towns of 0 to 299 people, with `per_county` in each county.
+fn counties(towns: Size, per_county: Size) -> Table {
+  rows = List.filled_by(towns, i => "c{i / per_county},t{i},{i * i * 7 % 300 * (i % 3) / 2}\n")
+  table_of("county,town,population\n" + rows.join(""))
+}
+
+test "a job of several blocks gives the plain tally" {
+  table = counties(9, 5)
+  samplers = even_samplers(table, each(12, 200))
+  expect_plain_tally(table, trial_of([samplers], [25], 3, max_block_runs + 70))
+}
+
+test "families that are too much for 16-bit lanes give the plain tally" {
+  set_time_limit(120s)
+
+  // Too many towns, errors that add up past 16 bits, and too many thresholds within reach.
+  (towns, scale, thresholds) = each((4097, 1, 1), (340, 3, 1), (6, 1, 40))
+  table = if scale == 3 {
+    table_of("county,town,population\n" + List.filled_by(towns, i => "c,t{i},5000\n").join(""))
+  } else {
+    counties(towns, towns)
+  }
+
+  samplers: List<Sampler> = [mixed[1], mixed[1], if scale == 3 { Sampler(180) } else { mixed[1] }]
+  expect_plain_tally(
+    table,
+    trial_of([samplers], List.filled_by(thresholds, i => Boundary(5 * i + 1)), 3, 9),
+  )
 }
 
 test "each run is counted once, at the edges of batches too" {
@@ -52,7 +99,7 @@ test "each run is counted once, at the edges of batches too" {
 
 test "towns that gain the same are listed in order, across sections too" {
   table = table_of("county,town,population\na,a,1\na,b,1\nb,a,1\nb,b,1\nc,a,1\n")
-  plan = trial_of([even_samplers(table, 0.001)], [], 1, 1)
-  tally = fast_tally(table, plan, sections.split(table, 0), 1)
+  asked = trial_of([even_samplers(table, 0.001)], [], 1, 1)
+  tally = fast_tally(table, asked, sections.split(table, 0), 1)
   expect tally.most_inflated.map(gain => gain.town) == [0, 1, 2]
 }
