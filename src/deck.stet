@@ -2,6 +2,7 @@
 //
 // Every setting is simulated from the same seed, so they all get the same rolls. A deck puts their
 // alias tables side by side, and one load then fetches a roll's entry for all eight.
+import hint
 import cpu/simd
 import cpu/simd512
 import ./lanes { LaneDice, Rolls, lane_count }
@@ -31,7 +32,7 @@ pub type Deck {
   // that no offset needs a check, and the part that isn't used is never touched.
   entries: List<u32>,
   column_mask: u32 where it < max_columns,
-  masks: Vector,  // Each setting's own column mask, twice over.
+  masks: [u32; group_size],  // Each setting's own column mask.
   // By setting. It's none for one that's left out.
   pub readonly reaches: List<i16?>,
 } where entries.size == max_columns * group_size, reaches.size <= group_size
@@ -44,14 +45,13 @@ pub fn Deck.new(samplers: [Sampler]) -> Deck {
     if sampler.columns.size <= max_columns { columns = max(columns, sampler.columns.size) }
   }
 
-  var entries = List<u32>.filled(max_columns * group_size, 0), masks: Vector = [0; 16]
+  var entries = List<u32>.filled(max_columns * group_size, 0), masks = [u32(0); group_size]
   var reaches = List<i16?>.filled(samplers.size, none)
   for setting, sampler in samplers {
     size = sampler.columns.size
     if size > max_columns { continue }
     reaches[setting] = i16(sampler.reach)
     masks[setting] = u32(size - 1)
-    masks[setting + group_size] = u32(size - 1)
     for column in 0..columns {
       entries[column * group_size + setting] = entry_for_min(sampler, column & (size - 1))
     }
@@ -69,31 +69,36 @@ fn entry_for_min(sampler: Sampler, column: Size) -> u32 {
   if column < entry & (size - 1) { entry - size } else { entry }
 }
 
-// Draws for a family of `size` places. Each draw has its setting's reach added, so it's never
-// negative. `noise` is by setting and then by place, and `sums` gets each setting's wrapped sum.
+// One place's rolls, and where their columns are in the deck. They go through memory, where each
+// lane's can be read without a vector instruction.
+pub data Hand { rolls: Rolls = [0; lane_count], offsets: Offsets = [0; lane_count] }
+
+// Draws for a family that has a place for each of `hands`, which is scratch space. Each draw has
+// its setting's reach added, so it's never negative. `noise` is by setting and then by place, and
+// `sums` gets each setting's wrapped sum.
 pub simd fn Deck.draw(
   self,
   edit dice: BatchDice,
-  size: Size,
+  edit hands: [Hand],
   edit noise: [Short],
   edit sums: [Short; group_size],
 ) {
-  require noise.size == group_size * size
+  require noise.size == group_size * hands.size
 
+  hint.no_inline()
   simd.enable_gathers()
   simd512.enable()
   for half in 0..2 {
+    @deal(edit dice[half], edit hands)
     if @reaches.size >= min_to_share {
-      @draw_together(edit dice[half], half * lane_count, size, edit noise, edit sums)
+      @draw_together(hands, half * lane_count, edit noise, edit sums)
     } else {
-      start = dice[half]
       for setting in 0..@reaches.size {
-        dice[half] = start
         @draw_one(
           setting,
-          edit dice[half],
+          hands,
           half * lane_count,
-          edit noise.chunk(setting, size),
+          edit noise.chunk(setting, hands.size),
           edit sums[setting],
         )
       }
@@ -101,78 +106,66 @@ pub simd fn Deck.draw(
   }
 }
 
+inline fn Deck.deal(self, edit dice: LaneDice, edit hands: [Hand]) {
+  column_mask = @column_mask
+  var local = dice
+  for edit hand in hands {
+    rolls = local.roll()
+    var offsets: Offsets = [0; lane_count]
+    for k in 0..lane_count { offsets[k] = (rolls[k] & column_mask) * group_size }
+    hand.rolls = rolls
+    hand.offsets = offsets
+  }
+
+  dice = local
+}
+
 inline fn Deck.draw_one(
   self,
   setting: Size,
-  edit dice: LaneDice,
+  hands: [Hand],
   first_lane: Size,
   edit noise: [Short],
   edit sums: Short,
 ) {
-  require setting < group_size, first_lane <= batch_size - lane_count
+  require setting < group_size, first_lane <= batch_size - lane_count, noise.size == hands.size
 
   (entries, mask) = (@entries[..], i16.wrap(@masks[setting]))
-  var local = dice, sum = [i16(0); lane_count]
-  for edit row in noise {
-    rolls = local.roll()
-    offsets = offsets_of(rolls, @column_mask)
+  var sum = [i16(0); lane_count]
+  for i, hand in hands {
     var chosen: Rolls = [0; lane_count], draws = [i16(0); lane_count]
-    for k in 0..lane_count { chosen[k] = entries[Int(offsets[k]) + setting] }
-    for k in 0..lane_count { draws[k] = i16.wrap(min(chosen[k], rolls[k])) & mask }
+    for k in 0..lane_count { chosen[k] = entries[Int(hand.offsets[k]) + setting] }
+    for k in 0..lane_count { draws[k] = i16.wrap(min(chosen[k], hand.rolls[k])) & mask }
     for k in 0..lane_count { sum[k] = sum[k] +% draws[k] }
-    for k in 0..lane_count { row[first_lane + k] = draws[k] }
+    for k in 0..lane_count { noise[i][first_lane + k] = draws[k] }
   }
 
-  dice = local
   for k in 0..lane_count { sums[first_lane + k] = sum[k] }
 }
 
-inline fn offsets_of(rolls: Rolls, column_mask: u32) -> Offsets {
-  require column_mask < max_columns
-
-  var offsets: Offsets = [0; lane_count]
-  for k in 0..lane_count { offsets[k] = (rolls[k] & column_mask) * group_size }
-  offsets
-}
-
-// How many places are rolled for at a time. Rolls go through memory, where each lane's can be read
-// without a vector instruction.
-const stride = 16
-
 inline fn Deck.draw_together(
   self,
-  edit dice: LaneDice,
+  hands: [Hand],
   first_lane: Size,
-  size: Size,
   edit noise: [Short],
   edit sums: [Short; group_size],
 ) {
-  require noise.size == group_size * size, first_lane <= batch_size - lane_count
+  require noise.size == group_size * hands.size, first_lane <= batch_size - lane_count
 
-  (entries, masks, column_mask) = (@entries[..], @masks, @column_mask)
-  var local = dice, sum = [[i16(0); lane_count]; group_size]
-  var rolls = [[u32(0); lane_count]; stride], offsets = [[Offset(0); lane_count]; stride]
-  for first in 0..size by stride {
-    count = min(stride, size - first)
-    for i in 0..count {
-      rolled = local.roll()
-      rolls[i] = rolled
-      offsets[i] = offsets_of(rolled, column_mask)
-    }
-
-    for i in 0..count {
-      pairs = look_up(entries, masks, rolls[i], offsets[i])
-      for setting in 0..group_size {
-        var draws = [i16(0); lane_count]
-        for k in 0..lane_count { draws[k] = i16.wrap(pairs[setting][k / 2] >> (16 * (k % 2))) }
-        for k in 0..lane_count { sum[setting][k] = sum[setting][k] +% draws[k] }
-        edit row = noise[setting * size + first + i]
-        for k in 0..lane_count { row[first_lane + k] = draws[k] }
-      }
+  entries = @entries[..]
+  var masks: Vector = [0; 16], sum = [[i16(0); lane_count]; group_size]
+  for k in 0..16 { masks[k] = @masks[k % group_size] }
+  for i, hand in hands {
+    pairs = look_up(entries, masks, hand)
+    for setting in 0..group_size {
+      var draws = [i16(0); lane_count]
+      for k in 0..lane_count { draws[k] = i16.wrap(pairs[setting][k / 2] >> (16 * (k % 2))) }
+      for k in 0..lane_count { sum[setting][k] = sum[setting][k] +% draws[k] }
+      edit row = noise[setting * hands.size + i]
+      for k in 0..lane_count { row[first_lane + k] = draws[k] }
     }
   }
 
-  dice = local
   for setting in 0..group_size {
     for k in 0..lane_count { sums[setting][first_lane + k] = sum[setting][k] }
   }
@@ -180,7 +173,7 @@ inline fn Deck.draw_together(
 
 // Returns each setting's draws, with two lanes in a word. They come out of the deck by lane, and
 // are packed before they're transposed, which halves that work.
-inline fn look_up(entries: [u32], masks: Vector, rolls: Rolls, offsets: Offsets) -> [Vector; 8] {
+inline fn look_up(entries: [u32], masks: Vector, hand: Hand) -> [Vector; 8] {
   require entries.size == max_columns * group_size
 
   var by_lane = [[u32(0); 16]; 8]
@@ -188,10 +181,14 @@ inline fn look_up(entries: [u32], masks: Vector, rolls: Rolls, offsets: Offsets)
     var chosen = [[u32(0); 16]; 2]
     for side in 0..2 {
       lane = 2 * pair + side
-      var both: Vector = [0; 16]
-      for k in 0..8 { both[k] = entries[Int(offsets[lane]) + k] }
-      for k in 0..8 { both[8 + k] = entries[Int(offsets[lane + 16]) + k] }
-      for k in 0..16 { chosen[side][k] = min(both[k], rolls[lane + k / 8 * 16]) }
+      (first, second) = (hand.rolls[lane], hand.rolls[lane + 16])
+      var low: Vector = [0; 16], high: Vector = [0; 16]
+      for k in 0..16 { low[k] = entries[Int(hand.offsets[lane]) + k % 8] }
+      for k in 0..16 { high[k] = entries[Int(hand.offsets[lane + 16]) + k % 8] }
+      for k in 0..16 { low[k] = min(low[k], first) }
+      for k in 0..16 {
+        chosen[side][k] = if k < 8 { low[k] } else { min(high[k], second) }
+      }
     }
 
     for k in 0..16 {

@@ -10,7 +10,8 @@ test "each setting gets its own sampler's draws" (seed: Int, places: u8) {
   var dice = [LaneDice.for_runs(seed, 0), LaneDice.for_runs(seed, lane_count)]
   var noise = List<Short>.filled(group_size * size, [0; batch_size])
   var sums = [[i16(0); batch_size]; group_size]
-  deck.draw(edit dice, size, edit noise, edit sums)
+  var hands = List.filled(size, Hand {})
+  deck.draw(edit dice, edit hands, edit noise, edit sums)
 
   next = [dice[0].roll(), dice[1].roll()]
   for setting, sampler in samplers[..settings] {

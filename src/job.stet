@@ -7,7 +7,7 @@ import masks
 import cpu/simd
 import cpu/simd512
 import ./board { Boundary }
-import ./deck { BatchDice, Deck, Short, batch_size, group_size }
+import ./deck { BatchDice, Deck, Hand, Short, batch_size, group_size }
 import ./held { Held }
 import ./lanes { LaneDice, Row, lane_count }
 import ./narrow { Member, Net, Noisy, Search, SplitRolls, Unsigned, max_error, max_family }
@@ -44,6 +44,7 @@ data Subject {
 
 // Room for one batch in 16-bit lanes. Each list is by setting, and then by place.
 data Scratch {
+  hands: List<Hand>,
   draws: List<Short>,
   smalls: List<Short>,
   nets: List<Net>,  // These add up a whole block.
@@ -119,6 +120,7 @@ fn Worker.new(table: Table, trial: Trial, plan: Plan, section: Section) -> Worke
       span => Held(plan.batches * plan.groups[0].size * span.widest)
     ),
     scratch: Scratch {
+      hands: List.filled(rows / group_size, Hand {}),
       draws: List.filled(rows, [0; batch_size]),
       smalls: List.filled(rows, [0; batch_size]),
       nets: List.filled(rows, [0; lane_count]),
@@ -213,7 +215,7 @@ simd fn Worker.run_narrow(
   (size, depth) = (subject.truths.size, subject.family.depth)
   deck = subject.group.decks[depth]
   edit draws = @scratch.draws[..group_size * size]
-  deck.draw(edit dice, size, edit draws, edit @scratch.draw_sums)
+  deck.draw(edit dice, edit @scratch.hands[..size], edit draws, edit @scratch.draw_sums)
   rolls = SplitRolls([dice[0].roll(), dice[1].roll()])
 
   edit smalls = @scratch.smalls[..group_size * size]
