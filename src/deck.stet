@@ -7,25 +7,14 @@ import cpu/simd
 import cpu/simd512
 import ./lanes { LaneDice, Rolls, lane_count }
 import ./noise { Sampler }
+import ./slot { Half, Offset, Seat, Short, Slot, batch_size, group_size, max_columns }
 
-pub const group_size = 8
-
-// Two of lanes.stet's batches, so that a repair has two chains of steps to work on.
-pub const batch_size = 64
 pub type BatchDice = [LaneDice; 2]
-
-// One number for each run of a batch.
-pub type Short = [i16; batch_size]
-
-// This holds a scale of about 200. A louder setting is left out of the deck.
-const max_columns = 8192
 
 // With fewer settings than this, it's quicker to gather each one's entries.
 const min_to_share = 4
 
-type Offset = u32 where it <= (max_columns - 1) * group_size
-type Offsets = [Offset; lane_count]
-type Vector = [u32; 16]
+pub type Vector = [u32; 16]
 
 pub type Deck {
   // By column, and then by setting. A shorter table repeats. The list always has its full size, so
@@ -33,7 +22,7 @@ pub type Deck {
   entries: List<u32>,
   column_mask: u32 where it < max_columns,
   masks: [u32; group_size],  // Each setting's own column mask.
-  // By setting. It's none for one that's left out.
+  // By setting. It's none for one that's left out, which takes a scale of over about 200.
   pub readonly reaches: List<i16?>,
 } where entries.size == max_columns * group_size, reaches.size <= group_size
 
@@ -69,75 +58,52 @@ fn entry_for_min(sampler: Sampler, column: Size) -> u32 {
   if column < entry & (size - 1) { entry - size } else { entry }
 }
 
-// One place's rolls, and where their columns are in the deck. They go through memory, where each
-// lane's can be read without a vector instruction.
-pub data Hand { rolls: Rolls = [0; lane_count], offsets: Offsets = [0; lane_count] }
-
-// Draws for a family that has a place for each of `hands`, which is scratch space. Each draw has
-// its setting's reach added, so it's never negative. `noise` is by setting and then by place, and
-// `sums` gets each setting's wrapped sum.
+// Fills the `rows` of a family's slots, and sets `sums` to each setting's wrapped sum of them.
 pub simd fn Deck.draw(
   self,
   edit dice: BatchDice,
-  edit hands: [Hand],
-  edit noise: [Short],
+  edit slots: [Slot],
   edit sums: [Short; group_size],
 ) {
-  require noise.size == group_size * hands.size
-
   hint.no_inline()
   simd.enable_gathers()
   simd512.enable()
   for half in 0..2 {
-    @deal(edit dice[half], edit hands)
+    @deal(edit dice[half], edit slots)
     if @reaches.size >= min_to_share {
-      @draw_together(hands, half * lane_count, edit noise, edit sums)
+      @draw_together(half * lane_count, edit slots, edit sums)
     } else {
-      for setting in 0..@reaches.size {
-        @draw_one(
-          setting,
-          hands,
-          half * lane_count,
-          edit noise.chunk(setting, hands.size),
-          edit sums[setting],
-        )
+      for seat in 0..@reaches.size {
+        @draw_one(seat, half * lane_count, edit slots, edit sums[seat])
       }
     }
   }
 }
 
-inline fn Deck.deal(self, edit dice: LaneDice, edit hands: [Hand]) {
+inline fn Deck.deal(self, edit dice: LaneDice, edit slots: [Slot]) {
   column_mask = @column_mask
-  var local = dice
-  for edit hand in hands {
+  var local = copy dice
+  for edit each in slots {
     rolls = local.roll()
-    var offsets: Offsets = [0; lane_count]
+    var offsets = [Offset(0); lane_count]
     for k in 0..lane_count { offsets[k] = (rolls[k] & column_mask) * group_size }
-    hand.rolls = rolls
-    hand.offsets = offsets
+    (each.rolls, each.offsets) = (rolls, offsets)
   }
 
   dice = local
 }
 
-inline fn Deck.draw_one(
-  self,
-  setting: Size,
-  hands: [Hand],
-  first_lane: Size,
-  edit noise: [Short],
-  edit sums: Short,
-) {
-  require setting < group_size, first_lane <= batch_size - lane_count, noise.size == hands.size
+inline fn Deck.draw_one(self, seat: Seat, first_lane: Size, edit slots: [Slot], edit sums: Short) {
+  require first_lane <= batch_size - lane_count
 
-  (entries, mask) = (@entries[..], i16.wrap(@masks[setting]))
-  var sum = [i16(0); lane_count]
-  for i, hand in hands {
-    var chosen: Rolls = [0; lane_count], draws = [i16(0); lane_count]
-    for k in 0..lane_count { chosen[k] = entries[Int(hand.offsets[k]) + setting] }
-    for k in 0..lane_count { draws[k] = i16.wrap(min(chosen[k], hand.rolls[k])) & mask }
+  (entries, mask) = (@entries[..], i16.wrap(@masks[seat]))
+  var sum: Half = [0; lane_count]
+  for edit each in slots {
+    var chosen: Rolls = [0; lane_count], draws: Half = [0; lane_count]
+    for k in 0..lane_count { chosen[k] = entries[Int(each.offsets[k]) + seat] }
+    for k in 0..lane_count { draws[k] = i16.wrap(min(chosen[k], each.rolls[k])) & mask }
     for k in 0..lane_count { sum[k] = sum[k] +% draws[k] }
-    for k in 0..lane_count { noise[i][first_lane + k] = draws[k] }
+    for k in 0..lane_count { each.rows[seat][first_lane + k] = draws[k] }
   }
 
   for k in 0..lane_count { sums[first_lane + k] = sum[k] }
@@ -145,35 +111,33 @@ inline fn Deck.draw_one(
 
 inline fn Deck.draw_together(
   self,
-  hands: [Hand],
   first_lane: Size,
-  edit noise: [Short],
+  edit slots: [Slot],
   edit sums: [Short; group_size],
 ) {
-  require noise.size == group_size * hands.size, first_lane <= batch_size - lane_count
+  require first_lane <= batch_size - lane_count
 
   entries = @entries[..]
   var masks: Vector = [0; 16], sum = [[i16(0); lane_count]; group_size]
   for k in 0..16 { masks[k] = @masks[k % group_size] }
-  for i, hand in hands {
-    pairs = look_up(entries, masks, hand)
-    for setting in 0..group_size {
-      var draws = [i16(0); lane_count]
-      for k in 0..lane_count { draws[k] = i16.wrap(pairs[setting][k / 2] >> (16 * (k % 2))) }
-      for k in 0..lane_count { sum[setting][k] = sum[setting][k] +% draws[k] }
-      edit row = noise[setting * hands.size + i]
-      for k in 0..lane_count { row[first_lane + k] = draws[k] }
+  for edit each in slots {
+    pairs = look_up(entries, masks, each)
+    for seat in 0..group_size {
+      var draws: Half = [0; lane_count]
+      for k in 0..lane_count { draws[k] = i16.wrap(pairs[seat][k / 2] >> (16 * (k % 2))) }
+      for k in 0..lane_count { sum[seat][k] = sum[seat][k] +% draws[k] }
+      for k in 0..lane_count { each.rows[seat][first_lane + k] = draws[k] }
     }
   }
 
-  for setting in 0..group_size {
-    for k in 0..lane_count { sums[setting][first_lane + k] = sum[setting][k] }
+  for seat in 0..group_size {
+    for k in 0..lane_count { sums[seat][first_lane + k] = sum[seat][k] }
   }
 }
 
 // Returns each setting's draws, with two lanes in a word. They come out of the deck by lane, and
 // are packed before they're transposed, which halves that work.
-inline fn look_up(entries: [u32], masks: Vector, hand: Hand) -> [Vector; 8] {
+inline fn look_up(entries: [u32], masks: Vector, place: Slot) -> [Vector; 8] {
   require entries.size == max_columns * group_size
 
   var by_lane = [[u32(0); 16]; 8]
@@ -181,10 +145,10 @@ inline fn look_up(entries: [u32], masks: Vector, hand: Hand) -> [Vector; 8] {
     var chosen = [[u32(0); 16]; 2]
     for side in 0..2 {
       lane = 2 * pair + side
-      (first, second) = (hand.rolls[lane], hand.rolls[lane + 16])
+      (first, second) = (place.rolls[lane], place.rolls[lane + 16])
       var low: Vector = [0; 16], high: Vector = [0; 16]
-      for k in 0..16 { low[k] = entries[Int(hand.offsets[lane]) + k % 8] }
-      for k in 0..16 { high[k] = entries[Int(hand.offsets[lane + 16]) + k % 8] }
+      for k in 0..16 { low[k] = entries[Int(place.offsets[lane]) + k % 8] }
+      for k in 0..16 { high[k] = entries[Int(place.offsets[lane + 16]) + k % 8] }
       for k in 0..16 { low[k] = min(low[k], first) }
       for k in 0..16 {
         chosen[side][k] = if k < 8 { low[k] } else { min(high[k], second) }
@@ -196,17 +160,30 @@ inline fn look_up(entries: [u32], masks: Vector, hand: Hand) -> [Vector; 8] {
     }
   }
 
-  interleave(interleave(interleave(by_lane, 1), 2), 4)
+  transpose(by_lane)
 }
 
-// One of the three steps that transpose both halves of eight vectors, as two squares of 8 by 8.
-inline fn interleave(rows: [Vector; 8], width: Size) -> [Vector; 8] {
-  var mixed = [[u32(0); 16]; 8]
+// Transposes both halves of eight vectors, as two squares of 8 by 8. Each step is one instruction
+// for each vector, and only the last crosses a 128-bit block.
+pub inline fn transpose(rows: [Vector; 8]) -> [Vector; 8] {
+  var twos = [[u32(0); 16]; 8], fours = [[u32(0); 16]; 8], eights = [[u32(0); 16]; 8]
   for row in 0..8 {
     for k in 0..16 {
-      mixed[row][k] = rows[(row & ~width) | (k & width)][(k & ~width) | (row & width)]
+      twos[row][k] = rows[(row & 6) + k % 2][(k & 12) + 2 * (row % 2) + k / 2 % 2]
     }
   }
 
-  mixed
+  for row in 0..8 {
+    for k in 0..16 {
+      fours[row][k] = twos[(row & 4) + (k & 2) + row / 2 % 2][(k & 13) + 2 * (row % 2)]
+    }
+  }
+
+  for row in 0..8 {
+    for k in 0..16 {
+      eights[row][k] = fours[(k & 4) + row % 4][(k & 11) + (row & 4)]
+    }
+  }
+
+  eights
 }

@@ -8,16 +8,15 @@ test "each setting gets its own sampler's draws" (seed: Int, places: u8) {
   (settings, size) = (each(1, 3, 4, 8), 1 + places % 20)
   deck = Deck(samplers[..settings])
   var dice = [LaneDice.for_runs(seed, 0), LaneDice.for_runs(seed, lane_count)]
-  var noise = List<Short>.filled(group_size * size, [0; batch_size])
   var sums = [[i16(0); batch_size]; group_size]
-  var hands = List.filled(size, Hand {})
-  deck.draw(edit dice, edit hands, edit noise, edit sums)
+  var slots = List.filled(size, Slot {})
+  deck.draw(edit dice, edit slots, edit sums)
 
   next = [dice[0].roll(), dice[1].roll()]
   for setting, sampler in samplers[..settings] {
     expect (deck.reaches[setting] is none) == (scales[setting] == 1000)
     reach = deck.reaches[setting] else continue
-    rows = noise.chunk(setting, size)
+    rows = slots.map(each => each.rows[setting])
     for lane in 0..batch_size {
       var alone = Dice.for_run(seed, lane)
       for row in rows { expect row[lane] - reach == sampler.draw(alone.roll()) }

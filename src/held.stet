@@ -1,7 +1,7 @@
 // Errors that are kept until the places below have been simulated.
-import ./deck { Short, batch_size }
 import ./lanes { Row, lane_count }
 import ./narrow { too_large }
+import ./slot { Short, batch_size }
 
 // An error that doesn't fit is `too_large` in its short row, and is kept in `long`, which has a row
 // for each half of a short one. That stays empty until it's needed.

@@ -7,14 +7,15 @@ import masks
 import cpu/simd
 import cpu/simd512
 import ./board { Boundary }
-import ./deck { BatchDice, Deck, Hand, Short, batch_size, group_size }
+import ./deck { BatchDice }
 import ./held { Held }
 import ./lanes { LaneDice, Row, lane_count }
-import ./narrow { Member, Net, Noisy, Search, SplitRolls, Unsigned, max_error, max_family }
+import ./narrow { Member, Search, SplitRolls, Unsigned, max_error, max_family }
 import ./outline { Near, Outline }
 import ./places { Population, Table }
 import ./plan { Group, Plan }
 import ./sections { Family, Section }
+import ./slot { Half, Seat, Short, Slot, batch_size, each_seat, group_size }
 import ./trial { Trial }
 
 pub data Job { section: Size, first_run: Size, end_run: Size }
@@ -37,30 +38,18 @@ data Subject {
   by_size: [Member],
   nears: [Near],
   error_limit: Int,
-  parent_rows: Size,  // How many rows the level above holds for each batch and setting.
-  own_rows: Size,
+  batches: Size,
   first_net: Size,  // The first town's position in `Sums.nets`.
-}
-
-// Room for one batch in 16-bit lanes. Each list is by setting, and then by place.
-data Scratch {
-  hands: List<Hand>,
-  draws: List<Short>,
-  smalls: List<Short>,
-  nets: List<Net>,  // These add up a whole block.
-  draw_sums: [Short; group_size] = [[0; batch_size]; group_size],
-  searches: [Search; group_size] = [Search(); group_size],
 }
 
 type Worker {
   sums: Sums,
-  held: List<Held>,  // Each level's latest family, by batch, setting and place. Towns aren't held.
-  scratch: Scratch,
+  held: List<Held>,  // Each level's latest family, by place, batch and setting. Towns aren't held.
+  slots: List<Slot>,
+  draw_sums: [Short; group_size] = [[0; batch_size]; group_size],
+  searches: [Search; group_size] = [Search(); group_size],
   wide: List<Row> = [],
 }
-
-// A search that has taken this many passes is given up.
-const max_passes = 40
 
 pub fn run(table: Table, trial: Trial, plan: Plan, section: Section, job: Job) -> Sums {
   var worker = Worker(table, trial, plan, section)
@@ -88,8 +77,7 @@ pub fn run(table: Table, trial: Trial, plan: Plan, section: Section, job: Job) -
           by_size: outline.by_size(family.index),
           nears: outline.nears_of(family.index),
           error_limit: if is_towns { plan.town_limit } else { max_error },
-          parent_rows: section.spans[max(family.depth - 1, 0)].widest,
-          own_rows: section.spans[family.depth].widest,
+          batches: plan.batches,
           first_net: if is_towns {
             (family.start - section.first_town(table)) * trial.setting_count()
           } else {
@@ -108,8 +96,8 @@ pub fn run(table: Table, trial: Trial, plan: Plan, section: Section, job: Job) -
 fn Worker.new(table: Table, trial: Trial, plan: Plan, section: Section) -> Worker {
   (bounds, towns) = (table.towns().bounds[..], section.spans[table.town_depth()])
   settings = trial.setting_count()
-  var rows = 0
-  for span in section.spans { rows = max(rows, group_size * min(span.widest, max_family)) }
+  var slots = 0
+  for span in section.spans { slots = max(slots, min(span.widest, max_family)) }
   Worker {
     sums: Sums {
       distances: List.filled(settings, List.filled(table.levels.size, 0)),
@@ -119,41 +107,29 @@ fn Worker.new(table: Table, trial: Trial, plan: Plan, section: Section) -> Worke
     held: section.spans[..table.town_depth()].map(
       span => Held(plan.batches * plan.groups[0].size * span.widest)
     ),
-    scratch: Scratch {
-      hands: List.filled(rows / group_size, Hand {}),
-      draws: List.filled(rows, [0; batch_size]),
-      smalls: List.filled(rows, [0; batch_size]),
-      nets: List.filled(rows, [0; lane_count]),
-    },
+    slots: List.filled(slots, Slot {}),
   }
 }
 
-fn Subject.parent_row(self, batch: Size, setting: Size) -> Size {
-  (batch * @group.size + setting) * @parent_rows + @family.parent
+// Where the group's rows for a place start, in a level's `Held`.
+fn Subject.own_row(self, batch: Size, place: Size) -> Size {
+  (place * @batches + batch) * @group.size
 }
 
-fn Subject.own_row(self, batch: Size, setting: Size) -> Size {
-  (batch * @group.size + setting) * @own_rows
+fn Subject.parent_row(self, batch: Size, setting: Size) -> Size {
+  @own_row(batch, @family.parent) + setting
 }
 
 // Returns a bit for each setting that's worth trying in 16-bit lanes. A draw's average size is
 // about a twentieth of its reach, and a family's have to add up to less than 2^16.
-fn Subject.narrow_settings(self) -> u64 {
-  var settings: u64 = 0
+fn Subject.narrow_settings(self) -> u8 {
+  var settings: u8 = 0
   if @family.depth == 0 { return 0 }
   for setting, reach in @group.decks[@family.depth].reaches {
     if reach is some(size) and @truths.size * size < 1 << 20 { settings |= 1 << setting }
   }
 
   settings
-}
-
-inline fn each_bit(bits: u64, visit: fn(Size)) {
-  var rest = bits
-  while rest != 0 {
-    visit(masks.first_set_bit(rest))
-    rest = masks.clear_first_set_bit(rest)
-  }
 }
 
 // A bit for each lane that holds one of the `runs`. The last batch may have lanes to spare.
@@ -169,12 +145,14 @@ simd fn Worker.run_block(
 ) {
   simd512.enable()
   tried = if is_outlined { subject.narrow_settings() } else { 0 }
-  all = (u64(1) << subject.group.size) - 1
+  all = u8((1 << subject.group.size) - 1)
+  size = if tried == 0 { 0 } else { subject.truths.size }
+  for i, edit each in @slots[..size] { each.assign(subject.truths[i]) }
   for batch, edit pair in dice {
     start = copy pair
     wanted = wanted_lanes(runs - batch * batch_size)
     done = if tried == 0 { 0 } else { @run_narrow(subject, tried, batch, wanted, edit pair) }
-    each_bit(all & ~done, setting => {
+    each_seat(all & ~done, setting => {
       pair = start
       for half in 0..2 {
         lanes = u32.wrap(wanted >> (half * lane_count))
@@ -185,137 +163,115 @@ simd fn Worker.run_block(
     })
   }
 
-  size = subject.truths.size
-  each_bit(tried, setting => {
-    edit nets = @scratch.nets.chunk(setting, size)
-    if subject.is_towns {
-      edit sums = @sums.nets[subject.first_net + subject.group.first + setting..]
-      for i, net in nets {
-        var sum: i32 = 0
-        for k in 0..lane_count { sum = sum +% net[k] }
-        sums[i * trial.setting_count()] += sum
-      }
-    }
-
-    nets.fill([0; lane_count])
-  })
+  if not subject.is_towns { return }
+  for i, each in @slots[..size] {
+    nets = add_lanes(each.nets)
+    first = subject.first_net + i * trial.setting_count() + subject.group.first
+    for seat, edit sum in @sums.nets[first..first + subject.group.size] { sum += nets[seat] }
+  }
 }
 
-// Returns a bit for each of the `settings` that it finished.
+// Returns the sum of each row.
+inline fn add_lanes(rows: [Half; group_size]) -> [i32; group_size] {
+  var pairs = [[u32(0); 16]; group_size]
+  for seat in 0..group_size {
+    for k in 0..16 {
+      pairs[seat][k] = u32.wrap(i32(rows[seat][2 * k]) + rows[seat][2 * k + 1])
+    }
+  }
+
+  var total = [u32(0); 16], sums = [i32(0); group_size]
+  for column in deck.transpose(pairs) {
+    for k in 0..16 { total[k] = total[k] +% column[k] }
+  }
+
+  for seat in 0..group_size {
+    sums[seat] = i32.wrap(total[seat] +% total[group_size + seat])
+  }
+
+  sums
+}
+
+// Returns a bit for each of the `seats` that it finished.
 simd fn Worker.run_narrow(
   edit self,
   subject: Subject,
-  settings: u64,
+  seats: u8,
   batch: Size,
   wanted: u64,
   edit dice: BatchDice,
-) -> u64 {
+) -> u8 {
   hint.no_inline()
   simd512.enable()
   (size, depth) = (subject.truths.size, subject.family.depth)
-  deck = subject.group.decks[depth]
-  edit draws = @scratch.draws[..group_size * size]
-  deck.draw(edit dice, edit @scratch.hands[..size], edit draws, edit @scratch.draw_sums)
+  cards = subject.group.decks[depth]
+  edit slots = @slots[..size]
+  cards.draw(edit dice, edit slots, edit @draw_sums)
   rolls = SplitRolls([dice[0].roll(), dice[1].roll()])
 
-  edit smalls = @scratch.smalls[..group_size * size]
-  edit searches = @scratch.searches
-  each_bit(settings, setting => {
-    noisy = noisy_of(subject, deck, draws, setting)
-    parent = @held[depth - 1].short[subject.parent_row(batch, setting)]
-    searches[setting].start(noisy, @scratch.draw_sums[setting], parent)
-    searches[setting].watch(noisy, noisy.reach * 5 / 16, edit smalls.chunk(setting, size))
+  parents = @held[depth - 1].short[subject.parent_row(batch, 0)..]
+  each_seat(seats, seat => {
+    reach = cards.reaches[seat] else panic("the setting is in the deck")
+    @searches[seat].start(i16(size), reach, @draw_sums[seat], parents[seat])
   })
 
-  // The settings take each pass together, so that one's division overlaps the next one's work.
-  var searching = settings, found: u64 = 0, bounds = [0; group_size]
-  for _ in 0..max_passes {
-    var wrong: u64 = 0
-    each_bit(searching, setting => {
-      is_right = searches[setting].try_cut(i16(size), smalls.chunk(setting, size))
-      wrong |= u64(Int(not is_right)) << setting
-    })
-
-    each_bit(wrong, setting => searches[setting].step())
-    each_bit(searching & ~wrong, setting => {
-      noisy = noisy_of(subject, deck, draws, setting)
-      bound = searches[setting].error_bound(noisy.reach)
-      bounds[setting] = bound
-      if bound > subject.error_limit { return }
-      if searches[setting].misses_a_place(noisy, bound) {
-        searches[setting].watch(noisy, bound, edit smalls.chunk(setting, size))
-        wrong |= 1 << setting
-      } else {
-        found |= 1 << setting
-      }
-    })
-
-    searching = wrong
-    if searching == 0 { break }
-  }
-
-  var done: u64 = 0
-  each_bit(found, setting => {
-    edit rows = draws.chunk(setting, size)
-    edit nets = @scratch.nets.chunk(setting, size)
+  var done =
+    narrow.find_cuts(edit @searches, seats, edit slots, subject.by_size, subject.error_limit)
+  each_seat(done, seat => {
     var distances: Unsigned = [0; batch_size]
-    parent = @held[depth - 1].short[subject.parent_row(batch, setting)]
-    adds_up =
-      searches[setting].apply(edit rows, subject.truths, parent, rolls, edit nets, edit distances)
+    adds_up = @searches[seat].apply(seat, edit slots, rolls, edit distances)
     counted = if adds_up { wanted } else { 0 }
-    if counted != u64.max_value() { take_back(edit nets, edit distances, rows, counted) }
-    if not adds_up { return }
+    if counted != u64.max_value() { take_back(seat, edit slots, edit distances, counted) }
+    if not adds_up {
+      done &= ~(1 << seat)
+      return
+    }
 
-    done |= 1 << setting
     if subject.family.is_owned {
       var distance: u32 = 0
       for k in 0..batch_size { distance = distance +% distances[k] }
-      @sums.distances[subject.group.first + setting][depth] += distance
+      @sums.distances[subject.group.first + seat][depth] += distance
     }
 
     if subject.is_towns {
-      edit crossed = @sums.crossed[subject.group.first + setting][..]
-      count_crossings(edit crossed, rows, subject.nears, bounds[setting], wanted)
+      edit crossed = @sums.crossed[subject.group.first + seat][..]
+      count_crossings(edit crossed, seat, slots, subject.nears, @searches[seat].error_bound, wanted)
     } else {
-      first = subject.own_row(batch, setting)
-      @held[depth].short[first..first + size].copy_from(rows)
+      edit rows = @held[depth].short[..]
+      for i, each in slots { rows[subject.own_row(batch, i) + seat] = each.rows[seat] }
     }
   })
 
   done
 }
 
-inline fn noisy_of(subject: Subject, deck: Deck, draws: [Short], setting: Size) -> Noisy {
-  reach = deck.reaches[setting] else panic("the setting is in the deck")
-  Noisy { draws: draws.chunk(setting, subject.truths.size), reach, by_size: subject.by_size }
-}
-
 // Takes the lanes that aren't `counted` back out of the sums.
-inline fn take_back(edit nets: [Net], edit distances: Unsigned, rows: [Short], counted: u64) {
+inline fn take_back(seat: Seat, edit slots: [Slot], edit distances: Unsigned, counted: u64) {
   var spare: Short = [0; batch_size]
   for k in 0..batch_size {
     spare[k] = if (counted >> k) & 1 == 1 { 0 } else { -1 }
   }
 
   for k in 0..batch_size { distances[k] &= ~u16.wrap(spare[k]) }
-  for i, edit net in nets {
-    row = rows[i]
-    for k in 0..lane_count {
-      net[k] = net[k] -% (row[k] & spare[k]) -% (row[lane_count + k] & spare[lane_count + k])
-    }
+  for edit each in slots {
+    var errors: Short = [0; batch_size]
+    for k in 0..batch_size { errors[k] = each.rows[seat][k] & spare[k] }
+    edit net = each.nets[seat]
+    for k in 0..lane_count { net[k] = net[k] -% errors[k] -% errors[lane_count + k] }
   }
 }
 
 inline fn count_crossings(
   edit crossed: [Int],
-  rows: [Short],
+  seat: Seat,
+  slots: [Slot],
   nears: [Near],
   bound: Int,
   wanted: u64,
 ) {
   for near in nears {
-    if near.gap.abs() > bound { break }
-    row = rows[Int(near.position)]
+    if near.distance > bound { break }
+    row = slots[Int(near.position)].rows[seat]
     funded = masks.bitmask_x64(k => row[k] >= near.gap)
     truly_funded = 0 -% u64(near.counter & 1)
     crossed[Int(near.counter)] += ((funded ^ truly_funded) & wanted).count_ones()
@@ -364,7 +320,7 @@ simd fn Worker.run_wide(
     } else {
       var each: Row = [0; lane_count]
       for k in 0..lane_count { each[k] = row[k] -% truths[i] }
-      @held[depth].set_half(subject.own_row(batch, setting) + i, half, each)
+      @held[depth].set_half(subject.own_row(batch, i) + setting, half, each)
     }
   }
 

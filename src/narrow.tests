@@ -1,57 +1,43 @@
 import random
 import ./repair { repair }
 
-// Repairs one family, taking the places under `limit` to be small at first. Returns each place's
-// errors, or none where the caller would turn to 32-bit lanes.
+// Returns each place's errors, or none where the caller would turn to 32-bit lanes.
 fn repair_lanes(
   truths: [Population],
   draws: [Short],
   reach: i16,
   parent: Short,
   rolls: [Rolls; 2],
-  limit: Int,
 ) -> List<Short>? {
-  members = by_size(truths)
-  noisy = Noisy { draws, reach, by_size: members }
-  var sum: Short = [0; batch_size], smalls = copy draws, search = Search()
-  for k in 0..batch_size { sum[k] = i16.wrap(draws.sum(row => Int(row[k]))) }
-  search.start(noisy, sum, parent)
-  search.watch(noisy, limit, edit smalls)
-  for _ in 0..40 {
-    if not search.try_cut(i16(truths.size), smalls) {
-      search.step()
-      continue
-    }
-
-    bound = search.error_bound(reach)
-    if bound > max_error { return none }
-    if search.misses_a_place(noisy, bound) {
-      search.watch(noisy, bound, edit smalls)
-      continue
-    }
-
-    var errors = copy draws, distances: Unsigned = [0; batch_size]
-    var nets = List<Net>.filled(truths.size, [0; lane_count])
-    if not search.apply(edit errors, truths, parent, SplitRolls(rolls), edit nets, edit distances) {
-      return none
-    }
-
-    expect nets.map(net => net.sum(each => Int(each)))
-      == errors.map(row => row.sum(each => Int(each)))
-    for k in 0..batch_size {
-      expect distances[k] == errors.sum(row => Int(row[k].abs()))
-      expect errors.all(row => row[k].abs() <= bound)
-    }
-
-    return errors
+  seat = 5
+  var slots = List.filled(truths.size, Slot {}), searches = [Search(); group_size]
+  for i, edit place in slots {
+    place.assign(truths[i])
+    place.rows[seat] = draws[i]
   }
 
-  none
+  var sum: Short = [0; batch_size], distances: Unsigned = [0; batch_size]
+  for k in 0..batch_size { sum[k] = i16.wrap(draws.sum(row => Int(row[k]))) }
+  searches[seat].start(i16(truths.size), reach, sum, parent)
+  if find_cuts(edit searches, 1 << seat, edit slots, by_size(truths), max_error) == 0 {
+    return none
+  }
+
+  if not searches[seat].apply(seat, edit slots, SplitRolls(rolls), edit distances) { return none }
+
+  errors = slots.map(place => place.rows[seat])
+  for i, row in errors {
+    expect slots[i].nets[seat].sum(net => Int(net)) == row.sum(error => Int(error))
+    expect row.all(error => error.abs() <= searches[seat].error_bound)
+  }
+
+  for k in 0..batch_size { expect distances[k] == errors.sum(row => Int(row[k].abs())) }
+  errors
 }
 
 test "every lane gets the plain repair, and ordinary noise is never given up on" (seed: Int) {
   var rng = random.new(seed)
-  (reach, limit) = (i16(each(0, 2, 40, 4000)), each(0, 30))
+  reach = i16(each(0, 2, 40, 4000))
   truths = List.filled_by(1 + rng.below(20), _ => Population(rng.below(1 << rng.below(17))))
   total = truths.sum(truth => Int(truth))
   var draws = List<Short>.filled(truths.size, [0; batch_size])
@@ -62,7 +48,7 @@ test "every lane gets the plain repair, and ordinary noise is never given up on"
     rolls[k / lane_count][k % lane_count] = u32.wrap(rng.next())
   }
 
-  errors = repair_lanes(truths, draws, reach, parent, rolls, limit) else {
+  errors = repair_lanes(truths, draws, reach, parent, rolls) else {
     expect reach == 4000
     return
   }
@@ -78,7 +64,7 @@ test "a sum that wraps, or a parent's error that doesn't fit, is given up on" {
   truths = List<Population>.filled(32, 1_000_000)
   (draw, error) = each((i16(4096), i16(0)), (2048, too_large), (2048, -too_large))
   draws = List<Short>.filled(32, [draw; batch_size])
-  expect repair_lanes(truths, draws, 2048, [error; batch_size], [[0; lane_count]; 2], 0) is none
+  expect repair_lanes(truths, draws, 2048, [error; batch_size], [[0; lane_count]; 2]) is none
 }
 
 test "the first turn is the plain repair's" (roll: u32, open: u16) {

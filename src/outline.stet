@@ -5,9 +5,13 @@ import ./narrow { Member, max_family }
 import ./places { Level, Population }
 import ./sections { Span }
 
-// A town that could cross a threshold. It's funded when its error is at least `gap`. `counter` is
-// twice the threshold's position, and one more if the town is truly funded.
-pub data Near { position: u16, gap: i16, counter: u32 }
+// A town that could cross a threshold.
+pub data Near {
+  position: u16,
+  gap: i16,       // It's funded when its error is at least this.
+  distance: u16,  // The size of the gap.
+  counter: u16,   // Twice the threshold's position, and one more if the town is truly funded.
+}
 
 // Past this many for each town, a list of them would take too much memory.
 const max_nears = 16
@@ -39,16 +43,14 @@ fn add_nears(
   thresholds: [Boundary],
   limit: Int,
 ) -> Bool {
+  if 2 * thresholds.size > u16.max_value() { return false }
   start = nears.size
   for position, truth in truths {
     for i in thresholds.partition_point(each => each < Int(truth) - limit)..thresholds.size {
       gap = Int(thresholds[i]) - truth
       if gap > limit { break }
-      nears.push(Near {
-        position: u16(position),
-        gap: i16(gap),
-        counter: u32(2 * i + Int(gap <= 0)),
-      })
+      counter = u16(2 * i + Int(gap <= 0))
+      nears.push(Near { position: u16(position), gap: i16(gap), distance: u16(gap.abs()), counter })
     }
 
     if nears.size - start > max_nears * truths.size {
@@ -57,7 +59,7 @@ fn add_nears(
     }
   }
 
-  nears[start..].sort_by(near => near.gap.abs())
+  nears[start..].sort_by(near => near.distance)
   true
 }
 

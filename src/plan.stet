@@ -1,10 +1,11 @@
 // All that a tally's jobs share, and how much each should take on at once.
 import parallel
-import ./deck { Deck, batch_size, group_size }
+import ./deck { Deck }
 import ./narrow { max_error }
 import ./outline { Outline }
 import ./places { Table }
 import ./sections { Section }
+import ./slot { batch_size, group_size }
 import ./trial { Trial }
 
 // A job takes each family through a *block* of batches before it goes on. That keeps the family's
@@ -24,7 +25,8 @@ pub data Plan {
   groups: List<Group>,
   outlines: List<List<Outline>>,  // By section, and then by depth.
   batches: Size,                  // In a block.
-  // The largest error that 16-bit lanes may give a town. A block's worth of them fits in a `Net`.
+  // The largest error that 16-bit lanes may give a town. A block's worth of them fits in a slot's
+  // nets.
   town_limit: Int,
 }
 

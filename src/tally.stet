@@ -1,12 +1,12 @@
 // Runs every setting many times, and adds up the errors that the report needs. An *error* is
 // published - true.
 import cores
-import ./deck { batch_size }
 import ./job { Crossed, Job, Sums }
 import ./places { Table }
 import ./plain
 import ./plan { Plan, max_block_runs }
 import ./sections { Section }
+import ./slot { batch_size }
 import ./trial { Trial }
 
 // One setting's sums over all the runs.

@@ -1,0 +1,50 @@
+// The 16-bit lanes' working space for one place of a family. Keeping it in one record lets a loop
+// reach all of it from one address.
+import ./lanes { Rolls, lane_count }
+import ./places { Population }
+
+// How many settings are simulated together, and one's position among them.
+pub const group_size = 8
+pub type Seat = Int where 0 <= it < group_size
+
+// Two of lanes.stet's batches, so that a repair has two chains of steps to work on.
+pub const batch_size = 64
+
+// One number for each run of a batch.
+pub type Short = [i16; batch_size]
+pub type Half = [i16; lane_count]
+
+// The most columns in a deck's alias tables, and where one of them starts.
+pub const max_columns = 8192
+pub type Offset = u32 where it <= (max_columns - 1) * group_size
+
+// It fills an odd number of cache lines, so one field of many slots doesn't crowd a few cache sets.
+pub data Slot {
+  // The rolls for half of a batch. They go through memory, where each lane's can be read without a
+  // vector instruction.
+  rolls: Rolls = [0; lane_count],
+  offsets: [Offset; lane_count] = [0; lane_count],
+  // The error that leaves the place empty, or as near to that as fits. Every lane is the same.
+  floor: Half = [0; lane_count],
+  // The draws, each with its setting's reach added. The repair turns them into errors.
+  rows: [Short; group_size] = [[0; batch_size]; group_size],
+  // The errors of a block of batches. Each lane adds up two of a batch's.
+  nets: [Half; group_size] = [[0; lane_count]; group_size],
+  // Slot i has the noisy counts of the family's i-th smallest place, with the reach added.
+  smalls: [Short; group_size] = [[0; batch_size]; group_size],
+}
+
+// Makes the slot ready for a block of batches.
+pub inline fn Slot.assign(edit self, truth: Population) {
+  @floor = [i16(-min(truth, i16.max_value())); lane_count]
+  @nets = [[0; lane_count]; group_size]
+}
+
+// Visits each setting that has a bit in `seats`.
+pub inline fn each_seat(seats: u8, visit: fn(Seat)) {
+  var rest = seats
+  while rest != 0 {
+    visit(rest.trailing_zeros())
+    rest &= rest - 1
+  }
+}
