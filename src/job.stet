@@ -2,6 +2,8 @@
 //
 // Each family is tried in 16-bit lanes, for a whole group of settings. Any setting that's too loud
 // for those, or that they give up on, is then simulated from the same dice in 32-bit lanes.
+part job_narrow, job_wide
+
 import hint
 import masks
 import cpu/simd
@@ -120,18 +122,6 @@ fn Subject.parent_row(self, batch: Size, setting: Size) -> Size {
   @own_row(batch, @family.parent) + setting
 }
 
-// Returns a bit for each setting that's worth trying in 16-bit lanes. A draw's average size is
-// about a twentieth of its reach, and a family's have to add up to less than 2^16.
-fn Subject.narrow_settings(self) -> u8 {
-  var settings: u8 = 0
-  if @family.depth == 0 { return 0 }
-  for setting, reach in @group.decks[@family.depth].reaches {
-    if reach is some(size) and @truths.size * size < 1 << 20 { settings |= 1 << setting }
-  }
-
-  settings
-}
-
 // A bit for each lane that holds one of the `runs`. The last batch may have lanes to spare.
 fn wanted_lanes(runs: Int) -> u64 { u64.max_value() >> (batch_size - min(runs, batch_size)) }
 
@@ -163,220 +153,5 @@ simd fn Worker.run_block(
     })
   }
 
-  if not subject.is_towns { return }
-  for i, each in @slots[..size] {
-    nets = add_lanes(each.nets)
-    first = subject.first_net + i * trial.setting_count() + subject.group.first
-    for seat, edit sum in @sums.nets[first..first + subject.group.size] { sum += nets[seat] }
-  }
-}
-
-// Returns the sum of each row.
-inline fn add_lanes(rows: [Half; group_size]) -> [i32; group_size] {
-  var pairs = [[u32(0); 16]; group_size]
-  for seat in 0..group_size {
-    for k in 0..16 {
-      pairs[seat][k] = u32.wrap(i32(rows[seat][2 * k]) + rows[seat][2 * k + 1])
-    }
-  }
-
-  var total = [u32(0); 16], sums = [i32(0); group_size]
-  for column in deck.transpose(pairs) {
-    for k in 0..16 { total[k] = total[k] +% column[k] }
-  }
-
-  for seat in 0..group_size {
-    sums[seat] = i32.wrap(total[seat] +% total[group_size + seat])
-  }
-
-  sums
-}
-
-// Returns a bit for each of the `seats` that it finished.
-simd fn Worker.run_narrow(
-  edit self,
-  subject: Subject,
-  seats: u8,
-  batch: Size,
-  wanted: u64,
-  edit dice: BatchDice,
-) -> u8 {
-  hint.no_inline()
-  simd512.enable()
-  (size, depth) = (subject.truths.size, subject.family.depth)
-  cards = subject.group.decks[depth]
-  edit slots = @slots[..size]
-  cards.draw(edit dice, edit slots, edit @draw_sums)
-  rolls = SplitRolls([dice[0].roll(), dice[1].roll()])
-
-  parents = @held[depth - 1].short[subject.parent_row(batch, 0)..]
-  each_seat(seats, seat => {
-    reach = cards.reaches[seat] else panic("the setting is in the deck")
-    @searches[seat].start(i16(size), reach, @draw_sums[seat], parents[seat])
-  })
-
-  var done =
-    narrow.find_cuts(edit @searches, seats, edit slots, subject.by_size, subject.error_limit)
-  each_seat(done, seat => {
-    var distances: Unsigned = [0; batch_size]
-    adds_up = @searches[seat].apply(seat, edit slots, rolls, edit distances)
-    counted = if adds_up { wanted } else { 0 }
-    if counted != u64.max_value() { take_back(seat, edit slots, edit distances, counted) }
-    if not adds_up {
-      done &= ~(1 << seat)
-      return
-    }
-
-    if subject.family.is_owned {
-      var distance: u32 = 0
-      for k in 0..batch_size { distance = distance +% distances[k] }
-      @sums.distances[subject.group.first + seat][depth] += distance
-    }
-
-    if subject.is_towns {
-      edit crossed = @sums.crossed[subject.group.first + seat][..]
-      count_crossings(edit crossed, seat, slots, subject.nears, @searches[seat].error_bound, wanted)
-    } else {
-      edit rows = @held[depth].short[..]
-      for i, each in slots { rows[subject.own_row(batch, i) + seat] = each.rows[seat] }
-    }
-  })
-
-  done
-}
-
-// Takes the lanes that aren't `counted` back out of the sums.
-inline fn take_back(seat: Seat, edit slots: [Slot], edit distances: Unsigned, counted: u64) {
-  var spare: Short = [0; batch_size]
-  for k in 0..batch_size {
-    spare[k] = if (counted >> k) & 1 == 1 { 0 } else { -1 }
-  }
-
-  for k in 0..batch_size { distances[k] &= ~u16.wrap(spare[k]) }
-  for edit each in slots {
-    var errors: Short = [0; batch_size]
-    for k in 0..batch_size { errors[k] = each.rows[seat][k] & spare[k] }
-    edit net = each.nets[seat]
-    for k in 0..lane_count { net[k] = net[k] -% errors[k] -% errors[lane_count + k] }
-  }
-}
-
-inline fn count_crossings(
-  edit crossed: [Int],
-  seat: Seat,
-  slots: [Slot],
-  nears: [Near],
-  bound: Int,
-  wanted: u64,
-) {
-  for near in nears {
-    if near.distance > bound { break }
-    row = slots[Int(near.position)].rows[seat]
-    funded = masks.bitmask_x64(k => row[k] >= near.gap)
-    truly_funded = 0 -% u64(near.counter & 1)
-    crossed[Int(near.counter)] += ((funded ^ truly_funded) & wanted).count_ones()
-  }
-}
-
-// Simulates half of a batch for one setting, and counts the lanes that have a bit in `counted`.
-simd fn Worker.run_wide(
-  edit self,
-  trial: Trial,
-  subject: Subject,
-  setting: Size,
-  batch: Size,
-  half: Size,
-  counted: u32,
-  edit dice: LaneDice,
-) {
-  require half < 2
-
-  hint.no_inline()
-  simd.enable_gathers()
-  simd512.enable()
-  (truths, depth, overall) = (subject.truths, subject.family.depth, subject.group.first + setting)
-  sampler = trial.samplers[overall][depth]
-  @wide.grow_to(truths.size, [0; lane_count])
-  edit family = @wide[..truths.size]
-  if depth == 0 {
-    family[0] = lanes.publish_total(truths[0], sampler, edit dice)
-  } else {
-    total = truths.sum(truth => Int(truth))
-    var totals = @held[depth - 1].half(subject.parent_row(batch, setting), half)
-    for k in 0..lane_count { totals[k] += i32(total) }
-    lanes.divide(truths, totals, sampler, edit dice, edit family)
-  }
-
-  var wanted: Row = [0; lane_count], distance = 0
-  for k in 0..lane_count {
-    wanted[k] = if (counted >> k) & 1 == 1 { -1 } else { 0 }
-  }
-
-  for i, row in family {
-    errors = row_errors(row, truths[i], wanted)
-    distance += errors.distance
-    if subject.is_towns {
-      @sums.nets[subject.first_net + i * trial.setting_count() + overall] += errors.net
-    } else {
-      var each: Row = [0; lane_count]
-      for k in 0..lane_count { each[k] = row[k] -% truths[i] }
-      @held[depth].set_half(subject.own_row(batch, i) + setting, half, each)
-    }
-  }
-
-  if subject.family.is_owned { @sums.distances[overall][depth] += distance }
-  if not subject.is_towns { return }
-  for i, threshold in trial.thresholds {
-    var crossed = Crossed {}
-    crossed.add(threshold, family, truths, wanted)
-    @sums.crossed[overall][2 * i] += crossed.gained
-    @sums.crossed[overall][2 * i + 1] += crossed.lost
-  }
-}
-
-// Sums over a row's lanes of the error, and of its size.
-data Errors { net: Int, distance: Int }
-
-// Each level adds less than 2^18 to an error, so 32 lanes of 100 levels' errors fit in an i32.
-inline fn row_errors(row: Row, truth: Population, wanted: Row) -> Errors {
-  var net: i32 = 0, above: i32 = 0
-  for k in 0..lane_count {
-    error = (row[k] -% truth) & wanted[k]
-    net = net +% error
-    above = above +% max(error, 0)
-  }
-
-  Errors { net, distance: 2 * Int(above) - net }
-}
-
-// A lane counts each town at most once, so it can't overflow.
-inline fn Crossed.add(
-  edit self,
-  threshold: Boundary,
-  family: [Row],
-  truths: [Population],
-  wanted: Row,
-) {
-  require truths.size == family.size
-
-  var gained: Row = [0; lane_count], lost: Row = [0; lane_count]
-  for i, row in family {
-    // No count is negative or reaches the largest i32, so one of the two tests always fails.
-    is_funded = truths[i] >= threshold
-    gains_from: i32 = if is_funded { i32.max_value() } else { threshold }
-    loses_below: i32 = if is_funded { threshold } else { 0 }
-    for k in 0..lane_count {
-      gained[k] = gained[k] +% if row[k] >= gains_from { 1 } else { 0 }
-      lost[k] = lost[k] +% if row[k] < loses_below { 1 } else { 0 }
-    }
-  }
-
-  var all_gained = 0, all_lost = 0
-  for k in 0..lane_count {
-    all_gained += gained[k] & wanted[k]
-    all_lost += lost[k] & wanted[k]
-  }
-
-  @gained += all_gained
-  @lost += all_lost
+  if subject.is_towns { @collect_nets(trial, subject, size) }
 }
