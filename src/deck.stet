@@ -18,7 +18,7 @@ pub type Vector = [u32; 16]
 
 pub type Deck {
   // By column, and then by setting. A shorter table repeats. The list always has its full size, so
-  // that no offset needs a check, and the part that isn't used is never touched.
+  // that no offset needs a check.
   entries: List<u32>,
   column_mask: u32 where it < max_columns,
   masks: [u32; group_size],  // Each setting's own column mask.

@@ -44,8 +44,9 @@ data Subject {
   first_net: Size,  // The first town's position in `Sums.nets`.
 }
 
-type Worker {
-  sums: Sums,
+// Room for any job of a plan. Each core keeps one from job to job.
+pub type Worker {
+  pub readonly sums: Sums,  // The latest job's.
   held: List<Held>,  // Each level's latest family, by place, batch and setting. Towns aren't held.
   slots: List<Slot>,
   draw_sums: [Short; group_size] = [[0; batch_size]; group_size],
@@ -53,8 +54,36 @@ type Worker {
   wide: List<Row> = [],
 }
 
-pub fn run(table: Table, trial: Trial, plan: Plan, section: Section, job: Job) -> Sums {
-  var worker = Worker(table, trial, plan, section)
+pub fn Worker.new(table: Table, trial: Trial, plan: Plan, sections: [Section]) -> Worker {
+  var widest = List<Size>.filled(table.levels.size, 0), slots = 0, towns = 0
+  for section in sections {
+    towns = max(towns, section.town_count(table))
+    for depth, span in section.spans {
+      widest[depth] = max(widest[depth], span.widest)
+      slots = max(slots, min(span.widest, max_family))
+    }
+  }
+
+  settings = trial.setting_count()
+  Worker {
+    sums: Sums {
+      distances: List.filled(settings, List.filled(table.levels.size, 0)),
+      crossed: List.filled(settings, List.filled(2 * trial.thresholds.size, 0)),
+      nets: List.filled(towns * settings, 0),
+    },
+    held: widest[..table.town_depth()].map(
+      places => Held(places * plan.batches * plan.groups[0].size)
+    ),
+    slots: List.filled(slots, Slot {}),
+  }
+}
+
+pub fn Worker.run(edit self, table: Table, trial: Trial, plan: Plan, section: Section, job: Job) {
+  for edit distances in @sums.distances { distances.fill(0) }
+  for edit crossed in @sums.crossed { crossed.fill(0) }
+  @sums.nets.clear()
+  @sums.nets.grow_to(section.town_count(table) * trial.setting_count(), 0)
+
   block_runs = plan.batches * batch_size
   for first_run in job.first_run..job.end_run by block_runs {
     runs = min(block_runs, job.end_run - first_run)
@@ -87,29 +116,9 @@ pub fn run(table: Table, trial: Trial, plan: Plan, section: Section, job: Job) -
           },
         }
 
-        worker.run_block(trial, subject, outline.has(family.index), edit dice[family.depth], runs)
+        @run_block(trial, subject, outline.has(family.index), edit dice[family.depth], runs)
       })
     }
-  }
-
-  worker.sums
-}
-
-fn Worker.new(table: Table, trial: Trial, plan: Plan, section: Section) -> Worker {
-  (bounds, towns) = (table.towns().bounds[..], section.spans[table.town_depth()])
-  settings = trial.setting_count()
-  var slots = 0
-  for span in section.spans { slots = max(slots, min(span.widest, max_family)) }
-  Worker {
-    sums: Sums {
-      distances: List.filled(settings, List.filled(table.levels.size, 0)),
-      crossed: List.filled(settings, List.filled(2 * trial.thresholds.size, 0)),
-      nets: List.filled((bounds[towns.end] - bounds[towns.first]) * settings, 0),
-    },
-    held: section.spans[..table.town_depth()].map(
-      span => Held(plan.batches * plan.groups[0].size * span.widest)
-    ),
-    slots: List.filled(slots, Slot {}),
   }
 }
 

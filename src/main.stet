@@ -55,7 +55,14 @@ fn print_report(take table: Table, take rules: Board, options: ReportOptions) {
     tally.plain_tally(table, asked)
   } else {
     parts = sections.split(table)
-    tally.fast_tally(table, asked, parts, tally.runs_per_job(asked.runs, parts.size, cores.count()))
+    workers = cores.count()
+    tally.fast_tally(
+      table,
+      asked,
+      parts,
+      tally.runs_per_job(asked.runs, parts.size, workers),
+      workers,
+    )
   }
 
   outcomes = List.filled_by(rules.settings.size, i => {

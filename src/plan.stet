@@ -32,8 +32,12 @@ pub data Plan {
 
 pub fn Plan.new(table: Table, trial: Trial, sections: [Section]) -> Plan {
   towns = table.town_depth()
-  held = sections.map(section => section.spans[..towns].sum(span => span.widest)).max()
-    else panic("there is a section")
+  var held = 0
+  for depth in 0..towns {
+    held += sections.map(section => section.spans[depth].widest).max()
+      else panic("there is a section")
+  }
+
   per_group = (max_rows / held).clamp(1, min(group_size, trial.setting_count()))
 
   var groups = List<Group>(), reach = 0

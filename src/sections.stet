@@ -83,6 +83,10 @@ pub fn Section.first_town(self, table: Table) -> Size {
   table.towns().bounds[@spans[table.town_depth()].first]
 }
 
+pub fn Section.town_count(self, table: Table) -> Size {
+  table.towns().bounds[@spans[table.town_depth()].end] - @first_town(table)
+}
+
 // A run takes a roll for each place, and one for each repair. The total has no repair.
 fn rolls_before(table: Table, depth: Size, family: Size) -> Size {
   if depth == 0 { return 0 }

@@ -1,7 +1,7 @@
 // Runs every setting many times, and adds up the errors that the report needs. An *error* is
 // published - true.
-import cores
-import ./job { Crossed, Job, Sums }
+import parallel
+import ./job { Crossed, Job, Sums, Worker }
 import ./places { Table }
 import ./plain
 import ./plan { Plan, max_block_runs }
@@ -71,38 +71,103 @@ pub fn plain_tally(table: Table, trial: Trial) -> Tally {
   tally
 }
 
-// The tally of the jobs so far. A section's jobs come together, and `nets` adds up those of the
-// current one, as in `Sums`.
-data Progress { tally: Tally, nets: List<Int> = [] }
+// The jobs that are left, and the tally of those that have finished.
+data Agenda {
+  tally: Tally,                // Its most inflated towns are only candidates, until it's ranked.
+  least_listed: i128? = none,  // A town that gained less than this can't be listed.
+  idle: List<Worker>,
+  next: Job,
+  unfinished: Map<Size, Unfinished> = Map(),  // By section.
+  spare: List<List<Int>> = [],                // Finished sections' lists, to use again.
+}
 
-// Shares the work among the cores. The sums are exact, so neither the sections nor the size of a
-// job has any effect on them.
-pub fn fast_tally(table: Table, trial: Trial, sections: [Section], runs_per_job: Size) -> Tally {
-  require runs_per_job >= 1
+// The towns' nets, as in `Sums`, over the runs of a section that have finished.
+data Unfinished { runs: Int, nets: List<Int> }
+
+// Shares the work among the cores. The sums are exact, so neither the sections, the size of a job
+// nor the order in which jobs finish has any effect on them.
+pub fn fast_tally(
+  table: Table,
+  trial: Trial,
+  sections: [Section],
+  runs_per_job: Size,
+  core_count: Int,
+) -> Tally {
+  require runs_per_job >= 1, core_count >= 1
   tested claim same as plain_tally
 
   shared = Plan(table, trial, sections)
-  var jobs = List<Job>()
-  for section in 0..sections.size {
-    for first_run in 0..Int(trial.runs) by runs_per_job {
-      jobs.push(Job { section, first_run, end_run: min(first_run + runs_per_job, trial.runs) })
-    }
-  }
-
-  done = cores.fold(
-    jobs,
-    :in_order,
-    Progress { tally: Tally(table, trial) },
-    each => (each, job.run(table, trial, shared, sections[each.section], each)),
-    (edit progress, take result) => {
-      (each, sums) = take result
-      first_town = sections[each.section].first_town(table)
-      progress.add(sums)
-      if each.end_run == trial.runs { progress.close_section(table, trial, first_town) }
+  busy = min(core_count, sections.size * Int(trial.runs).ceil_div(runs_per_job))
+  workers = List.filled_by(busy, _ => Worker(table, trial, shared, sections))
+  done = parallel.work_through(
+    Agenda(table, trial, workers, runs_per_job),
+    at_once: busy,
+    next: (edit agenda) => agenda.start_job(trial, sections.size, runs_per_job),
+    run: (take task) => {
+      var (worker, each) = take task
+      worker.run(table, trial, shared, sections[each.section], each)
+      (worker, each)
+    },
+    finish: (edit agenda, take task) => {
+      (worker, each) = take task
+      agenda.finish_job(table, trial, sections[each.section], worker, each)
     },
   )
 
-  done.tally
+  done.finish(trial)
+}
+
+fn Agenda.new(table: Table, trial: Trial, take idle: List<Worker>, runs_per_job: Size) -> Agenda {
+  Agenda {
+    tally: Tally(table, trial),
+    idle,
+    next: Job { section: 0, first_run: 0, end_run: min(runs_per_job, trial.runs) },
+  }
+}
+
+fn Agenda.finish(take self, trial: Trial) -> Tally {
+  var tally = @tally
+  tally.rank(trial.listed_towns)
+  tally
+}
+
+fn Agenda.start_job(edit self, trial: Trial, sections: Size, runs_per_job: Size) -> (Worker, Job)? {
+  if @next.section == sections { return none }
+  worker = try @idle.pop()
+  started = copy @next
+  (section, first_run) = if started.end_run == trial.runs {
+    (started.section + 1, 0)
+  } else {
+    (started.section, started.end_run)
+  }
+
+  @next = Job { section, first_run, end_run: min(first_run + runs_per_job, trial.runs) }
+  (worker, started)
+}
+
+fn Agenda.finish_job(
+  edit self,
+  table: Table,
+  trial: Trial,
+  section: Section,
+  take worker: Worker,
+  done: Job,
+) {
+  @tally.add_totals(worker.sums)
+  var so_far = @unfinished.swap_remove(done.section)
+    else Unfinished { runs: 0, nets: @spare.pop() else [] }
+  so_far.runs += done.end_run - done.first_run
+  so_far.nets.grow_to(worker.sums.nets.size, 0)
+  for i, edit net in so_far.nets { net += worker.sums.nets[i] }
+  if so_far.runs < trial.runs {
+    @unfinished[done.section] = so_far
+  } else {
+    @add_towns(table, trial, section.first_town(table), so_far.nets)
+    so_far.nets.clear()
+    @spare.push(so_far.nets)
+  }
+
+  @idle.push(worker)
 }
 
 // Makes enough jobs to keep every core busy to the end, and not many more.
@@ -112,44 +177,34 @@ pub fn runs_per_job(runs: Int, sections: Size, core_count: Int) -> Size {
   min(few, many)
 }
 
-fn Progress.add(edit self, take sums: Sums) {
-  for setting, edit totals in @tally.totals {
+fn Tally.add_totals(edit self, sums: Sums) {
+  for setting, edit totals in @totals {
     for depth, edit distance in totals.distances { distance += sums.distances[setting][depth] }
     for i, edit crossed in totals.crossed {
       crossed.gained += sums.crossed[setting][2 * i]
       crossed.lost += sums.crossed[setting][2 * i + 1]
     }
   }
-
-  if @nets.is_empty() {
-    @nets = sums.nets
-  } else {
-    for i, edit net in @nets { net += sums.nets[i] }
-  }
 }
 
 // Keeps just what the report needs of a section's towns.
-fn Progress.close_section(edit self, table: Table, trial: Trial, first_town: Size) {
-  all_nets = replace(edit @nets, [])
-  edit leaders = @tally.most_inflated
-  to_beat = if leaders.size < trial.listed_towns { none } else { leaders.last()?.overall }
-  var contenders = List<(i128, Size)>()
+fn Agenda.add_towns(edit self, table: Table, trial: Trial, first_town: Size, all_nets: [Int]) {
   for i in 0..all_nets.size / trial.setting_count() {
-    nets = all_nets.chunk(i, trial.setting_count())
-    band = trial.band_of(table.towns().counts[first_town + i])
+    (town, nets) = (first_town + i, all_nets.chunk(i, trial.setting_count()))
+    band = trial.band_of(table.towns().counts[town])
     for setting, net in nets { @tally.totals[setting].band_nets[band] += net }
 
     overall = nets.sum(net => i128(net))
-    if trial.listed_towns == 0 or (to_beat is some(least) and overall <= least) { continue }
-    contenders.push((overall, i))
+    if trial.listed_towns == 0 or (@least_listed is some(least) and overall < least) { continue }
+    @tally.most_inflated.push(Gain { town, nets: nets.list(), overall })
+    if @tally.most_inflated.size / 2 == trial.listed_towns {
+      @tally.rank(trial.listed_towns)
+      @least_listed = @tally.most_inflated.last()?.overall
+    }
   }
+}
 
-  contenders.sort_by(((overall, _)) => -overall)
-  for (overall, i) in contenders.first_items(trial.listed_towns) {
-    nets = all_nets.chunk(i, trial.setting_count()).list()
-    leaders.push(Gain { town: first_town + i, nets, overall })
-  }
-
-  leaders.sort_by(gain => -gain.overall)
-  leaders.truncate(trial.listed_towns)
+fn Tally.rank(edit self, listed_towns: Size) {
+  @most_inflated.sort_by(gain => (-gain.overall, gain.town))
+  @most_inflated.truncate(listed_towns)
 }

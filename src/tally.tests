@@ -23,12 +23,13 @@ test "any sections and jobs give the plain tally" (
     listed_towns: listed % 30,
   }
 
-  expect fast_tally(table, asked, sections.split(table, each(0, 64)), job_runs)
+  expect fast_tally(table, asked, sections.split(table, each(0, 64)), job_runs, 3)
     == plain_tally(table, asked)
 }
 
 fn expect_plain_tally(table: Table, asked: Trial) {
-  expect fast_tally(table, asked, sections.split(table, 1), asked.runs) == plain_tally(table, asked)
+  expect fast_tally(table, asked, sections.split(table, 1), asked.runs, 2)
+    == plain_tally(table, asked)
 }
 
 // From next to nothing, to the loudest that a deck holds, and past it.
@@ -84,6 +85,7 @@ test "each run is counted once, at the edges of batches too" {
     trial_of([samplers], [5, 6], 7, runs),
     sections.split(table),
     runs_per_job(runs, 1, 3),
+    3,
   )
   net = counts.sum() - 5 * runs
   expect tally.most_inflated == [Gain { town: 0, nets: [net], overall: net }]
@@ -100,6 +102,25 @@ test "each run is counted once, at the edges of batches too" {
 test "towns that gain the same are listed in order, across sections too" {
   table = table_of("county,town,population\na,a,1\na,b,1\nb,a,1\nb,b,1\nc,a,1\n")
   asked = trial_of([even_samplers(table, 0.001)], [], 1, 1)
-  tally = fast_tally(table, asked, sections.split(table, 0), 1)
+  tally = fast_tally(table, asked, sections.split(table, 0), 1, 2)
   expect tally.most_inflated.map(gain => gain.town) == [0, 1, 2]
+}
+
+// In a test, the library finishes each job before it starts the next, so this one does the dealing.
+test "jobs that overlap, and finish in any order, give the plain tally" (seed: Int, runs: FewRuns) {
+  table = any_table(seed)
+  samplers = [if seed % 4 == 0 { even_samplers(table, 0.001) } else { any_samplers(table, seed) }]
+  (asked, parts) = (trial_of(samplers, [2, 10], seed, runs), sections.split(table, 0))
+  shared = Plan(table, asked, parts)
+  var agenda = Agenda(table, asked, List.filled_by(4, _ => Worker(table, asked, shared, parts)), 40)
+  var rng = random.new(seed), running = List<(Worker, Job)>()
+  loop {
+    while agenda.start_job(asked, parts.size, 40) is some(task) { running.push(task) }
+    if running.is_empty() { break }
+    var (worker, each) = running.swap_remove(rng.below(running.size))
+    worker.run(table, asked, shared, parts[each.section], each)
+    agenda.finish_job(table, asked, parts[each.section], worker, each)
+  }
+
+  expect agenda.finish(asked) == plain_tally(table, asked)
 }
