@@ -38,14 +38,14 @@ Options is cli.Cli { command as "COMMAND" }
 ReportOptions is cli.Cli
 TablesOptions is cli.Cli { setting as "--setting NAME" }
 
-fn read_file<T: Owned>(file: cli.File, parse: fn(Str) -> T fails Invalid) -> T {
+fn read_file<T: Owned>(file: cli.File, parse: fn(take Text) -> T fails Invalid) -> T {
   text = io.read_text(file.path()) catch e { fail Invalid { message: "{e}" } }
   parse(text) catch e { fail Invalid { message: "{file.path()}: {e.message}" } }
 }
 
 fn read_inputs(table_file: cli.File, board_file: cli.File) -> (Table, Board) {
-  table = read_file(table_file, text => places.parse(text))
-  rules = read_file(board_file, text => board.parse(text, table))
+  table = read_file(table_file, (take text) => places.parse(text))
+  rules = read_file(board_file, (take text) => board.parse(text, table))
   (table, rules)
 }
 

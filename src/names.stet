@@ -15,6 +15,11 @@ pub fn Names.push(edit self, name: Str) {
   @ends.push(@text.size)
 }
 
+pub fn Names.reserve(edit self, count: Size, bytes: Size) {
+  @text.reserve(bytes)
+  @ends.reserve(count)
+}
+
 // Returns the names at the positions in `order`.
 pub fn Names.select(self, order: [Size]) -> Names {
   var selected = Names()

@@ -55,7 +55,7 @@ pub fn Table.path(self, depth: Size, place: Size) -> List<Text> {
 
 // Reads CSV whose header names the levels, from the top down, and then "population". Each row is a
 // town. The towns are sorted, so that the order of the rows has no effect on a simulation.
-pub fn parse(text: Str) -> Table {
+pub fn parse(take text: Text) -> Table {
   (level_names, rows) = read_rows(text) catch csv.ParseError(e) { fail Invalid { message: "{e}" } }
   if rows.populations.is_empty() { fail Invalid { message: "there are no towns" } }
   if rows.populations.sum(people => Int(people)) > max_population {
@@ -75,11 +75,19 @@ pub fn parse(text: Str) -> Table {
 
 fn on_line(line: Size, message: Str) -> Invalid { Invalid { message: "line {line}: {message}" } }
 
-fn read_rows(text: Str) -> (List<Text>, Rows) {
+// Takes the text, so that it's freed before the sorting needs memory.
+fn read_rows(take text: Text) -> (List<Text>, Rows) {
   var reader = csv.named_reader(text, ',')
   level_names = read_header(reader.names)
   above_towns = level_names.size - 2
   var rows = Rows { drafts: List.filled(above_towns + 1, Draft {}) }
+
+  // Lists that grew by doubling would leave gaps in the heap.
+  most = text.bytes.count(byte => byte == '\n')
+  rows.populations.reserve(most)
+  rows.lines.reserve(most)
+  rows.drafts[above_towns].parents.reserve(most)
+  rows.drafts[above_towns].names.reserve(most, text.size)
 
   // A row usually has the same places above it as the last one, and then needs no lookup.
   var known = List.filled(above_towns, Map<(Size, Text), Size>())
