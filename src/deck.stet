@@ -2,7 +2,6 @@
 //
 // Every setting is simulated from the same seed, so they all get the same rolls. A deck puts their
 // alias tables side by side, and one load then fetches a roll's entry for all eight.
-import hint
 import cpu/simd
 import cpu/simd512
 import ./lanes { LaneDice, Rolls, lane_count }
@@ -65,7 +64,6 @@ pub simd fn Deck.draw(
   edit slots: [Slot],
   edit sums: [Short; group_size],
 ) {
-  hint.no_inline()
   simd.enable_gathers()
   simd512.enable()
   for half in 0..2 {

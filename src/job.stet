@@ -4,7 +4,6 @@
 // for those, or that they give up on, is then simulated from the same dice in 32-bit lanes.
 part job_narrow, job_wide
 
-import hint
 import masks
 import cpu/simd
 import cpu/simd512

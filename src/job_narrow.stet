@@ -22,7 +22,6 @@ simd fn Worker.run_narrow(
   wanted: u64,
   edit dice: BatchDice,
 ) -> u8 {
-  hint.no_inline()
   simd512.enable()
   (size, depth) = (subject.truths.size, subject.family.depth)
   shared = subject.group.decks[depth]

@@ -14,7 +14,6 @@ simd fn Worker.run_wide(
 ) {
   require half < 2
 
-  hint.no_inline()
   simd.enable_gathers()
   simd512.enable()
   (truths, depth, overall) = (subject.truths, subject.family.depth, subject.group.first + setting)
