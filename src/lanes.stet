@@ -1,5 +1,6 @@
 // The SIMD version of the simulation. It makes a batch of tables at once, with one run in each
-// lane, and gives exactly the tables of plain.stet.
+// lane, and gives exactly the tables of plain.stet. These lanes are 32 bits wide. A report uses
+// narrow.stet's where it can.
 //
 // Nothing here overflows, so the wrapping operators only stand in for guards. A true count is at
 // most 2 billion and a draw is below 2^17, which leaves room in an i32 for a noisy count less any

@@ -55,13 +55,13 @@ fn print_report(take table: Table, take rules: Board, options: ReportOptions) {
     tally.plain_tally(table, asked)
   } else {
     parts = sections.split(table)
-    workers = cores.count()
+    core_count = cores.count()
     tally.fast_tally(
       table,
       asked,
       parts,
-      tally.runs_per_job(asked.runs, parts.size, workers),
-      workers,
+      tally.runs_per_job(asked.runs, parts.size, core_count),
+      core_count,
     )
   }
 

@@ -36,6 +36,8 @@ pub data Slot {
 
 // Makes the slot ready for a block of batches.
 pub inline fn Slot.assign(edit self, truth: Population) {
+  claim every k in 0..lane_count { truth + Int(@floor[k]) >= 0 }
+
   @floor = [i16(-min(truth, i16.max_value())); lane_count]
   @nets = [[0; lane_count]; group_size]
 }

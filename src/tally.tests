@@ -56,22 +56,22 @@ test "a job of several blocks gives the plain tally" {
   expect_plain_tally(table, trial_of([samplers], [25], 3, max_block_runs + 70))
 }
 
-test "families that are too much for 16-bit lanes give the plain tally" {
+test "a family with too many towns for 16-bit lanes gives the plain tally" {
   set_time_limit(120s)
+  table = counties(4097, 4097)
+  expect_plain_tally(table, trial_of([even_samplers(table, 3)], [1], 3, 9))
+}
 
-  // Too many towns, errors that add up past 16 bits, and too many thresholds within reach.
-  (towns, scale, thresholds) = each((4097, 1, 1), (340, 3, 1), (6, 1, 40))
-  table = if scale == 3 {
-    table_of("county,town,population\n" + List.filled_by(towns, i => "c,t{i},5000\n").join(""))
-  } else {
-    counties(towns, towns)
-  }
+test "a family whose errors add up past 16 bits gives the plain tally" {
+  set_time_limit(120s)
+  table = table_of("county,town,population\n" + List.filled_by(340, i => "c,t{i},5000\n").join(""))
+  expect_plain_tally(table, trial_of([[mixed[1], mixed[1], Sampler(180)]], [1], 3, 9))
+}
 
-  samplers: List<Sampler> = [mixed[1], mixed[1], if scale == 3 { Sampler(180) } else { mixed[1] }]
-  expect_plain_tally(
-    table,
-    trial_of([samplers], List.filled_by(thresholds, i => Boundary(5 * i + 1)), 3, 9),
-  )
+test "more thresholds than an outline lists give the plain tally" {
+  table = counties(6, 6)
+  thresholds = List.filled_by(40, i => Boundary(5 * i + 1))
+  expect_plain_tally(table, trial_of([even_samplers(table, 3)], thresholds, 3, 9))
 }
 
 test "each run is counted once, at the edges of batches too" {

@@ -7,7 +7,7 @@ pub type Runs = u32 where it >= 1, "must be at least 1"
 
 pub data Trial {
   samplers: List<List<Sampler>>,  // By setting, and then by depth.
-  thresholds: List<Boundary>,
+  thresholds: List<Boundary>,     // These ascend, and so do the sizes.
   town_sizes: List<Boundary>,
   listed_towns: Size,  // How many of the most inflated towns to keep.
   seed: Int,

@@ -16,6 +16,23 @@ examples="$(dirname "$0")/../examples"
 same_reports "$examples/towns.csv" "$examples/board.json"
 grep -qx 'RECOMMENDED: tapered' simd.txt
 
+# The load that the program was tuned on, which has several sections and a full group of settings.
+bench="$(dirname "$0")/../bench"
+awk -f "$bench/towns.awk" > national.csv
+same_reports national.csv "$bench/board.json" --runs 70 --towns 500
+tables() { "$PROGRAM" tables national.csv "$bench/board.json" --setting even --runs 33 "$@"; }
+tables | cksum > simd.txt
+tables --plain | cksum > plain.txt
+cmp simd.txt plain.txt
+test "$(cut -d ' ' -f 2 simd.txt)" -gt 100000000
+
+# So many states that a job holds only a few settings at once.
+awk 'BEGIN {
+  print "state,county,town,population"
+  for (i = 0; i < 50000; i++) print "s" i ",c,t," i % 70
+}' > states.csv
+same_reports states.csv "$bench/board.json" --runs 3
+
 # Prints a table of 300,000 towns, with $1 in each county.
 towns() {
   awk -v family="$1" 'BEGIN {
