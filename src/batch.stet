@@ -21,10 +21,10 @@ pub type Piece {
 // Returns the batch's pieces, in the order of the table's places.
 pub fn publish_batch(
   table: Table,
-  sections: [Section],
   samplers: [Sampler],
   seed: Int,
   first_run: Size,
+  section_ratio: Size = sections.usual_ratio,
 ) -> List<Piece> {
   require samplers.size == table.levels.size
   tested claim every lane in 0..lane_count {
@@ -32,8 +32,10 @@ pub fn publish_batch(
   }
 
   var pieces = List<Piece>()
-  found =
-    parallel.map(sections, section => publish_section(table, section, samplers, seed, first_run))
+  found = parallel.map(
+    sections.split(table, section_ratio),
+    section => publish_section(table, section, samplers, seed, first_run),
+  )
   for each in take found { pieces.append(each) }
   pieces.retain(piece => piece.size > 0)
   pieces.sort_by(piece => piece.depth)

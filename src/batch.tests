@@ -1,7 +1,7 @@
 import ./samples { any_samplers, any_table, table_of }
 
 fn expect_plain_tables(table: Table, samplers: [Sampler], seed: Int, first_run: Size) {
-  pieces = publish_batch(table, sections.split(table, each(0, 1000)), samplers, seed, first_run)
+  pieces = publish_batch(table, samplers, seed, first_run, each(0, 1000))
   for k in 0..lane_count {
     expect unpack(table, pieces, k) == plain.publish(table, samplers, seed, first_run + k)
   }

@@ -7,7 +7,6 @@ import ./lanes { lane_count }
 import ./noise { Sampler }
 import ./places { Table }
 import ./plain { Published }
-import ./sections
 import ./trial { Runs }
 
 // Enough to make a write worth its call, and few enough to stay in the cache.
@@ -60,9 +59,9 @@ pub fn write_tables<E: Copy>(
   write: concurrent fn([u8]) fails E,
 ) {
   write(header(table))
-  (labels, parts) = (Labels(table), sections.split(table))
+  labels = Labels(table)
   for first_run in 0..Int(runs) by lane_count {
-    pieces = batch.publish_batch(table, parts, samplers, seed, first_run)
+    pieces = batch.publish_batch(table, samplers, seed, first_run)
     _ = cores.fold(
       plan_writes(pieces, min(lane_count, runs - first_run), rows_per_write),
       :in_order,

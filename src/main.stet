@@ -7,7 +7,6 @@ import ./board { Board }
 import ./listing
 import ./places { Invalid, Table }
 import ./report { Study }
-import ./sections
 import ./summary
 import ./tally
 import ./trial { Runs, Trial }
@@ -54,15 +53,7 @@ fn print_report(take table: Table, take rules: Board, options: ReportOptions) {
   counted = if options.plain {
     tally.plain_tally(table, asked)
   } else {
-    parts = sections.split(table)
-    core_count = cores.count()
-    tally.fast_tally(
-      table,
-      asked,
-      parts,
-      tally.runs_per_job(asked.runs, parts.size, core_count),
-      core_count,
-    )
+    tally.fast_tally(table, asked, cores.count())
   }
 
   outcomes = List.filled_by(rules.settings.size, i => {

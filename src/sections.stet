@@ -29,8 +29,11 @@ pub data Family {
 // What a leap costs, counted in places.
 const leap_cost = 16
 
+// Sections of this length spend under 2% of their time on what others have done.
+pub const usual_ratio = 64
+
 // Ends a section once it has `ratio` times as many towns as the next would have to repeat places.
-pub fn split(table: Table, ratio: Size = 64) -> List<Section> {
+pub fn split(table: Table, ratio: Size = usual_ratio) -> List<Section> {
   bounds = table.towns().bounds
   var found = List<Section>(), first: Size = 0
   for family in 1..bounds.size - 1 {

@@ -7,7 +7,7 @@ import ./plain
 import ./plan { Plan, max_block_runs }
 import ./sections { Section }
 import ./slot { batch_size }
-import ./trial { Trial }
+import ./trial { Runs, Trial }
 
 // One setting's sums over all the runs.
 pub data Totals {
@@ -89,28 +89,31 @@ data Unfinished { runs: Int, nets: List<Int> }
 pub fn fast_tally(
   table: Table,
   trial: Trial,
-  sections: [Section],
-  runs_per_job: Size,
   core_count: Int,
+  section_ratio: Size = sections.usual_ratio,
+  job_runs: Runs? = none,
 ) -> Tally {
-  require runs_per_job >= 1, core_count >= 1
+  require core_count >= 1
   tested claim same as plain_tally
 
-  shared = Plan(table, trial, sections)
-  busy = min(core_count, sections.size * Int(trial.runs).ceil_div(runs_per_job))
-  workers = List.filled_by(busy, _ => Worker(table, trial, shared, sections))
+  parts = sections.split(table, section_ratio)
+  runs_per_job =
+    job_runs.map(runs => Size(runs)) else best_job_runs(trial.runs, parts.size, core_count)
+  shared = Plan(table, trial, parts)
+  busy = min(core_count, parts.size * Int(trial.runs).ceil_div(runs_per_job))
+  workers = List.filled_by(busy, _ => Worker(table, trial, shared, parts))
   done = parallel.work_through(
     Agenda(table, trial, workers, runs_per_job),
     at_once: busy,
-    next: (edit agenda) => agenda.start_job(trial, sections.size, runs_per_job),
+    next: (edit agenda) => agenda.start_job(trial, parts.size, runs_per_job),
     run: (take task) => {
       var (worker, each) = take task
-      worker.run(table, trial, shared, sections[each.section], each)
+      worker.run(table, trial, shared, parts[each.section], each)
       (worker, each)
     },
     finish: (edit agenda, take task) => {
       (worker, each) = take task
-      agenda.finish_job(table, trial, sections[each.section], worker, each)
+      agenda.finish_job(table, trial, parts[each.section], worker, each)
     },
   )
 
@@ -171,9 +174,9 @@ fn Agenda.finish_job(
 }
 
 // Makes enough jobs to keep every core busy to the end, and not many more.
-pub fn runs_per_job(runs: Int, sections: Size, core_count: Int) -> Size {
-  few = (runs * sections).ceil_div(4 * core_count).round_up(batch_size)
-  many = (runs * sections).ceil_div(64 * core_count).round_up(max_block_runs)
+fn best_job_runs(runs: Int, section_count: Size, core_count: Int) -> Size {
+  few = (runs * section_count).ceil_div(4 * core_count).round_up(batch_size)
+  many = (runs * section_count).ceil_div(64 * core_count).round_up(max_block_runs)
   min(few, many)
 }
 

@@ -2,7 +2,6 @@ import random
 import ./board { Boundary }
 import ./noise { Sampler }
 import ./samples { any_samplers, any_table, even_samplers, table_of }
-import ./trial { Runs }
 
 type FewRuns = u32 where 1 <= it <= 100
 
@@ -23,13 +22,11 @@ test "any sections and jobs give the plain tally" (
     listed_towns: listed % 30,
   }
 
-  expect fast_tally(table, asked, sections.split(table, each(0, 64)), job_runs, 3)
-    == plain_tally(table, asked)
+  expect fast_tally(table, asked, 3, each(0, 64), job_runs) == plain_tally(table, asked)
 }
 
 fn expect_plain_tally(table: Table, asked: Trial) {
-  expect fast_tally(table, asked, sections.split(table, 1), asked.runs, 2)
-    == plain_tally(table, asked)
+  expect fast_tally(table, asked, 2, 1, asked.runs) == plain_tally(table, asked)
 }
 
 // From next to nothing, to the loudest that a deck holds, and past it.
@@ -80,13 +77,7 @@ test "each run is counted once, at the edges of batches too" {
   samplers = even_samplers(table, 3)
   counts = List.filled_by(runs, run => plain.publish(table, samplers, 7, run)[1][0])
 
-  tally = fast_tally(
-    table,
-    trial_of([samplers], [5, 6], 7, runs),
-    sections.split(table),
-    runs_per_job(runs, 1, 3),
-    3,
-  )
+  tally = fast_tally(table, trial_of([samplers], [5, 6], 7, runs), 3)
   net = counts.sum() - 5 * runs
   expect tally.most_inflated == [Gain { town: 0, nets: [net], overall: net }]
   expect tally.totals[0].band_nets == [0, net, 0, 0]
@@ -102,7 +93,7 @@ test "each run is counted once, at the edges of batches too" {
 test "towns that gain the same are listed in order, across sections too" {
   table = table_of("county,town,population\na,a,1\na,b,1\nb,a,1\nb,b,1\nc,a,1\n")
   asked = trial_of([even_samplers(table, 0.001)], [], 1, 1)
-  tally = fast_tally(table, asked, sections.split(table, 0), 1, 2)
+  tally = fast_tally(table, asked, 2, 0)
   expect tally.most_inflated.map(gain => gain.town) == [0, 1, 2]
 }
 

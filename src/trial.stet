@@ -7,12 +7,12 @@ pub type Runs = u32 where it >= 1, "must be at least 1"
 
 pub data Trial {
   samplers: List<List<Sampler>>,  // By setting, and then by depth.
-  thresholds: List<Boundary>,     // These ascend, and so do the sizes.
+  thresholds: List<Boundary>,
   town_sizes: List<Boundary>,
   listed_towns: Size,  // How many of the most inflated towns to keep.
   seed: Int,
   runs: Runs,
-}
+} where samplers.size > 0, thresholds.is_sorted()
 
 pub fn Trial.new(board: Board, listed_towns: Size, seed: Int, runs: Runs) -> Trial {
   Trial {
