@@ -49,18 +49,27 @@ in people. The repair goes from the top down, and gives each place's parts the n
 whole counts that add up to it. The recommended setting is the allowed one whose worst figure, as a
 share of its target, is smallest.
 
-The lanes are 32 bits wide, so the limits are 2 billion people, 100 levels and a noise of 10,000 at any
+The widest lanes have 32 bits, so the limits are 2 billion people, 100 levels and a noise of 10,000 at any
 level. Input beyond them is refused.
 
 ## Speed
-Each of 32 lanes is one run, with its own generator, and batches are spread over the cores. These are
-times for the example's five settings and 10,000 runs of each, on four cores with AVX-512.
+`bench/time.sh tmp/privacy-noise` times a made-up national table of 101,000 towns. These are the best
+times on four cores with AVX-512.
 
-| Towns | SIMD | Plain, which uses one core |
+| Command | Time | Memory |
 |-|-|-|
-| 184 | 0.01 s | 0.7 s |
-| 36,000 | 1.0 s | 152 s |
-| 1,000,000 | 23 s | not run |
+| `report`, for 8 settings of 10,000 runs | 0.56 s | 28 MB |
+| The same with only AVX2 | 1.4 s | 30 MB |
+| The same for a million towns | 7.5 s | 75 MB |
+| `tables`, for 100 runs, which is 510 MB in a file | 0.15 s | 30 MB |
+
+The plain version uses one core, and takes 3.8 s for just 100 of that report's runs.
+
+Each lane is one run, with its own generator. The generators can leap ahead, so the cores share the
+table out in sections. A report draws for eight settings from the same rolls, and repairs errors
+rather than counts, in 16-bit lanes. It turns to 32-bit lanes, which are about four times slower,
+for a level with a noise of over about 200, a family of thousands of places (or hundreds, if its noise
+is loud), or towns that are near more than 16 thresholds each. `tables` always uses those.
 
 ## How sure it is
 **Proved,** for every input on which the code returns:
@@ -70,13 +79,16 @@ times for the example's five settings and 10,000 runs of each, on four cores wit
   spend no more privacy than that minimum allows. One is chosen whenever any is allowed.
 - No allowed setting has a better worst score than the chosen one, and if any meets every target, so
   does the chosen one. Working out the scores' figures and printing the choice are only tested.
+- In 16-bit lanes, a place's floor is an error that leaves it no fewer than zero people, and a repair's
+  last step never goes below the floor that it's given. That it's given the right one is only tested.
 
-**Checked at run time:** the SIMD version stops if any family that it repairs has a negative count, or
-doesn't add up to its parent.
+**Checked at run time:** the SIMD version stops if any family that it repairs doesn't add up to its
+parent, or in 32-bit lanes has a negative count.
 
 **Only tested:**
 - The SIMD version gives the plain one's tables and report, on one core or several. That's tried on
-  generated tables, and by the built program on 300,000 towns and at each limit.
+  generated tables, and by the built program on the national table, on 300,000 towns and at each limit.
 - The noise is symmetric and has the right chances for its scale, and a town gains nothing from its
   position in a list.
-- Reading the two files, counting errors and crossings, and the report's figures and layout.
+- Reading the two files, counting errors and crossings, the report's figures and layout, and the
+  tables' CSV.

@@ -1,6 +1,6 @@
 #!/bin/sh
 # Times each built program that it's given on a national table, as in `bench/time.sh tmp/main`.
-# It prints the quickest of five tries. The simulated tables are about 540 MB.
+# It prints the quickest of five tries. The simulated tables are about 510 MB.
 set -eu
 
 bench=$(dirname "$0")
