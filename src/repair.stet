@@ -1,4 +1,5 @@
 // Makes one family's noisy counts agree with their parent.
+import ./model { is_repair, repaired_at, turn_at }
 
 // Returns the nonnegative whole counts that add up to `total` and are nearest to `noisy`, by least
 // squares. Every count is lowered by the same cut, which may be negative, and stops at zero. That
@@ -12,6 +13,7 @@ pub fn repair(noisy: [Int], total: Int, roll: u32) -> List<Int> {
   claim result.size == noisy.size
   claim every count in result { count >= 0 }
   claim result.sum() == total
+  claim is_repair(noisy, total, roll, result)
 
   // Moving a person from one place to another can't bring the counts nearer to the noisy ones.
   claim every from in 0..noisy.size {
@@ -35,6 +37,9 @@ pub fn repair(noisy: [Int], total: Int, roll: u32) -> List<Int> {
       if noisy[i] < cut { repaired[i] == 0 } else { 0 <= repaired[i] - (noisy[i] - cut) <= 1 }
     }
 
+    invariant turn == turn_at(noisy, total, roll, cut, at)
+    invariant every i in 0..at { repaired[i] == repaired_at(noisy, total, roll, cut, i) }
+
     if count >= cut { turn += left_over }
     if turn >= open {
       turn -= open
@@ -44,6 +49,7 @@ pub fn repair(noisy: [Int], total: Int, roll: u32) -> List<Int> {
     }
   }
 
+  prove model.is_repair_at(noisy, total, roll, cut, repaired)
   repaired
 }
 
