@@ -2,13 +2,13 @@
 // lane, and gives exactly the tables of plain.stet. These lanes are 32 bits wide. A report uses
 // narrow.stet's where it can.
 //
-// Nothing here overflows, so the wrapping operators only stand in for guards. A true count is at
-// most 2 billion and a draw is below 2^17, which leaves room in an i32 for a noisy count less any
-// cut that's tried. The one sum that could grow past that is capped, in `try_cut`.
+// The wrapping operators only stand in for guards. The claims are in exact arithmetic, so they show
+// that no overflow changes an answer.
 import cpu/simd512
 import ./dice { Dice, Leap }
+import ./model { is_cut, kept_at, open_at, repaired_at, turn_at }
 import ./noise { Sampler }
-import ./places { Population, Table }
+import ./places { Population, Table, max_population }
 import ./sections { Section }
 
 // Two AVX-512 vectors or four of AVX2. Small families wait on each step of the search for their
@@ -18,6 +18,30 @@ pub const lane_count = 32
 // One place's count in each run of a batch.
 pub type Row = [i32; lane_count]
 pub type Rolls = [u32; lane_count]
+
+// No draw's size is over this, and so no count, whether noisy or repaired, is over the next.
+const max_draw = 1 << 18
+pub const max_count = max_population + max_draw
+
+// A family's turns need room for twice its size. Its rows would fill 128 GB.
+const max_places = 1 << 30
+
+// One run's numbers.
+pub spec fn lane(rows: [Row], k: Int) -> [Int] {
+  require 0 <= k < lane_count
+
+  rows.map(row => Int(row[k]))
+}
+
+pub spec fn are_counts(counts: Row) -> Bool {
+  every k in 0..lane_count { 0 <= counts[k] <= max_count }
+}
+
+spec fn are_noisy(family: [Row]) -> Bool {
+  0 < family.size <= max_places and every i in 0..family.size {
+    every k in 0..lane_count { -max_draw <= family[i][k] <= max_count }
+  }
+}
 
 pub data LaneDice { a: Rolls, b: Rolls, c: Rolls, d: Rolls }
 
@@ -68,10 +92,20 @@ pub inline fn divide(
   edit dice: LaneDice,
   edit family: [Row],
 ) {
+  require 0 < truths.size <= max_places, family.size == truths.size
+  require totals.all(total => 0 <= total <= max_count)
+  claim every k in 0..lane_count { model.divides(lane(family, k), totals[k]) }
+
   var local = dice  // A local stays in registers.
   largest = draw(truths, sampler, edit local, edit family)
   cuts = find_cuts(family, totals, largest)
-  apply_cuts(edit family, totals, cuts, local.roll())
+  rolls = local.roll()
+  spec noisy = family
+  apply_cuts(edit family, totals, cuts, rolls)
+  prove every k in 0..lane_count { model.divides(lane(family, k), totals[k]) } by {
+    model.a_repair_divides(lane(noisy, k), totals[k], rolls[k], cuts.cut[k], lane(family, k))
+  }
+
   dice = local
 }
 
@@ -121,6 +155,13 @@ pub inline fn LaneDice.roll(edit self) -> Rolls {
   rolls
 }
 
+spec fn are_largest(family: [Row], largest: Row) -> Bool {
+  (every k in 0..lane_count { -max_draw <= largest[k] <= max_count })
+    and every i in 0..family.size {
+      every k in 0..lane_count { family[i][k] <= largest[k] }
+    }
+}
+
 // Fills `family` with noisy counts, and returns each lane's largest.
 inline fn draw(
   truth: [Population],
@@ -129,6 +170,8 @@ inline fn draw(
   edit family: [Row],
 ) -> Row {
   require truth.size == family.size
+  proved require 0 < truth.size <= max_places
+  claim are_noisy(family) and are_largest(family, result)
 
   columns = sampler.columns[..]
   mask = u32(columns.size - 1)
@@ -153,16 +196,37 @@ inline fn draw(
   largest
 }
 
+spec fn are_cuts(family: [Row], totals: Row, cuts: Cuts) -> Bool {
+  every k in 0..lane_count {
+    is_cut(lane(family, k), totals[k], cuts.cut[k])
+      and cuts.left_over[k] == totals[k] - kept_at(lane(family, k), cuts.cut[k])
+      and cuts.open[k] == open_at(lane(family, k), cuts.cut[k])
+  } and can_subtract(family, cuts.cut)
+}
+
+spec fn can_subtract(family: [Row], cut: Row) -> Bool {
+  every i in 0..family.size {
+    every k in 0..lane_count { i32.min_value() <= family[i][k] - cut[k] <= max_count }
+  }
+}
+
 // Finds each lane's cut by Newton's method, which usually takes two to four passes. A cut is the
 // right one when 0 <= left_over < open, and then its step is 0, so a lane that's finished can just
 // go on with the others.
 //
 // The number kept is convex in the cut. So a step down lands at or below the right cut, and a step
-// up never passes it. No cut is above the largest count, so `open` is never 0.
+// up never passes it. No cut is above the largest count, so `open` is never 0. The proof doesn't
+// rely on the steps, because each cut is kept in a range that has the right one.
 inline fn find_cuts(family: [Row], totals: Row, largest: Row) -> Cuts {
+  proved require are_noisy(family) and are_counts(totals) and are_largest(family, largest)
+  claim are_cuts(family, totals, result)
+
   var cut: Row = [0; lane_count]
-  for k in 0..lane_count { cut[k] = min(largest[k], 0) }
   loop {
+    for k in 0..lane_count {
+      cut[k] = min(max(cut[k], largest[k] -% totals[k]), largest[k])
+    }
+
     cuts = try_cut(family, totals, cut)
     var unfinished: u32 = 0
     for k in 0..lane_count {
@@ -184,8 +248,20 @@ inline fn floor_divide(a: i32, b: i32) -> i32 {
 }
 
 inline fn try_cut(family: [Row], totals: Row, cut: Row) -> Cuts {
+  proved require family.size <= max_places and are_counts(totals) and can_subtract(family, cut)
+  claim result.cut == cut
+  claim every k in 0..lane_count {
+    result.left_over[k] == totals[k] - min(kept_at(lane(family, k), cut[k]), 0x7fff_ffff)
+      and result.open[k] == open_at(lane(family, k), cut[k])
+  }
+
   var kept: Rolls = [0; lane_count], open: Row = [0; lane_count]
-  for row in family {
+  for i, row in family {
+    invariant every k in 0..lane_count {
+      kept[k] == min(kept_at(lane(family, k)[..i], cut[k]), 0x7fff_ffff)
+        and open[k] == open_at(lane(family, k)[..i], cut[k])
+    }
+
     for k in 0..lane_count {
       // The cap is above any total, so reaching it only makes the next step shorter.
       kept[k] = min(kept[k] +% u32.wrap(max(row[k] -% cut[k], 0)), 0x7fff_ffff)
@@ -198,15 +274,33 @@ inline fn try_cut(family: [Row], totals: Row, cut: Row) -> Cuts {
   Cuts { cut, left_over, open }
 }
 
-// Lowers the counts by the cut and hands out the people left over, as `repair.repair` does. This
-// code isn't proved, so it checks every family that it makes.
+// Lowers the counts by the cut and hands out the people left over, as `repair.repair` does. The
+// proof doesn't rely on the check at the end, which stays because it costs next to nothing.
 inline fn apply_cuts(edit family: [Row], totals: Row, cuts: Cuts, rolls: Rolls) {
+  proved require family.size <= max_places and are_cuts(family, totals, cuts)
+  claim every k in 0..lane_count {
+    model.is_repair_at(lane(old family, k), totals[k], rolls[k], cuts.cut[k], lane(family, k))
+  }
+
   var turn: Row = [0; lane_count], missing = totals, signs: Row = [0; lane_count]
   for k in 0..lane_count {
     turn[k] = i32.wrap((u64(rolls[k]) * u64(u32.wrap(cuts.open[k]))) >> 32)
   }
 
-  for edit row in family {
+  spec noisy = family
+  for i, edit row in family {
+    invariant every j in i..family.size { family[j] == noisy[j] }
+    invariant every k in 0..lane_count {
+      0 <= turn[k] < cuts.open[k]
+        and turn[k] == turn_at(lane(noisy, k), totals[k], rolls[k], cuts.cut[k], i)
+    }
+
+    invariant every j in 0..i {
+      every k in 0..lane_count {
+        family[j][k] == repaired_at(lane(noisy, k), totals[k], rolls[k], cuts.cut[k], j)
+      }
+    }
+
     for k in 0..lane_count {
       next = turn[k] +% if row[k] >= cuts.cut[k] { cuts.left_over[k] } else { 0 }
       gets_one = next >= cuts.open[k]
