@@ -16,7 +16,25 @@ pub fn Dice.for_run(seed: Int, run: Size) -> Dice {
   }
 }
 
+// The next roll, and the state that it leaves.
+pub spec fn Dice.bits(self) -> u32 { (@a +% @d).rotate_left(7) +% @a }
+
+pub spec fn Dice.next(self) -> Dice {
+  Dice { a: @a ^ @b ^ @d, b: @a ^ @b ^ @c, c: @a ^ @c ^ (@b <<% 9), d: (@b ^ @d).rotate_left(11) }
+}
+
+pub spec fn Dice.after(self, rolls: Int) -> Dice {
+  if rolls <= 0 { self } else { @after(rolls - 1).next() }
+}
+
+pub proof fn rolls_add(dice: Dice, first: Int, more: Int) {
+  require first >= 0, more >= 0
+  claim dice.after(first).after(more) == dice.after(first + more)
+}
+
 pub fn Dice.roll(edit self) -> u32 {
+  claim result == (old self).bits() and self == (old self).next()
+
   bits = (@a +% @d).rotate_left(7) +% @a
   shifted = @b <<% 9
   @c ^= @a

@@ -45,6 +45,12 @@ spec fn are_noisy(family: [Row]) -> Bool {
 
 pub data LaneDice { a: Rolls, b: Rolls, c: Rolls, d: Rolls }
 
+pub spec fn LaneDice.lane(self, k: Int) -> Dice {
+  require 0 <= k < lane_count
+
+  Dice { a: @a[k], b: @b[k], c: @c[k], d: @d[k] }
+}
+
 // What each lane would leave over at its cut, and how many of its counts reach that cut.
 data Cuts { cut: Row, left_over: Row, open: Row }
 
@@ -78,8 +84,12 @@ pub inline fn run_batch(
 }
 
 pub inline fn publish_total(truth: Population, sampler: Sampler, edit dice: LaneDice) -> Row {
-  var rows: [Row; 1] = [[0; lane_count]]
-  var total = draw([truth], sampler, edit dice, edit rows)
+  claim are_counts(result)
+  claim every k in 0..lane_count {
+    result[k] == max(truth + sampler.draw((old dice).lane(k).bits()), 0)
+  }
+
+  var total = add_noise(truth, sampler, dice.roll())
   for k in 0..lane_count { total[k] = max(total[k], 0) }
   total
 }
@@ -95,6 +105,10 @@ pub inline fn divide(
   require 0 < truths.size <= max_places, family.size == truths.size
   require totals.all(total => 0 <= total <= max_count)
   claim every k in 0..lane_count { model.divides(lane(family, k), totals[k]) }
+  claim every k in 0..lane_count {
+    lane(family, k) == model.divided(truths, totals[k], sampler, (old dice).lane(k))
+      and dice.lane(k) == (old dice).lane(k).after(truths.size + 1)
+  }
 
   var local = dice  // A local stays in registers.
   largest = draw(truths, sampler, edit local, edit family)
@@ -102,8 +116,12 @@ pub inline fn divide(
   rolls = local.roll()
   spec noisy = family
   apply_cuts(edit family, totals, cuts, rolls)
-  prove every k in 0..lane_count { model.divides(lane(family, k), totals[k]) } by {
-    model.a_repair_divides(lane(noisy, k), totals[k], rolls[k], cuts.cut[k], lane(family, k))
+  prove every k in 0..lane_count {
+    lane(family, k) == model.repaired(lane(noisy, k), totals[k], rolls[k])
+      and model.divides(lane(family, k), totals[k])
+  } by {
+    model.only_one_repair(lane(noisy, k), totals[k], rolls[k], cuts.cut[k], lane(family, k))
+    model.a_repair_divides(lane(noisy, k), totals[k], rolls[k])
   }
 
   dice = local
@@ -140,6 +158,10 @@ pub simd fn LaneDice.after(self, leap: Leap) -> LaneDice {
 }
 
 pub inline fn LaneDice.roll(edit self) -> Rolls {
+  claim every k in 0..lane_count {
+    result[k] == (old self).lane(k).bits() and @lane(k) == (old self).lane(k).next()
+  }
+
   var rolls: Rolls = [0; lane_count]
   for k in 0..lane_count {
     rolls[k] = (@a[k] +% @d[k]).rotate_left(7) +% @a[k]
@@ -172,28 +194,54 @@ inline fn draw(
   require truth.size == family.size
   proved require 0 < truth.size <= max_places
   claim are_noisy(family) and are_largest(family, result)
+  claim every k in 0..lane_count {
+    lane(family, k) == model.with_noise(truth, sampler, (old dice).lane(k))
+      and dice.lane(k) == (old dice).lane(k).after(truth.size)
+  }
 
-  columns = sampler.columns[..]
-  mask = u32(columns.size - 1)
   var largest: Row = [i32.min_value(); lane_count]
   for i, count in truth {
-    rolls = dice.roll()
-    var entries: Rolls = [0; lane_count]
-    for k in 0..lane_count { entries[k] = columns[Int(rolls[k] & mask)] }
-
-    lowest = count - sampler.reach
-    var noisy: Row = [0; lane_count]
-    for k in 0..lane_count {
-      // With the roll's low bits all set, this compares just the high bits of the two.
-      chosen = if (rolls[k] | mask) < entries[k] { rolls[k] } else { entries[k] }
-      noisy[k] = lowest +% i32.wrap(chosen & mask)
-      largest[k] = max(largest[k], noisy[k])
+    invariant every k in 0..lane_count {
+      dice.lane(k) == (old dice).lane(k).after(i)
+        and largest[k] <= max_count
+        and (i == 0 or largest[k] >= -max_draw)
     }
 
+    invariant every j in 0..i {
+      every k in 0..lane_count {
+        family[j][k] == truth[j] + sampler.draw((old dice).lane(k).after(j).bits())
+          and -max_draw <= family[j][k] <= largest[k]
+      }
+    }
+
+    noisy = add_noise(count, sampler, dice.roll())
+    for k in 0..lane_count { largest[k] = max(largest[k], noisy[k]) }
     family[i] = noisy
   }
 
   largest
+}
+
+inline fn add_noise(truth: Population, sampler: Sampler, rolls: Rolls) -> Row {
+  claim every k in 0..lane_count {
+    result[k] == truth + sampler.draw(rolls[k]) and -max_draw <= result[k] <= max_count
+  }
+
+  columns = sampler.columns[..]
+  mask = u32(columns.size - 1)
+  var entries: Rolls = [0; lane_count]
+  for k in 0..lane_count { entries[k] = columns[Int(rolls[k] & mask)] }
+
+  lowest = truth - sampler.reach
+  var noisy: Row = [0; lane_count]
+  for k in 0..lane_count {
+    // With the roll's low bits all set, this compares just the high bits of the two.
+    chosen = if (rolls[k] | mask) < entries[k] { rolls[k] } else { entries[k] }
+    proof noise.draws_by_mask(sampler, rolls[k])
+    noisy[k] = lowest +% i32.wrap(chosen & mask)
+  }
+
+  noisy
 }
 
 spec fn are_cuts(family: [Row], totals: Row, cuts: Cuts) -> Bool {

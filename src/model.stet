@@ -1,5 +1,8 @@
-// What a repair is, for the proofs. The plain version and the SIMD ones are each proved against
-// this, and it allows only one answer. None of it is compiled.
+// What a simulated family is, for the proofs. The plain version and the SIMD ones are each proved
+// to give this. None of it is compiled.
+import ./dice { Dice }
+import ./noise { Sampler }
+import ./places { Population }
 
 // Rule 1, for one family.
 pub spec fn divides(counts: [Int], total: Int) -> Bool {
@@ -41,23 +44,50 @@ pub spec fn is_repair_at(noisy: [Int], total: Int, roll: Int, cut: Int, counts: 
   }
 }
 
-pub spec fn is_repair(noisy: [Int], total: Int, roll: Int, counts: [Int]) -> Bool {
-  any cut: Int { is_repair_at(noisy, total, roll, cut, counts) }
+spec fn largest(counts: [Int]) -> Int {
+  claim counts.size == 0 or counts.has(result)
+  claim every count in counts { count <= result }
+
+  [first, ..] = counts else return 0
+  if counts.size == 1 { first } else { max(first, largest(counts[1..])) }
 }
 
-pub proof fn only_one_repair(noisy: [Int], total: Int, roll: u32, first: [Int], second: [Int]) {
-  require is_repair(noisy, total, roll, first), is_repair(noisy, total, roll, second)
-  claim first == second
+// The right cut for one person fewer is either the same or one higher.
+spec fn cut_for(noisy: [Int], total: Int) -> Int {
+  claim if noisy.size > 0 and total >= 0 { is_cut(noisy, total, result) }
 
-  prove every low: Int {
-    every high: Int {
-      if low < high {
-        kept_at(noisy, low) >= kept_at(noisy, high) + open_at(noisy, high)
-      }
-    }
-  } by {
-    lower_cut_keeps_more(noisy, low, high)
-  }
+  if total <= 0 { return largest(noisy) }
+  cut = cut_for(noisy, total - 1)
+  proof lower_cut_keeps_more(noisy, cut - 1, cut)
+  if is_cut(noisy, total, cut) { cut } else { cut - 1 }
+}
+
+pub spec fn repaired(noisy: [Int], total: Int, roll: u32) -> [Int] {
+  opaque
+
+  claim result.size == noisy.size
+
+  range_list(0, noisy.size)
+    .map(place => repaired_at(noisy, total, roll, cut_for(noisy, total), place))
+}
+
+// A family takes one roll for each place, and then one for the repair.
+pub spec fn with_noise(truths: [Population], sampler: Sampler, dice: Dice) -> [Int] {
+  range_list(0, truths.size).map(i => truths[i] + sampler.draw(dice.after(i).bits()))
+}
+
+pub spec fn divided(truths: [Population], total: Int, sampler: Sampler, dice: Dice) -> [Int] {
+  repaired(with_noise(truths, sampler, dice), total, dice.after(truths.size).bits())
+}
+
+// However a right cut was found, it gives the one repair.
+pub proof fn only_one_repair(noisy: [Int], total: Int, roll: u32, cut: Int, counts: [Int]) {
+  require is_repair_at(noisy, total, roll, cut, counts)
+  claim counts == repaired(noisy, total, roll) and total >= 0
+
+  lower_cut_keeps_more(noisy, cut, cut_for(noisy, total))
+  lower_cut_keeps_more(noisy, cut_for(noisy, total), cut)
+  prove cut == cut_for(noisy, total)
 }
 
 proof fn lower_cut_keeps_more(noisy: [Int], low: Int, high: Int) {
@@ -66,11 +96,18 @@ proof fn lower_cut_keeps_more(noisy: [Int], low: Int, high: Int) {
   }
 }
 
-pub proof fn a_repair_divides(noisy: [Int], total: Int, roll: u32, cut: Int, counts: [Int]) {
-  require is_repair_at(noisy, total, roll, cut, counts)
-  claim divides(counts, total)
+pub proof fn a_repair_divides(noisy: [Int], total: Int, roll: u32) {
+  require noisy.size > 0, total >= 0
+  claim divides(repaired(noisy, total, roll), total)
 
-  hands_out_evenly(noisy, total, roll, cut, counts, noisy.size)
+  hands_out_evenly(
+    noisy,
+    total,
+    roll,
+    cut_for(noisy, total),
+    repaired(noisy, total, roll),
+    noisy.size,
+  )
 }
 
 proof fn hands_out_evenly(noisy: [Int], total: Int, roll: u32, cut: Int, counts: [Int], done: Int) {

@@ -18,7 +18,10 @@ pub type Sampler {
   pub readonly columns: List<u32>,
   // The size of the largest draw. Anything larger has less than one chance in 2^33.
   pub readonly reach: i32,
-} where 1 <= columns.size <= 1 << 18, 0 <= reach < 1 << 17
+}
+  where 1 <= columns.size <= 1 << 18,
+    columns.size == 1 << (columns.size - 1).bit_width(),
+    0 <= reach < 1 << 17
 
 pub fn Sampler.new(scale: Scale) -> Sampler {
   rolls = rolls_by_value(scale)
@@ -26,11 +29,34 @@ pub fn Sampler.new(scale: Scale) -> Sampler {
 }
 
 pub fn Sampler.draw(self, roll: u32) -> Int {
+  claim 0 <= result + @reach < @columns.size
+
   size = @columns.size
   column = Int(roll) % size
   entry = Int(@columns[column])
   chosen = if Int(roll) / size < entry / size { column } else { entry % size }
   chosen - @reach
+}
+
+// The number of columns is a power of two, so the lanes can draw with a mask in place of dividing.
+pub proof fn draws_by_mask(sampler: Sampler, roll: u32) {
+  claim {
+    mask = u32(sampler.columns.size - 1)
+    entry = sampler.columns[Int(roll & mask)]
+    sampler.draw(roll) + sampler.reach
+      == if (roll | mask) < entry { roll & mask } else { entry & mask }
+  }
+
+  mask = u32(sampler.columns.size - 1)
+  bits = (sampler.columns.size - 1).bit_width()
+  mask_divides(roll, roll, mask, bits)
+  mask_divides(roll, sampler.columns[Int(roll & mask)], mask, bits)
+}
+
+pub proof fn mask_divides(roll: u32, entry: u32, mask: u32, bits: Int) {
+  require 0 <= bits <= 18, mask + 1 == 1 << bits
+  claim roll & mask == roll % (mask + 1) and entry & mask == entry % (mask + 1) by { cases bits }
+  claim ((roll | mask) < entry) == (roll / (mask + 1) < entry / (mask + 1)) by { cases bits }
 }
 
 // Divides the 2^32 rolls among the values from -reach to reach. Both tails are the same list, so

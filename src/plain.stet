@@ -1,8 +1,9 @@
 // The plain version of the simulation, which makes one table at a time. It defines what the SIMD
 // version has to produce.
 import ./dice { Dice }
+import ./model
 import ./noise { Sampler }
-import ./places { Level, Table }
+import ./places { Level, Population, Table }
 import ./repair { repair }
 
 // One simulated table, as a list of counts for each level.
@@ -38,8 +39,7 @@ pub fn publish(table: Table, samplers: [Sampler], seed: Int, run: Size) -> Publi
   published
 }
 
-// Divides each parent's published count among its parts. A family takes one roll for each part, and
-// then one for the repair.
+// Divides each parent's published count among its parts.
 fn divide(level: Level, parents: [Int], sampler: Sampler, edit dice: Dice) -> List<Int> {
   require level.bounds.size == parents.size + 1
   claim every count in result { count >= 0 }
@@ -53,13 +53,26 @@ fn divide(level: Level, parents: [Int], sampler: Sampler, edit dice: Dice) -> Li
         and parts[level.bounds[done]..level.bounds[done + 1]].sum() == parents[done]
     }
 
-    var noisy = List<Int>()
-    for count in level.counts[level.bounds[parent]..level.bounds[parent + 1]] {
-      noisy.push(count + sampler.draw(dice.roll()))
-    }
-
-    parts.append(repair(noisy, total, dice.roll()))
+    truths = level.counts[level.bounds[parent]..level.bounds[parent + 1]]
+    parts.append(divide_family(truths, total, sampler, edit dice))
   }
 
   parts
+}
+
+// A family takes one roll for each part, and then one for the repair.
+fn divide_family(truths: [Population], total: Int, sampler: Sampler, edit dice: Dice) -> List<Int> {
+  claim result.size == truths.size and model.divides(result, total)
+  claim result == model.divided(truths, total, sampler, old dice)
+  claim dice == (old dice).after(truths.size + 1)
+
+  var noisy = List<Int>()
+  for i, count in truths {
+    invariant dice == (old dice).after(i)
+      and noisy == model.with_noise(truths, sampler, old dice)[..i]
+
+    noisy.push(count + sampler.draw(dice.roll()))
+  }
+
+  repair(noisy, total, dice.roll())
 }

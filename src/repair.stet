@@ -1,5 +1,5 @@
 // Makes one family's noisy counts agree with their parent.
-import ./model { is_repair, repaired_at, turn_at }
+import ./model { repaired_at, turn_at }
 
 // Returns the nonnegative whole counts that add up to `total` and are nearest to `noisy`, by least
 // squares. Every count is lowered by the same cut, which may be negative, and stops at zero. That
@@ -13,7 +13,7 @@ pub fn repair(noisy: [Int], total: Int, roll: u32) -> List<Int> {
   claim result.size == noisy.size
   claim every count in result { count >= 0 }
   claim result.sum() == total
-  claim is_repair(noisy, total, roll, result)
+  claim result == model.repaired(noisy, total, roll)
 
   // Moving a person from one place to another can't bring the counts nearer to the noisy ones.
   claim every from in 0..noisy.size {
@@ -49,7 +49,7 @@ pub fn repair(noisy: [Int], total: Int, roll: u32) -> List<Int> {
     }
   }
 
-  prove model.is_repair_at(noisy, total, roll, cut, repaired)
+  proof model.only_one_repair(noisy, total, roll, cut, repaired)
   repaired
 }
 
