@@ -1,5 +1,7 @@
 // Each run of the simulation has a random generator of its own. It is xoshiro128++, by Blackman and
 // Vigna, whose 32-bit words and lack of multiplication suit vector lanes.
+part proofs/dice
+
 import random
 
 pub data Dice { a: u32, b: u32, c: u32, d: u32 }
@@ -51,13 +53,52 @@ pub fn Dice.roll(edit self) -> u32 {
 // modulo the generator's characteristic polynomial.
 pub data Leap { low: u64, high: u64 }
 
+pub const zero = Dice { a: 0, b: 0, c: 0, d: 0 }
+
+pub fn Dice.xor(self, other: Dice) -> Dice {
+  Dice { a: @a ^ other.a, b: @b ^ other.b, c: @c ^ other.c, d: @d ^ other.d }
+}
+
+// Where the leap lands. Its terms from `state` up are a leap too, with that many fewer rolls in
+// each.
+pub spec fn Leap.from(self, dice: Dice) -> Dice { @terms(0, dice) }
+
+pub spec fn Leap.terms(self, state: Size, dice: Dice) -> Dice {
+  decreases 128 - state
+
+  if state >= 128 { return zero }
+  @terms(state + 1, dice).next().xor(@term(state, dice))
+}
+
+pub spec fn Leap.term(self, state: Size, dice: Dice) -> Dice {
+  if @has(state) { dice } else { zero }
+}
+
+pub spec fn Leap.skips(self, rolls: Int) -> Bool {
+  every dice: Dice { @from(dice) == dice.after(rolls) }
+}
+
 // The characteristic polynomial, without its x^128.
 const modulus = Leap { low: 0x1b48_9db6_de18_fc01, high: 0x00fc_65a2_0062_54b1 }
 
 pub fn Leap.new(rolls: Size) -> Leap {
+  claim result.skips(rolls)
+
   var power = Leap { low: 1, high: 0 }
+  prove every dice: Dice { power.terms(1, dice) == zero } by {
+    no_terms_past_the_size(power, 1, dice)
+  }
+
   for bit in reverse 0..rolls.bit_width() {
+    invariant power.skips(rolls >> bit)
+
+    spec half = rolls >> (bit + 1)
+    prove rolls >> bit == 2 * half + ((rolls >> bit) & 1)
     power = power.squared()
+    prove every dice: Dice { power.from(dice) == dice.after(2 * half) } by {
+      rolls_add(dice, half, half)
+    }
+
     if (rolls >> bit) & 1 == 1 { power = power.times_x() }
   }
 
@@ -77,14 +118,37 @@ pub fn Leap.has(self, state: Size) -> Bool {
 fn Leap.plus(self, other: Leap) -> Leap { Leap { low: @low ^ other.low, high: @high ^ other.high } }
 
 fn Leap.times_x(self) -> Leap {
+  claim every dice: Dice { result.from(dice) == @from(dice).next() } by {
+    times_x_is_one_more_roll(
+      self,
+      Leap { low: @low <<% 1, high: (@high <<% 1) | (@low >> 63) },
+      dice,
+    )
+  }
+
   shifted = Leap { low: @low <<% 1, high: (@high <<% 1) | (@low >> 63) }
   if @has(127) { shifted.plus(modulus) } else { shifted }
 }
 
 fn Leap.squared(self) -> Leap {
+  claim every dice: Dice { result.from(dice) == @from(@from(dice)) }
+
   var product = Leap { low: 0, high: 0 }
+  prove every dice: Dice { product.from(dice) == zero and @terms(@size(), dice) == zero } by {
+    no_terms_past_the_size(product, 0, dice)
+    no_terms_past_the_size(self, @size(), dice)
+  }
+
   for state in reverse 0..@size() {
+    invariant every dice: Dice { product.from(dice) == @terms(state, @from(dice)) }
+
     product = product.times_x()
+    prove every dice: Dice {
+      product.plus(self).from(dice) == product.from(dice).xor(@from(dice))
+    } by {
+      terms_add(product, self, 0, dice)
+    }
+
     if @has(state) { product = product.plus(self) }
   }
 

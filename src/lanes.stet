@@ -5,7 +5,7 @@
 // The wrapping operators only stand in for guards. The claims are in exact arithmetic, so they show
 // that no overflow changes an answer.
 import cpu/simd512
-import ./dice { Dice, Leap }
+import ./dice as generator { Dice, Leap }
 import ./model { is_cut, kept_at, open_at, repaired_at, turn_at }
 import ./noise { Sampler }
 import ./places { Population, Table, max_population }
@@ -128,6 +128,8 @@ pub inline fn divide(
 }
 
 pub fn LaneDice.for_runs(seed: Int, first_run: Size) -> LaneDice {
+  claim every k in 0..lane_count { result.lane(k) == Dice.for_run(seed, first_run + k) }
+
   zeros: Rolls = [0; lane_count]
   var lanes = LaneDice { a: zeros, b: zeros, c: zeros, d: zeros }
   for k in 0..lane_count {
@@ -139,10 +141,17 @@ pub fn LaneDice.for_runs(seed: Int, first_run: Size) -> LaneDice {
 }
 
 pub simd fn LaneDice.after(self, leap: Leap) -> LaneDice {
+  claim every k in 0..lane_count { result.lane(k) == leap.from(@lane(k)) }
+
   simd512.enable()
   zeros: Rolls = [0; lane_count]
   var dice = self, sum = LaneDice { a: zeros, b: zeros, c: zeros, d: zeros }
   for state in 0..leap.size() {
+    invariant every k in 0..lane_count {
+      sum.lane(k).xor(leap.terms(state, dice.lane(k))) == leap.from(@lane(k))
+    }
+
+    spec (before, here) = (sum, dice)
     included: u32 = if leap.has(state) { u32.max_value() } else { 0 }
     for k in 0..lane_count {
       sum.a[k] ^= dice.a[k] & included
@@ -151,7 +160,20 @@ pub simd fn LaneDice.after(self, leap: Leap) -> LaneDice {
       sum.d[k] ^= dice.d[k] & included
     }
 
+    prove every k in 0..lane_count {
+      sum.lane(k) == before.lane(k).xor(leap.term(state, here.lane(k)))
+    }
+
     _ = dice.roll()
+    prove every k in 0..lane_count {
+      sum.lane(k).xor(leap.terms(state + 1, dice.lane(k))) == leap.from(@lane(k))
+    } by {
+      generator.one_term(leap, state, before.lane(k), here.lane(k))
+    }
+  }
+
+  prove every k in 0..lane_count { leap.terms(leap.size(), dice.lane(k)) == generator.zero } by {
+    generator.no_terms_past_the_size(leap, leap.size(), dice.lane(k))
   }
 
   sum
