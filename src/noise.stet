@@ -21,7 +21,10 @@ pub type Sampler {
 }
   where 1 <= columns.size <= 1 << 18,
     columns.size == 1 << (columns.size - 1).bit_width(),
-    0 <= reach < 1 << 17
+    0 <= reach and 2 * reach < columns.size,
+    every column, entry in columns {
+      entry % columns.size <= 2 * reach and (column <= 2 * reach or entry < columns.size)
+    }
 
 pub fn Sampler.new(scale: Scale) -> Sampler {
   rolls = rolls_by_value(scale)
@@ -29,7 +32,7 @@ pub fn Sampler.new(scale: Scale) -> Sampler {
 }
 
 pub fn Sampler.draw(self, roll: u32) -> Int {
-  claim 0 <= result + @reach < @columns.size
+  claim -@reach <= result <= @reach
 
   size = @columns.size
   column = Int(roll) % size

@@ -20,6 +20,7 @@ pub type Offset = u32 where it <= (max_columns - 1) * group_size
 
 // It fills an odd number of cache lines, so one field of many slots doesn't crowd a few cache sets.
 pub data Slot {
+  truth: ProofOnly<Population> = proof_only(0),
   // The rolls for half of a batch. They go through memory, where each lane's can be read without a
   // vector instruction.
   rolls: Rolls = [0; lane_count],
@@ -34,10 +35,35 @@ pub data Slot {
   smalls: [Short; group_size] = [[0; batch_size]; group_size],
 }
 
+pub spec fn Slot.has_own_floor(self) -> Bool {
+  every k in 0..lane_count { @floor[k] == -min(Int(@truth), 32_767) }
+}
+
+// The slots are still for the same places, and nothing has been added to their nets.
+pub spec fn same_places(slots: [Slot], before: [Slot]) -> Bool {
+  slots.size == before.size and every i in 0..slots.size {
+    slots[i].truth == before[i].truth
+      and slots[i].floor == before[i].floor
+      and slots[i].nets == before[i].nets
+  }
+}
+
+// One setting's numbers in one run.
+pub spec fn column(slots: [Slot], seat: Seat, k: Int) -> [Int] {
+  require 0 <= k < batch_size
+
+  slots.map(place => Int(place.rows[seat][k]))
+}
+
+pub spec fn wraps_to(exact: Int, short: Int) -> Bool { (exact - short) % 65_536 == 0 }
+
 // Makes the slot ready for a block of batches.
 pub inline fn Slot.assign(edit self, truth: Population) {
+  claim @truth == truth and @has_own_floor()
   claim every k in 0..lane_count { truth + Int(@floor[k]) >= 0 }
+  claim @nets == [[0; lane_count]; group_size]
 
+  @truth = proof_only(truth)
   @floor = [i16(-min(truth, i16.max_value())); lane_count]
   @nets = [[0; lane_count]; group_size]
 }
