@@ -32,7 +32,7 @@ simd fn Worker.run_narrow(
   parents = @held[depth - 1].short[subject.parent_row(batch, 0)..]
   each_seat(seats, seat => {
     reach = shared.reaches[seat] else panic("the setting is in the deck")
-    @searches[seat].start(i16(size), reach, @draw_sums[seat], parents[seat])
+    @searches[seat].start(slots, reach, @draw_sums[seat], parents[seat])
   })
 
   var done =

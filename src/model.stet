@@ -80,6 +80,8 @@ pub spec fn divided(truths: [Population], total: Int, sampler: Sampler, dice: Di
   repaired(with_noise(truths, sampler, dice), total, dice.after(truths.size).bits())
 }
 
+pub spec fn distance(errors: [Int]) -> Int { errors.sum(error => max(error, -error)) }
+
 // However a right cut was found, it gives the one repair.
 pub proof fn only_one_repair(noisy: [Int], total: Int, roll: u32, cut: Int, counts: [Int]) {
   require is_repair_at(noisy, total, roll, cut, counts)

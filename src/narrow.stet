@@ -1,13 +1,16 @@
 // The repair in 16-bit lanes, which hold twice as many runs as lanes.stet's. It works on errors
 // rather than counts, since those are small whatever the size of a place.
 //
-// Sums over a family may wrap, and then the cut that's found may be wrong. So nothing here is
-// trusted until `Search.apply` has seen that the family adds up exactly. A family that this code
-// gives up on is repaired in 32-bit lanes.
+// Sums over a family may wrap, so the cut that's found is only right for some total that agrees
+// with the parent's in its low 16 bits. `Search.apply` settles whether that's the parent's own. A
+// family that this code gives up on is repaired in 32-bit lanes.
+part proofs/narrow
+
 import masks
 import ./lanes { Rolls, Row, lane_count }
+import ./model { kept_at, open_at, repaired_at, turn_at }
 import ./places { Population }
-import ./slot { Seat, Short, Slot, batch_size, each_seat, group_size }
+import ./slot { Half, Seat, Short, Slot, batch_size, column, each_seat, group_size, wraps_to }
 
 // With these limits, one place's draw, cut, error or turn can't overflow.
 pub const max_family = 4096
@@ -27,17 +30,68 @@ pub data Member { position: u16, truth: i16 }
 // One setting's search for the cut, as in `repair.repair`, but with the reach added to the cut, as
 // it is to the draws. Only small places are ever stopped at zero, so a pass looks at just those.
 pub type Search {
-  parent: Short = [0; batch_size],  // The error that the family's have to add up to.
-  base: Short = [0; batch_size],    // That, less all the draws.
+  pub readonly parent: Short = [0; batch_size],  // The error that the family's have to add up to.
+  base: Short = [0; batch_size],                 // That, less all the draws.
   cut: Short = [0; batch_size],
   left_over: Short = [0; batch_size],
   open: Short = [0; batch_size],
-  reach: i16 = 0,
+  pub readonly reach: i16 = 0,
   small_count: Size = 0,
   pub readonly error_bound: Int = 0,  // Once the cut is found, no error's size is over this.
+  // The slots as the search found them.
+  pub readonly drawn: ProofOnly<List<Slot>> = proof_only([]),
 }
 
 pub fn Search.new() -> Search { Search {} }
+
+pub spec fn population(slots: [Slot]) -> Int { slots.sum(place => Int(place.truth)) }
+
+// One run's counts, once the rows hold errors.
+pub spec fn counts_in(slots: [Slot], seat: Seat, k: Int) -> [Int] {
+  require 0 <= k < batch_size
+
+  slots.map(place => place.truth + place.rows[seat][k])
+}
+
+pub spec fn Search.noisy(self, seat: Seat, k: Int) -> [Int] {
+  require 0 <= k < batch_size
+
+  @drawn.map(place => place.truth + place.rows[seat][k] - @reach)
+}
+
+// The parent's count.
+pub spec fn Search.total(self, k: Int) -> Int {
+  require 0 <= k < batch_size
+
+  population(@drawn) + @parent[k]
+}
+
+// The slots still have the places and the draws that the search started with.
+pub spec fn Search.is_of(self, seat: Seat, slots: [Slot]) -> Bool {
+  slots.size == @drawn.size and every i in 0..slots.size {
+    slots[i].truth == @drawn[i].truth
+      and slots[i].floor == @drawn[i].floor
+      and slots[i].rows[seat] == @drawn[i].rows[seat]
+  }
+}
+
+pub spec fn are_drawn(seat: Seat, slots: [Slot], reach: Int) -> Bool {
+  0 < slots.size <= max_family and 0 <= 2 * reach <= max_error and every i in 0..slots.size {
+    slots[i].has_own_floor()
+      and every k in 0..batch_size { 0 <= slots[i].rows[seat][k] <= 2 * reach }
+  }
+}
+
+// What the cut leaves over is right in its low 16 bits.
+pub spec fn Search.has_cut(self, seat: Seat) -> Bool {
+  are_drawn(seat, @drawn, @reach) and @error_bound <= max_error and every k in 0..batch_size {
+    noisy = @noisy(seat, k)
+    max(@cut[k], 2 * @reach - @cut[k]) < @error_bound
+      and @open[k] == max(open_at(noisy, @cut[k] - @reach), 1)
+      and 0 <= @left_over[k] < @open[k]
+      and wraps_to(@total(k) - kept_at(noisy, @cut[k] - @reach), @left_over[k])
+  }
+}
 
 // Returns the places that an error of `max_error` could empty, from the smallest up.
 pub fn by_size(truths: [Population]) -> List<Member> {
@@ -56,7 +110,10 @@ pub fn by_size(truths: [Population]) -> List<Member> {
 
 // Starts from about the cut that would be right if no place were stopped at zero. `sum` is that of
 // the family's draws.
-pub inline fn Search.start(edit self, size: i16, reach: i16, sum: Short, parent: Short) {
+pub inline fn Search.start(edit self, slots: [Slot], reach: i16, sum: Short, parent: Short) {
+  claim identical(@drawn, slots) and @reach == reach and @parent == parent
+
+  size = i16(slots.size)
   inverse = i32(32_767 / size)
   for k in 0..batch_size {
     base = parent[k] -% sum[k]
@@ -66,6 +123,7 @@ pub inline fn Search.start(edit self, size: i16, reach: i16, sum: Short, parent:
   }
 
   (@parent, @reach, @small_count) = (parent, reach, 0)
+  @drawn = proof_only(slots)
 }
 
 // Finishes the searches that have a bit in `seats`, and returns the bits of those that found a cut
@@ -203,7 +261,15 @@ inline fn Search.misses_a_place(self, seat: Seat, slots: [Slot], members: [Membe
 // A family's roll for the repair, in halves.
 pub data SplitRolls { high: Unsigned, low: Unsigned }
 
+pub spec fn SplitRolls.whole(self, k: Int) -> u32 {
+  require 0 <= k < batch_size
+
+  u32(@high[k] * 65_536 + @low[k])
+}
+
 pub inline fn SplitRolls.new(rolls: [Rolls; 2]) -> SplitRolls {
+  claim every k in 0..batch_size { result.whole(k) == rolls[k / lane_count][k % lane_count] }
+
   var split = SplitRolls { high: [0; batch_size], low: [0; batch_size] }
   for half in 0..2 {
     for k in 0..lane_count {
@@ -217,18 +283,90 @@ pub inline fn SplitRolls.new(rolls: [Rolls; 2]) -> SplitRolls {
 
 inline fn high_product(a: u16, b: u16) -> u16 { u16.wrap((u32(a) * u32(b)) >> 16) }
 
-// Returns (roll * open) >> 32.
 inline fn first_turn(high: u16, low: u16, open: u16) -> u16 {
+  claim result == (high * 65_536 + low) * open / (1 << 32)
+
   middle = high *% open
   carries = middle +% high_product(low, open) < middle
   high_product(high, open) +% if carries { 1 } else { 0 }
 }
 
-// No error is below `floor`, so no count is negative.
-inline fn settle(lowered: i16, gets_one: Bool, floor: i16) -> i16 {
-  claim result >= floor
+// One lane's step at one place, in exact arithmetic.
+spec fn settles(
+  lowered: Int,
+  floor: Int,
+  left_over: Int,
+  open: Int,
+  turn: Int,
+  next_turn: Int,
+  error: Int,
+) -> Bool {
+  if lowered < floor { return next_turn == turn and error == floor }
+  gets_one = Int(turn + left_over >= open)
+  next_turn == turn + left_over - (if gets_one == 1 { open } else { 0 })
+    and error == lowered + gets_one
+}
 
-  max(if gets_one { lowered +% 1 } else { lowered }, floor)
+// Returns a place's errors, and moves the turns on.
+inline fn settle(
+  draws: Short,
+  floor: Half,
+  cut: Short,
+  left_over: Short,
+  open: Short,
+  edit turn: Short,
+) -> Short {
+  proved require every k in 0..batch_size {
+    -max_error <= draws[k] - cut[k] <= max_error
+      and 0 <= left_over[k] < open[k] <= max_family
+      and 0 <= turn[k] < open[k]
+  }
+
+  claim every k in 0..batch_size { result[k] >= floor[k % lane_count] }
+  claim every k in 0..batch_size {
+    settles(
+      draws[k] - cut[k],
+      floor[k % lane_count],
+      left_over[k],
+      open[k],
+      (old turn)[k],
+      turn[k],
+      result[k],
+    )
+  }
+
+  var errors: Short = [0; batch_size]
+  for k in 0..batch_size {
+    (lowered, least) = (draws[k] -% cut[k], floor[k % lane_count])
+    next = if lowered >= least { turn[k] +% left_over[k] } else { turn[k] }
+    gets_one = next >= open[k]
+    turn[k] = if gets_one { next -% open[k] } else { next }
+    errors[k] = max(if gets_one { lowered +% 1 } else { lowered }, least)
+  }
+
+  errors
+}
+
+// The place has one setting's errors in place of its draws, and they've been added to its nets.
+pub spec fn is_settled(place: Slot, before: Slot, seat: Seat) -> Bool {
+  place.truth == before.truth
+    and place.floor == before.floor
+    and (every other in 0..group_size {
+      other == seat
+        or (place.rows[other] == before.rows[other] and place.nets[other] == before.nets[other])
+    })
+    and every k in 0..lane_count {
+      place.nets[seat][k]
+        == before.nets[seat][k] +% place.rows[seat][k] +% place.rows[seat][lane_count + k]
+    }
+}
+
+inline fn keep_errors(edit place: Slot, seat: Seat, errors: Short) {
+  claim is_settled(place, old place, seat) and place.rows[seat] == errors
+
+  place.rows[seat] = errors
+  edit net = place.nets[seat]
+  for k in 0..lane_count { net[k] = net[k] +% errors[k] +% errors[lane_count + k] }
 }
 
 // Once the cut is found, this turns each place's draws into its errors, adds those to its nets, and
@@ -241,6 +379,25 @@ pub inline fn Search.apply(
   rolls: SplitRolls,
   edit distances: Unsigned,
 ) -> Bool {
+  proved require @has_cut(seat) and @is_of(seat, slots)
+  claim every i in 0..slots.size { is_settled(slots[i], (old slots)[i], seat) }
+  claim every i in 0..slots.size {
+    every k in 0..batch_size { -@error_bound <= slots[i].rows[seat][k] <= @error_bound }
+  }
+
+  // No count is negative, and they add up to the parent's.
+  claim if result {
+    every k in 0..batch_size { model.divides(counts_in(slots, seat, k), @total(k)) }
+  }
+
+  claim if result {
+    every k in 0..batch_size {
+      counts_in(slots, seat, k) == model.repaired(@noisy(seat, k), @total(k), rolls.whole(k))
+        and distances[k] == model.distance(column(slots, seat, k))
+        and -too_large < @parent[k] < too_large
+    }
+  }
+
   (cut, left_over, open) = (copy @cut, copy @left_over, copy @open)
   var turn: Short = [0; batch_size], sum: Short = [0; batch_size]
   var distance: Unsigned = [0; batch_size]
@@ -248,23 +405,58 @@ pub inline fn Search.apply(
     turn[k] = i16.wrap(first_turn(rolls.high[k], rolls.low[k], u16.wrap(open[k])))
   }
 
-  for edit each in slots {
-    var errors: Short = [0; batch_size]
+  for i, edit each in slots {
+    invariant every j in i..slots.size { identical(slots[j], (old slots)[j]) }
+    invariant every j in 0..i { is_settled(slots[j], (old slots)[j], seat) }
+    invariant every j in 0..i {
+      every k in 0..batch_size {
+        slots[j].rows[seat][k] == @error_in(seat, rolls.whole(k), k, j)
+          and -@error_bound <= slots[j].rows[seat][k] <= @error_bound
+      }
+    }
+
+    invariant every k in 0..batch_size {
+      turn[k] == @turn_in(seat, rolls.whole(k), k, i) and 0 <= turn[k] < open[k]
+    }
+
+    invariant every k in 0..batch_size {
+      distance[k] == min(model.distance(@errors_in(seat, rolls.whole(k), k)[..i]), 65_535)
+    }
+
+    spec last_turn = turn
+    errors = settle(each.rows[seat], each.floor, cut, left_over, open, edit turn)
+    prove every k in 0..batch_size {
+      turn[k] == @turn_in(seat, rolls.whole(k), k, i + 1)
+        and 0 <= turn[k] < open[k]
+        and errors[k] == @error_in(seat, rolls.whole(k), k, i)
+        and -@error_bound <= errors[k] <= @error_bound
+    } by {
+      settles_as_the_model(self, seat, rolls.whole(k), k, i, last_turn[k], turn[k], errors[k])
+    }
+
     for k in 0..batch_size {
-      (lowered, floor) = (each.rows[seat][k] -% cut[k], each.floor[k % lane_count])
-      next = if lowered >= floor { turn[k] +% left_over[k] } else { turn[k] }
-      gets_one = next >= open[k]
-      turn[k] = if gets_one { next -% open[k] } else { next }
-      errors[k] = settle(lowered, gets_one, floor)
       sum[k] = sum[k] +% errors[k]
       distance[k] = distance[k].saturating_add(errors[k].abs())
     }
 
-    each.rows[seat] = errors
-    edit net = each.nets[seat]
-    for k in 0..lane_count { net[k] = net[k] +% errors[k] +% errors[lane_count + k] }
+    keep_errors(edit each, seat, errors)
   }
 
+  prove every k in 0..batch_size {
+    counts_in(slots, seat, k)
+        == model.repaired(@noisy(seat, k), @shared_out(seat, k), rolls.whole(k))
+      and column(slots, seat, k) == @errors_in(seat, rolls.whole(k), k)
+      and model.divides(counts_in(slots, seat, k), @shared_out(seat, k))
+      and if distance[k] + max(@parent[k], -@parent[k]) < 65_535 {
+        @shared_out(seat, k) == @total(k)
+      }
+  } by {
+    is_the_repair(self, seat, slots, rolls.whole(k), k)
+    model.a_repair_divides(@noisy(seat, k), @shared_out(seat, k), rolls.whole(k))
+    sum_is_within_distance(column(slots, seat, k))
+  }
+
+  // The proof doesn't rely on this check, which stays because it costs next to nothing.
   if masks.bitmask_x64(k => sum[k] != @parent[k]) != 0 {
     panic("a repaired family doesn't add up to its parent")
   }

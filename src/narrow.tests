@@ -18,7 +18,7 @@ fn repair_lanes(
 
   var sum: Short = [0; batch_size], distances: Unsigned = [0; batch_size]
   for k in 0..batch_size { sum[k] = i16.wrap(draws.sum(row => Int(row[k]))) }
-  searches[seat].start(i16(truths.size), reach, sum, parent)
+  searches[seat].start(slots, reach, sum, parent)
   if find_cuts(edit searches, 1 << seat, edit slots, by_size(truths), max_error) == 0 {
     return none
   }
