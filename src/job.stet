@@ -16,7 +16,7 @@ import ./outline { Near, Outline }
 import ./places { Population, Table }
 import ./plan { Group, Plan }
 import ./sections { Family, Section }
-import ./slot { Half, Seat, Short, Slot, batch_size, each_seat, group_size }
+import ./slot { Half, Seat, Seats, Short, Slot, batch_size, group_size }
 import ./trial { Trial }
 
 pub data Job { section: Size, first_run: Size, end_run: Size }
@@ -150,7 +150,7 @@ simd fn Worker.run_block(
     start = copy pair
     wanted = wanted_lanes(runs - batch * batch_size)
     done = if tried == 0 { 0 } else { @run_narrow(subject, tried, batch, wanted, edit pair) }
-    each_seat(all & ~done, setting => {
+    for setting in Seats(all & ~done) {
       pair = start
       for half in 0..2 {
         lanes = u32.wrap(wanted >> (half * lane_count))
@@ -158,7 +158,7 @@ simd fn Worker.run_block(
           @run_wide(trial, subject, setting, batch, half, lanes, edit pair[half])
         }
       }
-    })
+    }
   }
 
   if subject.is_towns { @collect_nets(trial, subject, size) }

@@ -30,21 +30,21 @@ simd fn Worker.run_narrow(
   rolls = SplitRolls([dice[0].roll(), dice[1].roll()])
 
   parents = @held[depth - 1].short[subject.parent_row(batch, 0)..]
-  each_seat(seats, seat => {
+  for seat in Seats(seats) {
     reach = shared.reaches[seat] else panic("the setting is in the deck")
     @searches[seat].start(slots, reach, @draw_sums[seat], parents[seat])
-  })
+  }
 
   var done =
     narrow.find_cuts(edit @searches, seats, edit slots, subject.by_size, subject.error_limit)
-  each_seat(done, seat => {
+  for seat in Seats(done) {
     var distances: Unsigned = [0; batch_size]
     adds_up = @searches[seat].apply(seat, edit slots, rolls, edit distances)
     counted = if adds_up { wanted } else { 0 }
     if counted != u64.max_value() { take_back(seat, edit slots, edit distances, counted) }
     if not adds_up {
       done &= ~(1 << seat)
-      return
+      continue
     }
 
     if subject.family.is_owned {
@@ -60,7 +60,7 @@ simd fn Worker.run_narrow(
       edit rows = @held[depth].short[..]
       for i, each in slots { rows[subject.own_row(batch, i) + seat] = each.rows[seat] }
     }
-  })
+  }
 
   done
 }

@@ -10,7 +10,10 @@ import masks
 import ./lanes { Rolls, Row, lane_count }
 import ./model { kept_at, open_at, repaired_at, turn_at }
 import ./places { Population }
-import ./slot { Half, Seat, Short, Slot, batch_size, column, each_seat, group_size, wraps_to }
+import ./proofs/lists
+import ./slot {
+  Half, Seat, Seats, Short, Slot, batch_size, column, group_size, has_seat, with_seat, wraps_to,
+}
 
 // With these limits, one place's draw, cut, error or turn can't overflow.
 pub const max_family = 4096
@@ -31,12 +34,12 @@ pub data Member { position: u16, truth: i16 }
 // it is to the draws. Only small places are ever stopped at zero, so a pass looks at just those.
 pub type Search {
   pub readonly parent: Short = [0; batch_size],  // The error that the family's have to add up to.
-  base: Short = [0; batch_size],                 // That, less all the draws.
+  pub readonly base: Short = [0; batch_size],    // That, less all the draws.
   cut: Short = [0; batch_size],
   left_over: Short = [0; batch_size],
   open: Short = [0; batch_size],
   pub readonly reach: i16 = 0,
-  small_count: Size = 0,
+  pub readonly small_count: Size = 0,
   pub readonly error_bound: Int = 0,  // Once the cut is found, no error's size is over this.
   // The slots as the search found them.
   pub readonly drawn: ProofOnly<List<Slot>> = proof_only([]),
@@ -93,12 +96,48 @@ pub spec fn Search.has_cut(self, seat: Seat) -> Bool {
   }
 }
 
-// Returns the places that an error of `max_error` could empty, from the smallest up.
+// Each place that an error of `max_error` could empty is there once, from the smallest up.
+pub spec fn is_by_size(members: [Member], truths: [Population]) -> Bool {
+  (every member in members {
+    member.position < truths.size
+      and member.truth == truths[member.position]
+      and member.truth <= max_error
+  })
+    and (every j in 0..members.size {
+      every i in 0..j { members[i].truth <= members[j].truth }
+    })
+    and every place in 0..truths.size {
+      truths[place] > max_error or members.count(member => member.position == place) == 1
+    }
+}
+
+pub spec fn truths_in(slots: [Slot]) -> [Population] { slots.map(place => place.truth) }
+
+pub spec fn Search.is_started(self, seat: Seat, members: [Member]) -> Bool {
+  are_drawn(seat, @drawn, @reach)
+    and is_by_size(members, truths_in(@drawn))
+    and every k in 0..batch_size {
+      wraps_to(@parent[k] - column(@drawn, seat, k).sum(), @base[k])
+    }
+}
+
 pub fn by_size(truths: [Population]) -> List<Member> {
   require truths.size <= max_family
+  claim is_by_size(result, truths)
 
   var members = List<Member>()
   for position, truth in truths {
+    invariant every member in members {
+      member.position < position
+        and member.truth == truths[member.position]
+        and member.truth <= max_error
+    }
+
+    invariant every place in 0..truths.size {
+      members.count(member => member.position == place)
+        == Int(place < position and truths[place] <= max_error)
+    }
+
     if truth <= max_error {
       members.push(Member { position: u16(position), truth: i16(truth) })
     }
@@ -112,6 +151,7 @@ pub fn by_size(truths: [Population]) -> List<Member> {
 // the family's draws.
 pub inline fn Search.start(edit self, slots: [Slot], reach: i16, sum: Short, parent: Short) {
   claim identical(@drawn, slots) and @reach == reach and @parent == parent
+  claim @small_count == 0 and every k in 0..batch_size { @base[k] == parent[k] -% sum[k] }
 
   size = i16(slots.size)
   inverse = i32(32_767 / size)
@@ -136,31 +176,84 @@ pub inline fn find_cuts(
   members: [Member],
   error_limit: Int,
 ) -> u8 {
+  proved require error_limit <= max_error
+  proved require every seat in 0..group_size {
+    if has_seat(seats, seat) {
+      searches[seat].is_started(seat, members)
+        and searches[seat].is_of(seat, slots)
+        and searches[seat].small_count == 0
+    }
+  }
+
+  claim same_draws(slots, old slots)
+  claim every seat in 0..group_size {
+    searches[seat].has_same_start((old searches)[seat])
+      and if has_seat(result, seat) {
+        has_seat(seats, seat)
+          and searches[seat].has_cut(seat)
+          and searches[seat].error_bound <= error_limit
+      }
+  }
+
   // A reach is about 20 scales, and a place of over 6 is seldom stopped.
-  each_seat(
-    seats,
-    seat => searches[seat].watch(seat, edit slots, members, (Int(searches[seat].reach) * 5) >> 4),
-  )
+  for seat in Seats(seats) {
+    invariant same_draws(slots, old slots)
+    invariant every each in 0..group_size {
+      searches[each].has_same_start((old searches)[each])
+        and if has_seat(seats, each) { searches[each].is_watching(each, slots, members) }
+        and if has_seat(_rest.mask, each) { has_seat(seats, each) }
+    }
+
+    searches[seat].watch(seat, edit slots, members, (Int(searches[seat].reach) * 5) >> 4)
+  }
 
   var searching = seats, found: u8 = 0
   for _ in 0..max_passes {
-    var wrong: u8 = 0
-    each_seat(searching, seat => {
-      wrong |= u8(Int(not searches[seat].try_cut(seat, slots))) << seat
-    })
+    invariant same_draws(slots, old slots)
+    invariant every each in 0..group_size {
+      searches[each].has_same_start((old searches)[each])
+        and if has_seat(searching, each) {
+          has_seat(seats, each)
+            and not has_seat(found, each)
+            and searches[each].is_watching(each, slots, members)
+        }
+        and if has_seat(found, each) {
+          has_seat(seats, each)
+            and searches[each].has_cut(each)
+            and searches[each].error_bound <= error_limit
+        }
+    }
 
-    each_seat(wrong, seat => searches[seat].step())
-    each_seat(searching & ~wrong, seat => {
-      edit search = searches[seat]
-      search.bound_errors()
-      if search.error_bound > error_limit { return }
-      if search.misses_a_place(seat, slots, members) {
-        search.watch(seat, edit slots, members, search.error_bound)
-        wrong |= 1 << seat
-      } else {
-        found |= 1 << seat
+    var wrong = try_cuts(edit searches, searching, slots, proof_only(members))
+    for seat in Seats(searching & ~wrong) {
+      invariant same_draws(slots, old slots)
+      invariant every each in 0..group_size {
+        searches[each].has_same_start((old searches)[each])
+          and if has_seat(_rest.mask, each) {
+            has_seat(seats, each)
+              and not has_seat(found, each)
+              and not has_seat(wrong, each)
+              and searches[each].is_watching(each, slots, members)
+              and searches[each].fits_smalls(each, members)
+          }
+          and if has_seat(wrong, each) {
+            has_seat(seats, each)
+              and not has_seat(found, each)
+              and searches[each].is_watching(each, slots, members)
+          }
+          and if has_seat(found, each) {
+            has_seat(seats, each)
+              and searches[each].has_cut(each)
+              and searches[each].error_bound <= error_limit
+          }
       }
-    })
+
+      match searches[seat].confirm(seat, edit slots, members, error_limit) {
+        :right => found = with_seat(found, seat)
+        :missed_a_place => wrong = with_seat(wrong, seat)
+        :too_large => {}
+      }
+    }
 
     searching = wrong
     if searching == 0 { break }
@@ -169,10 +262,112 @@ pub inline fn find_cuts(
   found
 }
 
+// Only the slots' `smalls` differ.
+pub spec fn same_draws(slots: [Slot], before: [Slot]) -> Bool {
+  slot.same_places(slots, before) and every i in 0..slots.size { slots[i].rows == before[i].rows }
+}
+
+pub spec fn Search.has_same_start(self, before: Search) -> Bool {
+  identical(@drawn, before.drawn)
+    and @reach == before.reach
+    and @parent == before.parent
+    and @base == before.base
+}
+
+// Tries each of the `seats`' cuts, takes a step from those that are wrong, and returns their bits.
+inline fn try_cuts(
+  edit searches: [Search; group_size],
+  seats: u8,
+  slots: [Slot],
+  members: ProofOnly<[Member]>,
+) -> u8 {
+  proved require every seat in 0..group_size {
+    if has_seat(seats, seat) { searches[seat].is_watching(seat, slots, members) }
+  }
+
+  claim every seat in 0..group_size {
+    if has_seat(seats, seat) {
+      searches[seat].has_same_start((old searches)[seat])
+        and searches[seat].small_count == (old searches)[seat].small_count
+        and (has_seat(result, seat) or searches[seat].fits_smalls(seat, members))
+    } else {
+      identical(searches[seat], (old searches)[seat]) and not has_seat(result, seat)
+    }
+  }
+
+  var wrong: u8 = 0
+  for seat in Seats(seats) {
+    invariant every each in 0..group_size {
+      if has_seat(seats, each) and not has_seat(_rest.mask, each) {
+        searches[each].has_same_start((old searches)[each])
+          and searches[each].small_count == (old searches)[each].small_count
+          and (has_seat(wrong, each) or searches[each].fits_smalls(each, members))
+      } else {
+        identical(searches[each], (old searches)[each])
+          and not has_seat(wrong, each)
+          and has_seat(_rest.mask, each) == has_seat(seats, each)
+      }
+    }
+
+    wrong = with_seat(wrong, seat, not searches[seat].try_cut(seat, slots, members))
+  }
+
+  spec tried = searches
+  for seat in Seats(wrong) {
+    invariant every each in 0..group_size {
+      searches[each].has_same_start(tried[each])
+        and searches[each].small_count == tried[each].small_count
+        and (has_seat(wrong, each)
+          or (identical(searches[each], tried[each]) and not has_seat(_rest.mask, each)))
+    }
+
+    searches[seat].step()
+  }
+
+  wrong
+}
+
+type Finding = right | missed_a_place | too_large
+
+// Looks at whether a cut that suits the small places is right for them all.
+inline fn Search.confirm(
+  edit self,
+  seat: Seat,
+  edit slots: [Slot],
+  members: [Member],
+  error_limit: Int,
+) -> Finding {
+  proved require @is_watching(seat, slots, members)
+    and @fits_smalls(seat, members)
+    and error_limit <= max_error
+  claim @has_same_start(old self)
+    and @is_watching(seat, slots, members)
+    and keeps_other_seats(slots, old slots, seat)
+  claim if result == :right { @has_cut(seat) and @error_bound <= error_limit }
+
+  @bound_errors()
+  if @error_bound > error_limit { return :too_large }
+  if @misses_a_place(seat, slots, members) {
+    @watch(seat, edit slots, members, @error_bound)
+    return :missed_a_place
+  }
+
+  proof smalls_are_enough(self, seat, members)
+  :right
+}
+
 // Adds the places with fewer than `limit` people to the small ones.
 inline fn Search.watch(edit self, seat: Seat, edit slots: [Slot], members: [Member], limit: Int) {
+  proved require @is_watching(seat, slots, members)
+  claim @has_same_start(old self)
+    and @is_watching(seat, slots, members)
+    and keeps_other_seats(slots, old slots, seat)
+
   var count = @small_count
-  for member in members[count..] {
+  for i, member in members[count..] {
+    invariant count == @small_count + i and keeps_other_seats(slots, old slots, seat)
+    invariant @has_smalls(seat, slots, members[..count])
+
     if member.truth >= limit { break }
     noisy = noisy_counts(slots[Int(member.position)], seat)
     slots[count].smalls[seat] = noisy
@@ -183,6 +378,10 @@ inline fn Search.watch(edit self, seat: Seat, edit slots: [Slot], members: [Memb
 }
 
 inline fn noisy_counts(place: Slot, seat: Seat) -> Short {
+  claim every k in 0..batch_size {
+    result[k] == place.rows[seat][k] -% place.floor[k % lane_count]
+  }
+
   var counts: Short = [0; batch_size]
   for k in 0..batch_size {
     counts[k] = place.rows[seat][k] -% place.floor[k % lane_count]
@@ -192,12 +391,27 @@ inline fn noisy_counts(place: Slot, seat: Seat) -> Short {
 }
 
 // Works out what the cut leaves over, and returns whether that's right in every lane.
-inline fn Search.try_cut(edit self, seat: Seat, slots: [Slot]) -> Bool {
+inline fn Search.try_cut(
+  edit self,
+  seat: Seat,
+  slots: [Slot],
+  members: ProofOnly<[Member]>,
+) -> Bool {
+  proved require @is_watching(seat, slots, members)
+  claim @has_same_start(old self) and @small_count == old @small_count
+  claim if result { @fits_smalls(seat, members) }
+
   size = i16(slots.size)
   var cut: Unsigned = [0; batch_size], raised: Unsigned = [0; batch_size]
   var open: Short = [size; batch_size]
   for k in 0..batch_size { cut[k] = u16.wrap(max(@cut[k], 0)) }
-  for each in slots[..@small_count] {
+  for i, each in slots[..@small_count] {
+    invariant every k in 0..batch_size {
+      wraps_to(raised_to(@smalls(seat, members, k)[..i], @cut[k]), raised[k])
+        and open[k] == size - stopped_at(@smalls(seat, members, k)[..i], @cut[k])
+    }
+
+    prove every k in 0..batch_size { 0 <= each.smalls[seat][k] == @smalls(seat, members, k)[i] }
     row = each.smalls[seat]
     for k in 0..batch_size {
       raised[k] = raised[k] +% cut[k].saturating_sub(u16.wrap(row[k]))
@@ -220,6 +434,8 @@ inline fn Search.try_cut(edit self, seat: Seat, slots: [Slot]) -> Bool {
 
 // Takes a step of Newton's method, as `lanes.find_cuts` does.
 inline fn Search.step(edit self) {
+  claim identical(self, Search { ..old self, cut: @cut })
+
   for half in 0..2 {
     var left_over: Row = [0; lane_count], open: Row = [0; lane_count], steps: Row = [0; lane_count]
     for k in 0..lane_count {
@@ -239,6 +455,11 @@ inline fn Search.step(edit self) {
 }
 
 inline fn Search.bound_errors(edit self) {
+  claim identical(self, Search { ..old self, error_bound: @error_bound })
+  claim if 0 <= @reach and @error_bound <= max_error {
+    every k in 0..batch_size { max(@cut[k], 2 * @reach - @cut[k]) < @error_bound }
+  }
+
   var largest: u16 = 0
   for k in 0..batch_size { largest = max(largest, (@cut[k] -% @reach).abs()) }
 
@@ -248,8 +469,21 @@ inline fn Search.bound_errors(edit self) {
 
 // Returns whether the cut stops a place that wasn't taken to be small.
 inline fn Search.misses_a_place(self, seat: Seat, slots: [Slot], members: [Member]) -> Bool {
+  proved require @is_watching(seat, slots, members)
+  claim if not result {
+    every j in @small_count..members.size {
+      every k in 0..batch_size {
+        members[j].truth >= @error_bound or @raw(seat, members[j].position, k) >= @cut[k]
+      }
+    }
+  }
+
   var least: Short = [i16.max_value(); batch_size]
-  for member in members[@small_count..] {
+  for i, member in members[@small_count..] {
+    invariant every j in @small_count..@small_count + i {
+      every k in 0..batch_size { least[k] <= @raw(seat, members[j].position, k) }
+    }
+
     if member.truth >= @error_bound { break }
     noisy = noisy_counts(slots[Int(member.position)], seat)
     for k in 0..batch_size { least[k] = min(least[k], noisy[k]) }

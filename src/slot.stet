@@ -68,11 +68,36 @@ pub inline fn Slot.assign(edit self, truth: Population) {
   @nets = [[0; lane_count]; group_size]
 }
 
-// Visits each setting that has a bit in `seats`.
-pub inline fn each_seat(seats: u8, visit: fn(Seat)) {
-  var rest = seats
-  while rest != 0 {
-    visit(rest.trailing_zeros())
-    rest &= rest - 1
+// The settings that have a bit in `mask`, for a loop to visit.
+pub data Seats { mask: u8 }
+
+pub spec fn has_seat(mask: u8, seat: Int) -> Bool {
+  0 <= seat < group_size and (mask >> seat) & 1 == 1
+}
+
+pub fn Seats.new(mask: u8) -> Seats { Seats { mask } }
+
+pub Seats is Iterator {
+  inline fn next(edit self) -> Seat? {
+    claim if result is some(seat) {
+      has_seat(old @mask, seat) and every other in 0..group_size {
+        has_seat(@mask, other) == (has_seat(old @mask, other) and other != seat)
+      }
+    } else {
+      old @mask == 0 and @mask == 0
+    }
+
+    if @mask == 0 { return none }
+    seat: Seat = @mask.trailing_zeros()
+    @mask &= @mask - 1
+    seat
   }
+}
+
+pub inline fn with_seat(mask: u8, seat: Seat, is_added: Bool = true) -> u8 {
+  claim every other in 0..group_size {
+    has_seat(result, other) == (has_seat(mask, other) or (is_added and other == seat))
+  }
+
+  mask | (u8(Int(is_added)) << seat)
 }
