@@ -6,9 +6,9 @@
 // that no overflow changes an answer.
 import cpu/simd512
 import ./dice as generator { Dice, Leap }
-import ./model { is_cut, kept_at, open_at, repaired_at, turn_at }
+import ./model { is_cut, kept_at, max_count, max_draw, open_at, repaired_at, turn_at }
 import ./noise { Sampler }
-import ./places { Population, Table, max_population }
+import ./places { Population, Table }
 import ./sections { Section }
 
 // Two AVX-512 vectors or four of AVX2. Small families wait on each step of the search for their
@@ -18,10 +18,6 @@ pub const lane_count = 32
 // One place's count in each run of a batch.
 pub type Row = [i32; lane_count]
 pub type Rolls = [u32; lane_count]
-
-// No draw's size is over this, and so no count, whether noisy or repaired, is over the next.
-const max_draw = 1 << 18
-pub const max_count = max_population + max_draw
 
 // A family's turns need room for twice its size. Its rows would fill 128 GB.
 const max_places = 1 << 30

@@ -2,7 +2,11 @@
 // to give this. None of it is compiled.
 import ./dice { Dice }
 import ./noise { Sampler }
-import ./places { Population }
+import ./places { Population, max_population }
+
+// No draw's size is over this, and so no count, whether noisy or repaired, is over the next.
+pub const max_draw = 1 << 18
+pub const max_count = max_population + max_draw
 
 // Rule 1, for one family.
 pub spec fn divides(counts: [Int], total: Int) -> Bool {

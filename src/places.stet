@@ -23,6 +23,11 @@ pub data Table { levels: List<Level> }
     levels[0].counts.size == 1,
     every depth in 1..levels.size {
       levels[depth].bounds.size == levels[depth - 1].counts.size + 1
+        and every parent, count in levels[depth - 1].counts {
+          levels[depth].counts[levels[depth].bounds[parent]..levels[depth].bounds[parent + 1]].sum(
+            part => Int(part)
+          ) == count
+        }
     }
 
 pub data Invalid { message: Text }
@@ -43,7 +48,33 @@ pub fn Table.towns(self) -> read Level { @levels[@town_depth()] }
 
 // This is also the position of the place's parent.
 pub fn Level.family_of(self, place: Size) -> Size {
+  claim if place < @counts.size {
+    result < @families() and @bounds[result] <= place < @bounds[result + 1]
+  }
+
   @bounds.partition_point(start => start <= place) - 1
+}
+
+pub spec fn Level.families(self) -> Int { @bounds.size - 1 }
+
+pub spec fn Level.family(self, index: Int) -> [Population] {
+  require 0 <= index < @families()
+
+  @counts[@bounds[index]..@bounds[index + 1]]
+}
+
+pub spec fn Table.has_family(self, depth: Int, family: Int) -> Bool {
+  0 <= depth < @levels.size and 0 <= family < @levels[depth].families()
+}
+
+pub spec fn Table.has_place(self, depth: Int, place: Int) -> Bool {
+  0 <= depth < @levels.size and 0 <= place < @levels[depth].counts.size
+}
+
+pub proof fn bounds_ascend(level: Level) {
+  claim every j in 0..level.bounds.size {
+    every i in 0..j { level.bounds[i] < level.bounds[j] }
+  }
 }
 
 // Returns the names that lead to a place, from the top down. The total's path is empty.
@@ -203,6 +234,6 @@ fn gather(level_names: [Text], rows: Rows, sorted: [Sorted]) -> Table {
   levels.push(Level { name: level_names[0], names, counts, bounds: [0, 1] })
   levels.reverse()
 
-  // allow(slow-guard): it runs once, over the levels.
+  // allow(slow-guard): it runs once.
   Table { levels }
 }
