@@ -15,9 +15,10 @@ import ./narrow { Member, Search, SplitRolls, Unsigned, max_error, max_family }
 import ./outline { Near, Outline }
 import ./places { Population, Table }
 import ./plan { Group, Plan }
-import ./sections { Family, Section }
+import ./sections { Section }
 import ./slot { Half, Seat, Seats, Short, Slot, batch_size, group_size }
 import ./trial { Trial }
+import ./walk { Family, Walk }
 
 pub data Job { section: Size, first_run: Size, end_run: Size }
 
@@ -96,7 +97,8 @@ pub fn Worker.run(edit self, table: Table, trial: Trial, plan: Plan, section: Se
         pair[0].after(span.leap),
         pair[1].after(span.leap),
       ]))
-      section.each_family(table, family => {
+      var families = Walk(table, section)
+      while families.advance(table, section) is some(family) {
         outline = plan.outlines[job.section][family.depth]
         is_towns = family.depth == table.town_depth()
         subject = Subject {
@@ -116,7 +118,7 @@ pub fn Worker.run(edit self, table: Table, trial: Trial, plan: Plan, section: Se
         }
 
         @run_block(trial, subject, outline.has(family.index), edit dice[family.depth], runs)
-      })
+      }
     }
   }
 }

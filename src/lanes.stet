@@ -10,6 +10,7 @@ import ./model { is_cut, kept_at, max_count, max_draw, open_at, repaired_at, tur
 import ./noise { Sampler }
 import ./places { Population, Table }
 import ./sections { Section }
+import ./walk { Walk }
 
 // Two AVX-512 vectors or four of AVX2. Small families wait on each step of the search for their
 // cut, and this gives the processor more to do meanwhile.
@@ -65,7 +66,8 @@ pub inline fn run_batch(
 
   // Each level's latest family.
   var rows = section.spans.map(span => List<Row>.filled(span.widest, [0; lane_count]))
-  section.each_family(table, family => {
+  var families = Walk(table, section)
+  while families.advance(table, section) is some(family) {
     depth = family.depth
     truths = table.levels[depth].counts[family.start..family.end]
     if depth == 0 {
@@ -76,7 +78,7 @@ pub inline fn run_batch(
     }
 
     if family.is_owned { visit(depth, family.start, rows[depth][..truths.size]) }
-  })
+  }
 }
 
 pub inline fn publish_total(truth: Population, sampler: Sampler, edit dice: LaneDice) -> Row {

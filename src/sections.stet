@@ -18,15 +18,6 @@ pub data Span {
 
 pub data Section { spans: List<Span> }  // By depth.
 
-pub data Family {
-  depth: Size,
-  index: Size,
-  start: Size,
-  end: Size,
-  parent: Size,  // The parent's position within its own family.
-  is_owned: Bool,
-}
-
 // The first family that starts at or after a place.
 spec fn is_first_from(bounds: [Size], place: Int, family: Int) -> Bool {
   0 <= family < bounds.size
@@ -189,34 +180,4 @@ fn rolls_before(table: Table, depth: Size, family: Size) -> Size {
   }
 
   above + table.levels[depth].bounds[family] + family
-}
-
-// Visits each family and then all those below it, so a family's parent is always in the latest
-// family of the level above. Each level's families come in order.
-pub inline fn Section.each_family(self, table: Table, visit: fn(Family)) {
-  var next = @spans.map(span => span.first), depth: Size = 0
-  loop {
-    (bounds, index) = (table.levels[depth].bounds[..], next[depth])
-    visit(Family {
-      depth,
-      index,
-      start: bounds[index],
-      end: bounds[index + 1],
-      parent: if depth == 0 {
-        0
-      } else {
-        index - table.levels[depth - 1].bounds[next[depth - 1] - 1]
-      },
-      is_owned: index >= @spans[depth].first_owned,
-    })
-
-    next[depth] += 1
-    if depth < table.town_depth() {
-      depth += 1
-      continue
-    }
-
-    if next[depth] == @spans[depth].end { return }
-    while next[depth] == table.levels[depth - 1].bounds[next[depth - 1]] { depth -= 1 }
-  }
 }

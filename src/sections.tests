@@ -1,11 +1,13 @@
 import ./samples { any_table, table_of }
+import ./walk { Walk }
 
 test "each place is owned once, and comes after its parent" (seed: Int) {
   table = any_table(seed)
   var owned = List.filled(table.levels.size, 0)
   for section in split(table, each(0, 64)) {
     var latest = List.filled(table.levels.size, -1)
-    section.each_family(table, family => {
+    var families = Walk(table, section)
+    while families.advance(table, section) is some(family) {
       depth = family.depth
       expect family.end - family.start <= section.spans[depth].widest
       if depth > 0 {
@@ -16,7 +18,7 @@ test "each place is owned once, and comes after its parent" (seed: Int) {
       if family.is_owned {
         expect replace(edit owned[depth], family.end) == family.start
       }
-    })
+    }
   }
 
   expect owned == table.levels.map(level => Int(level.counts.size))
