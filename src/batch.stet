@@ -2,11 +2,13 @@
 import parallel
 import cpu/simd
 import cpu/simd512
-import ./lanes { Row, lane_count, run_batch }
+import ./lanes { LaneDice, Row, are_at, has_counts, lane_count }
 import ./noise { Sampler }
 import ./places { Population, Table }
 import ./plain { Published }
+import ./runs { Run }
 import ./sections { Section }
+import ./walk { Walk }
 
 // The places of one level that a section owns. Each run's errors come together in `low`. An error
 // is `low + (high << 16)`, and `high` stays empty until one needs it, which takes very loud noise.
@@ -16,6 +18,22 @@ pub type Piece {
   pub readonly size: Size,
   low: List<i16>,
   high: List<i16> = [],
+} where low.size == size * lane_count, high.size == 0 or high.size == low.size
+
+spec fn Piece.is_blank_from(self, first: Int) -> Bool {
+  @high.is_empty() or every i in max(first, 0)..@size {
+    every lane in 0..lane_count { @high[lane * @size + i] == 0 }
+  }
+}
+
+// The piece's first `done` places have the model's counts, in the runs from `first` on.
+spec fn Piece.is_right(self, first: Run, done: Int) -> Bool {
+  0 <= done <= @size and @is_blank_from(done) and every i in 0..done {
+    first.table.has_place(@depth, @start + i) and every lane in 0..lane_count {
+      first.table.levels[@depth].counts[@start + i] + @error(lane, i)
+        == first.later(lane).count(@depth, @start + i)
+    }
+  }
 }
 
 // Returns the batch's pieces, in the order of the table's places.
@@ -27,6 +45,11 @@ pub fn publish_batch(
   section_ratio: Size = sections.usual_ratio,
 ) -> List<Piece> {
   require samplers.size == table.levels.size
+  claim every piece in result {
+    piece.is_right(Run { table, samplers, seed, number: first_run }, piece.size)
+  }
+
+  // What's left to tests is that the pieces have every place, in order.
   tested claim every lane in 0..lane_count {
     unpack(table, result, lane) == plain.publish(table, samplers, seed, first_run + lane)
   }
@@ -65,25 +88,106 @@ simd fn publish_section(
   seed: Int,
   first_run: Size,
 ) -> List<Piece> {
+  proved require section.fits(table) and samplers.size == table.levels.size
+  claim every piece in result {
+    piece.is_right(Run { table, samplers, seed, number: first_run }, piece.size)
+  }
+
   simd.enable_gathers()
   simd512.enable()
+  spec first = Run { table, samplers, seed, number: first_run }
   var pieces = List.filled_by(table.levels.size, depth => {
     (bounds, span) = (table.levels[depth].bounds[..], section.spans[depth])
     size = bounds[span.end] - bounds[span.first_owned]
     Piece { depth, start: bounds[span.first_owned], size, low: List.filled(size * lane_count, 0) }
   })
 
-  run_batch(table, section, samplers, seed, first_run, (depth, start, family) => {
-    edit piece = pieces[depth]
-    for i, row in family {
-      piece.put(start - piece.start + i, row, table.levels[depth].counts[start + i])
-    }
-  })
+  start = LaneDice.for_runs(seed, first_run)
+  var dice = section.spans.map(span => start.after(span.leap))
 
-  pieces
+  // Each level's latest family.
+  var rows = section.spans.map(span => List<Row>.filled(span.widest, [0; lane_count]))
+  var families = Walk(table, section)
+  loop {
+    invariant families.is_in(table, section)
+    invariant pieces.size == table.levels.size
+      and dice.size == pieces.size
+      and rows.size == pieces.size
+    invariant every depth in 0..pieces.size {
+      are_at(dice[depth], first, depth, families.next[depth])
+    }
+
+    invariant every depth in 0..pieces.size {
+      (bounds, span, next) =
+        (table.levels[depth].bounds, section.spans[depth], families.next[depth])
+      pieces[depth].depth == depth
+        and pieces[depth].start == bounds[span.first_owned]
+        and pieces[depth].size == bounds[span.end] - bounds[span.first_owned]
+        and pieces[depth].is_right(
+          first,
+          bounds[max(next, span.first_owned)] - bounds[span.first_owned],
+        )
+    }
+
+    invariant every depth in 0..pieces.size {
+      (bounds, next) = (table.levels[depth].bounds, families.next[depth])
+      next == section.spans[depth].first
+        or are_right(rows[depth], first, depth, bounds[next - 1], bounds[next])
+    }
+
+    family = families.advance(table, section) else return pieces
+    (depth, size) = (family.depth, family.end - family.start)
+    parents: Row = if depth == 0 { [0; lane_count] } else { copy rows[depth - 1][family.parent] }
+    edit counts = rows[depth][..size]
+    lanes.simulate(
+      table,
+      family,
+      samplers[depth],
+      parents,
+      edit dice[depth],
+      edit counts,
+      proof_only(first),
+    )
+    if family.is_owned {
+      pieces[depth].add_family(table, family.start, counts, proof_only(first))
+    }
+  }
+}
+
+spec fn are_right(rows: [Row], first: Run, depth: Int, start: Int, end: Int) -> Bool {
+  end - start <= rows.size
+    and every i in 0..end - start { has_counts(rows[i], first, depth, start + i) }
+}
+
+inline fn Piece.add_family(
+  edit self,
+  table: Table,
+  start: Size,
+  rows: [Row],
+  first: ProofOnly<Run>,
+) {
+  proved require identical(first.table, table) and @is_right(first, start - @start)
+  proved require are_right(rows, first, @depth, start, start + rows.size)
+  claim @depth == old @depth and @start == old @start and @size == old @size
+  claim @is_right(first, start - @start + rows.size)
+
+  for i, row in rows {
+    invariant @is_right(first, start - @start + i)
+
+    proof lanes.counts_are_in_range(row, first, @depth, start + i)
+    @put(start - @start + i, row, table.levels[@depth].counts[start + i])
+  }
 }
 
 inline fn Piece.put(edit self, i: Size, row: Row, truth: Population) {
+  require i < @size
+  proved require @is_blank_from(i)
+  claim @is_blank_from(i + 1)
+  claim every lane in 0..lane_count {
+    @error(lane, i) == row[lane] - truth
+      and every earlier in 0..i { @error(lane, earlier) == (old self).error(lane, earlier) }
+  }
+
   var high: Row = [0; lane_count], any_high: i32 = 0
   for k in 0..lane_count {
     error = row[k] - truth
@@ -91,6 +195,11 @@ inline fn Piece.put(edit self, i: Size, row: Row, truth: Population) {
     any_high |= high[k]
   }
 
+  prove every k in 0..lane_count {
+    row[k] - truth == i16.wrap(row[k] -% truth) + high[k] * 65_536
+  }
+
+  prove every k in 0..lane_count { any_high != 0 or high[k] == 0 }
   size = @size
   edit low = @low[..]
   for k in 0..lane_count { low[k * size + i] = i16.wrap(row[k] -% truth) }

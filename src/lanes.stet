@@ -9,8 +9,8 @@ import ./dice as generator { Dice, Leap }
 import ./model { is_cut, kept_at, max_count, max_draw, open_at, repaired_at, turn_at }
 import ./noise { Sampler }
 import ./places { Population, Table }
-import ./sections { Section }
-import ./walk { Walk }
+import ./runs { Run }
+import ./walk { Family }
 
 // Two AVX-512 vectors or four of AVX2. Small families wait on each step of the search for their
 // cut, and this gives the processor more to do meanwhile.
@@ -51,38 +51,73 @@ pub spec fn LaneDice.lane(self, k: Int) -> Dice {
 // What each lane would leave over at its cut, and how many of its counts reach that cut.
 data Cuts { cut: Row, left_over: Row, open: Row }
 
-// Simulates one section in the runs from `first_run` on, and passes each family that it owns to
-// `visit`, with its depth and the index of its first place. Call this from a `simd fn`.
-pub inline fn run_batch(
+// Simulates one of the table's families in the 32 runs from `first` on. Call this from a `simd fn`.
+pub inline fn simulate(
   table: Table,
-  section: Section,
-  samplers: [Sampler],
-  seed: Int,
-  first_run: Size,
-  visit: fn(Size, Size, [Row]),
+  family: Family,
+  sampler: Sampler,
+  parents: Row,
+  edit dice: LaneDice,
+  edit rows: [Row],
+  first: ProofOnly<Run>,
 ) {
-  start = LaneDice.for_runs(seed, first_run)
-  var dice = section.spans.map(span => start.after(span.leap))
+  proved require family.is_in(table) and identical(first.table, table)
+  proved require family.depth < first.samplers.size
+    and identical(sampler, first.samplers[family.depth])
+  proved require are_at(dice, first, family.depth, family.index)
+  proved require family.depth == 0 or has_counts(parents, first, family.depth - 1, family.index)
+  require rows.size == family.end - family.start
+  claim are_at(dice, first, family.depth, family.index + 1)
+  claim every i in 0..rows.size { has_counts(rows[i], first, family.depth, family.start + i) }
 
-  // Each level's latest family.
-  var rows = section.spans.map(span => List<Row>.filled(span.widest, [0; lane_count]))
-  var families = Walk(table, section)
-  while families.advance(table, section) is some(family) {
-    depth = family.depth
-    truths = table.levels[depth].counts[family.start..family.end]
-    if depth == 0 {
-      rows[0][0] = publish_total(truths[0], samplers[0], edit dice[0])
-    } else {
-      totals = copy rows[depth - 1][family.parent]
-      divide(truths, totals, samplers[depth], edit dice[depth], edit rows[depth][..truths.size])
+  truths = table.levels[family.depth].counts[family.start..family.end]
+  if family.depth == 0 {
+    proof places.bounds_ascend(table.levels[0])
+    rows[0] = publish_total(truths[0], sampler, edit dice)
+    prove every k in 0..lane_count { rows[0][k] == first.later(k).count(0, 0) } by {
+      runs.total_is_drawn(first.later(k))
     }
 
-    if family.is_owned { visit(depth, family.start, rows[depth][..truths.size]) }
+    return
+  }
+
+  proof counts_are_in_range(parents, first, family.depth - 1, family.index)
+  divide(truths, parents, sampler, edit dice, edit rows)
+  prove every k in 0..lane_count {
+    lane(rows, k) == first.later(k).counts(family.depth, family.start, family.end)
+      and dice.lane(k) == first.later(k).dice(family.depth, family.index + 1)
+  } by {
+    runs.family_is_divided(first.later(k), family.depth, family.index)
+    runs.dice_move_on(first.later(k), family.depth, family.index)
+  }
+
+  prove every i in 0..rows.size {
+    every k in 0..lane_count {
+      lane(rows, k)[i] == first.later(k).count(family.depth, family.start + i)
+    }
+  }
+}
+
+// Each lane has its own run's dice for a family, or its own run's count for a place.
+pub spec fn are_at(dice: LaneDice, first: Run, depth: Int, family: Int) -> Bool {
+  every k in 0..lane_count { dice.lane(k) == first.later(k).dice(depth, family) }
+}
+
+pub spec fn has_counts(row: Row, first: Run, depth: Int, place: Int) -> Bool {
+  every k in 0..lane_count { row[k] == first.later(k).count(depth, place) }
+}
+
+pub proof fn counts_are_in_range(row: Row, first: Run, depth: Int, place: Int) {
+  require has_counts(row, first, depth, place)
+  claim are_counts(row)
+
+  prove every k in 0..lane_count { 0 <= row[k] <= max_count } by {
+    runs.count_is_in_range(first.later(k), depth, place)
   }
 }
 
 pub inline fn publish_total(truth: Population, sampler: Sampler, edit dice: LaneDice) -> Row {
-  claim are_counts(result)
+  claim every k in 0..lane_count { dice.lane(k) == (old dice).lane(k).next() }
   claim every k in 0..lane_count {
     result[k] == max(truth + sampler.draw((old dice).lane(k).bits()), 0)
   }
@@ -101,7 +136,7 @@ pub inline fn divide(
   edit family: [Row],
 ) {
   require 0 < truths.size <= max_places, family.size == truths.size
-  require totals.all(total => 0 <= total <= max_count)
+  proved require are_counts(totals)
   claim every k in 0..lane_count { model.divides(lane(family, k), totals[k]) }
   claim every k in 0..lane_count {
     lane(family, k) == model.divided(truths, totals[k], sampler, (old dice).lane(k))
@@ -126,7 +161,7 @@ pub inline fn divide(
 }
 
 pub fn LaneDice.for_runs(seed: Int, first_run: Size) -> LaneDice {
-  claim every k in 0..lane_count { result.lane(k) == Dice.for_run(seed, first_run + k) }
+  claim every k in 0..lane_count { result.lane(k) == runs.first_dice(seed, first_run + k) }
 
   zeros: Rolls = [0; lane_count]
   var lanes = LaneDice { a: zeros, b: zeros, c: zeros, d: zeros }

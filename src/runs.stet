@@ -7,6 +7,8 @@ import ./places { Table }
 // One run of one setting.
 pub spec data Run { table: Table, samplers: List<Sampler>, seed: Int, number: Int }
 
+pub spec fn Run.later(self, runs: Int) -> Run { Run { ..self, number: @number + runs } }
+
 pub spec fn first_dice(seed: Int, run: Int) -> Dice {
   opaque
   Dice.for_run(max(Int.min_value(), min(seed, Int.max_value())), max(0, min(run, 1 << 56)))
