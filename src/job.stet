@@ -9,7 +9,7 @@ import cpu/simd
 import cpu/simd512
 import ./board { Boundary }
 import ./deck { BatchDice }
-import ./held { Held }
+import ./held { Held, Spot }
 import ./lanes { LaneDice, Row, lane_count }
 import ./narrow { Member, Search, SplitRolls, Unsigned, max_error, max_family }
 import ./outline { Near, Outline }
@@ -40,7 +40,6 @@ data Subject {
   by_size: [Member],
   nears: [Near],
   error_limit: Int,
-  batches: Size,
   first_net: Size,  // The first town's position in `Sums.nets`.
 }
 
@@ -72,7 +71,7 @@ pub fn Worker.new(table: Table, trial: Trial, plan: Plan, sections: [Section]) -
       nets: List.filled(towns * settings, 0),
     },
     held: widest[..table.town_depth()].map(
-      places => Held(places * plan.batches * plan.groups[0].size)
+      places => Held(places, plan.batches, plan.groups[0].size)
     ),
     slots: List.filled(slots, Slot {}),
   }
@@ -109,7 +108,6 @@ pub fn Worker.run(edit self, table: Table, trial: Trial, plan: Plan, section: Se
           by_size: outline.by_size(family.index),
           nears: outline.nears_of(family.index),
           error_limit: if is_towns { plan.town_limit } else { max_error },
-          batches: plan.batches,
           first_net: if is_towns {
             (family.start - section.first_town(table)) * trial.setting_count()
           } else {
@@ -121,15 +119,6 @@ pub fn Worker.run(edit self, table: Table, trial: Trial, plan: Plan, section: Se
       }
     }
   }
-}
-
-// Where the group's rows for a place start, in a level's `Held`.
-fn Subject.own_row(self, batch: Size, place: Size) -> Size {
-  (place * @batches + batch) * @group.size
-}
-
-fn Subject.parent_row(self, batch: Size, setting: Size) -> Size {
-  @own_row(batch, @family.parent) + setting
 }
 
 // A bit for each lane that holds one of the `runs`. The last batch may have lanes to spare.

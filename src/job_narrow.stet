@@ -29,10 +29,10 @@ simd fn Worker.run_narrow(
   shared.draw(edit dice, edit slots, edit @draw_sums)
   rolls = SplitRolls([dice[0].roll(), dice[1].roll()])
 
-  parents = @held[depth - 1].short[subject.parent_row(batch, 0)..]
   for seat in Seats(seats) {
     reach = shared.reaches[seat] else panic("the setting is in the deck")
-    @searches[seat].start(slots, reach, @draw_sums[seat], parents[seat])
+    parent = @held[depth - 1].short_errors(Spot { place: subject.family.parent, batch, seat })
+    @searches[seat].start(slots, reach, @draw_sums[seat], parent)
   }
 
   var done =
@@ -57,8 +57,10 @@ simd fn Worker.run_narrow(
       edit crossed = @sums.crossed[subject.group.first + seat][..]
       count_crossings(edit crossed, seat, slots, subject.nears, @searches[seat].error_bound, wanted)
     } else {
-      edit rows = @held[depth].short[..]
-      for i, each in slots { rows[subject.own_row(batch, i) + seat] = each.rows[seat] }
+      edit held = @held[depth]
+      for i, each in slots {
+        held.set_short(Spot { place: i, batch, seat }, each.rows[seat])
+      }
     }
   }
 

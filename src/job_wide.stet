@@ -24,7 +24,8 @@ simd fn Worker.run_wide(
     family[0] = lanes.publish_total(truths[0], sampler, edit dice)
   } else {
     total = truths.sum(truth => Int(truth))
-    var totals = @held[depth - 1].half(subject.parent_row(batch, setting), half)
+    var totals =
+      @held[depth - 1].half(Spot { place: subject.family.parent, batch, seat: setting }, half)
     for k in 0..lane_count { totals[k] += i32(total) }
     lanes.divide(truths, totals, sampler, edit dice, edit family)
   }
@@ -42,7 +43,7 @@ simd fn Worker.run_wide(
     } else {
       var each: Row = [0; lane_count]
       for k in 0..lane_count { each[k] = row[k] -% truths[i] }
-      @held[depth].set_half(subject.own_row(batch, i) + setting, half, each)
+      @held[depth].set_half(Spot { place: i, batch, seat: setting }, half, each)
     }
   }
 
