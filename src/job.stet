@@ -13,9 +13,8 @@ import ./held { Held, Spot }
 import ./lanes { LaneDice, Row, lane_count }
 import ./narrow { Member, Search, SplitRolls, Unsigned, max_error, max_family }
 import ./outline { Near, Outline }
-import ./places { Population, Table }
+import ./places { Population }
 import ./plan { Group, Plan }
-import ./sections { Section }
 import ./slot { Half, Seat, Seats, Short, Slot, batch_size, group_size }
 import ./trial { Trial }
 import ./walk { Family, Walk }
@@ -53,9 +52,10 @@ pub type Worker {
   wide: List<Row> = [],
 }
 
-pub fn Worker.new(table: Table, trial: Trial, plan: Plan, sections: [Section]) -> Worker {
+pub fn Worker.new(plan: Plan) -> Worker {
+  (table, trial) = (plan.table, plan.trial)
   var widest = List<Size>.filled(table.levels.size, 0), slots = 0, towns = 0
-  for section in sections {
+  for section in plan.sections {
     towns = max(towns, section.town_count(table))
     for depth, span in section.spans {
       widest[depth] = max(widest[depth], span.widest)
@@ -77,7 +77,8 @@ pub fn Worker.new(table: Table, trial: Trial, plan: Plan, sections: [Section]) -
   }
 }
 
-pub fn Worker.run(edit self, table: Table, trial: Trial, plan: Plan, section: Section, job: Job) {
+pub fn Worker.run(edit self, plan: Plan, job: Job) {
+  (table, trial, section) = (plan.table, plan.trial, plan.sections[job.section])
   for edit distances in @sums.distances { distances.fill(0) }
   for edit crossed in @sums.crossed { crossed.fill(0) }
   @sums.nets.clear()

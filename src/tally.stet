@@ -96,19 +96,19 @@ pub fn fast_tally(
   require core_count >= 1
   tested claim same as plain_tally
 
-  parts = sections.split(table, section_ratio)
+  shared = Plan(table, trial, section_ratio)
+  parts = shared.sections[..]
   runs_per_job =
     job_runs.map(runs => Size(runs)) else best_job_runs(trial.runs, parts.size, core_count)
-  shared = Plan(table, trial, parts)
   busy = min(core_count, parts.size * Int(trial.runs).ceil_div(runs_per_job))
-  workers = List.filled_by(busy, _ => Worker(table, trial, shared, parts))
+  workers = List.filled_by(busy, _ => Worker(shared))
   done = parallel.work_through(
     Agenda(table, trial, workers, runs_per_job),
     at_once: busy,
     next: (edit agenda) => agenda.start_job(trial, parts.size, runs_per_job),
     run: (take task) => {
       var (worker, each) = take task
-      worker.run(table, trial, shared, parts[each.section], each)
+      worker.run(shared, each)
       (worker, each)
     },
     finish: (edit agenda, take task) => {

@@ -101,15 +101,16 @@ test "towns that gain the same are listed in order, across sections too" {
 test "jobs that overlap, and finish in any order, give the plain tally" (seed: Int, runs: FewRuns) {
   table = any_table(seed)
   samplers = [if seed % 4 == 0 { even_samplers(table, 0.001) } else { any_samplers(table, seed) }]
-  (asked, parts) = (trial_of(samplers, [2, 10], seed, runs), sections.split(table, 0))
-  shared = Plan(table, asked, parts)
-  var agenda = Agenda(table, asked, List.filled_by(4, _ => Worker(table, asked, shared, parts)), 40)
+  asked = trial_of(samplers, [2, 10], seed, runs)
+  shared = Plan(table, asked, 0)
+  parts = shared.sections[..]
+  var agenda = Agenda(table, asked, List.filled_by(4, _ => Worker(shared)), 40)
   var rng = random.new(seed), running = List<(Worker, Job)>()
   loop {
     while agenda.start_job(asked, parts.size, 40) is some(task) { running.push(task) }
     if running.is_empty() { break }
     var (worker, each) = running.swap_remove(rng.below(running.size))
-    worker.run(table, asked, shared, parts[each.section], each)
+    worker.run(shared, each)
     agenda.finish_job(table, asked, parts[each.section], worker, each)
   }
 
