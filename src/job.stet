@@ -9,6 +9,7 @@ import cpu/simd
 import cpu/simd512
 import ./board { Boundary }
 import ./deck { BatchDice }
+import ./figures { Figure }
 import ./held { Held, Spot }
 import ./lanes { LaneDice, Row, lane_count }
 import ./narrow { Member, Search, SplitRolls, Unsigned, max_error, max_family }
@@ -16,6 +17,7 @@ import ./outline { Near, Outline }
 import ./places { Population }
 import ./plan { Group, Plan }
 import ./slot { Half, Seat, Seats, Short, Slot, batch_size, group_size }
+import ./sums { Sums }
 import ./trial { Trial }
 import ./walk { Family, Walk }
 
@@ -23,12 +25,6 @@ pub data Job { section: Size, first_run: Size, end_run: Size }
 
 // Sums over the runs of the towns that wrongly reached a threshold, and that wrongly fell short.
 pub data Crossed { gained: Int = 0, lost: Int = 0 }
-
-pub data Sums {
-  distances: List<List<i128>>,  // By setting, and then by depth.
-  crossed: List<List<Int>>,  // By setting. Each threshold has the towns that gained, and then lost.
-  nets: List<Int>,  // By the section's town, and then by setting.
-}
 
 // The family that's being simulated, and the group of settings that it's for.
 data Subject {
@@ -39,7 +35,6 @@ data Subject {
   by_size: [Member],
   nears: [Near],
   error_limit: Int,
-  first_net: Size,  // The first town's position in `Sums.nets`.
 }
 
 // Room for any job of a plan. Each core keeps one from job to job.
@@ -63,13 +58,8 @@ pub fn Worker.new(plan: Plan) -> Worker {
     }
   }
 
-  settings = trial.setting_count()
   Worker {
-    sums: Sums {
-      distances: List.filled(settings, List.filled(table.levels.size, 0)),
-      crossed: List.filled(settings, List.filled(2 * trial.thresholds.size, 0)),
-      nets: List.filled(towns * settings, 0),
-    },
+    sums: Sums(trial.setting_count(), table.levels.size, trial.thresholds.size, towns),
     held: widest[..table.town_depth()].map(
       places => Held(places, plan.batches, plan.groups[0].size)
     ),
@@ -79,10 +69,7 @@ pub fn Worker.new(plan: Plan) -> Worker {
 
 pub fn Worker.run(edit self, plan: Plan, job: Job) {
   (table, trial, section) = (plan.table, plan.trial, plan.sections[job.section])
-  for edit distances in @sums.distances { distances.fill(0) }
-  for edit crossed in @sums.crossed { crossed.fill(0) }
-  @sums.nets.clear()
-  @sums.nets.grow_to(section.town_count(table) * trial.setting_count(), 0)
+  @sums.reset(section.first_town(table), section.town_count(table))
 
   block_runs = plan.batches * batch_size
   for first_run in job.first_run..job.end_run by block_runs {
@@ -109,11 +96,6 @@ pub fn Worker.run(edit self, plan: Plan, job: Job) {
           by_size: outline.by_size(family.index),
           nears: outline.nears_of(family.index),
           error_limit: if is_towns { plan.town_limit } else { max_error },
-          first_net: if is_towns {
-            (family.start - section.first_town(table)) * trial.setting_count()
-          } else {
-            0
-          },
         }
 
         @run_block(trial, subject, outline.has(family.index), edit dice[family.depth], runs)
@@ -153,5 +135,5 @@ simd fn Worker.run_block(
     }
   }
 
-  if subject.is_towns { @collect_nets(trial, subject, size) }
+  if subject.is_towns { @collect_nets(subject, size) }
 }

@@ -47,15 +47,23 @@ simd fn Worker.run_narrow(
       continue
     }
 
+    setting = subject.group.first + seat
     if subject.family.is_owned {
       var distance: u32 = 0
       for k in 0..batch_size { distance = distance +% distances[k] }
-      @sums.distances[subject.group.first + seat][depth] += distance
+      @sums.add(Figure { setting, kind: :distance(depth) }, distance)
     }
 
     if subject.is_towns {
-      edit crossed = @sums.crossed[subject.group.first + seat][..]
-      count_crossings(edit crossed, seat, slots, subject.nears, @searches[seat].error_bound, wanted)
+      count_crossings(
+        edit @sums,
+        setting,
+        seat,
+        slots,
+        subject.nears,
+        @searches[seat].error_bound,
+        wanted,
+      )
     } else {
       edit held = @held[depth]
       for i, each in slots {
@@ -84,7 +92,8 @@ inline fn take_back(seat: Seat, edit slots: [Slot], edit distances: Unsigned, co
 }
 
 inline fn count_crossings(
-  edit crossed: [Int],
+  edit sums: Sums,
+  setting: Size,
   seat: Seat,
   slots: [Slot],
   nears: [Near],
@@ -96,16 +105,23 @@ inline fn count_crossings(
     row = slots[Int(near.position)].rows[seat]
     funded = masks.bitmask_x64(k => row[k] >= near.gap)
     truly_funded = 0 -% u64(near.counter & 1)
-    crossed[Int(near.counter)] += ((funded ^ truly_funded) & wanted).count_ones()
+    sums.add(
+      Figure { setting, kind: :crossed(near.counter) },
+      ((funded ^ truly_funded) & wanted).count_ones(),
+    )
   }
 }
 
 // Adds a block's nets for the first `size` slots to the job's.
-inline fn Worker.collect_nets(edit self, trial: Trial, subject: Subject, size: Size) {
+inline fn Worker.collect_nets(edit self, subject: Subject, size: Size) {
   for i, each in @slots[..size] {
     nets = add_lanes(each.nets)
-    first = subject.first_net + i * trial.setting_count() + subject.group.first
-    for seat, edit sum in @sums.nets[first..first + subject.group.size] { sum += nets[seat] }
+    for seat in 0..subject.group.size {
+      @sums.add(
+        Figure { setting: subject.group.first + seat, kind: :net(subject.family.start + i) },
+        nets[seat],
+      )
+    }
   }
 }
 

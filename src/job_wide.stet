@@ -39,7 +39,7 @@ simd fn Worker.run_wide(
     errors = row_errors(row, truths[i], wanted)
     distance += errors.distance
     if subject.is_towns {
-      @sums.nets[subject.first_net + i * trial.setting_count() + overall] += errors.net
+      @sums.add(Figure { setting: overall, kind: :net(subject.family.start + i) }, errors.net)
     } else {
       var each: Row = [0; lane_count]
       for k in 0..lane_count { each[k] = row[k] -% truths[i] }
@@ -47,13 +47,16 @@ simd fn Worker.run_wide(
     }
   }
 
-  if subject.family.is_owned { @sums.distances[overall][depth] += distance }
+  if subject.family.is_owned {
+    @sums.add(Figure { setting: overall, kind: :distance(depth) }, distance)
+  }
+
   if not subject.is_towns { return }
   for i, threshold in trial.thresholds {
     var crossed = Crossed {}
     crossed.add(threshold, family, truths, wanted)
-    @sums.crossed[overall][2 * i] += crossed.gained
-    @sums.crossed[overall][2 * i + 1] += crossed.lost
+    @sums.add(Figure { setting: overall, kind: :crossed(2 * i) }, crossed.gained)
+    @sums.add(Figure { setting: overall, kind: :crossed(2 * i + 1) }, crossed.lost)
   }
 }
 

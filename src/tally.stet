@@ -1,12 +1,13 @@
 // Runs every setting many times, and adds up the errors that the report needs. An *error* is
 // published - true.
 import parallel
-import ./job { Crossed, Job, Sums, Worker }
+import ./job { Crossed, Job, Worker }
 import ./places { Table }
 import ./plain
 import ./plan { Plan, max_block_runs }
 import ./sections { Section }
 import ./slot { batch_size }
+import ./sums { Sums }
 import ./trial { Runs, Trial }
 
 // One setting's sums over all the runs.

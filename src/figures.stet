@@ -1,0 +1,168 @@
+// The sums that a tally keeps, and what each of them has to be. Only the types are compiled.
+import ./places { Table }
+import ./runs { Run }
+import ./trial { Trial }
+
+pub type Kind =
+  | distance(depth: Size)  // The sizes of one level's errors.
+  // Each threshold has the towns that wrongly reached it, and then those that fell short.
+  | crossed(counter: Size)
+  | net(town: Size)  // One town's errors.
+
+pub data Figure { setting: Size, kind: Kind }
+
+pub spec fn Kind.depth(self, table: Table) -> Int {
+  if self is :distance(depth) { depth } else { table.levels.size - 1 }
+}
+
+// What one published count adds.
+pub spec fn Kind.score(self, trial: Trial, place: Int, truth: Int, count: Int) -> Int {
+  match self {
+    :distance(_) => max(count - truth, truth - count)
+    :net(town) => if place == town { count - truth } else { 0 }
+    :crossed(counter) => {
+      threshold = trial.thresholds.get(counter / 2) else return 0
+      Int(if counter % 2 == 0 { truth < threshold <= count } else { count < threshold <= truth })
+    }
+  }
+}
+
+pub spec fn run_of(table: Table, trial: Trial, setting: Int, number: Int) -> Run {
+  samplers = if 0 <= setting < trial.samplers.size { trial.samplers[setting] } else { [] }
+  Run { table, samplers, seed: trial.seed, number }
+}
+
+// What one place adds, in each of the `runs` from `first_run` on.
+pub spec fn Figure.at_place(
+  self,
+  table: Table,
+  trial: Trial,
+  place: Int,
+  first_run: Int,
+  runs: Int,
+) -> Int {
+  opaque
+
+  depth = @kind.depth(table)
+  if @setting >= trial.samplers.size or not table.has_place(depth, place) { return 0 }
+  range_list(0, runs).sum(run => {
+    count = run_of(table, trial, @setting, first_run + run).count(depth, place)
+    @kind.score(trial, place, table.levels[depth].counts[place], count)
+  })
+}
+
+// Rule 6: the sum has each of these places once, for each of these runs.
+pub spec fn Figure.over(
+  self,
+  table: Table,
+  trial: Trial,
+  start: Int,
+  end: Int,
+  first_run: Int,
+  runs: Int,
+) -> Int {
+  decreases end - start
+
+  if end <= start { return 0 }
+  @over(table, trial, start, end - 1, first_run, runs)
+    + @at_place(table, trial, end - 1, first_run, runs)
+}
+
+pub proof fn places_add(
+  figure: Figure,
+  table: Table,
+  trial: Trial,
+  start: Int,
+  middle: Int,
+  end: Int,
+  first_run: Int,
+  runs: Int,
+) {
+  require start <= middle <= end
+  claim figure.over(table, trial, start, end, first_run, runs)
+    == figure.over(table, trial, start, middle, first_run, runs)
+      + figure.over(table, trial, middle, end, first_run, runs)
+}
+
+pub proof fn runs_add(
+  figure: Figure,
+  table: Table,
+  trial: Trial,
+  start: Int,
+  end: Int,
+  first_run: Int,
+  runs: Int,
+  more: Int,
+) {
+  require runs >= 0, more >= 0
+  decreases end - start
+  claim figure.over(table, trial, start, end, first_run, runs + more)
+    == figure.over(table, trial, start, end, first_run, runs)
+      + figure.over(table, trial, start, end, first_run + runs, more)
+
+  if start < end {
+    runs_add(figure, table, trial, start, end - 1, first_run, runs, more)
+    runs_add_at(figure, table, trial, end - 1, first_run, runs, more)
+  }
+}
+
+proof fn runs_add_at(
+  figure: Figure,
+  table: Table,
+  trial: Trial,
+  place: Int,
+  first_run: Int,
+  runs: Int,
+  more: Int,
+) {
+  require runs >= 0, more >= 0
+  claim figure.at_place(table, trial, place, first_run, runs + more)
+    == figure.at_place(table, trial, place, first_run, runs)
+      + figure.at_place(table, trial, place, first_run + runs, more)
+
+  if more > 0 {
+    runs_add_at(figure, table, trial, place, first_run, runs, more - 1)
+  }
+}
+
+pub proof fn nothing_to_add(
+  figure: Figure,
+  table: Table,
+  trial: Trial,
+  start: Int,
+  end: Int,
+  first_run: Int,
+  runs: Int,
+) {
+  require runs == 0
+    or figure.setting >= trial.samplers.size
+    or (figure.kind is :crossed(counter) and counter >= 2 * trial.thresholds.size)
+  decreases end - start
+  claim figure.over(table, trial, start, end, first_run, runs) == 0
+
+  if start < end {
+    nothing_to_add(figure, table, trial, start, end - 1, first_run, runs)
+    prove figure.at_place(table, trial, end - 1, first_run, runs) == 0
+  }
+}
+
+pub proof fn net_is_one_town(
+  figure: Figure,
+  table: Table,
+  trial: Trial,
+  start: Int,
+  end: Int,
+  first_run: Int,
+  runs: Int,
+) {
+  decreases end - start
+  claim if figure.kind is :net(town) {
+    figure.over(table, trial, start, end, first_run, runs)
+      == if start <= town < end { figure.at_place(table, trial, town, first_run, runs) } else { 0 }
+  }
+
+  if start < end and figure.kind is :net(town) {
+    net_is_one_town(figure, table, trial, start, end - 1, first_run, runs)
+    prove town == end - 1 or figure.at_place(table, trial, end - 1, first_run, runs) == 0
+  }
+}
