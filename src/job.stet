@@ -11,12 +11,13 @@ import ./board { Boundary }
 import ./deck { BatchDice }
 import ./figures { Figure }
 import ./held { Held, Spot }
-import ./lanes { LaneDice, Row, lane_count }
+import ./lanes { LaneDice, Row, are_at, lane_count }
 import ./narrow { Member, Search, SplitRolls, Unsigned, max_error, max_family }
 import ./outline { Near, Outline }
 import ./places { Population }
 import ./plan { Group, Plan }
 import ./slot { Half, Seat, Seats, Short, Slot, batch_size, group_size }
+import ./subject as subjects { Block, Subject }
 import ./sums { Sums }
 import ./trial { Trial }
 import ./walk { Family, Walk }
@@ -25,17 +26,6 @@ pub data Job { section: Size, first_run: Size, end_run: Size }
 
 // Sums over the runs of the towns that wrongly reached a threshold, and that wrongly fell short.
 pub data Crossed { gained: Int = 0, lost: Int = 0 }
-
-// The family that's being simulated, and the group of settings that it's for.
-data Subject {
-  family: Family,
-  truths: [Population],
-  is_towns: Bool,
-  group: read Group,
-  by_size: [Member],
-  nears: [Near],
-  error_limit: Int,
-}
 
 // Room for any job of a plan. Each core keeps one from job to job.
 pub type Worker {
@@ -84,21 +74,10 @@ pub fn Worker.run(edit self, plan: Plan, job: Job) {
         pair[0].after(span.leap),
         pair[1].after(span.leap),
       ]))
+      block = Block { table, trial, group, first_run, runs }
       var families = Walk(table, section)
       while families.advance(table, section) is some(family) {
-        outline = plan.outlines[job.section][family.depth]
-        is_towns = family.depth == table.town_depth()
-        subject = Subject {
-          family,
-          truths: table.levels[family.depth].counts[family.start..family.end],
-          is_towns,
-          group,
-          by_size: outline.by_size(family.index),
-          nears: outline.nears_of(family.index),
-          error_limit: if is_towns { plan.town_limit } else { max_error },
-        }
-
-        @run_block(trial, subject, outline.has(family.index), edit dice[family.depth], runs)
+        @run_block(Subject(plan, job.section, block, family), edit dice[family.depth])
       }
     }
   }
@@ -107,29 +86,21 @@ pub fn Worker.run(edit self, plan: Plan, job: Job) {
 // A bit for each lane that holds one of the `runs`. The last batch may have lanes to spare.
 fn wanted_lanes(runs: Int) -> u64 { u64.max_value() >> (batch_size - min(runs, batch_size)) }
 
-simd fn Worker.run_block(
-  edit self,
-  trial: Trial,
-  subject: Subject,
-  is_outlined: Bool,
-  edit dice: [BatchDice],
-  runs: Size,
-) {
+simd fn Worker.run_block(edit self, subject: Subject, edit dice: [BatchDice]) {
   simd512.enable()
-  tried = if is_outlined { subject.narrow_settings() } else { 0 }
-  all = u8((1 << subject.group.size) - 1)
+  tried = if subject.is_outlined { narrow_settings(subject) } else { 0 }
+  all = u8((1 << subject.block.group.size) - 1)
   size = if tried == 0 { 0 } else { subject.truths.size }
   for i, edit each in @slots[..size] { each.assign(subject.truths[i]) }
   for batch, edit pair in dice {
     start = copy pair
-    wanted = wanted_lanes(runs - batch * batch_size)
+    wanted = wanted_lanes(subject.block.wanted(batch))
     done = if tried == 0 { 0 } else { @run_narrow(subject, tried, batch, wanted, edit pair) }
     for setting in Seats(all & ~done) {
       pair = start
       for half in 0..2 {
-        lanes = u32.wrap(wanted >> (half * lane_count))
-        if lanes != 0 {
-          @run_wide(trial, subject, setting, batch, half, lanes, edit pair[half])
+        if half * lane_count < subject.block.wanted(batch) {
+          @run_wide(subject, setting, batch, half, edit pair[half])
         }
       }
     }

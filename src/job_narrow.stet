@@ -3,11 +3,11 @@ part of job
 
 // Returns a bit for each setting that's worth trying in 16-bit lanes. A draw's average size is
 // about a twentieth of its reach, and a family's have to add up to less than 2^16.
-fn Subject.narrow_settings(self) -> u8 {
+fn narrow_settings(subject: Subject) -> u8 {
   var settings: u8 = 0
-  if @family.depth == 0 { return 0 }
-  for setting, reach in @group.decks[@family.depth].reaches {
-    if reach is some(size) and @truths.size * size < 1 << 20 { settings |= 1 << setting }
+  if subject.family.depth == 0 { return 0 }
+  for setting, reach in subject.block.group.decks[subject.family.depth].reaches {
+    if reach is some(size) and subject.truths.size * size < 1 << 20 { settings |= 1 << setting }
   }
 
   settings
@@ -24,7 +24,7 @@ simd fn Worker.run_narrow(
 ) -> u8 {
   simd512.enable()
   (size, depth) = (subject.truths.size, subject.family.depth)
-  shared = subject.group.decks[depth]
+  shared = subject.block.group.decks[depth]
   edit slots = @slots[..size]
   shared.draw(edit dice, edit slots, edit @draw_sums)
   rolls = SplitRolls([dice[0].roll(), dice[1].roll()])
@@ -47,7 +47,7 @@ simd fn Worker.run_narrow(
       continue
     }
 
-    setting = subject.group.first + seat
+    setting = subject.block.group.first + seat
     if subject.family.is_owned {
       var distance: u32 = 0
       for k in 0..batch_size { distance = distance +% distances[k] }
@@ -116,9 +116,9 @@ inline fn count_crossings(
 inline fn Worker.collect_nets(edit self, subject: Subject, size: Size) {
   for i, each in @slots[..size] {
     nets = add_lanes(each.nets)
-    for seat in 0..subject.group.size {
+    for seat in 0..subject.block.group.size {
       @sums.add(
-        Figure { setting: subject.group.first + seat, kind: :net(subject.family.start + i) },
+        Figure { setting: subject.block.group.first + seat, kind: :net(subject.family.start + i) },
         nets[seat],
       )
     }

@@ -1,94 +1,369 @@
 // Simulates and counts a family in 32-bit lanes, which can hold anything that the limits allow.
 part of job
 
-// Simulates half of a batch for one setting, and counts the lanes that have a bit in `counted`.
+// Simulates half of a batch for one setting, and counts its wanted lanes.
 simd fn Worker.run_wide(
   edit self,
-  trial: Trial,
   subject: Subject,
-  setting: Size,
+  seat: Seat,
   batch: Size,
   half: Size,
-  counted: u32,
   edit dice: LaneDice,
 ) {
   require half < 2
+  proved require seat < subject.block.group.size
+    and subject.block.is_simulated(batch, half * lane_count)
+  proved require subject.has_parent(@held)
+  proved require are_at(
+    dice,
+    subject.block.run(seat, batch, half * lane_count),
+    subject.family.depth,
+    subject.family.index,
+  )
+  claim are_at(
+    dice,
+    subject.block.run(seat, batch, half * lane_count),
+    subject.family.depth,
+    subject.family.index + 1,
+  )
+  claim subject.has_passed_down(
+    @held,
+    old @held,
+    batch,
+    u8(1 << seat),
+    half * lane_count,
+    (half + 1) * lane_count,
+  )
+  claim every figure: Figure {
+    first = batch * batch_size + half * lane_count
+    @sums.get(figure)
+      == (old @sums).get(figure)
+        + if figure.setting == subject.block.group.first + seat {
+          subject.adds(figure, first, min(subject.block.runs - first, lane_count))
+        } else {
+          0
+        }
+  }
 
   simd.enable_gathers()
   simd512.enable()
-  (truths, depth, overall) = (subject.truths, subject.family.depth, subject.group.first + setting)
-  sampler = trial.samplers[overall][depth]
-  @wide.grow_to(truths.size, [0; lane_count])
-  edit family = @wide[..truths.size]
-  if depth == 0 {
-    family[0] = lanes.publish_total(truths[0], sampler, edit dice)
-  } else {
-    total = truths.sum(truth => Int(truth))
-    var totals =
-      @held[depth - 1].half(Spot { place: subject.family.parent, batch, seat: setting }, half)
-    for k in 0..lane_count { totals[k] += i32(total) }
-    lanes.divide(truths, totals, sampler, edit dice, edit family)
-  }
-
-  var wanted: Row = [0; lane_count], distance = 0
-  for k in 0..lane_count {
-    wanted[k] = if (counted >> k) & 1 == 1 { -1 } else { 0 }
-  }
-
-  for i, row in family {
-    errors = row_errors(row, truths[i], wanted)
-    distance += errors.distance
-    if subject.is_towns {
-      @sums.add(Figure { setting: overall, kind: :net(subject.family.start + i) }, errors.net)
-    } else {
-      var each: Row = [0; lane_count]
-      for k in 0..lane_count { each[k] = row[k] -% truths[i] }
-      @held[depth].set_half(Spot { place: i, batch, seat: setting }, half, each)
+  (block, family, depth) = (subject.block, subject.family, subject.family.depth)
+  spec run = block.run(seat, batch, half * lane_count)
+  var parents: Row = [0; lane_count]
+  if depth > 0 {
+    spot = Spot { place: family.parent, batch, seat }
+    (errors, truth) =
+      (@held[depth - 1].half(spot, half), block.table.levels[depth - 1].counts[family.index])
+    for k in 0..lane_count { parents[k] = errors[k] + truth }
+    prove every k in 0..lane_count {
+      block.is_held(@held, spot, half * lane_count + k, depth - 1, family.index)
     }
   }
 
-  if subject.family.is_owned {
-    @sums.add(Figure { setting: overall, kind: :distance(depth) }, distance)
+  setting = block.group.first + seat
+  @wide.grow_to(subject.truths.size, [0; lane_count])
+  edit rows = @wide[..subject.truths.size]
+  lanes.simulate(
+    block.table,
+    family,
+    block.trial.samplers[setting][depth],
+    parents,
+    edit dice,
+    edit rows,
+    proof_only(run),
+  )
+
+  first = batch * batch_size + half * lane_count
+  wanted: Size = min(block.runs - first, lane_count)
+  prove every i in 0..rows.size { lanes.are_counts(rows[i]) } by {
+    lanes.counts_are_in_range(rows[i], run, depth, family.start + i)
   }
 
-  if not subject.is_towns { return }
-  for i, threshold in trial.thresholds {
-    var crossed = Crossed {}
-    crossed.add(threshold, family, truths, wanted)
-    @sums.add(Figure { setting: overall, kind: :crossed(2 * i) }, crossed.gained)
-    @sums.add(Figure { setting: overall, kind: :crossed(2 * i + 1) }, crossed.lost)
+  count_errors(edit @sums, subject, setting, rows, first, wanted)
+  if subject.is_towns {
+    count_wide_crossings(edit @sums, subject, setting, rows, first, wanted)
+  } else {
+    hold_halves(edit @held[depth], subject.truths, rows, batch, seat, half)
   }
+}
+
+spec fn first_lanes(row: Row, wanted: Int) -> [Int] {
+  require 0 <= wanted <= lane_count
+
+  range_list(0, wanted).map(k => Int(row[k]))
+}
+
+spec fn are_rows(subject: Subject, setting: Size, rows: [Row], first: Int, wanted: Int) -> Bool {
+  0 <= wanted <= lane_count and rows.size == subject.truths.size and every i in 0..rows.size {
+    lanes.are_counts(rows[i])
+      and subject.are_counts(first_lanes(rows[i], wanted), setting, i, first)
+  }
+}
+
+inline fn hold_halves(
+  edit held: Held,
+  truths: [Population],
+  rows: [Row],
+  batch: Size,
+  seat: Seat,
+  half: Size,
+) {
+  require half < 2, truths.size == rows.size
+  proved require every row in rows { lanes.are_counts(row) }
+  claim every spot: Spot {
+    every k in 0..batch_size {
+      held.error(spot, k)
+        == if spot.place < rows.size
+            and spot.batch == batch
+            and spot.seat == seat
+            and k / lane_count == half {
+              rows[spot.place][k % lane_count] - truths[spot.place]
+            } else {
+              (old held).error(spot, k)
+            }
+    }
+  }
+
+  for i, row in rows {
+    invariant every spot: Spot {
+      every k in 0..batch_size {
+        held.error(spot, k)
+          == if spot.place < i
+              and spot.batch == batch
+              and spot.seat == seat
+              and k / lane_count == half {
+                rows[spot.place][k % lane_count] - truths[spot.place]
+              } else {
+                (old held).error(spot, k)
+              }
+      }
+    }
+
+    var errors: Row = [0; lane_count]
+    for k in 0..lane_count { errors[k] = row[k] -% truths[i] }
+    held.set_half(Spot { place: i, batch, seat }, half, errors)
+  }
+}
+
+// Adds the family's distance, and its towns' nets.
+inline fn count_errors(
+  edit sums: Sums,
+  subject: Subject,
+  setting: Size,
+  rows: [Row],
+  first: Size,
+  wanted: Size,
+) {
+  proved require are_rows(subject, setting, rows, first, wanted)
+  claim every figure: Figure {
+    sums.get(figure)
+      == (old sums).get(figure)
+        + if figure.setting == setting and figure.kind is not :crossed(_) {
+          subject.adds(figure, first, wanted)
+        } else {
+          0
+        }
+  }
+
+  whole = Figure { setting, kind: :distance(subject.family.depth) }
+  var distance = 0
+  for i, row in rows {
+    invariant distance == subject.first_places_add(whole, i, first, wanted)
+    invariant every figure: Figure {
+      sums.get(figure)
+        == (old sums).get(figure)
+          + if figure.setting == setting
+              and figure.kind is :net(town)
+              and town < subject.family.start + i {
+                subject.adds(figure, first, wanted)
+              } else {
+                0
+              }
+    } by {
+      subjects.what_is_left_out(subject, figure, first, wanted)
+    }
+
+    errors = row_errors(row, subject.truths[i], wanted)
+    proof subjects.one_more_place(subject, whole, i, first, first_lanes(row, wanted))
+    distance += errors.distance
+    if subject.is_towns {
+      net = Figure { setting, kind: :net(subject.family.start + i) }
+      proof subjects.one_more_place(subject, net, i, first, first_lanes(row, wanted))
+      sums.add(net, errors.net)
+    }
+  }
+
+  prove every figure: Figure {
+    if figure.kind is :net(town) and town >= subject.family.end {
+      subject.adds(figure, first, wanted) == 0
+    }
+  } by {
+    subjects.what_is_left_out(subject, figure, first, wanted)
+  }
+
+  if subject.family.is_owned { sums.add(whole, distance) }
+}
+
+// Every bit is set in the first `wanted` lanes, and none in the rest.
+inline fn lane_mask(wanted: Size) -> Row {
+  claim every k in 0..lane_count {
+    result[k] == if k < wanted { -1 } else { 0 }
+  }
+
+  var mask: Row = [0; lane_count]
+  for k in 0..lane_count {
+    mask[k] = if k < wanted { -1 } else { 0 }
+  }
+
+  mask
 }
 
 // Sums over a row's lanes of the error, and of its size.
 data Errors { net: Int, distance: Int }
 
-// Each level adds less than 2^18 to an error, so 32 lanes of 100 levels' errors fit in an i32.
-inline fn row_errors(row: Row, truth: Population, wanted: Row) -> Errors {
-  var net: i32 = 0, above: i32 = 0
+inline fn row_errors(row: Row, truth: Population, wanted: Size) -> Errors {
+  proved require lanes.are_counts(row) and wanted <= lane_count
+  claim result.net == first_lanes(row, wanted).sum(count => count - truth)
+  claim result.distance == first_lanes(row, wanted).sum(count => max(count - truth, truth - count))
+
+  mask = lane_mask(wanted)
+  var net = 0, above = 0
   for k in 0..lane_count {
-    error = (row[k] -% truth) & wanted[k]
-    net = net +% error
-    above = above +% max(error, 0)
+    invariant net == first_lanes(row, wanted)[..min(k, wanted)].sum(count => count - truth)
+    invariant 2 * above - net
+      == first_lanes(row, wanted)[..min(k, wanted)].sum(count => max(count - truth, truth - count))
+
+    error = (row[k] -% truth) & mask[k]
+    net += error
+    above += max(error, 0)
   }
 
-  Errors { net, distance: 2 * Int(above) - net }
+  Errors { net, distance: 2 * above - net }
 }
 
-// A lane counts each town at most once, so it can't overflow.
-inline fn Crossed.add(
-  edit self,
-  threshold: Boundary,
-  family: [Row],
-  truths: [Population],
-  wanted: Row,
+inline fn count_wide_crossings(
+  edit sums: Sums,
+  subject: Subject,
+  setting: Size,
+  rows: [Row],
+  first: Size,
+  wanted: Size,
 ) {
-  require truths.size == family.size
+  proved require subject.is_towns and are_rows(subject, setting, rows, first, wanted)
+  claim every figure: Figure {
+    sums.get(figure)
+      == (old sums).get(figure)
+        + if figure.setting == setting and figure.kind is :crossed(_) {
+          subject.adds(figure, first, wanted)
+        } else {
+          0
+        }
+  } by {
+    subjects.what_is_left_out(subject, figure, first, wanted)
+  }
+
+  for i, threshold in subject.block.trial.thresholds {
+    invariant every figure: Figure {
+      sums.get(figure)
+        == (old sums).get(figure)
+          + if figure.setting == setting and figure.kind is :crossed(counter) and counter < 2 * i {
+            subject.adds(figure, first, wanted)
+          } else {
+            0
+          }
+    }
+
+    (gained, lost) = lane_crossings(threshold, rows, subject.truths)
+    (gains, losses) =
+      (Figure { setting, kind: :crossed(2 * i) }, Figure { setting, kind: :crossed(2 * i + 1) })
+    proof lanes_add_up(subject, gains, rows, first, wanted, rows.size)
+    proof lanes_add_up(subject, losses, rows, first, wanted, rows.size)
+    prove every k in 0..wanted {
+      gained[k] == by_lane(subject, gains, rows, wanted, rows.size)[k]
+        and lost[k] == by_lane(subject, losses, rows, wanted, rows.size)[k]
+    } by {
+      lane_is_scored(subject, setting, i, rows, wanted, k)
+    }
+
+    prove first_lanes(gained, wanted) == by_lane(subject, gains, rows, wanted, rows.size)
+    prove first_lanes(lost, wanted) == by_lane(subject, losses, rows, wanted, rows.size)
+    sums.add(gains, masked_sum(gained, wanted))
+    sums.add(losses, masked_sum(lost, wanted))
+  }
+}
+
+spec fn by_lane(subject: Subject, figure: Figure, rows: [Row], wanted: Int, places: Int) -> [Int] {
+  require 0 <= wanted <= lane_count, 0 <= places <= rows.size == subject.truths.size
+
+  range_list(0, wanted).map(k => range_list(0, places).sum(i => {
+    figure.kind.score(subject.block.trial, subject.family.start + i, subject.truths[i], rows[i][k])
+  }))
+}
+
+proof fn lanes_add_up(
+  subject: Subject,
+  figure: Figure,
+  rows: [Row],
+  first: Int,
+  wanted: Int,
+  places: Int,
+) {
+  require are_rows(subject, figure.setting, rows, first, wanted), 0 <= places <= rows.size
+  require figure.kind.depth(subject.block.table) == subject.family.depth
+  claim by_lane(subject, figure, rows, wanted, places).sum()
+    == subject.first_places_add(figure, places, first, wanted)
+
+  if places > 0 {
+    lanes_add_up(subject, figure, rows, first, wanted, places - 1)
+    subjects.one_more_place(
+      subject,
+      figure,
+      places - 1,
+      first,
+      first_lanes(rows[places - 1], wanted),
+    )
+  }
+}
+
+proof fn lane_is_scored(
+  subject: Subject,
+  setting: Size,
+  i: Size,
+  rows: [Row],
+  wanted: Int,
+  k: Int,
+) {
+  require 0 <= k < wanted <= lane_count,
+    rows.size == subject.truths.size,
+    i < subject.block.trial.thresholds.size
+  claim by_lane(subject, Figure { setting, kind: :crossed(2 * i) }, rows, wanted, rows.size)[k]
+    == range_list(0, rows.size)
+      .sum(j => Int(subject.truths[j] < subject.block.trial.thresholds[i] <= rows[j][k]))
+  claim by_lane(subject, Figure { setting, kind: :crossed(2 * i + 1) }, rows, wanted, rows.size)[k]
+    == range_list(0, rows.size)
+      .sum(j => Int(rows[j][k] < subject.block.trial.thresholds[i] <= subject.truths[j]))
+}
+
+// Returns how many towns each lane wrongly funds, and how many it wrongly refuses.
+inline fn lane_crossings(threshold: Boundary, rows: [Row], truths: [Population]) -> (Row, Row) {
+  require truths.size == rows.size <= i32.max_value()
+  proved require every row in rows { lanes.are_counts(row) }
+  claim every k in 0..lane_count {
+    result.0[k] == range_list(0, rows.size).sum(i => Int(truths[i] < threshold <= rows[i][k]))
+      and result.1[k] == range_list(0, rows.size).sum(i => Int(rows[i][k] < threshold <= truths[i]))
+  }
 
   var gained: Row = [0; lane_count], lost: Row = [0; lane_count]
-  for i, row in family {
+  for done, row in rows {
+    invariant every k in 0..lane_count {
+      0 <= gained[k] <= done
+        and 0 <= lost[k] <= done
+        and gained[k] == range_list(0, done).sum(i => Int(truths[i] < threshold <= rows[i][k]))
+        and lost[k] == range_list(0, done).sum(i => Int(rows[i][k] < threshold <= truths[i]))
+    }
+
     // No count is negative or reaches the largest i32, so one of the two tests always fails.
-    is_funded = truths[i] >= threshold
+    is_funded = truths[done] >= threshold
     gains_from: i32 = if is_funded { i32.max_value() } else { threshold }
     loses_below: i32 = if is_funded { threshold } else { 0 }
     for k in 0..lane_count {
@@ -97,12 +372,20 @@ inline fn Crossed.add(
     }
   }
 
-  var all_gained = 0, all_lost = 0
+  (gained, lost)
+}
+
+inline fn masked_sum(row: Row, wanted: Size) -> Int {
+  proved require wanted <= lane_count
+  claim result == first_lanes(row, wanted).sum()
+
+  mask = lane_mask(wanted)
+  var sum = 0
   for k in 0..lane_count {
-    all_gained += gained[k] & wanted[k]
-    all_lost += lost[k] & wanted[k]
+    invariant sum == first_lanes(row, wanted)[..min(k, wanted)].sum()
+
+    sum += row[k] & mask[k]
   }
 
-  @gained += all_gained
-  @lost += all_lost
+  sum
 }

@@ -11,7 +11,7 @@ import ./trial { Trial }
 
 // A job takes each family through a *block* of batches before it goes on. That keeps the family's
 // sums in the cache, and lets the processor learn the lengths of its loops.
-const max_batches = 8
+pub const max_batches = 8
 pub const max_block_runs = max_batches * batch_size
 
 // A job holds a row for each batch, setting and place in the latest family of each level above the
