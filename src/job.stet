@@ -2,21 +2,26 @@
 //
 // Each family is tried in 16-bit lanes, for a whole group of settings. Any setting that's too loud
 // for those, or that they give up on, is then simulated from the same dice in 32-bit lanes.
-part job_narrow, job_wide
+part job_narrow, job_wide, proofs/job_narrow
 
 import masks
 import cpu/simd
 import cpu/simd512
 import ./board { Boundary }
-import ./deck { BatchDice }
+import ./deck { BatchDice, dice_in }
 import ./figures { Figure }
 import ./held { Held, Spot }
 import ./lanes { LaneDice, Row, are_at, lane_count }
-import ./narrow { Member, Search, SplitRolls, Unsigned, max_error, max_family }
+import ./model
+import ./narrow { Search, SplitRolls, Unsigned, counts_in, max_error, max_family, too_large }
 import ./outline { Near, Outline }
 import ./places { Population }
 import ./plan { Group, Plan }
-import ./slot { Half, Seat, Seats, Short, Slot, batch_size, group_size }
+import ./proofs/lists
+import ./runs
+import ./slot {
+  Half, Seat, Seats, Short, Slot, batch_size, column, group_size, has_seat, with_seat,
+}
 import ./subject as subjects { Block, Subject }
 import ./sums { Sums }
 import ./trial { Trial }
@@ -83,19 +88,15 @@ pub fn Worker.run(edit self, plan: Plan, job: Job) {
   }
 }
 
-// A bit for each lane that holds one of the `runs`. The last batch may have lanes to spare.
-fn wanted_lanes(runs: Int) -> u64 { u64.max_value() >> (batch_size - min(runs, batch_size)) }
-
 simd fn Worker.run_block(edit self, subject: Subject, edit dice: [BatchDice]) {
   simd512.enable()
-  tried = if subject.is_outlined { narrow_settings(subject) } else { 0 }
+  tried = narrow_settings(subject)
   all = u8((1 << subject.block.group.size) - 1)
   size = if tried == 0 { 0 } else { subject.truths.size }
   for i, edit each in @slots[..size] { each.assign(subject.truths[i]) }
   for batch, edit pair in dice {
     start = copy pair
-    wanted = wanted_lanes(subject.block.wanted(batch))
-    done = if tried == 0 { 0 } else { @run_narrow(subject, tried, batch, wanted, edit pair) }
+    done = if tried == 0 { 0 } else { @run_narrow(subject, tried, batch, edit pair) }
     for setting in Seats(all & ~done) {
       pair = start
       for half in 0..2 {
@@ -106,5 +107,5 @@ simd fn Worker.run_block(edit self, subject: Subject, edit dice: [BatchDice]) {
     }
   }
 
-  if subject.is_towns { @collect_nets(subject, size) }
+  if subject.is_towns { collect_nets(edit @sums, subject, @slots[..size]) }
 }

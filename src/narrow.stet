@@ -583,16 +583,10 @@ inline fn settle(
 
 // The place has one setting's errors in place of its draws, and they've been added to its nets.
 pub spec fn is_settled(place: Slot, before: Slot, seat: Seat) -> Bool {
-  place.truth == before.truth
-    and place.floor == before.floor
-    and (every other in 0..group_size {
-      other == seat
-        or (place.rows[other] == before.rows[other] and place.nets[other] == before.nets[other])
-    })
-    and every k in 0..lane_count {
-      place.nets[seat][k]
-        == before.nets[seat][k] +% place.rows[seat][k] +% place.rows[seat][lane_count + k]
-    }
+  place.keeps_other_seats(before, seat) and every k in 0..lane_count {
+    place.nets[seat][k]
+      == before.nets[seat][k] +% place.rows[seat][k] +% place.rows[seat][lane_count + k]
+  }
 }
 
 inline fn keep_errors(edit place: Slot, seat: Seat, errors: Short) {

@@ -48,6 +48,25 @@ pub spec fn same_places(slots: [Slot], before: [Slot]) -> Bool {
   }
 }
 
+pub spec fn Slot.keeps_other_seats(self, before: Slot, seat: Seat) -> Bool {
+  @truth == before.truth and @floor == before.floor and every other in 0..group_size {
+    other == seat or (@rows[other] == before.rows[other] and @nets[other] == before.nets[other])
+  }
+}
+
+pub spec fn Slot.net(self, seat: Seat) -> Int { lanes_sum(@nets[seat], lane_count) }
+
+pub spec fn Slot.nets_are_within(self, seat: Seat, bound: Int) -> Bool {
+  every k in 0..lane_count { -bound <= @nets[seat][k] <= bound }
+}
+
+pub spec fn lanes_sum(row: Half, lanes: Int) -> Int {
+  require 0 <= lanes <= lane_count
+  claim -32_768 * lanes <= result <= 32_767 * lanes
+
+  if lanes == 0 { 0 } else { lanes_sum(row, lanes - 1) + row[lanes - 1] }
+}
+
 // One setting's numbers in one run.
 pub spec fn column(slots: [Slot], seat: Seat, k: Int) -> [Int] {
   require 0 <= k < batch_size
