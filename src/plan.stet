@@ -2,6 +2,7 @@
 import parallel
 import ./board { Boundary }
 import ./deck { Deck }
+import ./figures { Figure }
 import ./narrow { max_error }
 import ./outline { Outline }
 import ./places { Table }
@@ -88,6 +89,14 @@ pub type Plan {
     and 0 <= @town_limit <= max_error
     and 2 * @town_limit * @batches <= 32_767
 
+// What a section's own places add to a figure, in `runs` from `first_run` on.
+pub spec fn Plan.adds(self, section: Int, figure: Figure, first_run: Int, runs: Int) -> Int {
+  depth = figure.kind.depth(@table)
+  if not 0 <= section < @sections.size or depth >= @table.levels.size { return 0 }
+  (span, bounds) = (@sections[section].spans[depth], @table.levels[depth].bounds)
+  figure.over(@table, @trial, bounds[span.first_owned], bounds[span.end], first_run, runs)
+}
+
 pub fn Plan.new(table: Table, trial: Trial, section_ratio: Size) -> Plan {
   claim identical(result.table, table) and identical(result.trial, trial)
 
@@ -139,4 +148,46 @@ fn outline_section(table: Table, trial: Trial, section: Section, limit: Int) -> 
   List.filled_by(table.levels.size, depth => {
     Outline(table.levels[depth], section.spans[depth], thresholds_at(table, trial, depth), limit)
   })
+}
+
+pub proof fn runs_add(
+  shared: Plan,
+  section: Int,
+  figure: Figure,
+  first_run: Int,
+  runs: Int,
+  more: Int,
+) {
+  require runs >= 0, more >= 0
+  claim shared.adds(section, figure, first_run, runs + more)
+    == shared.adds(section, figure, first_run, runs)
+      + shared.adds(section, figure, first_run + runs, more)
+  claim figure.setting < shared.trial.samplers.size
+    or shared.adds(section, figure, first_run + runs, more) == 0
+
+  (table, depth) = (shared.table, figure.kind.depth(shared.table))
+  if 0 <= section < shared.sections.size and depth < table.levels.size {
+    (span, bounds) = (shared.sections[section].spans[depth], table.levels[depth].bounds)
+    figures.runs_add(
+      figure,
+      table,
+      shared.trial,
+      bounds[span.first_owned],
+      bounds[span.end],
+      first_run,
+      runs,
+      more,
+    )
+    if figure.setting >= shared.trial.samplers.size {
+      figures.nothing_to_add(
+        figure,
+        table,
+        shared.trial,
+        bounds[span.first_owned],
+        bounds[span.end],
+        first_run + runs,
+        more,
+      )
+    }
+  }
 }

@@ -56,6 +56,10 @@ pub spec fn Slot.keeps_other_seats(self, before: Slot, seat: Seat) -> Bool {
 
 pub spec fn Slot.net(self, seat: Seat) -> Int { lanes_sum(@nets[seat], lane_count) }
 
+pub spec fn Slot.is_empty(self) -> Bool {
+  every seat in 0..group_size { @nets_are_within(seat, 0) and @net(seat) == 0 }
+}
+
 pub spec fn Slot.nets_are_within(self, seat: Seat, bound: Int) -> Bool {
   every k in 0..lane_count { -bound <= @nets[seat][k] <= bound }
 }
@@ -80,7 +84,7 @@ pub spec fn wraps_to(exact: Int, short: Int) -> Bool { (exact - short) % 65_536 
 pub inline fn Slot.assign(edit self, truth: Population) {
   claim @truth == truth and @has_own_floor()
   claim every k in 0..lane_count { truth + Int(@floor[k]) >= 0 }
-  claim @nets == [[0; lane_count]; group_size]
+  claim @is_empty()
 
   @truth = proof_only(truth)
   @floor = [i16(-min(truth, i16.max_value())); lane_count]
@@ -119,4 +123,11 @@ pub inline fn with_seat(mask: u8, seat: Seat, is_added: Bool = true) -> u8 {
   }
 
   mask | (u8(Int(is_added)) << seat)
+}
+
+pub inline fn first_seats(count: Size) -> u8 {
+  require count <= group_size
+  claim every seat in 0..group_size { has_seat(result, seat) == (seat < count) }
+
+  u8((1 << count) - 1)
 }

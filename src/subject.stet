@@ -35,6 +35,10 @@ pub spec fn Block.run(self, seat: Int, batch: Int, k: Int) -> Run {
   run_of(@table, @trial, @group.first + seat, @first_run + batch * batch_size + k)
 }
 
+pub spec fn Block.has_setting(self, figure: Figure) -> Bool {
+  0 <= figure.setting - @group.first < @group.size
+}
+
 // The dice are ready for a family. Every setting has the same ones.
 pub spec fn Block.has_dice(self, dice: BatchDice, batch: Int, depth: Int, family: Int) -> Bool {
   every k in 0..batch_size {
@@ -49,6 +53,21 @@ pub spec fn Block.is_held(self, held: [Held], spot: Spot, k: Int, depth: Int, pl
       and error_in(held, depth, spot, k) + @table.levels[depth].counts[place]
         == @run(spot.seat, spot.batch, k).count(depth, place)
   }
+}
+
+// A level's held rows have these places' errors, in every batch and for every setting.
+pub spec fn Block.holds(self, held: [Held], depth: Int, start: Int, end: Int) -> Bool {
+  every spot: Spot {
+    every k in 0..batch_size {
+      if spot.place < end - start { @is_held(held, spot, k, depth, start + spot.place) }
+    }
+  }
+}
+
+// The block's batches all have dice, which are ready for a family.
+pub spec fn Block.has_all_dice(self, dice: [BatchDice], depth: Int, family: Int) -> Bool {
+  (dice.size - 1) * batch_size < @runs <= dice.size * batch_size
+    and every batch in 0..dice.size { @has_dice(dice[batch], batch, depth, family) }
 }
 
 pub spec fn error_in(held: [Held], depth: Int, spot: Spot, k: Int) -> Int {
@@ -261,4 +280,22 @@ pub proof fn what_is_left_out(subject: Subject, figure: Figure, first: Int, runs
       runs,
     )
   }
+}
+
+pub proof fn runs_add(subject: Subject, figure: Figure, first: Int, runs: Int, more: Int) {
+  require runs >= 0, more >= 0
+  claim subject.adds(figure, first, runs + more)
+    == subject.adds(figure, first, runs) + subject.adds(figure, first + runs, more)
+
+  (block, family) = (subject.block, subject.family)
+  figures.runs_add(
+    figure,
+    block.table,
+    block.trial,
+    family.start,
+    family.end,
+    block.first_run + first,
+    runs,
+    more,
+  )
 }
