@@ -1,7 +1,7 @@
 // The sums that a tally keeps, and what each of them has to be. Only the types are compiled.
 import ./places { Table }
 import ./runs { Run }
-import ./trial { Trial }
+import ./trial as trials { Trial }
 
 pub type Kind =
   | distance(depth: Size)  // The sizes of one level's errors.
@@ -68,6 +68,30 @@ pub spec fn Figure.over(
     + @at_place(table, trial, end - 1, first_run, runs)
 }
 
+// The figure for the whole table, and all of the trial's runs.
+pub spec fn Figure.total(self, table: Table, trial: Trial) -> Int {
+  depth = @kind.depth(table)
+  if depth >= table.levels.size { return 0 }
+  @over(table, trial, 0, table.levels[depth].counts.size, 0, trial.runs)
+}
+
+pub spec fn town_net(table: Table, trial: Trial, setting: Size, town: Int) -> Int {
+  if not table.has_place(table.levels.size - 1, town) { return 0 }
+  Figure { setting, kind: :net(town) }.at_place(table, trial, town, 0, trial.runs)
+}
+
+// The errors of those of the first `towns` that are in a band of sizes.
+pub spec fn band_net(table: Table, trial: Trial, setting: Size, band: Int, towns: Int) -> Int {
+  truths = table.levels[table.levels.size - 1].counts
+  if not 0 < towns <= truths.size { return 0 }
+  band_net(table, trial, setting, band, towns - 1)
+    + if trials.is_in_band(trial.town_sizes, band, truths[towns - 1]) {
+      town_net(table, trial, setting, towns - 1)
+    } else {
+      0
+    }
+}
+
 pub proof fn places_add(
   figure: Figure,
   table: Table,
@@ -106,7 +130,7 @@ pub proof fn runs_add(
   }
 }
 
-proof fn runs_add_at(
+pub proof fn runs_add_at(
   figure: Figure,
   table: Table,
   trial: Trial,

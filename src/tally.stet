@@ -1,14 +1,18 @@
 // Runs every setting many times, and adds up the errors that the report needs. An *error* is
 // published - true.
+part tally_plain
+
 import parallel
+import ./figures { Figure, Kind, band_net, town_net }
 import ./job { Crossed, Job, Worker }
 import ./places { Table }
-import ./plain
+import ./plain { Published }
 import ./plan { Plan, max_block_runs }
-import ./sections { Section }
+import ./schedule { Schedule }
 import ./slot { batch_size }
 import ./sums { Sums }
 import ./trial { Runs, Trial }
+import ./sections
 
 // One setting's sums over all the runs.
 pub data Totals {
@@ -25,51 +29,56 @@ pub data Tally {
   most_inflated: List<Gain>,  // The largest gain is first, and a tie goes to the earlier town.
 }
 
-fn Tally.new(table: Table, trial: Trial) -> Tally {
-  zero = Totals {
+pub spec fn Totals.get(self, kind: Kind) -> Int {
+  match kind {
+    :distance(depth) => if depth < @distances.size { @distances[depth] } else { 0 }
+    :crossed(counter) => {
+      crossed = @crossed.get(counter / 2) else return 0
+      if counter % 2 == 0 { crossed.gained } else { crossed.lost }
+    }
+    :net(_) => 0
+  }
+}
+
+pub spec fn Totals.fits(self, table: Table, trial: Trial) -> Bool {
+  @distances.size == table.levels.size
+    and @crossed.size == trial.thresholds.size
+    and @band_nets.size == trial.town_sizes.size + 1
+}
+
+pub spec fn Totals.are_right(self, table: Table, trial: Trial, setting: Size) -> Bool {
+  @fits(table, trial)
+    and (every kind: Kind {
+      kind is :net(_) or @get(kind) == Figure { setting, kind }.total(table, trial)
+    })
+    and every band in 0..@band_nets.size {
+      @band_nets[band] == band_net(table, trial, setting, band, table.towns().counts.size)
+    }
+}
+
+pub spec fn Gain.is_right(self, table: Table, trial: Trial) -> Bool {
+  @nets.size == trial.samplers.size
+    and @overall == @nets.sum()
+    and every setting in 0..@nets.size { @nets[setting] == town_net(table, trial, setting, @town) }
+}
+
+// Every sum is the model's, over each of the trial's runs once. This doesn't say which towns are
+// listed.
+pub spec fn Tally.is_right(self, table: Table, trial: Trial) -> Bool {
+  @totals.size == trial.samplers.size
+    and (every setting in 0..@totals.size { @totals[setting].are_right(table, trial, setting) })
+    and every gain in @most_inflated { gain.is_right(table, trial) }
+}
+
+fn Totals.new(table: Table, trial: Trial) -> Totals {
+  claim result.fits(table, trial) and every kind: Kind { result.get(kind) == 0 }
+  claim every net in result.band_nets { net == 0 }
+
+  Totals {
     distances: List.filled(table.levels.size, 0),
     band_nets: List.filled(trial.town_sizes.size + 1, 0),
     crossed: trial.thresholds.map(_ => Crossed {}),
   }
-
-  Tally { totals: List.filled(trial.setting_count(), zero), most_inflated: [] }
-}
-
-pub fn plain_tally(table: Table, trial: Trial) -> Tally {
-  truths = table.towns().counts[..]
-  var tally = Tally(table, trial)
-  var gains = List.filled_by(truths.size, town => {
-    Gain { town, nets: List.filled(trial.setting_count(), 0), overall: 0 }
-  })
-
-  for setting, edit totals in tally.totals {
-    for run in 0..trial.runs {
-      published = plain.publish(table, trial.samplers[setting], trial.seed, run)
-      for depth, counts in published {
-        for place, count in counts {
-          totals.distances[depth] += (count - table.levels[depth].counts[place]).abs()
-        }
-      }
-
-      for town, count in published[table.town_depth()] {
-        truth = truths[town]
-        gains[town].nets[setting] += count - truth
-        gains[town].overall += count - truth
-        for i, threshold in trial.thresholds {
-          if truth < threshold <= count { totals.crossed[i].gained += 1 }
-          if count < threshold <= truth { totals.crossed[i].lost += 1 }
-        }
-      }
-    }
-
-    for town, gain in gains {
-      totals.band_nets[trial.band_of(truths[town])] += gain.nets[setting]
-    }
-  }
-
-  gains.sort_by(gain => -gain.overall)
-  tally.most_inflated = gains.first_items(trial.listed_towns).list()
-  tally
 }
 
 // The jobs that are left, and the tally of those that have finished.
@@ -77,13 +86,10 @@ data Agenda {
   tally: Tally,                // Its most inflated towns are only candidates, until it's ranked.
   least_listed: i128? = none,  // A town that gained less than this can't be listed.
   idle: List<Worker>,
-  next: Job,
-  unfinished: Map<Size, Unfinished> = Map(),  // By section.
-  spare: List<List<Int>> = [],                // Finished sections' lists, to use again.
+  schedule: Schedule,
+  unfinished: Map<Size, List<Int>> = Map(),  // By section, its towns' nets so far, as in `Sums`.
+  spare: List<List<Int>> = [],               // Finished sections' lists, to use again.
 }
-
-// The towns' nets, as in `Sums`, over the runs of a section that have finished.
-data Unfinished { runs: Int, nets: List<Int> }
 
 // Shares the work among the cores. The sums are exact, so neither the sections, the size of a job
 // nor the order in which jobs finish has any effect on them.
@@ -98,15 +104,14 @@ pub fn fast_tally(
   tested claim same as plain_tally
 
   shared = Plan(table, trial, section_ratio)
-  parts = shared.sections[..]
-  runs_per_job =
-    job_runs.map(runs => Size(runs)) else best_job_runs(trial.runs, parts.size, core_count)
-  busy = min(core_count, parts.size * Int(trial.runs).ceil_div(runs_per_job))
+  parts = shared.sections.size
+  runs_per_job = job_runs.map(runs => Size(runs)) else best_job_runs(trial.runs, parts, core_count)
+  busy = min(core_count, parts * Int(trial.runs).ceil_div(runs_per_job))
   workers = List.filled_by(busy, _ => Worker(shared))
   done = parallel.work_through(
-    Agenda(table, trial, workers, runs_per_job),
+    Agenda(shared, workers, runs_per_job),
     at_once: busy,
-    next: (edit agenda) => agenda.start_job(trial, parts.size, runs_per_job),
+    next: (edit agenda) => agenda.start_job(shared),
     run: (take task) => {
       var (worker, each) = take task
       worker.run(shared, each)
@@ -114,61 +119,49 @@ pub fn fast_tally(
     },
     finish: (edit agenda, take task) => {
       (worker, each) = take task
-      agenda.finish_job(table, trial, parts[each.section], worker, each)
+      agenda.finish_job(shared, worker, each)
     },
   )
 
-  done.finish(trial)
+  done.finish(shared)
 }
 
-fn Agenda.new(table: Table, trial: Trial, take idle: List<Worker>, runs_per_job: Size) -> Agenda {
+fn Agenda.new(shared: Plan, take idle: List<Worker>, runs_per_job: Size) -> Agenda {
   Agenda {
-    tally: Tally(table, trial),
+    tally: Tally {
+      totals: List.filled(shared.trial.setting_count(), Totals(shared.table, shared.trial)),
+      most_inflated: [],
+    },
     idle,
-    next: Job { section: 0, first_run: 0, end_run: min(runs_per_job, trial.runs) },
+    schedule: Schedule(shared, runs_per_job),
   }
 }
 
-fn Agenda.finish(take self, trial: Trial) -> Tally {
+fn Agenda.finish(take self, shared: Plan) -> Tally {
+  if not @schedule.is_done() { panic("some runs weren't counted") }
   var tally = @tally
-  tally.rank(trial.listed_towns)
+  tally.rank(shared.trial.listed_towns)
   tally
 }
 
-fn Agenda.start_job(edit self, trial: Trial, sections: Size, runs_per_job: Size) -> (Worker, Job)? {
-  if @next.section == sections { return none }
-  worker = try @idle.pop()
-  started = copy @next
-  (section, first_run) = if started.end_run == trial.runs {
-    (started.section + 1, 0)
-  } else {
-    (started.section, started.end_run)
-  }
-
-  @next = Job { section, first_run, end_run: min(first_run + runs_per_job, trial.runs) }
-  (worker, started)
+fn Agenda.start_job(edit self, shared: Plan) -> (Worker, Job)? {
+  if @idle.is_empty() { return none }
+  started = try @schedule.start(proof_only(shared))
+  (@idle.pop() else panic("a worker is idle"), started)
 }
 
-fn Agenda.finish_job(
-  edit self,
-  table: Table,
-  trial: Trial,
-  section: Section,
-  take worker: Worker,
-  done: Job,
-) {
+fn Agenda.finish_job(edit self, shared: Plan, take worker: Worker, done: Job) {
+  @schedule.finish(proof_only(shared), done)
   @tally.add_totals(worker.sums)
-  var so_far = @unfinished.swap_remove(done.section)
-    else Unfinished { runs: 0, nets: @spare.pop() else [] }
-  so_far.runs += done.end_run - done.first_run
-  so_far.nets.grow_to(worker.sums.nets.size, 0)
-  for i, edit net in so_far.nets { net += worker.sums.nets[i] }
-  if so_far.runs < trial.runs {
-    @unfinished[done.section] = so_far
+  var nets = @unfinished.swap_remove(done.section) else @spare.pop() else []
+  nets.grow_to(worker.sums.nets.size, 0)
+  for i, edit net in nets { net += worker.sums.nets[i] }
+  if @schedule.has_finished(done.section) {
+    @add_towns(shared.table, shared.trial, worker.sums.first_town, nets)
+    nets.clear()
+    @spare.push(nets)
   } else {
-    @add_towns(table, trial, section.first_town(table), so_far.nets)
-    so_far.nets.clear()
-    @spare.push(so_far.nets)
+    @unfinished[done.section] = nets
   }
 
   @idle.push(worker)

@@ -103,16 +103,15 @@ test "jobs that overlap, and finish in any order, give the plain tally" (seed: I
   samplers = [if seed % 4 == 0 { even_samplers(table, 0.001) } else { any_samplers(table, seed) }]
   asked = trial_of(samplers, [2, 10], seed, runs)
   shared = Plan(table, asked, 0)
-  parts = shared.sections[..]
-  var agenda = Agenda(table, asked, List.filled_by(4, _ => Worker(shared)), 40)
+  var agenda = Agenda(shared, List.filled_by(4, _ => Worker(shared)), 40)
   var rng = random.new(seed), running = List<(Worker, Job)>()
   loop {
-    while agenda.start_job(asked, parts.size, 40) is some(task) { running.push(task) }
+    while agenda.start_job(shared) is some(task) { running.push(task) }
     if running.is_empty() { break }
     var (worker, each) = running.swap_remove(rng.below(running.size))
     worker.run(shared, each)
-    agenda.finish_job(table, asked, parts[each.section], worker, each)
+    agenda.finish_job(shared, worker, each)
   }
 
-  expect agenda.finish(asked) == plain_tally(table, asked)
+  expect agenda.finish(shared) == plain_tally(table, asked)
 }

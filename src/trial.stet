@@ -12,7 +12,7 @@ pub data Trial {
   listed_towns: Size,  // How many of the most inflated towns to keep.
   seed: Int,
   runs: Runs,
-} where samplers.size > 0, thresholds.is_sorted()
+} where samplers.size > 0, thresholds.is_sorted(), town_sizes.is_sorted()
 
 pub fn Trial.new(board: Board, listed_towns: Size, seed: Int, runs: Runs) -> Trial {
   Trial {
@@ -31,6 +31,18 @@ pub fn samplers_of(setting: Setting) -> List<Sampler> {
 
 pub fn Trial.setting_count(self) -> Size { @samplers.size }
 
+// The first band starts at 0, and the last has no end.
+pub spec fn is_in_band(starts: [Boundary], band: Int, truth: Int) -> Bool {
+  0 <= band <= starts.size
+    and (band == 0 or starts[band - 1] <= truth)
+    and (band == starts.size or truth < starts[band])
+}
+
 pub fn Trial.band_of(self, truth: Int) -> Size {
+  claim result <= @town_sizes.size
+  claim every band in 0..@town_sizes.size + 1 {
+    is_in_band(@town_sizes, band, truth) == (band == result)
+  }
+
   @town_sizes.partition_point(start => start <= truth)
 }
