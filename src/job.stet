@@ -64,14 +64,22 @@ pub fn Worker.new(plan: Plan) -> Worker {
   }
 }
 
-pub fn Worker.run(edit self, plan: Plan, job: Job) {
-  require job.first_run <= job.end_run
+// Each of the section's own places is counted once in each of the job's runs, as the model has it.
+pub spec fn Worker.has_run(self, plan: Plan, job: Job) -> Bool {
+  job.section < plan.sections.size
+    and @sums.distances.size == plan.trial.samplers.size
+    and @sums.first_town == plan.first_town(job.section)
+    and @sums.nets.size
+      == (plan.first_town(job.section + 1) - @sums.first_town) * @sums.distances.size
+    and every figure: Figure {
+      @sums.get(figure)
+        == plan.adds(job.section, figure, job.first_run, job.end_run - job.first_run)
+    }
+}
 
-  // Each of the section's own places is counted once in each of the job's runs, as the model has
-  // it.
-  claim every figure: Figure {
-    @sums.get(figure) == plan.adds(job.section, figure, job.first_run, job.end_run - job.first_run)
-  }
+pub fn Worker.run(edit self, plan: Plan, job: Job) {
+  require job.first_run <= job.end_run, @sums.distances.size == plan.trial.setting_count()
+  claim @has_run(plan, job)
 
   (table, trial, section) = (plan.table, plan.trial, plan.sections[job.section])
   @sums.reset(section.first_town(table), section.town_count(table))

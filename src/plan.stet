@@ -89,6 +89,33 @@ pub type Plan {
     and 0 <= @town_limit <= max_error
     and 2 * @town_limit * @batches <= 32_767
 
+// Where a section's own places start at one level. After the last section, it's where they all end.
+pub spec fn Plan.first_place(self, section: Int, depth: Int) -> Int {
+  if not 0 <= depth < @table.levels.size { return 0 }
+  level = @table.levels[depth]
+  if not 0 <= section < @sections.size { return level.counts.size }
+  level.bounds[@sections[section].spans[depth].first_owned]
+}
+
+pub spec fn Plan.first_town(self, section: Int) -> Int {
+  @first_place(section, @table.levels.size - 1)
+}
+
+pub proof fn sections_meet(shared: Plan, section: Int, figure: Figure, first_run: Int, runs: Int) {
+  require 0 <= section < shared.sections.size,
+    figure.kind.depth(shared.table) < shared.table.levels.size
+  claim {
+    depth = figure.kind.depth(shared.table)
+    (start, end) = (shared.first_place(section, depth), shared.first_place(section + 1, depth))
+    shared.first_place(0, depth) == 0
+      and 0 <= start <= end <= shared.table.levels[depth].counts.size
+      and shared.adds(section, figure, first_run, runs)
+        == figure.over(shared.table, shared.trial, start, end, first_run, runs)
+  }
+
+  places.bounds_ascend(shared.table.levels[figure.kind.depth(shared.table)])
+}
+
 // What a section's own places add to a figure, in `runs` from `first_run` on.
 pub spec fn Plan.adds(self, section: Int, figure: Figure, first_run: Int, runs: Int) -> Int {
   depth = figure.kind.depth(@table)

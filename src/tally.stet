@@ -1,6 +1,6 @@
 // Runs every setting many times, and adds up the errors that the report needs. An *error* is
 // published - true.
-part tally_plain
+part tally_plain, proofs/tally
 
 import parallel
 import ./figures { Figure, Kind, band_net, town_net }
@@ -8,9 +8,9 @@ import ./job { Crossed, Job, Worker }
 import ./places { Table }
 import ./plain { Published }
 import ./plan { Plan, max_block_runs }
-import ./schedule { Schedule }
+import ./schedule as schedules { Schedule }
 import ./slot { batch_size }
-import ./sums { Sums }
+import ./sums { Sums, net_in }
 import ./trial { Runs, Trial }
 import ./sections
 
@@ -27,6 +27,14 @@ pub data Gain { town: Size, nets: List<Int>, overall: i128 }
 pub data Tally {
   totals: List<Totals>,       // By setting.
   most_inflated: List<Gain>,  // The largest gain is first, and a tie goes to the earlier town.
+}
+
+pub spec fn Totals.has(self, kind: Kind) -> Bool {
+  match kind {
+    :distance(depth) => depth < @distances.size
+    :crossed(counter) => counter < 2 * @crossed.size
+    :net(_) => false
+  }
 }
 
 pub spec fn Totals.get(self, kind: Kind) -> Int {
@@ -49,7 +57,7 @@ pub spec fn Totals.fits(self, table: Table, trial: Trial) -> Bool {
 pub spec fn Totals.are_right(self, table: Table, trial: Trial, setting: Size) -> Bool {
   @fits(table, trial)
     and (every kind: Kind {
-      kind is :net(_) or @get(kind) == Figure { setting, kind }.total(table, trial)
+      not @has(kind) or @get(kind) == Figure { setting, kind }.total(table, trial)
     })
     and every band in 0..@band_nets.size {
       @band_nets[band] == band_net(table, trial, setting, band, table.towns().counts.size)
@@ -127,37 +135,68 @@ pub fn fast_tally(
 }
 
 fn Agenda.new(shared: Plan, take idle: List<Worker>, runs_per_job: Size) -> Agenda {
-  Agenda {
-    tally: Tally {
-      totals: List.filled(shared.trial.setting_count(), Totals(shared.table, shared.trial)),
-      most_inflated: [],
-    },
-    idle,
-    schedule: Schedule(shared, runs_per_job),
-  }
+  claim result.is_sound(shared)
+
+  totals = List.filled(shared.trial.setting_count(), Totals(shared.table, shared.trial))
+  schedule = Schedule(shared, runs_per_job)
+  proof nothing_is_finished(schedule, shared, shared.sections.size)
+  Agenda { tally: Tally { totals, most_inflated: [] }, idle, schedule }
 }
 
 fn Agenda.finish(take self, shared: Plan) -> Tally {
+  claim if (old self).is_sound(shared) { result.is_right(shared.table, shared.trial) }
+
   if not @schedule.is_done() { panic("some runs weren't counted") }
+  proof all_is_finished(@schedule, shared, shared.sections.size)
   var tally = @tally
   tally.rank(shared.trial.listed_towns)
   tally
 }
 
 fn Agenda.start_job(edit self, shared: Plan) -> (Worker, Job)? {
+  claim if (old self).is_sound(shared) { @is_sound(shared) }
+
   if @idle.is_empty() { return none }
-  started = try @schedule.start(proof_only(shared))
+  spec before = @schedule
+  next = @schedule.start(proof_only(shared))
+  proof one_section_changes(@schedule, before, shared, shared.sections.size, shared.sections.size)
+  started = try next
   (@idle.pop() else panic("a worker is idle"), started)
 }
 
 fn Agenda.finish_job(edit self, shared: Plan, take worker: Worker, done: Job) {
+  claim if (old self).is_sound(shared) and (old worker).has_run(shared, done) { @is_sound(shared) }
+
+  spec was_sound = @is_sound(shared) and worker.has_run(shared, done)
+  spec before = @schedule
   @schedule.finish(proof_only(shared), done)
+  proof one_section_changes(@schedule, before, shared, done.section, shared.sections.size)
   @tally.add_totals(worker.sums)
+
   var nets = @unfinished.swap_remove(done.section) else @spare.pop() else []
-  nets.grow_to(worker.sums.nets.size, 0)
-  for i, edit net in nets { net += worker.sums.nets[i] }
+  add_nets(edit nets, worker.sums.nets)
+  prove if was_sound { has_nets(nets, @schedule, shared, done.section) }
   if @schedule.has_finished(done.section) {
-    @add_towns(shared.table, shared.trial, worker.sums.first_town, nets)
+    prove if was_sound {
+      are_town_nets(
+        nets,
+        shared.table,
+        shared.trial,
+        worker.sums.first_town,
+        shared.first_town(done.section + 1),
+      )
+    } by {
+      nets_are_whole(nets, @schedule, shared, done.section)
+    }
+
+    @tally.add_towns(
+      edit @least_listed,
+      shared.table,
+      shared.trial,
+      worker.sums.first_town,
+      nets,
+      proof_only(shared.first_town(done.section + 1)),
+    )
     nets.clear()
     @spare.push(nets)
   } else {
@@ -165,6 +204,15 @@ fn Agenda.finish_job(edit self, shared: Plan, take worker: Worker, done: Job) {
   }
 
   @idle.push(worker)
+}
+
+fn add_nets(edit nets: List<Int>, more: [Int]) {
+  require nets.size <= more.size
+  claim nets.size == more.size
+  claim every i in 0..more.size { nets[i] == ((old nets).get(i) else 0) + more[i] }
+
+  nets.grow_to(more.size, 0)
+  for i, edit net in nets { net += more[i] }
 }
 
 // Makes enough jobs to keep every core busy to the end, and not many more.
@@ -175,33 +223,91 @@ fn best_job_runs(runs: Int, section_count: Size, core_count: Int) -> Size {
 }
 
 fn Tally.add_totals(edit self, sums: Sums) {
+  claim @totals.size == (old @totals).size
+  claim every setting in 0..@totals.size {
+    @totals[setting].has_added((old @totals)[setting], sums, setting)
+  }
+
   for setting, edit totals in @totals {
-    for depth, edit distance in totals.distances { distance += sums.distances[setting][depth] }
-    for i, edit crossed in totals.crossed {
-      crossed.gained += sums.crossed[setting][2 * i]
-      crossed.lost += sums.crossed[setting][2 * i + 1]
+    invariant every each in 0..setting { @totals[each].has_added((old @totals)[each], sums, each) }
+
+    totals.add(sums, setting)
+  }
+}
+
+fn Totals.add(edit self, sums: Sums, setting: Size) {
+  claim @has_added(old self, sums, setting)
+
+  (distances, counters) =
+    (sums.distances[setting][..@distances.size], sums.crossed[setting][..2 * @crossed.size])
+  for depth, edit distance in @distances { distance += distances[depth] }
+  for i, edit crossed in @crossed {
+    crossed = Crossed {
+      gained: crossed.gained + counters[2 * i],
+      lost: crossed.lost + counters[2 * i + 1],
     }
   }
 }
 
 // Keeps just what the report needs of a section's towns.
-fn Agenda.add_towns(edit self, table: Table, trial: Trial, first_town: Size, all_nets: [Int]) {
-  for i in 0..all_nets.size / trial.setting_count() {
-    (town, nets) = (first_town + i, all_nets.chunk(i, trial.setting_count()))
-    band = trial.band_of(table.towns().counts[town])
-    for setting, net in nets { @tally.totals[setting].band_nets[band] += net }
+fn Tally.add_towns(
+  edit self,
+  edit least_listed: i128?,
+  table: Table,
+  trial: Trial,
+  first_town: Size,
+  all_nets: [Int],
+  end_town: ProofOnly<Int>,
+) {
+  claim if are_town_nets(all_nets, table, trial, first_town, end_town)
+      and (old self).is_in_order(table, trial) {
+    @has_towns(old self, table, trial, first_town, end_town)
+  }
 
+  spec was_sound =
+    are_town_nets(all_nets, table, trial, first_town, end_town) and @is_in_order(table, trial)
+  prove if was_sound { all_nets.size / trial.samplers.size == end_town - first_town }
+  for i in 0..all_nets.size / trial.setting_count() {
+    invariant if was_sound {
+      @has_towns(old self, table, trial, first_town, first_town + i)
+    }
+
+    (town, nets) = (first_town + i, all_nets.chunk(i, trial.setting_count()))
+    prove if was_sound {
+      every setting in 0..nets.size {
+        nets[setting] == net_in(all_nets, trial.samplers.size, i, setting)
+      }
+    }
+
+    add_to_band(edit @totals, trial.band_of(table.towns().counts[town]), nets)
     overall = nets.sum(net => i128(net))
-    if trial.listed_towns == 0 or (@least_listed is some(least) and overall < least) { continue }
-    @tally.most_inflated.push(Gain { town, nets: nets.list(), overall })
-    if @tally.most_inflated.size / 2 == trial.listed_towns {
-      @tally.rank(trial.listed_towns)
-      @least_listed = @tally.most_inflated.last()?.overall
+    if trial.listed_towns == 0 or (least_listed is some(least) and overall < least) { continue }
+    @most_inflated.push(Gain { town, nets: nets.list(), overall })
+    if @most_inflated.size / 2 == trial.listed_towns {
+      @rank(trial.listed_towns)
+      least_listed = @most_inflated.last()?.overall
     }
   }
 }
 
+inline fn add_to_band(edit totals: [Totals], band: Size, nets: [Int]) {
+  require nets.size == totals.size
+  claim every setting in 0..totals.size {
+    totals[setting].has_added_net((old totals)[setting], band, nets[setting])
+  }
+
+  for setting, edit each in totals {
+    invariant every done in 0..setting {
+      totals[done].has_added_net((old totals)[done], band, nets[done])
+    }
+
+    each.band_nets[band] += nets[setting]
+  }
+}
+
 fn Tally.rank(edit self, listed_towns: Size) {
+  claim every gain in @most_inflated { (old @most_inflated).has(gain) }
+
   @most_inflated.sort_by(gain => (-gain.overall, gain.town))
   @most_inflated.truncate(listed_towns)
 }

@@ -102,16 +102,7 @@ test "jobs that overlap, and finish in any order, give the plain tally" (seed: I
   table = any_table(seed)
   samplers = [if seed % 4 == 0 { even_samplers(table, 0.001) } else { any_samplers(table, seed) }]
   asked = trial_of(samplers, [2, 10], seed, runs)
-  shared = Plan(table, asked, 0)
-  var agenda = Agenda(shared, List.filled_by(4, _ => Worker(shared)), 40)
-  var rng = random.new(seed), running = List<(Worker, Job)>()
-  loop {
-    while agenda.start_job(shared) is some(task) { running.push(task) }
-    if running.is_empty() { break }
-    var (worker, each) = running.swap_remove(rng.below(running.size))
-    worker.run(shared, each)
-    agenda.finish_job(shared, worker, each)
-  }
-
-  expect agenda.finish(shared) == plain_tally(table, asked)
+  var rng = random.new(seed)
+  expect tally_in_any_order(table, asked, 0, 40, 4, count => rng.below(count))
+    == plain_tally(table, asked)
 }
