@@ -57,11 +57,7 @@ fn print_report(take table: Table, take rules: Board, options: ReportOptions) {
   }
 
   outcomes = List.filled_by(rules.settings.size, i => {
-    Outcome(
-      rules.settings[i],
-      summary.summarize(table, rules, counted, i, asked.runs),
-      rules.targets,
-    )
+    Outcome(rules.settings[i], summary.summarize(table, asked, counted, i), rules.targets)
   })
 
   most_inflated = counted.most_inflated.map(gain => gain.town)

@@ -1,4 +1,4 @@
-import ./samples { table_of }
+import ./samples { even_samplers, table_of }
 import ./tally { Gain, Totals }
 
 fn mean(sum: i128, count: i128) -> Mean { Mean { sum, count } }
@@ -6,12 +6,13 @@ fn mean(sum: i128, count: i128) -> Mean { Mean { sum, count } }
 // Ten runs of four towns, two of which are on either side of a band's start.
 fn example() -> Summary {
   table = table_of("town,population\na,0\nb,9\nc,10\nd,5000\n")
-  board = Board {
-    minimum_noise: 1,
+  trial = Trial {
+    samplers: [even_samplers(table, 1)],
     thresholds: [10, 6000],
     town_sizes: [10, 100, 1000],
-    targets: [],
-    settings: [],
+    listed_towns: 4,
+    seed: 1,
+    runs: 10,
   }
 
   totals = Totals {
@@ -25,7 +26,7 @@ fn example() -> Summary {
     Gain { town, nets: [net], overall: net }
   })
 
-  summarize(table, board, Tally { totals: [totals], most_inflated }, 0, 10)
+  summarize(table, trial, Tally { totals: [totals], most_inflated }, 0)
 }
 
 test "bias is averaged within each size of town" {
