@@ -12,19 +12,59 @@ pub data Score { figure: Mean, strain: Int }
 
 pub data Outcome { setting: Setting, summary: Summary, scores: List<Score> } where scores.size > 0
 
-pub fn Outcome.new(take setting: Setting, take summary: Summary, targets: [Target]) -> Outcome {
-  scores = targets.map(target => {
-    figures = summary.figures(target.measure)
-    worst_of(figures.map(figure => Score { figure, strain: strain(figure, target.limit) }))
-  })
+// Every figure that the target limits is within this many millionths of its limit, either way.
+pub spec fn is_within(summary: Summary, target: Target, strain: Int) -> Bool {
+  match target.measure {
+    :average_error(depth) => depth < summary.average_errors.size
+      and fits(summary.average_errors[depth], target.limit, strain)
+    :town_bias => every band in summary.bands { fits(band.bias, target.limit, strain) }
+    :wrong_side => every each in summary.crossings { fits(each.percent, target.limit, strain) }
+  }
+}
 
+pub spec fn fits(figure: Mean, limit: Limit, strain: Int) -> Bool {
+  max(figure.sum, -figure.sum) * 1000 * full_strain <= figure.count * limit.units * strain
+}
+
+// Each target's strain is the least that all of its figures are within.
+pub spec fn Outcome.is_scored(self, targets: [Target]) -> Bool {
+  @scores.size == targets.size and every i in 0..targets.size {
+    is_within(@summary, targets[i], @scores[i].strain)
+      and not is_within(@summary, targets[i], @scores[i].strain - 1)
+  }
+}
+
+pub fn Outcome.new(take setting: Setting, take summary: Summary, targets: [Target]) -> Outcome {
+  claim identical(result.setting, old setting) and identical(result.summary, old summary)
+  claim result.is_scored(targets)
+
+  scores = targets.map(target => score_of(summary, target))
   Outcome { setting, summary, scores }
+}
+
+fn score_of(summary: Summary, target: Target) -> Score {
+  claim is_within(summary, target, result.strain)
+    and not is_within(summary, target, result.strain - 1)
+  claim result.is_met() == is_within(summary, target, full_strain)
+  claim fits(result.figure, target.limit, result.strain)
+    and not fits(result.figure, target.limit, result.strain - 1)
+
+  figures = summary.figures(target.measure)
+  scores = figures.map(figure => Score { figure, strain: strain(figure, target.limit) })
+  prove every i in 0..figures.size {
+    every bound: Int {
+      fits(figures[i], target.limit, bound) == (bound >= scores[i].strain)
+    }
+  }
+
+  worst_of(scores)
 }
 
 // Rounds up, so that the smallest miss is still a miss.
 fn strain(figure: Mean, limit: Limit) -> Int {
   require figure.sum >= 0
   claim (result <= full_strain) == (figure.sum * 1000 <= figure.count * limit.units)
+  claim result >= 0 and every bound: Int { fits(figure, limit, bound) == (bound >= result) }
 
   allowed = figure.count * limit.units
   Int((figure.sum * 1000 * full_strain + allowed - 1) / allowed)
@@ -39,9 +79,27 @@ fn worst_of(scores: [Score]) -> Score {
 
 pub fn Score.is_met(self) -> Bool { @strain <= full_strain }
 
-pub fn Outcome.worst_strain(self) -> Int { worst_of(@scores).strain }
+pub fn Outcome.worst_strain(self) -> Int {
+  claim (any score in @scores { score.strain == result })
+    and every score in @scores { score.strain <= result }
+
+  worst_of(@scores).strain
+}
 
 pub fn is_allowed(setting: Setting, minimum: Scale) -> Bool { setting.noise >= minimum }
+
+// Rules 3 and 4, and how a tie is settled.
+pub spec fn is_best(outcomes: [Outcome], minimum: Scale, best: Int) -> Bool {
+  0 <= best < outcomes.size
+    and outcomes[best].setting.noise >= minimum
+    and every i, other in outcomes {
+      (least, theirs) = (outcomes[best].worst_strain(), other.worst_strain())
+      (noise, their_noise) = (outcomes[best].setting.noise, other.setting.noise)
+      their_noise < minimum
+        or least < theirs
+        or (least == theirs and (noise > their_noise or (noise == their_noise and best <= i)))
+    }
+}
 
 // Returns the position of the allowed setting whose worst target is least strained. A tie goes to
 // the one with more noise, and then to the first.
@@ -56,6 +114,8 @@ pub fn recommend(outcomes: [Outcome], minimum: Scale) -> Size? {
       if other.setting.noise >= minimum { outcomes[best].worst_strain() <= other.worst_strain() }
     }
   }
+
+  claim if result is some(best) { is_best(outcomes, minimum, best) }
 
   // Whatever a setting calls its noise, residents lose no more privacy than the board accepts.
   claim if result is some(best) {
@@ -75,6 +135,12 @@ pub fn recommend(outcomes: [Outcome], minimum: Scale) -> Size? {
 
   var best: Size? = none
   for i, outcome in outcomes {
+    invariant if best is some(leader) {
+      is_best(outcomes[..i], minimum, leader)
+    } else {
+      every other in outcomes[..i] { other.setting.noise < minimum }
+    }
+
     if not is_allowed(outcome.setting, minimum) { continue }
     if best is some(leader) and not outcome.beats(outcomes[leader]) { continue }
     best = i
