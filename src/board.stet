@@ -1,5 +1,6 @@
 // What the review board asks for: its minimum noise, its targets and the settings to compare.
 import json { Json }
+import printf
 import ./noise { Scale, Thousandths, max_scale }
 import ./places { Invalid, Population, Table }
 import ./setting { Setting, Share, TooNoisy }
@@ -37,6 +38,9 @@ data TargetsFile is Json {
 }
 
 data SettingFile is Json { name: Text, noise: Scale, shares: Map<Text, Share> }
+
+// A name can't add a line to the report, or move the cursor.
+pub fn as_printed(name: Str) -> Text { printf.replace_control_chars(name) }
 
 // Reads the board's JSON, which names the levels of `table`.
 pub fn parse(text: Str, table: Table) -> Board {

@@ -7,10 +7,8 @@ import ./board { Board }
 import ./listing
 import ./places { Invalid, Table }
 import ./report { Study }
-import ./summary
 import ./tally
 import ./trial { Runs, Trial }
-import ./verdict { Outcome }
 
 // Shows what protective noise, and making the totals agree, does to small places.
 data Options { command: Command }
@@ -49,6 +47,12 @@ fn read_inputs(table_file: cli.File, board_file: cli.File) -> (Table, Board) {
 }
 
 fn print_report(take table: Table, take rules: Board, options: ReportOptions) {
+  claim if succeeds {
+    any Study.report(study) returned text {
+      identical(study.board, old rules) and io.printed() == text.bytes
+    }
+  }
+
   asked = Trial(rules, options.towns, options.seed, options.runs)
   counted = if options.plain {
     tally.plain_tally(table, asked)
@@ -56,13 +60,8 @@ fn print_report(take table: Table, take rules: Board, options: ReportOptions) {
     tally.fast_tally(table, asked, cores.count())
   }
 
-  outcomes = List.filled_by(rules.settings.size, i => {
-    Outcome(rules.settings[i], summary.summarize(table, asked, counted, i), rules.targets)
-  })
-
-  most_inflated = counted.most_inflated.map(gain => gain.town)
-  study = Study { table, board: rules, seed: asked.seed, runs: asked.runs, most_inflated, outcomes }
-  io.with_stdout(add => add(study.report()))
+  text = Study(table, rules, asked, counted).report()
+  io.with_stdout(add => add(text))
 }
 
 fn print_tables(table: Table, rules: Board, options: TablesOptions) {

@@ -13,6 +13,7 @@ pub type Scale = Thousandths where 0 < it <= max_scale
 const all_rolls = 1 << 32
 
 pub type Sampler {
+  pub readonly scale: Scale,
   // Column i's own value is i - reach. Its low bits name the column whose value is the other
   // choice, and its high bits count the rolls that choose its own.
   pub readonly columns: List<u32>,
@@ -27,8 +28,10 @@ pub type Sampler {
     }
 
 pub fn Sampler.new(scale: Scale) -> Sampler {
+  claim result.scale == scale
+
   rolls = rolls_by_value(scale)
-  Sampler { columns: alias_columns(rolls), reach: i32(rolls.size / 2) }
+  Sampler { scale, columns: alias_columns(rolls), reach: i32(rolls.size / 2) }
 }
 
 pub fn Sampler.draw(self, roll: u32) -> Int {

@@ -1,32 +1,53 @@
 // Lays out the report. Each of its tables has a column for each setting.
-import printf
 import unicode { Align }
-import ./board { Board, Measure }
+import ./board { Board, Measure, as_printed }
 import ./noise { Thousandths }
 import ./places { Table }
 import ./summary { Band, Mean }
-import ./trial { Runs }
+import ./tally { Tally }
+import ./trial { Runs, Trial }
 import ./verdict { Outcome, is_allowed, recommend }
 
-// The outcomes are those of the board's settings, in order.
-pub data Study {
+pub type Study {
   table: Table,
-  board: Board,
+  pub readonly board: Board,
   seed: Int,
   runs: Runs,
   most_inflated: List<Size>,
-  outcomes: List<Outcome>,
+  pub readonly outcomes: List<Outcome>,
 } where outcomes.size > 0
+  // The outcomes are those of the board's settings, in order, and are scored by its targets.
+  claim @outcomes.size == @board.settings.size and every i, outcome in @outcomes {
+    identical(outcome.setting, @board.settings[i]) and outcome.is_scored(@board.targets)
+  }
+
+pub fn Study.new(take table: Table, take board: Board, trial: Trial, tally: Tally) -> Study {
+  proved require trial.is_for(board)
+  claim identical(result.board, old board)
+
+  // Each setting is judged on its own figures.
+  claim if tally.is_right(old table, trial) {
+    every i, outcome in result.outcomes { outcome.summary.is_right(old table, trial, i) }
+  }
+
+  outcomes = List.filled_by(board.settings.size, i => {
+    Outcome(board.settings[i], summary.summarize(table, trial, tally, i), board.targets)
+  })
+
+  most_inflated = tally.most_inflated.map(gain => gain.town)
+  Study { table, board, seed: trial.seed, runs: trial.runs, most_inflated, outcomes }
+}
 
 type Cells = List<Text>
 
 pub fn Study.report(self) -> Text {
+  claim result.ends_with(@recommendation())
+
   var sections: List<Text> = [@introduction(), @noise_section(), @bias_section()]
   if not @most_inflated.is_empty() { sections.push(@towns_section()) }
   if not @board.thresholds.is_empty() { sections.push(@thresholds_section()) }
   sections.push(@targets_section())
-  sections.push(@recommendation())
-  sections.join("\n")
+  "{sections.join("\n")}\n{@recommendation()}"
 }
 
 fn Study.introduction(self) -> Text {
@@ -104,22 +125,37 @@ fn Study.targets_section(self) -> Text {
 }
 
 fn Study.recommendation(self) -> Text {
-  minimum = exact(@board.minimum_noise)
-  var lines = List<Text>()
-  if recommend(@outcomes, @board.minimum_noise) is some(best) {
-    lines.push("RECOMMENDED: {@outcomes[best].setting.name}")
-    lines.push(@misses(@outcomes[best]))
+  // The name is that of the best allowed setting, if there is one.
+  claim if every setting in @board.settings { setting.noise < @board.minimum_noise } {
+    result.starts_with("NO SETTING IS RECOMMENDED\n")
   } else {
-    lines.push("NO SETTING IS RECOMMENDED")
-  }
-
-  for outcome in @outcomes {
-    if not is_allowed(outcome.setting, @board.minimum_noise) {
-      lines.push("Ruled out: {outcome.setting.name} has less noise than the minimum of {minimum}.")
+    any best in 0..@outcomes.size {
+      verdict.is_best(@outcomes, @board.minimum_noise, best)
+        and result.starts_with("RECOMMENDED: {as_printed(@board.settings[best].name)}\n")
     }
   }
 
-  lines.map(line => "{printf.replace_control_chars(line)}\n").join("")
+  headline = if recommend(@outcomes, @board.minimum_noise) is some(best) {
+    "RECOMMENDED: {as_printed(@outcomes[best].setting.name)}\n{as_printed(@misses(@outcomes[best]))}\n"
+  } else {
+    "NO SETTING IS RECOMMENDED\n"
+  }
+
+  "{headline}{@ruled_out()}"
+}
+
+fn Study.ruled_out(self) -> Text {
+  minimum = exact(@board.minimum_noise)
+  var lines = ""
+  for outcome in @outcomes {
+    if not is_allowed(outcome.setting, @board.minimum_noise) {
+      lines.add(
+        "Ruled out: {as_printed(outcome.setting.name)} has less noise than the minimum of {minimum}.\n"
+      )
+    }
+  }
+
+  lines
 }
 
 fn Study.misses(self, outcome: Outcome) -> Text {

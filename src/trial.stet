@@ -14,7 +14,22 @@ pub data Trial {
   runs: Runs,
 } where samplers.size > 0, thresholds.is_sorted(), town_sizes.is_sorted()
 
+// Each setting is simulated with its own scales, and at the board's thresholds and sizes.
+pub spec fn Trial.is_for(self, board: Board) -> Bool {
+  @thresholds == board.thresholds
+    and @town_sizes == board.town_sizes
+    and @samplers.size == board.settings.size
+    and every i, setting in board.settings { are_samplers_of(@samplers[i], setting) }
+}
+
+pub spec fn are_samplers_of(samplers: [Sampler], setting: Setting) -> Bool {
+  samplers.size == setting.scales.size
+    and every depth, scale in setting.scales { samplers[depth].scale == scale }
+}
+
 pub fn Trial.new(board: Board, listed_towns: Size, seed: Int, runs: Runs) -> Trial {
+  claim result.is_for(board) and result.seed == seed and result.runs == runs
+
   Trial {
     samplers: board.settings.map(setting => samplers_of(setting)),
     thresholds: board.thresholds,
@@ -26,6 +41,8 @@ pub fn Trial.new(board: Board, listed_towns: Size, seed: Int, runs: Runs) -> Tri
 }
 
 pub fn samplers_of(setting: Setting) -> List<Sampler> {
+  claim are_samplers_of(result, setting)
+
   setting.scales.map(scale => Sampler(scale))
 }
 
