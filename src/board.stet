@@ -44,13 +44,18 @@ pub fn as_printed(name: Str) -> Text { printf.replace_control_chars(name) }
 
 // Reads the board's JSON, which names the levels of `table`.
 pub fn parse(text: Str, table: Table) -> Board {
-  file = json.decode_strict<BoardFile>(text) catch e { fail invalid("{e}") }
-  if file.settings.is_empty() { fail invalid("there are no settings") }
-  names = Set.of(file.settings.map(entry => entry.name))
-  if names.size < file.settings.size or names.any(name => name.is_blank()) {
-    fail invalid("each setting needs a name of its own")
+  // A name in the report can only mean one setting.
+  claim if succeeds {
+    every j, setting in result.settings {
+      every i in 0..j {
+        as_printed(result.settings[i].name) != as_printed(setting.name)
+      }
+    }
   }
 
+  file = json.decode_strict<BoardFile>(text) catch e { fail invalid("{e}") }
+  if file.settings.is_empty() { fail invalid("there are no settings") }
+  if not have_own_names(file.settings) { fail invalid("each setting needs a name of its own") }
   if file.targets.wrong_side_percent is not none and file.funding_thresholds.is_empty() {
     fail invalid("the target wrong_side_percent needs funding_thresholds")
   }
@@ -62,6 +67,23 @@ pub fn parse(text: Str, table: Table) -> Board {
     targets: read_targets(file.targets, table),
     settings: file.settings.map(entry => read_setting(entry, table)),
   }
+}
+
+fn have_own_names(entries: [SettingFile]) -> Bool {
+  claim if result {
+    every j, entry in entries {
+      every i in 0..j { as_printed(entries[i].name) != as_printed(entry.name) }
+    }
+  }
+
+  var seen = Set<Text>()
+  for entry in entries {
+    name = as_printed(entry.name)
+    if entry.name.is_blank() or seen.has(name) { return false }
+    seen.add(name)
+  }
+
+  true
 }
 
 fn invalid(message: Str) -> Invalid { Invalid { message } }
@@ -84,6 +106,8 @@ fn read_targets(file: TargetsFile, table: Table) -> List<Target> {
 }
 
 fn read_setting(entry: SettingFile, table: Table) -> Setting {
+  claim if succeeds { result.name == entry.name and result.noise == entry.noise }
+
   for name, _ in entry.shares { _ = depth_of(name, table) }
   shares = table.levels.map(level => {
     entry.shares.get(level.name) else fail invalid("{entry.name} has no share for {level.name}")

@@ -43,6 +43,12 @@ test "a board that doesn't make sense is refused" {
     == "there are no targets"
 }
 
+// Otherwise the report could recommend a name that it also rules out.
+test "two names that would be printed alike are refused" {
+  twins = [`a\u0001`, each(`a\u0002`, `a\ufffd`)].map(name => uneven.replace("uneven", name))
+  expect refusal(uneven, twins.join(", ")) == "each setting needs a name of its own"
+}
+
 test "a faulty field is refused by name" {
   expect refusal(`"minimum_noise": 1.5,`, "").contains("minimum_noise")
   expect refusal("1.5", each("0", "-1", "10001", "1.5004")).contains("minimum_noise")

@@ -25,7 +25,9 @@ pub data TooNoisy { depth: Size }
 
 pub fn Setting.new(name: Str, noise: Scale, shares: [Share]) -> Setting {
   require shares.size > 0
-  claim if succeeds { result.noise == noise and result.scales.size == shares.size }
+  claim if succeeds {
+    result.name == name and result.noise == noise and result.scales.size == shares.size
+  }
 
   all_shares = shares.sum(share => Int(share))
   var scales = List<Scale>()
