@@ -5,7 +5,6 @@ import cpu/simd512
 import ./lanes { LaneDice, Row, are_at, has_counts, lane_count }
 import ./noise { Sampler }
 import ./places { Population, Table }
-import ./plain { Published }
 import ./runs { Run }
 import ./sections { Section }
 import ./walk { Walk }
@@ -49,30 +48,54 @@ pub fn publish_batch(
     piece.is_right(Run { table, samplers, seed, number: first_run }, piece.size)
   }
 
-  // What's left to tests is that the pieces have every place, in order.
-  tested claim every lane in 0..lane_count {
-    unpack(table, result, lane) == plain.publish(table, samplers, seed, first_run + lane)
+  claim are_in_order(result, table) and is_next(result, table, table.levels.size, 0)
+
+  parts = sections.split(table, section_ratio)
+  var found =
+    parallel.map(parts, section => publish_section(table, section, samplers, seed, first_run))
+  spec (first, made) = (Run { table, samplers, seed, number: first_run }, found)
+  var pieces = List<Piece>()
+  for depth, level in table.levels {
+    invariant are_in_order(pieces, table) and is_next(pieces, table, depth, 0)
+    invariant every piece in pieces { piece.is_right(first, piece.size) }
+    invariant found.size == made.size
+      and every i in 0..made.size { identical(found[i], made[i][depth..]) }
+
+    for i, edit own in found {
+      invariant are_in_order(pieces, table)
+      invariant is_next(
+        pieces,
+        table,
+        depth,
+        if i == 0 { 0 } else { level.bounds[parts[i - 1].spans[depth].end] },
+      )
+      invariant every piece in pieces { piece.is_right(first, piece.size) }
+      invariant every j in 0..made.size { identical(found[j], made[j][depth + Int(j < i)..]) }
+
+      piece = own.remove(0)
+      if piece.size > 0 { pieces.push(piece) }
+    }
   }
 
-  var pieces = List<Piece>()
-  found = parallel.map(
-    sections.split(table, section_ratio),
-    section => publish_section(table, section, samplers, seed, first_run),
-  )
-  for each in take found { pieces.append(each) }
-  pieces.retain(piece => piece.size > 0)
-  pieces.sort_by(piece => piece.depth)
   pieces
 }
 
-// Returns one run's table.
-fn unpack(table: Table, pieces: [Piece], lane: Size) -> Published {
-  List.filled_by(table.levels.size, depth => {
-    pieces.filter(piece => piece.depth == depth).flat_map(piece => {
-      truths = table.levels[depth].counts[piece.start..]
-      List.filled_by(piece.size, i => truths[i] + piece.error(lane, i))
-    })
-  })
+// Each piece starts with the place after the last one's, so none is left out or repeated.
+spec fn are_in_order(pieces: [Piece], table: Table) -> Bool {
+  every i, piece in pieces {
+    piece.size > 0 and is_next(pieces[..i], table, piece.depth, piece.start)
+  }
+}
+
+// The end of one level is also the start of the next.
+spec fn is_next(pieces: [Piece], table: Table, depth: Int, place: Int) -> Bool {
+  last = pieces.last() else return depth == 0 and place == 0
+  end = last.start + last.size
+  (depth == last.depth and place == end)
+    or (depth == last.depth + 1
+      and place == 0
+      and last.depth < table.levels.size
+      and end == table.levels[last.depth].counts.size)
 }
 
 // Returns published - true, for the piece's place `i` in one run.
@@ -91,6 +114,13 @@ simd fn publish_section(
   proved require section.fits(table) and samplers.size == table.levels.size
   claim every piece in result {
     piece.is_right(Run { table, samplers, seed, number: first_run }, piece.size)
+  }
+
+  claim result.size == table.levels.size and every depth, piece in result {
+    (bounds, span) = (table.levels[depth].bounds, section.spans[depth])
+    piece.depth == depth
+      and piece.start == bounds[span.first_owned]
+      and piece.start + piece.size == bounds[span.end]
   }
 
   simd.enable_gathers()

@@ -1,4 +1,15 @@
+import ./plain { Published }
 import ./samples { any_samplers, any_table, table_of }
+
+// Returns one run's table.
+fn unpack(table: Table, pieces: [Piece], lane: Size) -> Published {
+  List.filled_by(table.levels.size, depth => {
+    pieces.filter(piece => piece.depth == depth).flat_map(piece => {
+      truths = table.levels[depth].counts[piece.start..]
+      List.filled_by(piece.size, i => truths[i] + piece.error(lane, i))
+    })
+  })
+}
 
 fn expect_plain_tables(table: Table, samplers: [Sampler], seed: Int, first_run: Size) {
   pieces = publish_batch(table, samplers, seed, first_run, each(0, 1000))
