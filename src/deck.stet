@@ -223,7 +223,7 @@ inline fn Deck.deal(self, edit dice: LaneDice, edit slots: [Slot]) {
     (each.rolls, each.offsets) = (rolls, offsets)
   }
 
-  dice = local
+  dice.set(local)
 }
 
 inline fn Deck.draw_one(

@@ -143,7 +143,7 @@ pub inline fn divide(
       and dice.lane(k) == (old dice).lane(k).after(truths.size + 1)
   }
 
-  var local = dice  // A local stays in registers.
+  var local = copy dice  // A local stays in registers.
   largest = draw(truths, sampler, edit local, edit family)
   cuts = find_cuts(family, totals, largest)
   rolls = local.roll()
@@ -157,7 +157,7 @@ pub inline fn divide(
     model.a_repair_divides(lane(noisy, k), totals[k], rolls[k])
   }
 
-  dice = local
+  dice.set(local)
 }
 
 pub fn LaneDice.for_runs(seed: Int, first_run: Size) -> LaneDice {
@@ -210,6 +210,16 @@ pub simd fn LaneDice.after(self, leap: Leap) -> LaneDice {
   }
 
   sum
+}
+
+// With a plain assignment, the compiler may drop a loop's local copy, and store the dice at every
+// roll.
+pub inline fn LaneDice.set(edit self, other: LaneDice) {
+  claim every k in 0..lane_count { @lane(k) == other.lane(k) }
+
+  for k in 0..lane_count {
+    (@a[k], @b[k], @c[k], @d[k]) = (other.a[k], other.b[k], other.c[k], other.d[k])
+  }
 }
 
 pub inline fn LaneDice.roll(edit self) -> Rolls {
