@@ -56,11 +56,6 @@ pub fn publish_batch(
   spec (first, made) = (Run { table, samplers, seed, number: first_run }, found)
   var pieces = List<Piece>()
   for depth, level in table.levels {
-    invariant are_in_order(pieces, table) and is_next(pieces, table, depth, 0)
-    invariant every piece in pieces { piece.is_right(first, piece.size) }
-    invariant found.size == made.size
-      and every i in 0..made.size { identical(found[i], made[i][depth..]) }
-
     for i, edit own in found {
       invariant are_in_order(pieces, table)
       invariant is_next(
@@ -139,10 +134,6 @@ simd fn publish_section(
   var rows = section.spans.map(span => List<Row>.filled(span.widest, [0; lane_count]))
   var families = Walk(table, section)
   loop {
-    invariant families.is_in(table, section)
-    invariant pieces.size == table.levels.size
-      and dice.size == pieces.size
-      and rows.size == pieces.size
     invariant every depth in 0..pieces.size {
       are_at(dice[depth], first, depth, families.next[depth])
     }

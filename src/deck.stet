@@ -72,7 +72,6 @@ pub fn Deck.new(samplers: [Sampler]) -> Deck {
   var entries = List<u32>.filled(max_columns * group_size, 0), masks = [Mask(0); group_size]
   var reaches = List<i16?>.filled(samplers.size, none)
   for setting, sampler in samplers {
-    invariant every seat in setting..samplers.size { reaches[seat] is none }
     invariant every seat in 0..setting {
       if reaches[seat] is some(reach) {
         reach == samplers[seat].reach
@@ -175,7 +174,6 @@ pub simd fn Deck.draw(
   simd.enable_gathers()
   simd512.enable()
   for half in 0..2 {
-    invariant same_places(slots, old slots)
     invariant every k in 0..batch_size {
       dice_in(dice, k)
         == dice_in(old dice, k).after(if k < half * lane_count { slots.size } else { 0 })
@@ -193,7 +191,6 @@ pub simd fn Deck.draw(
       @draw_together(half * lane_count, start, edit slots, edit sums)
     } else {
       for seat in 0..@reaches.size {
-        invariant same_places(slots, old slots) and @has_dealt(start, slots)
         invariant every other in 0..@reaches.size {
           every k in 0..(if other < seat { half + 1 } else { half }) * lane_count {
             @has_drawn(other, k, dice_in(old dice, k), slots, sums[other][k])
@@ -215,7 +212,6 @@ inline fn Deck.deal(self, edit dice: LaneDice, edit slots: [Slot]) {
   var local = copy dice
   for i, edit each in slots {
     invariant every k in 0..lane_count { local.lane(k) == dice.lane(k).after(i) }
-    invariant @has_dealt(dice, slots[..i])
 
     rolls = local.roll()
     var offsets = [Offset(0); lane_count]

@@ -136,7 +136,6 @@ fn Leap.squared(self) -> Leap {
   var product = Leap { low: 0, high: 0 }
   prove every dice: Dice { product.from(dice) == zero and @terms(@size(), dice) == zero } by {
     no_terms_past_the_size(product, 0, dice)
-    no_terms_past_the_size(self, @size(), dice)
   }
 
   for state in reverse 0..@size() {

@@ -166,7 +166,6 @@ pub proof fn nothing_to_add(
 
   if start < end {
     nothing_to_add(figure, table, trial, start, end - 1, first_run, runs)
-    prove figure.at_place(table, trial, end - 1, first_run, runs) == 0
   }
 }
 
@@ -187,6 +186,5 @@ pub proof fn net_is_one_town(
 
   if start < end and figure.kind is :net(town) {
     net_is_one_town(figure, table, trial, start, end - 1, first_run, runs)
-    prove town == end - 1 or figure.at_place(table, trial, end - 1, first_run, runs) == 0
   }
 }

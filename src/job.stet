@@ -251,14 +251,7 @@ proof fn one_more_family(subject: Subject, section: Section, next: [Size], figur
       }
 
   (block, family) = (subject.block, subject.family)
-  if family.is_owned {
-    places.bounds_ascend(block.table.levels[family.depth])
-    first = block.table.levels[family.depth].bounds[section.spans[family.depth].first_owned]
-    figures.places_add(
-      figure, block.table, block.trial, first, family.start, family.end, block.first_run,
-      block.runs,
-    )
-  }
+  if family.is_owned { places.bounds_ascend(block.table.levels[family.depth]) }
 }
 
 simd fn Worker.run_family(edit self, subject: Subject, edit dice: [BatchDice]) {
@@ -282,9 +275,7 @@ simd fn Worker.run_family(edit self, subject: Subject, edit dice: [BatchDice]) {
   tried = narrow_settings(subject)
   if tried != 0 { assign(edit @slots, subject) }
   spec assigned = @slots
-  prove every figure: Figure { subject.adds(figure, 0, 0) == 0 } by {
-    subjects.runs_add(subject, figure, 0, 0, 0)
-  }
+  prove every figure: Figure { subject.adds(figure, 0, 0) == 0 }
 
   for batch, edit pair in dice {
     invariant every each in 0..dice.size {
@@ -302,8 +293,6 @@ simd fn Worker.run_family(edit self, subject: Subject, edit dice: [BatchDice]) {
       are_assigned(@slots, subject) and have_room(@slots, subject, batch)
     }
 
-    invariant keeps_other_levels(@held, old @held, subject.family.depth)
-      and subject.has_parent(@held)
     invariant subject.is_towns or every spot: Spot {
       every k in 0..batch_size {
         if spot.place < subject.truths.size and spot.batch < batch {
@@ -358,13 +347,7 @@ inline fn assign(edit slots: [Slot], subject: Subject) {
   claim are_assigned(slots, subject) and have_room(slots, subject, 0)
   claim every figure: Figure { in_slots(slots, subject, figure) == 0 }
 
-  for i, truth in subject.truths {
-    invariant i <= slots.size and every j in 0..i {
-      slots[j].truth == subject.truths[j] and slots[j].has_own_floor() and slots[j].is_empty()
-    }
-
-    slots[i].assign(truth)
-  }
+  for i, truth in subject.truths { slots[i].assign(truth) }
 }
 
 // Each setting is counted in one width or the other, and never in both.
@@ -472,14 +455,6 @@ inline fn Worker.run_halves(
   )
   @run_wide(subject, seat, batch, 0, edit dice[0])
   if subject.block.wanted(batch) > lane_count { @run_wide(subject, seat, batch, 1, edit dice[1]) }
-  proof halves_have_dice(
-    subject.block,
-    dice,
-    seat,
-    batch,
-    subject.family.depth,
-    subject.family.index + 1,
-  )
 }
 
 proof fn halves_have_dice(

@@ -359,17 +359,6 @@ inline fn hold_rows(edit held: Held, slots: [Slot], batch: Size, seat: Seat) {
   }
 
   for i, each in slots {
-    invariant every spot: Spot {
-      every k in 0..batch_size {
-        held.error(spot, k)
-          == if spot.place < i and spot.batch == batch and spot.seat == seat {
-            slots[spot.place].rows[seat][k]
-          } else {
-            (old held).error(spot, k)
-          }
-      }
-    }
-
     held.set_short(Spot { place: i, batch, seat }, each.rows[seat])
   }
 }
@@ -451,10 +440,6 @@ inline fn collect_nets(edit sums: Sums, subject: Subject, slots: [Slot]) {
 
   (start, group) = (subject.family.start, subject.block.group)
   for i, each in slots {
-    invariant every figure: Figure {
-      sums.get(figure) == counted(old sums, slots[..i], subject, figure)
-    }
-
     nets = add_lanes(each.nets)
     for seat in 0..group.size {
       invariant every figure: Figure {
@@ -483,13 +468,7 @@ inline fn add_lanes(rows: [Half; group_size]) -> [i32; group_size] {
   }
 
   var total = [u32(0); 16], sums = [i32(0); group_size]
-  for i, column in deck.transpose(pairs) {
-    invariant every seat in 0..group_size {
-      total[seat] == u32.wrap(slot.lanes_sum(rows[seat], 2 * i))
-        and total[group_size + seat]
-          == u32.wrap(slot.lanes_sum(rows[seat], 16 + 2 * i) - slot.lanes_sum(rows[seat], 16))
-    }
-
+  for column in deck.transpose(pairs) {
     for k in 0..16 { total[k] = total[k] +% column[k] }
   }
 

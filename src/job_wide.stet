@@ -125,20 +125,6 @@ inline fn hold_halves(
   }
 
   for i, row in rows {
-    invariant every spot: Spot {
-      every k in 0..batch_size {
-        held.error(spot, k)
-          == if spot.place < i
-              and spot.batch == batch
-              and spot.seat == seat
-              and k / lane_count == half {
-                rows[spot.place][k % lane_count] - truths[spot.place]
-              } else {
-                (old held).error(spot, k)
-              }
-      }
-    }
-
     var errors: Row = [0; lane_count]
     for k in 0..lane_count { errors[k] = row[k] -% truths[i] }
     held.set_half(Spot { place: i, batch, seat }, half, errors)
@@ -191,14 +177,6 @@ inline fn count_errors(
       proof subjects.one_more_place(subject, net, i, first, first_lanes(row, wanted))
       sums.add(net, errors.net)
     }
-  }
-
-  prove every figure: Figure {
-    if figure.kind is :net(town) and town >= subject.family.end {
-      subject.adds(figure, first, wanted) == 0
-    }
-  } by {
-    subjects.what_is_left_out(subject, figure, first, wanted)
   }
 
   if subject.family.is_owned { sums.add(whole, distance) }

@@ -92,8 +92,6 @@ pub proof fn only_one_repair(noisy: [Int], total: Int, roll: u32, cut: Int, coun
   claim counts == repaired(noisy, total, roll) and total >= 0
 
   lower_cut_keeps_more(noisy, cut, cut_for(noisy, total))
-  lower_cut_keeps_more(noisy, cut_for(noisy, total), cut)
-  prove cut == cut_for(noisy, total)
 }
 
 proof fn lower_cut_keeps_more(noisy: [Int], low: Int, high: Int) {

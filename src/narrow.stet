@@ -133,11 +133,6 @@ pub fn by_size(truths: [Population]) -> List<Member> {
         and member.truth <= max_error
     }
 
-    invariant every place in 0..truths.size {
-      members.count(member => member.position == place)
-        == Int(place < position and truths[place] <= max_error)
-    }
-
     if truth <= max_error {
       members.push(Member { position: u16(position), truth: i16(truth) })
     }
@@ -197,7 +192,6 @@ pub inline fn find_cuts(
 
   // A reach is about 20 scales, and a place of over 6 is seldom stopped.
   for seat in Seats(seats) {
-    invariant same_draws(slots, old slots)
     invariant every each in 0..group_size {
       searches[each].has_same_start((old searches)[each])
         and if has_seat(seats, each) { searches[each].is_watching(each, slots, members) }
@@ -209,7 +203,6 @@ pub inline fn find_cuts(
 
   var searching = seats, found: u8 = 0
   for _ in 0..max_passes {
-    invariant same_draws(slots, old slots)
     invariant every each in 0..group_size {
       searches[each].has_same_start((old searches)[each])
         and if has_seat(searching, each) {
@@ -226,7 +219,6 @@ pub inline fn find_cuts(
 
     var wrong = try_cuts(edit searches, searching, slots, proof_only(members))
     for seat in Seats(searching & ~wrong) {
-      invariant same_draws(slots, old slots)
       invariant every each in 0..group_size {
         searches[each].has_same_start((old searches)[each])
           and if has_seat(_rest.mask, each) {
@@ -365,8 +357,8 @@ inline fn Search.watch(edit self, seat: Seat, edit slots: [Slot], members: [Memb
 
   var count = @small_count
   for i, member in members[count..] {
-    invariant count == @small_count + i and keeps_other_seats(slots, old slots, seat)
-    invariant @has_smalls(seat, slots, members[..count])
+    // The first `count` slots have the noisy counts of that many of the smallest places.
+    invariant count == @small_count + i and @has_smalls(seat, slots, members[..count])
 
     if member.truth >= limit { break }
     noisy = noisy_counts(slots[Int(member.position)], seat)
@@ -411,7 +403,6 @@ inline fn Search.try_cut(
         and open[k] == size - stopped_at(@smalls(seat, members, k)[..i], @cut[k])
     }
 
-    prove every k in 0..batch_size { 0 <= each.smalls[seat][k] == @smalls(seat, members, k)[i] }
     row = each.smalls[seat]
     for k in 0..batch_size {
       raised[k] = raised[k] +% cut[k].saturating_sub(u16.wrap(row[k]))

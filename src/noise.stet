@@ -55,14 +55,13 @@ pub proof fn draws_by_mask(sampler: Sampler, roll: u32) {
 
   mask = u32(sampler.columns.size - 1)
   bits = (sampler.columns.size - 1).bit_width()
-  mask_divides(roll, roll, mask, bits)
   mask_divides(roll, sampler.columns[Int(roll & mask)], mask, bits)
 }
 
 pub proof fn mask_divides(roll: u32, entry: u32, mask: u32, bits: Int) {
   require 0 <= bits <= 18, mask + 1 == 1 << bits
-  claim roll & mask == roll % (mask + 1) and entry & mask == entry % (mask + 1) by { cases bits }
-  claim ((roll | mask) < entry) == (roll / (mask + 1) < entry / (mask + 1)) by { cases bits }
+  claim roll & mask == roll % (mask + 1) and entry & mask == entry % (mask + 1)
+  claim ((roll | mask) < entry) == (roll / (mask + 1) < entry / (mask + 1))
 }
 
 // Divides the 2^32 rolls among the values from -reach to reach. Both tails are the same list, so

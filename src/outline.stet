@@ -85,9 +85,6 @@ pub fn Outline.new(level: Level, span: Span, thresholds: [Boundary], error_limit
 
   for family in span.first..span.end {
     invariant outline.first + outline.ends.size == family + 1 and outline.is_closed()
-    invariant every done in span.first..family {
-      outline.fits(done, level.family(done), thresholds, error_limit)
-    }
 
     truths = level.counts[level.bounds[family]..level.bounds[family + 1]]
     nears = if truths.size <= max_family { nears_in(truths, thresholds, error_limit) } else { none }
@@ -124,7 +121,6 @@ fn nears_in(truths: [Population], thresholds: [Boundary], limit: Int) -> List<Ne
   if 2 * thresholds.size > u16.max_value() { return none }
   var nears = List<Near>()
   for position, truth in truths {
-    invariant every near in nears { near.is_of(truths, thresholds) }
     invariant every place in 0..truths.size {
       every j in 0..thresholds.size {
         times_listed(nears, place, j)

@@ -46,9 +46,6 @@ pub fn publish(table: Table, samplers: [Sampler], seed: Int, run: Size) -> Publi
   var published: Published = [[total]]
   for depth in 1..table.levels.size {
     invariant dice == ideal.dice(depth - 1, table.levels[depth - 1].families())
-    invariant published.size == depth and every above, counts in published {
-      counts == ideal.counts(above, 0, table.levels[above].counts.size)
-    }
 
     published.push(
       divide(

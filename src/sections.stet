@@ -136,8 +136,6 @@ fn Section.new(table: Table, first_family: Size, end_family: Size) -> Section {
   var spans: List<Span> = [Span(table, table.town_depth(), first_family, first_family, end_family)]
   for depth, level in reverse table.levels[..table.town_depth()] {
     invariant spans.size == table.levels.size - depth and fit_from(spans, table, depth)
-    invariant spans[spans.size - 1].first == first_family
-      and spans[spans.size - 1].end == end_family
 
     proof places.bounds_ascend(level)
     below = copy spans[0]

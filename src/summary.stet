@@ -86,10 +86,6 @@ pub fn summarize(table: Table, trial: Trial, tally: Tally, setting: Size) -> Sum
       and totals.crossed[i].lost == totals.get(:crossed(2 * i + 1))
   }
 
-  prove every depth in 0..totals.distances.size {
-    totals.distances[depth] == totals.get(:distance(depth))
-  }
-
   Summary {
     average_errors: List.filled_by(table.levels.size, depth => Mean {
       sum: totals.distances[depth],

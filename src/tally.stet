@@ -157,9 +157,7 @@ fn Agenda.start_job(edit self, shared: Plan) -> (Worker, Job)? {
   claim if (old self).is_sound(shared) { @is_sound(shared) }
 
   if @idle.is_empty() { return none }
-  spec before = @schedule
   next = @schedule.start(proof_only(shared))
-  proof one_section_changes(@schedule, before, shared, shared.sections.size, shared.sections.size)
   started = try next
   (@idle.pop() else panic("a worker is idle"), started)
 }
@@ -228,11 +226,7 @@ fn Tally.add_totals(edit self, sums: Sums) {
     @totals[setting].has_added((old @totals)[setting], sums, setting)
   }
 
-  for setting, edit totals in @totals {
-    invariant every each in 0..setting { @totals[each].has_added((old @totals)[each], sums, each) }
-
-    totals.add(sums, setting)
-  }
+  for setting, edit totals in @totals { totals.add(sums, setting) }
 }
 
 fn Totals.add(edit self, sums: Sums, setting: Size) {
@@ -266,7 +260,6 @@ fn Tally.add_towns(
 
   spec was_sound =
     are_town_nets(all_nets, table, trial, first_town, end_town) and @is_in_order(table, trial)
-  prove if was_sound { all_nets.size / trial.samplers.size == end_town - first_town }
   for i in 0..all_nets.size / trial.setting_count() {
     invariant if was_sound {
       @has_towns(old self, table, trial, first_town, first_town + i)
@@ -296,13 +289,7 @@ inline fn add_to_band(edit totals: [Totals], band: Size, nets: [Int]) {
     totals[setting].has_added_net((old totals)[setting], band, nets[setting])
   }
 
-  for setting, edit each in totals {
-    invariant every done in 0..setting {
-      totals[done].has_added_net((old totals)[done], band, nets[done])
-    }
-
-    each.band_nets[band] += nets[setting]
-  }
+  for setting, edit each in totals { each.band_nets[band] += nets[setting] }
 }
 
 fn Tally.rank(edit self, listed_towns: Size) {

@@ -18,7 +18,6 @@ pub fn plain_tally(table: Table, trial: Trial) -> Tally {
 
   var gains =
     List.filled_by(table.towns().counts.size, town => gain_of(town, nets.map(each => each[town])))
-  prove every gain in gains { gain.is_right(table, trial) }
   gains.sort_by(gain => -gain.overall)
   Tally { totals, most_inflated: gains.first_items(trial.listed_towns).list() }
 }
@@ -61,12 +60,9 @@ fn tally_setting(table: Table, trial: Trial, setting: Size) -> (Totals, List<Int
 
   truths = table.towns().counts[..]
   var totals = Totals(table, trial), nets = List.filled(truths.size, 0)
-  prove every figure: Figure { in_runs(figure, table, trial, 0, 0) == 0 } by {
-    one_more_run(figure, table, trial, 0)
-  }
+  prove every figure: Figure { in_runs(figure, table, trial, 0, 0) == 0 }
 
   for run in 0..Int(trial.runs) {
-    invariant totals.fits(table, trial) and every net in totals.band_nets { net == 0 }
     invariant every kind: Kind {
       kind is :net(_) or totals.get(kind) == in_runs(Figure { setting, kind }, table, trial, 0, run)
     }
@@ -82,16 +78,7 @@ fn tally_setting(table: Table, trial: Trial, setting: Size) -> (Totals, List<Int
 
     published = plain.publish(table, trial.samplers[setting], trial.seed, run)
     totals.add_run(table, trial, published, proof_only(setting), proof_only(run))
-    spec before = nets
-    for town, count in published[table.town_depth()] {
-      invariant every each in 0..nets.size {
-        nets[each]
-          == before[each]
-            + if each < town { published[table.town_depth()][each] - truths[each] } else { 0 }
-      }
-
-      nets[town] += count - truths[town]
-    }
+    for town, count in published[table.town_depth()] { nets[town] += count - truths[town] }
 
     prove every town in 0..truths.size {
       nets[town] == Figure { setting, kind: :net(town) }.at_place(table, trial, town, 0, run + 1)

@@ -108,10 +108,6 @@ pub inline fn Walk.advance(edit self, table: Table, section: Section) -> Family?
   } else if @next[depth] < section.spans[depth].end {
     while @next[@depth] == table.levels[@depth - 1].bounds[@next[@depth - 1]] {
       invariant @depth <= depth and @next[@depth] < section.spans[@depth].end
-      invariant every below in @depth + 1..@next.size {
-        @next[below] < section.spans[below].end
-          and @next[below] == table.levels[below - 1].bounds[@next[below - 1]]
-      }
 
       @depth -= 1
     }

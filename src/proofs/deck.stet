@@ -28,10 +28,7 @@ proof fn masks_nest(roll: u32, long: u32, long_bits: Int, short: u32, short_bits
 proof fn min_chooses(roll: u32, entry: u32, shifted: u32, mask: u32, bits: Int) {
   require 0 <= bits <= 13, mask + 1 == 1 << bits
   require shifted == if roll & mask < entry & mask { entry - mask - 1 } else { entry }
-  claim min(roll, shifted) & mask
-      == if (roll | mask) < entry { roll & mask } else { entry & mask } by {
-    cases bits
-  }
+  claim min(roll, shifted) & mask == if (roll | mask) < entry { roll & mask } else { entry & mask }
 }
 
 proof fn mask_in_16_bits(word: u32, mask: Mask) {

@@ -60,7 +60,7 @@ pub proof fn no_terms_past_the_size(leap: Leap, state: Size, dice: Dice) {
   claim leap.terms(state, dice) == zero
 
   if state < 128 {
-    prove not leap.has(state) by { cases state }
+    prove not leap.has(state)
     no_terms_past_the_size(leap, state + 1, dice)
   }
 }
@@ -101,8 +101,6 @@ proof fn times_x_is_one_more_roll(leap: Leap, shifted: Leap, dice: Dice) {
   require shifted == Leap { low: leap.low <<% 1, high: (leap.high <<% 1) | (leap.low >> 63) }
   claim (if leap.has(127) { shifted.plus(modulus) } else { shifted }).from(dice)
     == leap.from(dice).next()
-
-  prove every i in 0..127 { shifted.has(i + 1) == leap.has(i) } by { cases i }
 
   terms_shift(leap, shifted, 0, dice)
   next_is_linear(shifted.terms(1, dice), leap.term(127, dice.after(127)))
@@ -175,12 +173,9 @@ proof fn is_right_from_first_bits(dice: Dice, count: Size) {
   } else {
     (before, bit) = (first_bits(dice, count - 1), only_bit(count - 1))
     is_right_from_first_bits(dice, count - 1)
-    prove first_bits(dice, count) == before or first_bits(dice, count) == before.xor(bit) by {
-      cases count
-    }
+    prove first_bits(dice, count) == before or first_bits(dice, count) == before.xor(bit)
 
     prove is_right_from_each_bit(checked.leap)
-    prove modulus.from(bit) == bit.after(128)
     terms_are_linear(modulus, 0, before, bit)
     after_is_linear(before, bit, 128)
   }

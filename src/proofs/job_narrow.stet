@@ -187,12 +187,6 @@ proof fn errors_are_the_models(
       }
     }
   }
-
-  prove every i in 0..slots.size {
-    every k in 0..batch_size {
-      counts_in(slots, seat, k)[i] == subject.truths[i] + slots[i].rows[seat][k]
-    }
-  }
 }
 
 // A lane's error if it's one of the first `wanted`.
@@ -274,9 +268,6 @@ proof fn net_is_exact(place: Slot, before: Slot, seat: Seat, wanted: Int, room: 
     == before.net(seat) + range_list(0, wanted).sum(k => Int(wanted_error(place, seat, k, wanted)))
 
   errors = range_list(0, batch_size).map(k => Int(wanted_error(place, seat, k, wanted)))
-  prove every k in 0..lane_count {
-    place.nets[seat][k] == before.nets[seat][k] + errors[k] + errors[lane_count + k]
-  }
 
   prove every n in 0..lane_count + 1 {
     slot.lanes_sum(place.nets[seat], n)
@@ -397,10 +388,7 @@ proof fn bits_are_counted(crossed: u64, errors: Short, near: Near, wanted: Int, 
   claim count_ones(crossed, bits) == range_list(0, min(wanted, bits))
     .sum(k => Int((errors[k] >= near.gap) != (near.counter % 2 == 1)))
 
-  if bits > 0 {
-    bits_are_counted(crossed, errors, near, wanted, bits - 1)
-    prove Int((crossed >> (bits - 1)) & 1) == Int(has_bit(crossed, bits - 1))
-  }
+  if bits > 0 { bits_are_counted(crossed, errors, near, wanted, bits - 1) }
 }
 
 // What the first `done` of the nears add to a figure.

@@ -11,12 +11,7 @@ pub proof fn listed_once(positions: [Int], values: [Int]) {
   if positions.last() is some(last) {
     rest = positions[..positions.size - 1]
     others = if value_at(values, last) == 0 { values } else { values.with_item_at(last, 0) }
-    prove every at: Int {
-      positions.count_of(at) == rest.count_of(at) + Int(at == last)
-    }
 
     listed_once(rest, others)
-    prove every at in rest { value_at(others, at) == value_at(values, at) }
-    prove rest.sum(at => value_at(others, at)) == rest.sum(at => value_at(values, at))
   }
 }

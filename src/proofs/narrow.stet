@@ -170,12 +170,6 @@ proof fn settles_as_the_model(
   claim next_turn == search.turn_in(seat, roll, k, i + 1) and 0 <= next_turn < search.open[k]
   claim error == search.error_in(seat, roll, k, i)
   claim -search.error_bound <= error <= search.error_bound
-
-  noisy = search.noisy(seat, k)
-  prove noisy[i] == search.drawn[i].truth + search.drawn[i].rows[seat][k] - search.reach
-  prove if noisy[i] >= search.cut[k] - search.reach {
-    open_at(noisy, search.cut[k] - search.reach) > 0
-  }
 }
 
 proof fn is_the_repair(search: Search, seat: Seat, slots: [Slot], roll: u32, k: Int) {
@@ -209,7 +203,6 @@ proof fn is_the_repair(search: Search, seat: Seat, slots: [Slot], roll: u32, k: 
   }
 
   prove counts_in(slots, seat, k).sum() == population(slots) + column(slots, seat, k).sum()
-  prove population(slots) == population(search.drawn)
 }
 
 proof fn sum_is_within_distance(errors: [Int]) {

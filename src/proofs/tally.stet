@@ -192,7 +192,6 @@ proof fn nets_are_whole(nets: [Int], schedule: Schedule, shared: Plan, section: 
 
   (table, trial, first, end) =
     (shared.table, shared.trial, shared.first_town(section), shared.first_town(section + 1))
-  plan.sections_meet(shared, section, Figure { setting: 0, kind: :net(0) }, 0, 0)
   prove every town in first..end {
     every setting in 0..trial.samplers.size {
       net_in(nets, trial.samplers.size, town - first, setting)
@@ -201,7 +200,6 @@ proof fn nets_are_whole(nets: [Int], schedule: Schedule, shared: Plan, section: 
   } by {
     figure = Figure { setting, kind: :net(town) }
     schedules.had_every_run(schedule, shared, section, figure)
-    plan.sections_meet(shared, section, figure, 0, trial.runs)
     figures.net_is_one_town(figure, table, trial, first, end, 0, trial.runs)
   }
 }
@@ -250,7 +248,6 @@ proof fn all_is_finished(schedule: Schedule, shared: Plan, count: Size) {
     }
   }
 
-  plan.sections_meet(shared, 0, Figure { setting: 0, kind: :net(0) }, 0, 0)
   if count > 0 { all_is_finished(schedule, shared, count - 1) }
 }
 
@@ -270,6 +267,7 @@ pub fn tally_in_any_order(
   var agenda = Agenda(shared, List.filled_by(at_once, _ => Worker(shared)), job_runs)
   var running = List<(Worker, Job)>()
   loop {
+    // Whichever jobs have finished, the agenda has counted just those.
     invariant agenda.is_sound(shared)
 
     if agenda.start_job(shared) is some(task) {
