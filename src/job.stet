@@ -2,7 +2,7 @@
 //
 // Each family is tried in 16-bit lanes, for a whole group of settings. Any setting that's too loud
 // for those, or that they give up on, is then simulated from the same dice in 32-bit lanes.
-part job_narrow, job_wide, proofs/job_narrow
+part job_narrow, job_wide, proofs/job, proofs/job_narrow, proofs/job_wide
 
 import masks
 import cpu/simd
@@ -194,66 +194,6 @@ fn leap_all(starts: [BatchDice], leap: Leap) -> List<BatchDice> {
   starts.map(pair => [pair[0].after(leap), pair[1].after(leap)])
 }
 
-spec fn have_leapt(dice: [BatchDice], starts: [BatchDice], leap: Leap) -> Bool {
-  dice.size == starts.size and every batch in 0..dice.size {
-    every k in 0..batch_size {
-      dice_in(dice[batch], k) == leap.from(dice_in(starts[batch], k))
-    }
-  }
-}
-
-proof fn leap_lands(
-  block: Block,
-  starts: [BatchDice],
-  dice: [BatchDice],
-  leap: Leap,
-  depth: Int,
-  family: Int,
-) {
-  require block.has_all_dice(starts, 0, 0), have_leapt(dice, starts, leap)
-  require leap.skips(runs.rolls_before(block.table, depth, family))
-  claim block.has_all_dice(dice, depth, family)
-}
-
-// What the section's own families add to a figure, up to the `next` of each level.
-spec fn walked(block: Block, section: Section, next: [Size], figure: Figure) -> Int {
-  depth = figure.kind.depth(block.table)
-  if not block.has_setting(figure) or depth >= min(next.size, section.spans.size) { return 0 }
-  first = section.spans[depth].first_owned
-  if next[depth] <= first or not block.table.has_family(depth, next[depth] - 1) { return 0 }
-  bounds = block.table.levels[depth].bounds
-  figure.over(
-    block.table,
-    block.trial,
-    bounds[first],
-    bounds[next[depth]],
-    block.first_run,
-    block.runs,
-  )
-}
-
-proof fn one_more_family(subject: Subject, section: Section, next: [Size], figure: Figure) {
-  require next.size == section.spans.size == subject.block.table.levels.size
-  require next[subject.family.depth] == subject.family.index
-  require subject.family.is_owned
-    == (subject.family.index >= section.spans[subject.family.depth].first_owned)
-  claim walked(
-    subject.block,
-    section,
-    next.with_item_at(subject.family.depth, subject.family.index + 1),
-    figure,
-  )
-    == walked(subject.block, section, next, figure)
-      + if subject.block.has_setting(figure) {
-        subject.adds(figure, 0, subject.block.runs)
-      } else {
-        0
-      }
-
-  (block, family) = (subject.block, subject.family)
-  if family.is_owned { places.bounds_ascend(block.table.levels[family.depth]) }
-}
-
 simd fn Worker.run_family(edit self, subject: Subject, edit dice: [BatchDice]) {
   proved require subject.has_parent(@held)
   proved require subject.block.has_all_dice(dice, subject.family.depth, subject.family.index)
@@ -330,16 +270,6 @@ simd fn Worker.run_family(edit self, subject: Subject, edit dice: [BatchDice]) {
 
   if subject.is_towns and tried != 0 {
     collect_nets(edit @sums, subject, @slots[..subject.truths.size])
-  }
-}
-
-spec fn keeps_other_levels(held: [Held], before: [Held], changed: Int) -> Bool {
-  every depth: Size {
-    every spot: Spot {
-      every k in 0..batch_size {
-        depth == changed or error_in(held, depth, spot, k) == error_in(before, depth, spot, k)
-      }
-    }
   }
 }
 
@@ -455,23 +385,4 @@ inline fn Worker.run_halves(
   )
   @run_wide(subject, seat, batch, 0, edit dice[0])
   if subject.block.wanted(batch) > lane_count { @run_wide(subject, seat, batch, 1, edit dice[1]) }
-}
-
-proof fn halves_have_dice(
-  block: Block,
-  dice: BatchDice,
-  seat: Seat,
-  batch: Size,
-  depth: Int,
-  family: Int,
-) {
-  require block.wanted(batch) > 0
-  claim block.has_dice(dice, batch, depth, family)
-    == (are_at(dice[0], block.run(seat, batch, 0), depth, family)
-      and (block.wanted(batch) <= lane_count
-        or are_at(dice[1], block.run(seat, batch, lane_count), depth, family)))
-
-  prove every k in 0..lane_count {
-    dice[0].lane(k) == dice_in(dice, k) and dice[1].lane(k) == dice_in(dice, lane_count + k)
-  }
 }

@@ -270,58 +270,6 @@ inline fn count_wide_crossings(
   }
 }
 
-spec fn by_lane(subject: Subject, figure: Figure, rows: [Row], wanted: Int, places: Int) -> [Int] {
-  require 0 <= wanted <= lane_count, 0 <= places <= rows.size == subject.truths.size
-
-  range_list(0, wanted).map(k => range_list(0, places).sum(i => {
-    figure.kind.score(subject.block.trial, subject.family.start + i, subject.truths[i], rows[i][k])
-  }))
-}
-
-proof fn lanes_add_up(
-  subject: Subject,
-  figure: Figure,
-  rows: [Row],
-  first: Int,
-  wanted: Int,
-  places: Int,
-) {
-  require are_rows(subject, figure.setting, rows, first, wanted), 0 <= places <= rows.size
-  require figure.kind.depth(subject.block.table) == subject.family.depth
-  claim by_lane(subject, figure, rows, wanted, places).sum()
-    == subject.first_places_add(figure, places, first, wanted)
-
-  if places > 0 {
-    lanes_add_up(subject, figure, rows, first, wanted, places - 1)
-    subjects.one_more_place(
-      subject,
-      figure,
-      places - 1,
-      first,
-      first_lanes(rows[places - 1], wanted),
-    )
-  }
-}
-
-proof fn lane_is_scored(
-  subject: Subject,
-  setting: Size,
-  i: Size,
-  rows: [Row],
-  wanted: Int,
-  k: Int,
-) {
-  require 0 <= k < wanted <= lane_count,
-    rows.size == subject.truths.size,
-    i < subject.block.trial.thresholds.size
-  claim by_lane(subject, Figure { setting, kind: :crossed(2 * i) }, rows, wanted, rows.size)[k]
-    == range_list(0, rows.size)
-      .sum(j => Int(subject.truths[j] < subject.block.trial.thresholds[i] <= rows[j][k]))
-  claim by_lane(subject, Figure { setting, kind: :crossed(2 * i + 1) }, rows, wanted, rows.size)[k]
-    == range_list(0, rows.size)
-      .sum(j => Int(rows[j][k] < subject.block.trial.thresholds[i] <= subject.truths[j]))
-}
-
 // Returns how many towns each lane wrongly funds, and how many it wrongly refuses.
 inline fn lane_crossings(threshold: Boundary, rows: [Row], truths: [Population]) -> (Row, Row) {
   require truths.size == rows.size <= i32.max_value()

@@ -6,7 +6,6 @@ test "with next to no noise, the true table is published" (seed: Int) {
   expect publish(table, even_samplers(table, 0.001), seed, 0) == truth
 }
 
-// The SIMD tally relies on this to add errors in 32 bits.
 test "each level adds at most twice its largest draw, and one, to an error" (seed: Int, run: u16) {
   table = any_table(seed)
   samplers = any_samplers(table, seed)
