@@ -18,9 +18,10 @@ pub type Half = [i16; lane_count]
 pub const max_columns = 8192
 pub type Offset = u32 where it <= (max_columns - 1) * group_size
 
-// It fills an odd number of cache lines, so one field of many slots doesn't crowd a few cache sets.
+// It fills 46 cache lines. Near a power of two, one field of many slots would crowd a few cache
+// sets.
 pub data Slot {
-  truth: ProofOnly<Population> = proof_only(0),
+  truth: ProofOnly<Population> = proof_only(0),  // The true count of the place that it's for.
   // The rolls for half of a batch. They go through memory, where each lane's can be read without a
   // vector instruction.
   rolls: Rolls = [0; lane_count],
