@@ -63,7 +63,7 @@ times on four cores with AVX-512.
 | The same for a million towns | 7.5 s | 75 MB |
 | `tables`, for 100 runs, which is 510 MB in a file | 0.15 s | 30 MB |
 
-The plain version uses one core, and takes 3.8 s for just 100 of that report's runs.
+The plain version uses one core, and takes 2 s for just 100 of that report's runs.
 
 Each lane is one run, with its own generator. The generators can leap ahead, so the cores share the
 table out in sections. A report draws for eight settings from the same rolls, and repairs errors
@@ -72,23 +72,48 @@ for a level with a noise of over about 200, a family of thousands of places (or 
 is loud), or towns that are near more than 16 thresholds each. `tables` always uses those.
 
 ## How sure it is
-**Proved,** for every input on which the code returns:
-- In the plain version, no count is negative, and every place's parts add up exactly to it. In a
-  repaired family, moving a person from one part to another can't bring it nearer to the noisy counts.
-- The setting that's chosen has at least the board's minimum noise, and its levels' scales together
-  spend no more privacy than that minimum allows. One is chosen whenever any is allowed.
-- No allowed setting has a better worst score than the chosen one, and if any meets every target, so
-  does the chosen one. Working out the scores' figures and printing the choice are only tested.
-- In 16-bit lanes, a place's floor is an error that leaves it no fewer than zero people, and a repair's
-  last step never goes below the floor that it's given. That it's given the right one is only tested.
+Both versions are proved against one model. [src/model.stet](src/model.stet) says what a repaired family
+is, [src/runs.stet](src/runs.stet) a whole table, and [src/figures.stet](src/figures.stet) each of a
+report's sums. To read a module without its proofs, run `stet doc src/job.stet --code`.
 
-**Checked at run time:** the SIMD version stops if any family that it repairs doesn't add up to its
-parent, or in 32-bit lanes has a negative count.
+**Proved,** for every input on which the code returns:
+- No count is negative, and every place's parts add up exactly to it. In a repaired family, moving a
+  person from one part to another can't bring it nearer to the noisy counts.
+- The plain version and the SIMD one both make the model's tables, in 16-bit lanes and in 32-bit ones.
+  So no overflow changes a count, and a generator's leap lands where rolling does. What `tables` is
+  given to print has every place once, in order.
+- A report's sums of errors, its bias for each size of town and each listed town, and its crossings
+  are those of the model's tables, with each run counted once. That holds however the work is cut into
+  sections, jobs, blocks and lanes, whichever settings are done again in 32-bit lanes, and in whatever
+  order the jobs finish.
+- Each town is in just one band of sizes. Each setting is simulated with its own scales and judged on
+  its own figures, and a target's score is that of its worst figure, rounded up to a millionth.
+- The report's last section starts with the name of the allowed setting whose worst score is least,
+  or says that there's none if none is allowed. If any allowed setting meets every target, so does
+  that one. No other setting's name is printed the same.
+- That setting has at least the board's minimum noise, and its levels' scales together spend no more
+  privacy than that minimum allows.
+
+**Where the proofs stop:**
+- A library runs the SIMD report's jobs on the cores, and a proof can't follow its calls. The three
+  steps that it's given are proved, and so is a loop that takes them in any order (`tally_in_any_order`).
+  The few lines of `fast_tally` that hand them over are only tested, as is `main`'s passing on of
+  the options and the tally.
+- The model uses the program's own seeding and its tables of noise, so it can't show that they're right.
+- Nothing proves that the program finishes, or never stops at one of its checks.
+
+**Checked at run time:**
+- The SIMD report stops if a job comes back twice, or never does.
+- The true counts add up, and no table of noise can draw past its reach. The proofs rely on both.
+- The SIMD version stops if a family doesn't add up, or in 32-bit lanes has a negative count. The proofs
+  don't rely on this.
 
 **Only tested:**
-- The SIMD version gives the plain one's tables and report, on one core or several. That's tried on
-  generated tables, and by the built program on the national table, on 300,000 towns and at each limit.
+- The two versions print the same, on one core or several. That's tried on generated tables, and by the
+  built program on the national table, on 300,000 towns and at each limit.
 - The noise is symmetric and has the right chances for its scale, and a town gains nothing from its
   position in a list.
-- Reading the two files, counting errors and crossings, the report's figures and layout, and the
-  tables' CSV.
+- Which towns are listed as the most inflated.
+- Reading the two files and the options, the rest of the report's layout and wording, and the tables'
+  CSV, including how many runs it has. One test works out the recommendation from the printed tables
+  alone, on generated inputs, and compares it with the report's.
