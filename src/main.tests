@@ -128,6 +128,14 @@ test "faulty input is refused, with the name of its file" with scenarios {
   })
 }
 
+test "a name can't be both recommended and ruled out" with scenarios {
+  with_tool(() => {
+    scenarios.write_file("twins", rules.replace(`"exact"`, `"even "`))
+    expect run_command("report towns twins --runs 50")
+      == refused("twins: each setting needs a name of its own")
+  })
+}
+
 fn damaged(text: Str, position: Size, new_byte: u8?) -> Text {
   var bytes = copy text.bytes
   index = position % bytes.size
