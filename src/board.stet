@@ -1,8 +1,8 @@
 // What the review board asks for: its minimum noise, its targets and the settings to compare.
 import json { Json }
-import printf
 import ./noise { Scale, Thousandths, max_scale }
 import ./places { Invalid, Population, Table }
+import ./printed { as_printed, look }
 import ./setting { Setting, Share, TooNoisy }
 
 pub type Limit = Thousandths where it > 0, "must be above 0"
@@ -39,17 +39,12 @@ data TargetsFile is Json {
 
 data SettingFile is Json { name: Text, noise: Scale, shares: Map<Text, Share> }
 
-// A name can't add a line to the report, or move the cursor.
-pub fn as_printed(name: Str) -> Text { printf.replace_control_chars(name) }
-
 // Reads the board's JSON, which names the levels of `table`.
 pub fn parse(text: Str, table: Table) -> Board {
   // A name in the report can only mean one setting.
   claim if succeeds {
     every j, setting in result.settings {
-      every i in 0..j {
-        as_printed(result.settings[i].name) != as_printed(setting.name)
-      }
+      every i in 0..j { look(result.settings[i].name) != look(setting.name) }
     }
   }
 

@@ -1,4 +1,5 @@
-import ./samples { table_of }
+import random
+import ./samples { NameNumber, any_spelling, table_of }
 
 const uneven = `{"name": "uneven", "noise": 2, "shares": {"town": 3, "total": 1}}`
 const valid = `
@@ -47,6 +48,24 @@ test "a board that doesn't make sense is refused" {
 test "two names that would be printed alike are refused" {
   twins = [`a\u0001`, each(`a\u0002`, `a\ufffd`)].map(name => uneven.replace("uneven", name))
   expect refusal(uneven, twins.join(", ")) == "each setting needs a name of its own"
+}
+
+test "settings are accepted just when a reader can tell their names apart" (
+  first: NameNumber,
+  other: NameNumber,
+  seed: Int,
+) {
+  var rng = random.new(seed)
+  second = each(first, other)
+  names: List<Text> = [any_spelling(first, edit rng), "between", any_spelling(second, edit rng)]
+  settings = names.map(name => uneven.replace(`"uneven"`, json.encode(name)))
+  expect refusal(uneven, settings.join(", "))
+    == if first == second { "each setting needs a name of its own" } else { "accepted" }
+}
+
+test "a name that shows nothing is refused" {
+  expect refusal("uneven", each(`\u00ad`, `\u200e`, ` \ufe0f `))
+    == "each setting needs a name of its own"
 }
 
 test "a faulty field is refused by name" {

@@ -1,8 +1,9 @@
 // Lays out the report. Each of its tables has a column for each setting.
 import unicode { Align }
-import ./board { Board, Measure, as_printed }
+import ./board { Board, Measure }
 import ./noise { Thousandths }
 import ./places { Table }
+import ./printed { as_printed }
 import ./summary { Band, Mean }
 import ./tally { Tally }
 import ./trial { Runs, Trial }

@@ -39,3 +39,40 @@ pub fn any_samplers(table: Table, seed: Int) -> List<Sampler> {
 pub fn even_samplers(table: Table, scale: Scale) -> List<Sampler> {
   List.filled(table.levels.size, Sampler(scale))
 }
+
+// Each row has some ways to type one letter, which are all printed alike.
+const letters: List<List<Text>> = [
+  ["a"],
+  ["A"],
+  ["\u{e5}", "a\u{30a}"],
+  ["\u{c5}", "A\u{30a}", "\u{212b}"],
+  ["\u{d55c}", "\u{1112}\u{1161}\u{11ab}"],
+  ["\u{1}", "\u{2}", "\u{202e}", "\u{fffd}"],
+]
+
+const spaces: List<Text> = [" ", "  ", "\u{a0}", "\u{2009}", "\u{3000}"]
+
+const invisibles: List<Text> = [
+  "\u{ad}",
+  "\u{61c}",
+  "\u{200b}",
+  "\u{200e}",
+  "\u{200f}",
+  "\u{fe0f}",
+  "\u{feff}",
+]
+
+// One of the names that are made of two letters with a space between.
+pub type NameNumber = Int where 0 <= it < 36
+
+// Some way to type a name. A reader can tell two results apart just when their numbers differ.
+pub fn any_spelling(name: NameNumber, edit rng: random.Rng) -> Text {
+  var text = ""
+  for part, ways in [spaces, letters[name / 6], spaces, letters[name % 6], spaces] {
+    is_at_an_end = part == 0 or part == 4
+    if not is_at_an_end or rng.below(4) == 0 { text.add(ways[rng.below(ways.size)]) }
+    if rng.below(8) == 0 { text.add(invisibles[rng.below(invisibles.size)]) }
+  }
+
+  text
+}
