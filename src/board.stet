@@ -2,7 +2,7 @@
 import json { Json }
 import ./noise { Scale, Thousandths, max_scale }
 import ./places { Invalid, Population, Table }
-import ./printed { as_printed, look }
+import ./printed { look }
 import ./setting { Setting, Share, TooNoisy }
 
 pub type Limit = Thousandths where it > 0, "must be above 0"
@@ -67,14 +67,14 @@ pub fn parse(text: Str, table: Table) -> Board {
 fn have_own_names(entries: [SettingFile]) -> Bool {
   claim if result {
     every j, entry in entries {
-      every i in 0..j { as_printed(entries[i].name) != as_printed(entry.name) }
+      every i in 0..j { look(entries[i].name) != look(entry.name) }
     }
   }
 
   var seen = Set<Text>()
   for entry in entries {
-    name = as_printed(entry.name)
-    if entry.name.is_blank() or seen.has(name) { return false }
+    name = look(entry.name)
+    if name.is_empty() or seen.has(name) { return false }
     seen.add(name)
   }
 

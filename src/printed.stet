@@ -2,19 +2,27 @@
 import printf
 import unicode
 
-// A name can't add a line to the report, or move the cursor.
-pub fn as_printed(name: Str) -> Text { printf.replace_control_chars(name) }
+// A name can't add a line to the report, or move the cursor. The marks that Hebrew and Arabic text
+// often has are left out, as they are in the report's tables.
+pub fn as_printed(name: Str) -> Text {
+  printf.replace_control_chars(without(name, char => char is '\u{61c}' | '\u{200e}' | '\u{200f}'))
+}
 
 // Two names have the same *look* if they're printed alike apart from invisible characters, the kind
 // and amount of space, and how an accent was typed. Case counts, and so does the alphabet: a Latin
 // a and a Cyrillic one are different.
 pub fn look(name: Str) -> Text {
-  var visible = ""
-  for char in as_printed(name).chars {
-    if not unicode.is_default_ignorable(char) { visible.push_char(char) }
+  visible = without(as_printed(name), unicode.is_default_ignorable)
+  unicode.nfc(unicode.words(visible).join(" "))
+}
+
+fn without(text: Str, is_left_out: fn(Char) -> Bool) -> Text {
+  var kept = ""
+  for char in text.chars {
+    if not is_left_out(char) { kept.push_char(char) }
   }
 
-  unicode.nfc(unicode.words(visible).join(" "))
+  kept
 }
 
 test "a name is printed the same in a sentence and in a table" (before: Text, after: Text) {
