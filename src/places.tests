@@ -69,6 +69,11 @@ test "a faulty row is refused" {
     == "line 2: a population is a whole number from 0 to 2,000,000,000"
 }
 
+test "a town isn't counted twice because its accent was typed in two ways" {
+  expect refusal("town,population\nOrl\u{e9}ans,5\nWeir,1\nOrle\u{301}ans,5\n")
+    == "line 4: this town looks like the one on line 2, but is typed differently"
+}
+
 fn chain(columns: Size) -> Text {
   List.filled_by(columns, i => "l{i},").join("") + "population\n" + "a,".repeat(columns) + "1"
 }
