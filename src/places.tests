@@ -1,4 +1,6 @@
+import random
 import sim
+import ./samples { NameNumber, any_spelling }
 
 const valley = """
   region,town,population
@@ -72,6 +74,41 @@ test "a faulty row is refused" {
 test "a town isn't counted twice because its accent was typed in two ways" {
   expect refusal("town,population\nOrl\u{e9}ans,5\nWeir,1\nOrle\u{301}ans,5\n")
     == "line 4: this town looks like the one on line 2, but is typed differently"
+}
+
+test "a reader can tell any two parts of a place apart, at each level" (
+  first: NameNumber,
+  other: NameNumber,
+  seed: Int,
+) {
+  var rng = random.new(seed)
+  second = each(first, other)
+  (a, b) = (any_spelling(first, edit rng), any_spelling(second, edit rng))
+  (level, rows) = each(
+    ("region", "{a},c,t,1\nr,c,t,1\n{b},c,u,1"),
+    ("county", "r,{a},t,1\nr,c,t,1\nr,{b},u,1"),
+    ("town", "r,c,{a},1\nr,c,t,1\nr,c,{b},1"),
+  )
+
+  expected = if first != second {
+    "accepted"
+  } else if unicode.trim(a) != unicode.trim(b) {
+    "line 4: this {level} looks like the one on line 2, but is typed differently"
+  } else if level == "town" {
+    "line 4: this town is already on line 2"
+  } else {
+    "accepted"
+  }
+
+  expect refusal("region,county,town,population\n{rows}") == expected
+  expect refusal("region,town,population\nNorth,{a},1\nSouth,{b},1") == "accepted"
+}
+
+test "a reader can tell the levels apart" (first: NameNumber, other: NameNumber, seed: Int) {
+  var rng = random.new(seed)
+  second = each(first, other)
+  header = "{any_spelling(first, edit rng)},{any_spelling(second, edit rng)},population"
+  expect (refusal("{header}\na,b,1") == "accepted") == (first != second)
 }
 
 fn chain(columns: Size) -> Text {
