@@ -30,7 +30,7 @@ The spec is a short brief. These are the readings that the program takes.
 - The most inflated towns are ranked by their bias over all the settings, including any ruled out.
 - A size of town that the table doesn't have is left out. Thresholds and sizes may come in any order.
 - Two names *look alike* if they differ only in invisible characters, in which control characters they
-  have, in the kind or amount of space, or in how an accent was typed. Two settings whose names look
-  alike are refused, and so is one whose name shows nothing.
+  have, in the kind or amount of space, or in how an accent was typed. Two settings, two levels or two
+  parts of one place whose names look alike are refused, as is a setting or level whose name shows nothing.
 - An unknown or repeated field in the board's file is refused, as is a target of 0.
 - A report that recommends nothing still exits with 0. Faulty input exits with 2, and lost output with 3.

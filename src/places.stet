@@ -3,6 +3,7 @@ import csv
 import parallel
 import unicode
 import ./names { Names }
+import ./printed { is_plain, look }
 
 // These two limits let the simulation work in 32-bit lanes.
 pub const max_population = 2_000_000_000
@@ -33,11 +34,11 @@ pub data Table { levels: List<Level> }
 pub data Invalid { message: Text }
 
 // One level's places, in the order that the rows first name them. `parents` has their positions in
-// the draft above.
-data Draft { names: Names = Names(), parents: List<Size> = [] }
+// the draft above, and `lines` says where those rows are.
+data Draft { names: Names = Names(), parents: List<Size> = [], lines: List<Size> = [] }
 
 // What the rows say, before it's sorted. There's a draft for each level below the total.
-data Rows { drafts: List<Draft>, populations: List<Population> = [], lines: List<Size> = [] }
+data Rows { drafts: List<Draft>, populations: List<Population> = [] }
 
 // A draft's positions, sorted by parent and then by name, and where each family starts among them.
 data Sorted { order: List<Size>, bounds: List<Size> }
@@ -101,6 +102,7 @@ pub fn parse(take text: Text) -> Table {
   }
 
   refuse_repeats(rows, sorted[sorted.size - 1])
+  for i, draft in rows.drafts { draft.refuse_lookalikes(sorted[i], level_names[i + 1]) }
   gather(level_names, rows, sorted)
 }
 
@@ -116,7 +118,7 @@ fn read_rows(take text: Text) -> (List<Text>, Rows) {
   // Lists that grew by doubling would leave gaps in the heap.
   most = text.bytes.count(byte => byte == '\n')
   rows.populations.reserve(most)
-  rows.lines.reserve(most)
+  rows.drafts[above_towns].lines.reserve(most)
   rows.drafts[above_towns].parents.reserve(most)
   rows.drafts[above_towns].names.reserve(most, text.size)
 
@@ -129,19 +131,20 @@ fn read_rows(take text: Text) -> (List<Text>, Rows) {
       name = unicode.trim(reader.row[i])
       if name.is_empty() { fail on_line(reader.line, "a place has no name") }
       if i == above_towns {
-        _ = draft.add(parent, name)
+        _ = draft.add(parent, name, reader.line)
         break
       }
 
       if not draft.has_at(latest[i], parent, name) {
-        latest[i] = known[i].get_or_insert_by((parent, Text(name)), () => draft.add(parent, name))
+        latest[i] = known[i].get_or_insert_by((parent, Text(name)), () => {
+          draft.add(parent, name, reader.line)
+        })
       }
 
       parent = latest[i]
     }
 
     rows.populations.push(read_population(reader.row[above_towns + 1], reader.line))
-    rows.lines.push(reader.line)
   }
 
   (level_names, rows)
@@ -154,7 +157,8 @@ fn read_header(columns: [Text]) -> List<Text> {
   }
 
   names.insert(0, "total")
-  if names.has("") or Set.of(names).size < names.size {
+  looks = Set.of(names.map(name => look(name)))
+  if looks.has("") or looks.size < names.size {
     fail Invalid { message: "each level needs a name of its own, other than total" }
   }
 
@@ -175,9 +179,10 @@ fn read_population(cell: Str, line: Size) -> Population {
 }
 
 // Returns the new place's position.
-fn Draft.add(edit self, parent: Size, name: Str) -> Size {
+fn Draft.add(edit self, parent: Size, name: Str, line: Size) -> Size {
   @names.push(name)
   @parents.push(parent)
+  @lines.push(line)
   @parents.size - 1
 }
 
@@ -209,7 +214,27 @@ fn refuse_repeats(rows: Rows, sorted: Sorted) {
   for i in 1..sorted.order.size {
     (first, second) = (sorted.order[i - 1], sorted.order[i])
     if towns.has_at(second, towns.parents[first], towns.names.get(first)) {
-      fail on_line(rows.lines[second], "this town is already on line {rows.lines[first]}")
+      fail on_line(towns.lines[second], "this town is already on line {towns.lines[first]}")
+    }
+  }
+}
+
+// One place that's typed in two ways would otherwise be simulated as two.
+fn Draft.refuse_lookalikes(self, sorted: Sorted, level_name: Str) {
+  for end in 1..sorted.bounds.size {
+    family = sorted.order[sorted.bounds[end - 1]..sorted.bounds[end]]
+    if family.all(place => is_plain(@names.get(place))) { continue }
+
+    var first_lines = Map<Text, Size>()
+    for place in family.sorted() {
+      line = @lines[place]
+      first: Size = first_lines.get_or_insert(look(@names.get(place)), line)
+      if first != line {
+        fail on_line(
+          line,
+          "this {level_name} looks like the one on line {first}, but is typed differently",
+        )
+      }
     }
   }
 }

@@ -16,6 +16,17 @@ pub fn look(name: Str) -> Text {
   unicode.nfc(unicode.words(visible).join(" "))
 }
 
+// A quick test for most of the names that are their own look.
+pub fn is_plain(name: Str) -> Bool {
+  var previous: u8 = ' '
+  for byte in name.bytes {
+    if byte is not ' '..='~' or (byte == ' ' and previous == ' ') { return false }
+    previous = byte
+  }
+
+  previous != ' '
+}
+
 fn without(text: Str, is_left_out: fn(Char) -> Bool) -> Text {
   var kept = ""
   for char in text.chars {
@@ -28,4 +39,10 @@ fn without(text: Str, is_left_out: fn(Char) -> Bool) -> Text {
 test "a name is printed the same in a sentence and in a table" (before: Text, after: Text) {
   name = "[{before}{each("", "\t", "\u{61c}", "\u{200e}", "\u{200f}", "\u{202e}")}{after}]"
   expect unicode.format_table([[name]], []) == "{as_printed(name)}\n"
+}
+
+test "a plain name is its own look" (text: Text) {
+  name = each("", " ", "a", "a ") + text + each("", " ", " a", "\u{7f}")
+  if is_plain(name) { expect look(name) == name }
+  expect is_plain("St. John's Wood")
 }
