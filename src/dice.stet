@@ -172,3 +172,10 @@ test "no two runs or seeds start alike" {
   starts = List.filled_by(2000, i => Dice.for_run(i % 20, i / 20))
   expect Set.of(starts.map(dice => (dice.a, dice.b))).size == 2000
 }
+
+test "every bit of a seed, and of a run's number, changes the dice" (seed: Int, run: u32) {
+  dice = Dice.for_run(seed, run)
+  for bit in 0..63 { expect Dice.for_run(seed ^ (1 << bit), run) != dice }
+  expect Dice.for_run(seed ^ Int.min_value(), run) != dice
+  for bit in 0..32 { expect Dice.for_run(seed, run ^ (1 << bit)) != dice }
+}

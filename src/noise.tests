@@ -1,3 +1,4 @@
+import random
 import ./dice { Dice }
 
 // Counts exactly how many of the 2^32 rolls give each value, through `draw` alone. Within a column,
@@ -21,20 +22,37 @@ fn count_rolls(sampler: Sampler) -> Map<Int, Int> {
   counts
 }
 
-test "over all rolls, the noise is exactly symmetric and has Laplace's chances" {
-  scale = Scale.units(each(1, 50, 333, 1000, 8000, 123_456))
+// How many of the rolls would give a value, if they could be divided exactly.
+fn exact_rolls(scale: Scale, value: Int) -> F64 {
+  people = F64(scale.units) / 1000.0
+  F64(all_rolls) * (0.5 / people).tanh() * (-F64(value.abs()) / people).exp()
+}
+
+fn expect_laplace(scale: Scale) {
   sampler = Sampler(scale)
   counts = count_rolls(sampler)
   expect counts.size == 2 * sampler.reach + 1
 
-  people = F64(scale.units) / 1000.0
   for value, count in counts {
     expect counts.get(-value) == count
-    exact = F64(all_rolls) * (0.5 / people).tanh() * (-F64(value.abs()) / people).exp()
+    exact = exact_rolls(scale, value)
 
     // Each value is rounded to a whole roll, and zero takes up what that leaves.
     expect (F64(count) - exact).abs() <= if value == 0 { F64(counts.size) } else { 0.501 }
   }
+
+  // The tails end only where a value would round to no rolls.
+  expect exact_rolls(scale, sampler.reach + 1) <= 0.501
+}
+
+test "over all rolls, the noise is exactly symmetric and has Laplace's chances" {
+  expect_laplace(Scale.units(each(1, 50, 333, 1000, 8000, 123_456, 1_234_567, 10_000_000)))
+}
+
+test "noise of any scale is symmetric and has Laplace's chances" (seed: Int) {
+  set_time_limit(120s)
+  var rng = random.new(seed)
+  expect_laplace(Scale.units(1 + rng.below(10.pow(1 + rng.below(7)))))
 }
 
 test "the largest scale fits its columns" { expect Sampler(10_000).reach < 1 << 17 }
