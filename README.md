@@ -86,6 +86,8 @@ report's sums. To read a module without its proofs, run `stet doc src/job.stet -
   are those of the model's tables, with each run counted once. That holds however the work is cut into
   sections, jobs, blocks and lanes, whichever settings are done again in 32-bit lanes, and in whatever
   order the jobs finish.
+- The report is made from the tally for the table, seed and number of runs that were asked for. The
+  code that writes `tables` is given those too, and the noise of the setting that was named.
 - Each town is in just one band of sizes. Each setting is simulated with its own scales and judged on
   its own figures, and a target's score is that of its worst figure, rounded up to a millionth.
 - The report's last section starts with the name of the allowed setting whose worst score is least,
@@ -97,8 +99,7 @@ report's sums. To read a module without its proofs, run `stet doc src/job.stet -
 **Where the proofs stop:**
 - A library runs the SIMD report's jobs on the cores, and a proof can't follow its calls. The three
   steps that it's given are proved, and so is a loop that takes them in any order (`tally_in_any_order`).
-  The few lines of `fast_tally` that hand them over are only tested, as is `main`'s passing on of
-  the options and the tally.
+  The few lines of `fast_tally` that hand them over are only tested.
 - The model uses the program's own seeding and its tables of noise, so it can't show that they're right.
 - Nothing proves that the program finishes, or never stops at one of its checks.
 

@@ -5,6 +5,7 @@ import io
 import system
 import ./board { Board }
 import ./listing
+import ./noise { Sampler }
 import ./places { Invalid, Table }
 import ./report { Study }
 import ./tally
@@ -53,6 +54,18 @@ fn print_report(take table: Table, take rules: Board, options: ReportOptions) {
     }
   }
 
+  // The study is of this table and these options, and its tally was counted for them.
+  claim before Study.new(studied, _, its_trial, its_tally) {
+    identical(studied, old table)
+      and (its_trial.seed, its_trial.runs) == (options.seed, options.runs)
+      and its_trial.listed_towns == options.towns
+      and if options.plain {
+        tally.plain_tally(studied, its_trial) returned its_tally
+      } else {
+        tally.fast_tally(studied, its_trial) returned its_tally
+      }
+  }
+
   asked = Trial(rules, options.towns, options.seed, options.runs)
   counted = if options.plain {
     tally.plain_tally(table, asked)
@@ -64,7 +77,28 @@ fn print_report(take table: Table, take rules: Board, options: ReportOptions) {
   io.with_stdout(add => add(text))
 }
 
+// The samplers are those of the setting that was named, and the seed and runs are those asked for.
+spec fn is_asked_for(
+  options: TablesOptions,
+  rules: Board,
+  samplers: [Sampler],
+  seed: Int,
+  runs: Int,
+) -> Bool {
+  seed == options.seed and runs == options.runs and any setting in rules.settings {
+    setting.name == options.setting and trial.are_samplers_of(samplers, setting)
+  }
+}
+
 fn print_tables(table: Table, rules: Board, options: TablesOptions) {
+  claim before listing.write_plain_tables(listed, its_samplers, its_seed, its_runs, _) {
+    identical(listed, table) and is_asked_for(options, rules, its_samplers, its_seed, its_runs)
+  }
+
+  claim before listing.write_tables(listed, its_samplers, its_seed, its_runs, _) {
+    identical(listed, table) and is_asked_for(options, rules, its_samplers, its_seed, its_runs)
+  }
+
   setting = rules.settings.first_where(each => each.name == options.setting)
     else fail Invalid { message: "the board has no setting named {options.setting}" }
   (samplers, seed, runs) = (trial.samplers_of(setting), options.seed, options.runs)

@@ -29,6 +29,7 @@ pub spec fn are_samplers_of(samplers: [Sampler], setting: Setting) -> Bool {
 
 pub fn Trial.new(board: Board, listed_towns: Size, seed: Int, runs: Runs) -> Trial {
   claim result.is_for(board) and result.seed == seed and result.runs == runs
+  claim result.listed_towns == listed_towns
 
   Trial {
     samplers: board.settings.map(setting => samplers_of(setting)),
