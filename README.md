@@ -92,7 +92,8 @@ report's sums. To read a module without its proofs, run `stet doc src/job.stet -
   its own figures, and a target's score is that of its worst figure, rounded up to a millionth.
 - The report's last section starts with the name of the allowed setting whose worst score is least,
   or says that there's none if none is allowed. If any allowed setting meets every target, so does
-  that one. No other setting's name looks like it, as [NOTES.md](NOTES.md) defines that.
+  that one, and the next line says truly whether it does. No other setting's name looks like it, as
+  [NOTES.md](NOTES.md) defines that.
 - That setting has at least the board's minimum noise, and its levels' scales together spend no more
   privacy than that minimum allows.
 

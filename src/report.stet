@@ -126,18 +126,21 @@ fn Study.targets_section(self) -> Text {
 }
 
 fn Study.recommendation(self) -> Text {
-  // The name is that of the best allowed setting, if there is one.
+  // The name is that of the best allowed setting, if there is one, and the next line says truly
+  // whether it meets every target.
   claim if every setting in @board.settings { setting.noise < @board.minimum_noise } {
     result.starts_with("NO SETTING IS RECOMMENDED\n")
   } else {
     any best in 0..@outcomes.size {
       verdict.is_best(@outcomes, @board.minimum_noise, best)
-        and result.starts_with("RECOMMENDED: {as_printed(@board.settings[best].name)}\n")
+        and result.starts_with(
+          "RECOMMENDED: {as_printed(@board.settings[best].name)}\n{opening_words(@outcomes[best])}"
+        )
     }
   }
 
   headline = if recommend(@outcomes, @board.minimum_noise) is some(best) {
-    "RECOMMENDED: {as_printed(@outcomes[best].setting.name)}\n{as_printed(@misses(@outcomes[best]))}\n"
+    "RECOMMENDED: {as_printed(@outcomes[best].setting.name)}\n{@misses(@outcomes[best])}\n"
   } else {
     "NO SETTING IS RECOMMENDED\n"
   }
@@ -159,14 +162,25 @@ fn Study.ruled_out(self) -> Text {
   lines
 }
 
+spec fn opening_words(outcome: Outcome) -> Str {
+  if every score in outcome.scores { score.strain <= verdict.full_strain } {
+    "It meets every target."
+  } else {
+    "No allowed setting meets every target."
+  }
+}
+
 fn Study.misses(self, outcome: Outcome) -> Text {
+  claim result.starts_with(opening_words(outcome))
+
+  if outcome.scores.all(score => score.is_met()) { return "It meets every target." }
   var missed = List<Text>()
   for i, target in @board.targets {
     if not outcome.scores[i].is_met() { missed.push(@measure_name(target.measure)) }
   }
 
-  if missed.is_empty() { return "It meets every target." }
-  "No allowed setting meets every target. This one comes closest, and misses: {missed.join("; ")}."
+  names = as_printed(missed.join("; "))
+  "No allowed setting meets every target. This one comes closest, and misses: {names}."
 }
 
 fn Study.measure_name(self, measure: Measure) -> Text {
