@@ -69,7 +69,8 @@ Each lane is one run, with its own generator. The generators can leap ahead, so 
 table out in sections. A report draws for eight settings from the same rolls, and repairs errors
 rather than counts, in 16-bit lanes. It turns to 32-bit lanes, which are about four times slower,
 for a level with a noise of over about 200, a family of thousands of places (or hundreds, if its noise
-is loud), or towns that are near more than 16 thresholds each. `tables` always uses those.
+is loud), or towns that are near more than 16 thresholds each. `tables` always uses those. There each
+threshold adds time, and each core needs about 130 bytes for every place in the largest family.
 
 ## How sure it is
 Both versions are proved against one model. [src/model.stet](src/model.stet) says what a repaired family
@@ -116,6 +117,7 @@ report's sums. To read a module without its proofs, run `stet doc src/job.stet -
 - The noise is symmetric and has the right chances for its scale, and a town gains nothing from its
   position in a list.
 - Which towns are listed as the most inflated.
+- Telling whether two names look alike, and refusing places and levels whose names do.
 - Reading the two files and the options, the rest of the report's layout and wording, and the tables'
   CSV, including how many runs it has. One test works out the recommendation from the printed tables
   alone, on generated inputs, and compares it with the report's.
