@@ -1,24 +1,7 @@
 # Notes
 
 ## Open questions about the spec
-The spec is a short brief. These are the readings that the program takes.
-- **What is "less noise" when the levels have different amounts?** A setting has one overall noise,
-  1/ε for its whole privacy budget ε, and divides that budget among the levels. The overall noise is
-  what's compared with the board's minimum. A setting exactly at the minimum is allowed.
-- **Which noise, and which repair?** Discrete Laplace noise, and the nearest nonnegative whole counts
-  by least squares. The grand total gets noise too, since an exact one would have no protection.
-- **What is "best"?** The allowed setting whose worst result, as a share of its target, is smallest.
-  If none meets every target, the closest is still recommended, and the report says that it misses.
-- **Should the report allow for chance?** It judges the averages of its runs, and shows no margin of
-  error. So a band with few towns can show a bias that's only chance, and miss a tight target. Two
-  towns of 500,000 and 700,000, with a noise of 5 on the total and 20 on each, show 0.07 to 0.25 for
-  seeds 1 to 6, where the true bias is 0. It could print margins, or say when a call is too close.
-- **How alike may two names be?** Names that differ in case, or in a letter from another alphabet (a
-  Latin a and a Cyrillic one), are different settings or places. A level may be called `run`, `true`,
-  `published` or `overall`, though the output has a column or row of that name. These could be refused.
-- **Will the output of `tables` be opened in a spreadsheet?** It has the names exactly as they were
-  given, so a spreadsheet would run one that starts with `=`. Escaping those would change the names
-  for programs that read them.
+None. The owner has settled the earlier ones, and their answers are among the other rules.
 
 ## Rules that must always hold
 1. No simulated table has a negative or fractional count, and every place's parts add up exactly to it.
@@ -28,8 +11,19 @@ The spec is a short brief. These are the readings that the program takes.
 5. Apart from chance, any bias that I'm shown comes from the repair: the noise leans neither way, and
    no town gains from its place in a list.
 6. The report counts each run that I asked for once, and no others.
+7. On the search's runs, no division beats `found`, and `noisiest` meets every target.
+8. The search never offers less noise than the board's minimum.
+9. If I list the added settings by hand in place of `search`, I get the same tables and, apart from
+   SEARCH, the same report.
 
 ## Other rules
+- A setting's overall noise is 1/ε for its whole privacy budget ε, and that's what is compared with the
+  board's minimum. A setting exactly at the minimum is allowed.
+- The grand total gets noise too, since an exact one would have no protection.
+- If no allowed setting meets every target, the closest is still recommended, and the report says that
+  it misses.
+- The report judges the averages of its runs, and shows no margin of error. So a band with few towns can
+  show a bias that's only chance, and miss a tight target.
 - Spaces around a name or a count in the table are ignored. A town that's listed twice under the same
   parent is refused, and the order of the rows has no effect.
 - A level's noise is rounded up to a thousandth, so rounding never lessens it.
@@ -44,5 +38,17 @@ The spec is a short brief. These are the readings that the program takes.
 - Two names *look alike* if they differ only in invisible characters, in which control characters they
   have, in the kind or amount of space, or in how an accent was typed. Two settings, two levels or two
   parts of one place whose names look alike are refused. So is a setting or level with an invisible name.
+- Names that differ in case, or in a letter from another alphabet, are different. A level may be called
+  `run`, `true`, `published` or `overall`, though the output has a column or row of that name.
+- `tables` prints names exactly as they were given, even one that a spreadsheet would run as a formula.
 - An unknown or repeated field in the board's file is refused, as is a target of 0.
 - A report that recommends nothing still exits with 0. Faulty input exits with 2, and lost output with 3.
+- Divisions are ranked by their worst score, to a millionth of a target. A tie goes to the least
+  second-worst, and so on, then to the smallest share for `total`, and then for each level below.
+- The search for `noisiest` stops at the first noise that misses a target or passes the limit, even if a
+  louder one would meet them all. Each noise is a percentage of the minimum, rounded up to a thousandth.
+- With `search`, a listed setting can't look like `found` or `noisiest`, even if no `noisiest` is added.
+- `tables --setting noisiest` exits with 2 if the search adds no such setting. For a listed or unknown
+  name it doesn't search, but it still refuses a faulty `search`.
+- A `null` in place of `search`, or of any of its fields, is refused.
+- A search's memory doesn't grow with its number of divisions, and it's no slower than listing them.
