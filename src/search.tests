@@ -1,0 +1,68 @@
+import random
+import ./board { Target }
+import ./divisions { Range, Step }
+import ./samples { table_of }
+
+const towns = """
+  county,town,population
+  Fell,Ashby,0
+  Fell,Birk,4
+  Fell,Carr,27
+  Moor,Esk,1
+  Moor,Ford,22
+  """
+
+fn board_with(minimum_noise: Scale, targets: [Target]) -> Board {
+  Board { minimum_noise, thresholds: [25], town_sizes: [1, 10], targets, settings: [] }
+}
+
+fn search_of(step: Step, minimum: Scale, runs: Runs, seed: Int) -> Search {
+  divisions = Divisions.of(step, [Range { least: 1, most: 100 }; 3], minimum)
+    else panic("there is a division")
+  Search { divisions, runs, seed }
+}
+
+// Simulates just the one setting, with the plain version.
+fn strains_alone(table: Table, board: Board, search: Search, setting: Setting) -> List<Int> {
+  asked = Trial(Board { ..board, settings: [setting] }, 0, search.seed, search.runs)
+  figures = summary.summarize(table, asked, tally.plain_tally(table, asked), 0)
+  Outcome(setting, figures, board.targets).scores.map(score => score.strain)
+}
+
+const all_targets: List<Target> = [
+  Target { measure: :average_error(0), limit: 4 },
+  Target { measure: :average_error(1), limit: 4 },
+  Target { measure: :average_error(2), limit: 2 },
+  Target { measure: :town_bias, limit: 2 },
+  Target { measure: :wrong_side, limit: 10 },
+]
+
+// With so few runs and such little noise, scores often tie. There's more than one batch.
+test "the best division is the best of them all, each scored alone" (seed: Int) {
+  set_time_limit(120s)
+  var rng = random.new(seed)
+  minimum: Scale = if rng.below(2) == 0 { 0.2 } else { 1 }
+  always = rng.below(all_targets.size)
+  chosen = all_targets.filter(target => target == all_targets[always] or rng.below(2) == 0)
+  (table, board) = (table_of(towns), board_with(minimum, chosen))
+  search = search_of(10, minimum, Runs(1 + rng.below(3)), seed)
+
+  var ranked = List<(List<Int>, List<Share>)>()
+  for total in 1..=8 {
+    for county in 1..=9 - total {
+      shares = [total, county, 10 - total - county].map(tens => Share(10 * tens))
+      strains = strains_alone(table, board, search, Setting("any", minimum, shares))
+      ranked.push((strains.sorted_by(strain => -strain), shares))
+    }
+  }
+
+  version: Version = if rng.below(4) == 0 { :simd(2) } else { :plain }
+  best = Judge { table, board, search, version }.best()
+  expect (best.strains, best.shares) == ranked.min()
+}
+
+test "when all the divisions tie, the smallest shares at the top win" {
+  (table, board) = (table_of(towns), board_with(0.001, all_targets))
+  judge = Judge { table, board, search: search_of(10, 0.001, 2, 0), version: :plain }
+  expect judge.best() == Candidate { shares: [10, 10, 80], strains: [0, 0, 0, 0, 0] }
+}
