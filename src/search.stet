@@ -1,7 +1,8 @@
-// Searches for the division of the noise that best meets the board's targets.
+// Searches for the division of the noise that best meets the board's targets, and then for how much
+// more noise they would bear.
 import ./board { Board }
 import ./divisions { Divisions, Extras }
-import ./noise { Scale }
+import ./noise { Scale, Thousandths }
 import ./places { Table }
 import ./setting { Setting, Share }
 import ./slot { group_size }
@@ -11,6 +12,7 @@ import ./trial { Runs, Trial }
 import ./verdict { Outcome }
 
 pub const found_name = "found"
+pub const noisiest_name = "noisiest"
 
 // How many divisions are simulated at once. The search's memory goes by this, and not by how many
 // there are. Each tally has to make its plan again, so fewer would be slower.
@@ -24,7 +26,25 @@ pub type Version = plain | simd(core_count: Int)
 pub data Judge { table: read Table, board: read Board, search: read Search, version: Version }
 
 // A division at the board's minimum noise, with its targets' strains from the worst down.
-pub data Candidate { shares: List<Share>, strains: List<Int> }
+data Candidate { shares: List<Share>, strains: List<Int> }
+
+pub data Findings {
+  shares: List<Share>,
+  found: Setting,
+  meets_targets: Bool,  // Whether `found` does, on the search's runs.
+  noisiest: Setting?,
+}
+
+pub fn Judge.findings(self) -> Findings {
+  best = @best()
+  meets_targets = best.strains[0] <= verdict.full_strain
+  Findings {
+    shares: best.shares,
+    found: at_minimum(@board.minimum_noise, best.shares),
+    meets_targets,
+    noisiest: if meets_targets { @noisiest(best.shares) } else { none },
+  }
+}
 
 fn Judge.outcomes(self, take settings: List<Setting>) -> List<Outcome> {
   board = Board { ..@board, settings }
@@ -52,7 +72,7 @@ fn at_minimum(minimum: Scale, shares: [Share]) -> Setting {
 }
 
 // The divisions come in the order that settles a tie, so the first of the best is kept.
-pub fn Judge.best(self) -> Candidate {
+fn Judge.best(self) -> Candidate {
   var best: Candidate? = none, next: Extras? = @search.divisions.first()
   while next is not none {
     var batch = List<List<Share>>()
@@ -69,4 +89,28 @@ pub fn Judge.best(self) -> Candidate {
   }
 
   best else panic("there is a division")
+}
+
+// Returns the last of the louder settings before the first that misses a target.
+fn Judge.noisiest(self, shares: [Share]) -> Setting? {
+  var last: Setting? = none
+  for batch in louder_settings(@board.minimum_noise, shares).chunks(group_size) {
+    for outcome in @outcomes(batch.list()) {
+      if not outcome.scores.all(score => score.is_met()) { return last }
+      last = outcome.setting
+    }
+  }
+
+  last
+}
+
+// They end before the first that would pass the limit on noise.
+fn louder_settings(minimum: Scale, shares: [Share]) -> List<Setting> {
+  var settings = List<Setting>()
+  for percent in 105..=400 by 5 {
+    noise = Scale.of(Thousandths.units((minimum.units * percent).ceil_div(100))) else break
+    settings.push(Setting(noisiest_name, noise, shares) catch _ { break })
+  }
+
+  settings
 }

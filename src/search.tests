@@ -66,3 +66,37 @@ test "when all the divisions tie, the smallest shares at the top win" {
   judge = Judge { table, board, search: search_of(10, 0.001, 2, 0), version: :plain }
   expect judge.best() == Candidate { shares: [10, 10, 80], strains: [0, 0, 0, 0, 0] }
 }
+
+test "the louder settings go up by 5% of the minimum, rounded up, to four times it" {
+  noises = louder_settings(1.001, [50, 50]).map(setting => setting.noise)
+  expect noises.size == 60 and noises[..3] == [1.052, 1.102, 1.152] and noises[59] == 4.004
+  expect louder_settings(0.001, [50, 50])[0].noise == 0.002
+}
+
+test "the louder settings end at the limit on noise" {
+  expect louder_settings(2000, [25, 75]).map(setting => setting.scales[0])
+    == [8400, 8800, 9200, 9600, 10_000]
+  expect louder_settings(2500, [25, 75]).is_empty()
+}
+
+// With so few runs, a louder setting often meets the targets again after a miss.
+test "the noisiest setting is the last before the first miss" (seed: Int) {
+  set_time_limit(120s)
+  var rng = random.new(seed)
+  minimum: Scale = if rng.below(2) == 0 { 0.201 } else { 0.7 }
+  (table, board) = (table_of(towns), board_with(minimum, all_targets[rng.below(4)..]))
+  search = search_of(25, minimum, Runs(1 + rng.below(3)), seed)
+  findings = Judge { table, board, search, version: :plain }.findings()
+  expect findings.found == Setting("found", minimum, findings.shares)
+
+  var met = List<Setting>()
+  for twentieths in 20..=80 {
+    noise = Scale(Thousandths.units((minimum.units * twentieths + 19) / 20))
+    setting = Setting("noisiest", noise, findings.shares)
+    if strains_alone(table, board, search, setting).any(strain => strain > 1_000_000) { break }
+    met.push(setting)
+  }
+
+  expect findings.meets_targets == (met.size > 0)
+  expect findings.noisiest == if met.size > 1 { met.last() } else { none }
+}
