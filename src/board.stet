@@ -1,9 +1,17 @@
 // What the review board asks for: its minimum noise, its targets and the settings to compare.
 import json { Json }
+import ./divisions { Divisions, Percent, Range, Step }
 import ./noise { Scale, Thousandths, max_scale }
 import ./places { Invalid, Population, Table }
 import ./printed { look }
 import ./setting { Setting, Share, TooNoisy }
+import ./trial { Runs }
+
+// The names of the settings that a search adds.
+pub const found_name = "found"
+pub const noisiest_name = "noisiest"
+
+const max_divisions = 100_000
 
 pub type Limit = Thousandths where it > 0, "must be above 0"
 pub type Boundary = Population where it >= 1, "must be at least 1"
@@ -15,21 +23,27 @@ pub type Measure =
 
 pub data Target { measure: Measure, limit: Limit }
 
+pub data Search { divisions: Divisions, count: Size, runs: Runs, seed: Int }
+
 pub data Board {
   minimum_noise: Scale,
   thresholds: List<Boundary>,  // A town is funded if its count is at least this. They ascend.
   town_sizes: List<Boundary>,  // Where each band of sizes starts, after the one at 0. They ascend.
   targets: List<Target>,
   settings: List<Setting>,
+  search: Search? = none,
 }
 
-data BoardFile is Json {
+data BoardFile {
   minimum_noise: Scale,
   funding_thresholds: List<Boundary> = [],
   town_sizes: List<Boundary> = [1, 10, 100, 1000, 10_000],
   targets: TargetsFile,
   settings: List<SettingFile>,
+  search: SearchFile?,
 }
+
+BoardFile is Json { null_is_none = false }
 
 data TargetsFile is Json {
   average_error: Map<Text, Limit> = Map(),
@@ -38,6 +52,15 @@ data TargetsFile is Json {
 }
 
 data SettingFile is Json { name: Text, noise: Scale, shares: Map<Text, Share> }
+
+data SearchFile is Json {
+  step: Step = 5,
+  shares: Map<Text, Ends> = Map(),
+  runs: Runs = 10_000,
+  seed: Int = 0,
+}
+
+type Ends = (Percent, Percent) where it.0 <= it.1, "must have its least first"
 
 // Reads the board's JSON, which names the levels of `table`.
 pub fn parse(text: Str, table: Table) -> Board {
@@ -51,6 +74,14 @@ pub fn parse(text: Str, table: Table) -> Board {
   file = json.decode_strict<BoardFile>(text) catch e { fail invalid("{e}") }
   if file.settings.is_empty() { fail invalid("there are no settings") }
   if not have_own_names(file.settings) { fail invalid("each setting needs a name of its own") }
+  if file.search is not none {
+    for name in [found_name, noisiest_name] {
+      if file.settings.any(entry => look(entry.name) == look(name)) {
+        fail invalid("no setting may be named {name}, since the search adds its own")
+      }
+    }
+  }
+
   if file.targets.wrong_side_percent is not none and file.funding_thresholds.is_empty() {
     fail invalid("the target wrong_side_percent needs funding_thresholds")
   }
@@ -61,6 +92,7 @@ pub fn parse(text: Str, table: Table) -> Board {
     town_sizes: Set.of(file.town_sizes).keys().sorted(),
     targets: read_targets(file.targets, table),
     settings: file.settings.map(entry => read_setting(entry, table)),
+    search: file.search.map(entry => read_search(entry, file.minimum_noise, table)),
   }
 }
 
@@ -112,4 +144,21 @@ fn read_setting(entry: SettingFile, table: Table) -> Setting {
     level = table.levels[depth].name
     fail invalid("{entry.name} would give {level} a noise of over {max_scale.with_commas()}")
   }
+}
+
+fn read_search(entry: SearchFile, minimum: Scale, table: Table) -> Search {
+  for name, _ in entry.shares { _ = depth_of(name, table) }
+  ranges = table.levels.map(level => {
+    (least, most) = entry.shares.get(level.name) else return Range { least: 1, most: 100 }
+    Range { least, most }
+  })
+
+  divisions = Divisions.of(entry.step, ranges, minimum) else fail invalid(
+    "the search has no division that fits its step, its shares and the limit on noise"
+  )
+  count = divisions.count(max_divisions) else fail invalid(
+    "the search has over {max_divisions.with_commas()} divisions, so raise step or narrow shares"
+  )
+
+  Search { divisions, count, runs: entry.runs, seed: entry.seed }
 }

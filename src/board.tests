@@ -81,3 +81,65 @@ test "a faulty share, threshold or target is refused by name" {
   expect refusal("0.5", "0").contains("town_bias")
   expect refusal("town_bias", "town_bais").contains("town_bais")
 }
+
+fn with_search(fields: Str) -> Text {
+  valid.replace(`"settings"`, "\"search\": {fields}, \"settings\"")
+}
+
+fn search_in(fields: Str) -> Search { read(with_search(fields)).search else panic("there is one") }
+
+fn search_refusal(fields: Str) -> Text { refusal(valid, with_search(fields)) }
+
+test "a search's fields are all optional" {
+  expect read(valid).search is none
+  expect search_in(`{}`) is Search { count: 19, runs: 10_000, seed: 0, .. }
+  search = search_in(`{"step": 2, "shares": {"town": [7, 12]}, "runs": 4294967295, "seed": -3}`)
+  expect search is Search { count: 3, runs: 4_294_967_295, seed: -3, .. }
+  expect search.divisions.shares(search.divisions.first()) == [88, 12]
+}
+
+test "a faulty field of a search is refused by name" {
+  expect search_refusal(each("null", "[]", "true")).contains("search")
+  expect search_refusal("\{\"step\": {each("0", "-5", "3", "200", "2.5", "null")}}")
+    .contains("step")
+  expect search_refusal("\{\"runs\": {each("0", "4294967296", "null")}}").contains("runs")
+  expect search_refusal("\{\"seed\": {each("0.5", "9223372036854775808")}}").contains("seed")
+}
+
+test "a faulty range is refused" {
+  ends = each("[0, 50]", "[1, 101]", "[51, 50]", "[50]", "[5, 50, 60]", "[5, 50.5]", "50", "null")
+  expect search_refusal("\{\"shares\": \{\"town\": {ends}}}").contains("search.shares")
+}
+
+test "an unknown or repeated field or level of a search is refused" {
+  expect search_refusal(`{"steps": 5}`).contains("steps")
+  expect search_refusal(`{"step": 5, "step": 5}`).contains("step")
+  expect search_refusal(`{"shares": {"town": [5, 9], "town": [5, 9]}}`).contains("shares")
+  expect search_refusal(`{"shares": {"city": [5, 9]}}`) == "the table has no level named city"
+}
+
+test "only a search keeps the names of its settings to itself" {
+  name = each("found", "noisiest")
+  spelling = each("", " ", `\u200b`) + name
+  expect refusal(valid, with_search(`{}`).replace("uneven", spelling))
+    == "no setting may be named {name}, since the search adds its own"
+  expect refusal("uneven", spelling) == "accepted"
+  expect refusal(valid, with_search(`{}`).replace("uneven", name.upper_ascii())) == "accepted"
+}
+
+test "a search with no division is refused" {
+  expect search_refusal(each(`{"step": 100}`, `{"shares": {"total": [1, 45], "town": [1, 54]}}`))
+    == "the search has no division that fits its step, its shares and the limit on noise"
+}
+
+test "a search may have 100,000 divisions, and no more" {
+  set_time_limit(120s)
+  table = table_of("a,b,c,d,town,population\na,b,c,d,e,1\n")
+  tens = `"a": [1, 10], "b": [1, 10], "c": [1, 10], "d": [1, 10], "total": [1, 10]`
+  text = with_search("\{\"step\": 1, \"shares\": \{{tens}}}")
+    .replace(`"total": 1}`, `"total": 1, "a": 1, "b": 1, "c": 1, "d": 1}`)
+  expect parse(text, table).search?.count == 100_000
+  expect parse(text.replace(`"d": [1, 10]`, `"d": [1, 11]`), table) fails Invalid {
+    message: "the search has over 100,000 divisions, so raise step or narrow shares",
+  }
+}

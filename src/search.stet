@@ -1,24 +1,19 @@
 // Searches for the division of the noise that best meets the board's targets, and then for how much
 // more noise they would bear.
-import ./board { Board }
-import ./divisions { Divisions, Extras }
+import ./board { Board, Search, found_name, noisiest_name }
+import ./divisions { Extras }
 import ./noise { Scale, Thousandths }
 import ./places { Table }
 import ./setting { Setting, Share }
 import ./slot { group_size }
 import ./summary
 import ./tally
-import ./trial { Runs, Trial }
+import ./trial { Trial }
 import ./verdict { Outcome }
-
-pub const found_name = "found"
-pub const noisiest_name = "noisiest"
 
 // How many divisions are simulated at once. The search's memory goes by this, and not by how many
 // there are. Each tally has to make its plan again, so fewer would be slower.
 const divisions_at_once = 4 * group_size
-
-pub data Search { divisions: Divisions, runs: Runs, seed: Int }
 
 pub type Version = plain | simd(core_count: Int)
 

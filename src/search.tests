@@ -1,7 +1,8 @@
 import random
 import ./board { Target }
-import ./divisions { Range, Step }
+import ./divisions { Divisions, Range, Step }
 import ./samples { table_of }
+import ./trial { Runs }
 
 const towns = """
   county,town,population
@@ -19,7 +20,7 @@ fn board_with(minimum_noise: Scale, targets: [Target]) -> Board {
 fn search_of(step: Step, minimum: Scale, runs: Runs, seed: Int) -> Search {
   divisions = Divisions.of(step, [Range { least: 1, most: 100 }; 3], minimum)
     else panic("there is a division")
-  Search { divisions, runs, seed }
+  Search { divisions, count: divisions.count(1000) else panic("there are few"), runs, seed }
 }
 
 // Simulates just the one setting, with the plain version.
