@@ -39,7 +39,7 @@ data BoardFile {
   funding_thresholds: List<Boundary> = [],
   town_sizes: List<Boundary> = [1, 10, 100, 1000, 10_000],
   targets: TargetsFile,
-  settings: List<SettingFile>,
+  settings: List<SettingFile>?,
   search: SearchFile?,
 }
 
@@ -72,11 +72,16 @@ pub fn parse(text: Str, table: Table) -> Board {
   }
 
   file = json.decode_strict<BoardFile>(text) catch e { fail invalid("{e}") }
-  if file.settings.is_empty() { fail invalid("there are no settings") }
-  if not have_own_names(file.settings) { fail invalid("each setting needs a name of its own") }
+  if file.search is none {
+    listed = file.settings else fail invalid(`"settings": is needed`)
+    if listed.is_empty() { fail invalid("there are no settings") }
+  }
+
+  entries = file.settings else []
+  if not have_own_names(entries) { fail invalid("each setting needs a name of its own") }
   if file.search is not none {
     for name in [found_name, noisiest_name] {
-      if file.settings.any(entry => look(entry.name) == look(name)) {
+      if entries.any(entry => look(entry.name) == look(name)) {
         fail invalid("no setting may be named {name}, since the search adds its own")
       }
     }
@@ -91,7 +96,7 @@ pub fn parse(text: Str, table: Table) -> Board {
     thresholds: Set.of(file.funding_thresholds).keys().sorted(),
     town_sizes: Set.of(file.town_sizes).keys().sorted(),
     targets: read_targets(file.targets, table),
-    settings: file.settings.map(entry => read_setting(entry, table)),
+    settings: entries.map(entry => read_setting(entry, table)),
     search: file.search.map(entry => read_search(entry, file.minimum_noise, table)),
   }
 }

@@ -127,6 +127,17 @@ test "only a search keeps the names of its settings to itself" {
   expect refusal(valid, with_search(`{}`).replace("uneven", name.upper_ascii())) == "accepted"
 }
 
+fn board_ending(rest: Str) -> Text {
+  `{"minimum_noise": 1, "targets": {"town_bias": 1}` + rest + "}"
+}
+
+test "only a board with a search may have no settings" {
+  expect read(board_ending(`, "search": {}` + each("", `, "settings": []`))).settings.is_empty()
+  expect refusal(valid, board_ending("")) == `"settings": is needed`
+  expect refusal(valid, board_ending(`, "settings": []`)) == "there are no settings"
+  expect refusal(valid, board_ending(`, "search": {}, "settings": null`)).contains("settings")
+}
+
 test "a search with no division is refused" {
   expect search_refusal(each(`{"step": 100}`, `{"shares": {"total": [1, 45], "town": [1, 54]}}`))
     == "the search has no division that fits its step, its shares and the limit on noise"

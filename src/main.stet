@@ -3,11 +3,12 @@ import cli
 import cores
 import io
 import system
-import ./board { Board }
+import ./board { Board, found_name, noisiest_name }
 import ./listing
 import ./noise { Sampler }
 import ./places { Invalid, Table }
 import ./report { Study }
+import ./search { Findings, Version }
 import ./tally
 import ./trial { Runs, Trial }
 
@@ -47,10 +48,12 @@ fn read_inputs(table_file: cli.File, board_file: cli.File) -> (Table, Board) {
   (table, rules)
 }
 
-fn print_report(take table: Table, take rules: Board, options: ReportOptions) {
+fn print_report(take table: Table, take rules: Board, findings: Findings?, options: ReportOptions) {
   claim if succeeds {
-    any Study.report(study) returned text {
-      identical(study.board, old rules) and io.printed() == text.bytes
+    any Study.report(study, shown) returned text {
+      identical(study.board, old rules)
+        and identical(shown, findings)
+        and io.printed() == text.bytes
     }
   }
 
@@ -73,7 +76,7 @@ fn print_report(take table: Table, take rules: Board, options: ReportOptions) {
     tally.fast_tally(table, asked, cores.count())
   }
 
-  text = Study(table, rules, asked, counted).report()
+  text = Study(table, rules, asked, counted).report(findings)
   io.with_stdout(add => add(text))
 }
 
@@ -109,15 +112,22 @@ fn print_tables(table: Table, rules: Board, options: TablesOptions) {
   }
 }
 
+fn version(is_plain: Bool) -> Version {
+  if is_plain { :plain } else { :simd(cores.count()) }
+}
+
 fn run(command: Command) {
   match command {
     :report(table_file, board_file, options) => {
       (table, rules) = read_inputs(table_file, board_file)
-      print_report(table, rules, options)
+      findings = search.run(table, rules, version(options.plain))
+      print_report(table, search.with_findings(rules, findings), findings, options)
     }
     :tables(table_file, board_file, options) => {
       (table, rules) = read_inputs(table_file, board_file)
-      print_tables(table, rules, options)
+      needs_search = options.setting == found_name or options.setting == noisiest_name
+      findings = if needs_search { search.run(table, rules, version(options.plain)) } else { none }
+      print_tables(table, search.with_findings(rules, findings), options)
     }
   }
 }

@@ -4,6 +4,7 @@ import ./board { Board, Measure }
 import ./noise { Thousandths }
 import ./places { Table }
 import ./printed { as_printed }
+import ./search { Findings }
 import ./summary { Band, Mean }
 import ./tally { Tally }
 import ./trial { Runs, Trial }
@@ -41,10 +42,13 @@ pub fn Study.new(take table: Table, take board: Board, trial: Trial, tally: Tall
 
 type Cells = List<Text>
 
-pub fn Study.report(self) -> Text {
+pub fn Study.report(self, findings: Findings?) -> Text {
   claim result.ends_with(@recommendation())
 
-  var sections: List<Text> = [@introduction(), @noise_section(), @bias_section()]
+  var sections: List<Text> = [@introduction()]
+  if findings is some(found) { sections.push(@search_section(found)) }
+  sections.push(@noise_section())
+  sections.push(@bias_section())
   if not @most_inflated.is_empty() { sections.push(@towns_section()) }
   if not @board.thresholds.is_empty() { sections.push(@thresholds_section()) }
   sections.push(@targets_section())
@@ -57,6 +61,27 @@ fn Study.introduction(self) -> Text {
   runs = Int(@runs).with_commas()
   facts = "Population: {people}. Towns: {towns}. Runs of each setting: {runs}. Seed: {@seed}."
   "WHAT PRIVACY NOISE COSTS\n{facts}\n"
+}
+
+fn Study.search_section(self, findings: Findings) -> Text {
+  (count, runs) = (findings.search.count.with_commas(), Int(findings.search.runs).with_commas())
+  shares = List.filled_by(@table.levels.size, depth => {
+    "{as_printed(@table.levels[depth].name)} {findings.shares[depth]}"
+  })
+
+  reach = if findings.meets_targets {
+    "they meet every target up to a noise of {exact(findings.noisiest?.noise else findings.found.noise)}"
+  } else {
+    "no division meets every target"
+  }
+
+  """
+    SEARCH
+    Divisions: {count}. Runs of each: {runs}. Seed: {findings.search.seed}.
+    Shares found: {shares.join(", ")}.
+    On these runs {reach}.
+
+    """
 }
 
 fn Study.noise_section(self) -> Text {

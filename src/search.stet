@@ -18,22 +18,37 @@ const divisions_at_once = 4 * group_size
 pub type Version = plain | simd(core_count: Int)
 
 // Scores settings as the report would, on the search's runs.
-pub data Judge { table: read Table, board: read Board, search: read Search, version: Version }
+data Judge { table: read Table, board: read Board, search: read Search, version: Version }
 
 // A division at the board's minimum noise, with its targets' strains from the worst down.
 data Candidate { shares: List<Share>, strains: List<Int> }
 
 pub data Findings {
+  search: Search,
   shares: List<Share>,
   found: Setting,
   meets_targets: Bool,  // Whether `found` does, on the search's runs.
   noisiest: Setting?,
 }
 
-pub fn Judge.findings(self) -> Findings {
+// Returns none if the board doesn't ask for a search.
+pub fn run(table: Table, board: Board, version: Version) -> Findings? {
+  Judge { table, board, search: try board.search, version }.findings()
+}
+
+// The search's settings go after those listed, and are ordinary ones from then on.
+pub fn with_findings(take board: Board, findings: Findings?) -> Board {
+  added = findings else return board
+  board.settings.push(added.found)
+  if added.noisiest is some(noisiest) { board.settings.push(noisiest) }
+  board
+}
+
+fn Judge.findings(self) -> Findings {
   best = @best()
   meets_targets = best.strains[0] <= verdict.full_strain
   Findings {
+    search: @search,
     shares: best.shares,
     found: at_minimum(@board.minimum_noise, best.shares),
     meets_targets,
