@@ -81,7 +81,10 @@ fn at_minimum(minimum: Scale, shares: [Share]) -> Setting {
   Setting(found_name, minimum, shares) catch _ { panic("a division is never too noisy") }
 }
 
-// The divisions come in the order that settles a tie, so the first of the best is kept.
+fn Candidate.beats(self, other: Candidate) -> Bool {
+  @strains < other.strains or (@strains == other.strains and @shares < other.shares)
+}
+
 fn Judge.best(self) -> Candidate {
   var best: Candidate? = none, next: Extras? = @search.divisions.first()
   while next is not none {
@@ -92,8 +95,10 @@ fn Judge.best(self) -> Candidate {
       next = @search.divisions.after(extras)
     }
 
+    // Settings that share the lanes are quicker if their towns have much the same noise.
+    batch.sort_by(shares => shares[@table.town_depth()])
     for candidate in @candidates(batch) {
-      if best is some(leader) and not candidate.strains < leader.strains { continue }
+      if best is some(leader) and not candidate.beats(leader) { continue }
       best = candidate
     }
   }
