@@ -96,7 +96,7 @@ pub fn Divisions.first(self) -> Extras {
 }
 
 // Takes a step from the levels below to the lowest level that can have it, and starts them again.
-pub fn Divisions.after(self, extras: [Int]) -> Extras? {
+fn Divisions.after(self, extras: [Int]) -> Extras? {
   proved require @has(extras)
   claim if result is some(next) { @has(next) and comes_before(extras, next) }
 
@@ -142,6 +142,46 @@ fn lowest_first(room: [Int], steps: Int) -> Extras {
   }
 
   extras
+}
+
+pub spec fn Divisions.is_visited(self, shares: [Share], next: Extras?) -> Bool {
+  @has_shares(shares) and if next is some(extras) { comes_before(@extras_of(shares), extras) }
+}
+
+// Returns the shares of up to `size` divisions from `next` on, and moves it past them.
+pub fn Divisions.visit(self, edit next: Extras?, size: Size) -> List<List<Share>> {
+  proved require if next is some(extras) { @has(extras) }
+  claim if next is some(extras) { @has(extras) }
+  claim every shares in result { @has_shares(shares) }
+  claim every shares: List<Share> {
+    if @is_visited(shares, next) { @is_visited(shares, old next) or result.has(shares) }
+  }
+
+  var batch = List<List<Share>>()
+  while batch.size < size {
+    invariant if next is some(extras) { @has(extras) }
+    invariant every shares in batch { @has_shares(shares) }
+    invariant every shares: List<Share> {
+      if @is_visited(shares, next) { @is_visited(shares, old next) or batch.has(shares) }
+    }
+
+    extras = next else break
+    own = @shares(extras)
+    prove every shares: List<Share> {
+      if @has_shares(shares) {
+        shares == own
+          or comes_before(@extras_of(shares), extras)
+          or comes_before(extras, @extras_of(shares))
+      }
+    } by {
+      one_comes_first(@extras_of(shares), extras, 0)
+    }
+
+    batch.push(own)
+    next = @after(extras)
+  }
+
+  batch
 }
 
 // Returns none, without counting them all, if there are more than `limit`.

@@ -5,11 +5,9 @@ const whole_range = Range { least: 1, most: 100 }
 
 fn visited(step: Step, ranges: [Range], noise: Scale) -> List<List<Share>> {
   divisions = Divisions.of(step, ranges, noise) else return []
-  var all = List<List<Share>>(), extras = divisions.first()
-  loop {
-    all.push(divisions.shares(extras))
-    extras = divisions.after(extras) else return all
-  }
+  var all = List<List<Share>>(), next: Extras? = divisions.first()
+  while next is not none { all.append(divisions.visit(edit next, 7)) }
+  all
 }
 
 // Tries every share for every level, and keeps what the rules allow.

@@ -1,5 +1,7 @@
 // Searches for the division of the noise that best meets the board's targets, and then for how much
 // more noise they would bear.
+part proofs/search
+
 import ./board { Board, Search, found_name, noisiest_name }
 import ./divisions { Extras }
 import ./noise { Scale, Thousandths }
@@ -21,7 +23,7 @@ pub type Version = plain | simd(core_count: Int)
 data Judge { table: read Table, board: read Board, search: read Search, version: Version }
 
 // A division at the board's minimum noise, with its targets' strains from the worst down.
-data Candidate { shares: List<Share>, strains: List<Int> }
+data Candidate { shares: List<Share>, outcome: Outcome, strains: List<Int> }
 
 pub data Findings {
   search: Search,
@@ -31,9 +33,103 @@ pub data Findings {
   noisiest: Setting?,
 }
 
+// The outcome's figures are those of its setting on the search's runs, and are scored by the
+// board's targets. It's only tested that `fast_tally` gives the same figures as `plain_tally`.
+spec fn Judge.is_fair(self, outcome: Outcome) -> Bool {
+  outcome.is_scored(@board.targets) and any asked: Trial {
+    @has_asked(asked) and any i in 0..asked.samplers.size {
+      trial.are_samplers_of(asked.samplers[i], outcome.setting)
+        and (@version is :simd(_) or outcome.summary.is_right(@table, asked, i))
+    }
+  }
+}
+
+spec fn Judge.has_asked(self, asked: Trial) -> Bool {
+  (asked.seed, asked.runs) == (@search.seed, @search.runs)
+    and asked.thresholds == @board.thresholds
+    and asked.town_sizes == @board.town_sizes
+}
+
+spec fn Judge.has_scored(self, candidate: Candidate) -> Bool {
+  setting = candidate.outcome.setting
+  @is_fair(candidate.outcome)
+    and setting.name == found_name
+    and setting.noise == @board.minimum_noise
+    and setting.has_shares(candidate.shares)
+    and candidate.strains == candidate.outcome.scores.map(score => score.strain).sorted().reversed()
+}
+
+// This division was scored, and doesn't beat `best`.
+spec fn Judge.has_weighed(self, shares: [Share], best: Candidate) -> Bool {
+  any rival: Candidate {
+    rival.shares == shares and @has_scored(rival) and not rival.beats(best)
+  }
+}
+
+spec fn Judge.is_best(self, best: Candidate) -> Bool {
+  @search.divisions.has_shares(best.shares) and @has_scored(best) and every shares: List<Share> {
+    if @search.divisions.has_shares(shares) { @has_weighed(shares, best) }
+  }
+}
+
+spec fn meets_all(outcome: Outcome) -> Bool {
+  every score in outcome.scores { score.strain <= verdict.full_strain }
+}
+
+spec fn Judge.has_seen_miss(self, shares: [Share]) -> Bool {
+  any rival: Candidate {
+    rival.shares == shares and @has_scored(rival) and not meets_all(rival.outcome)
+  }
+}
+
+spec fn Judge.passes(self, setting: Setting) -> Bool {
+  any outcome: Outcome {
+    outcome.setting == setting and @is_fair(outcome) and meets_all(outcome)
+  }
+}
+
+spec fn is_louder(setting: Setting, minimum: Scale, shares: [Share]) -> Bool {
+  setting.name == noisiest_name and setting.noise > minimum and setting.has_shares(shares)
+}
+
 // Returns none if the board doesn't ask for a search.
 pub fn run(table: Table, board: Board, version: Version) -> Findings? {
+  claim (result is none) == (board.search is none)
+  claim if result is some(findings) {
+    identical(board.search, findings.search)
+      and Judge { table, board, search: findings.search, version }.has_found(findings)
+  }
+
+  // The board is never told that its targets are out of reach when some division meets them.
+  claim if result is some(findings) and not findings.meets_targets {
+    judge = Judge { table, board, search: findings.search, version }
+    every shares: List<Share> {
+      if findings.search.divisions.has_shares(shares) { judge.has_seen_miss(shares) }
+    }
+  }
+
+  // Rule 8.
+  claim if result is some(findings) {
+    findings.found.noise == board.minimum_noise
+      and if findings.noisiest is some(noisiest) { noisiest.noise > board.minimum_noise }
+  }
+
   Judge { table, board, search: try board.search, version }.findings()
+}
+
+// Rule 7.
+spec fn Judge.has_found(self, findings: Findings) -> Bool {
+  (any best: Candidate {
+    @is_best(best)
+      and findings.shares == best.shares
+      and findings.found == best.outcome.setting
+      and findings.meets_targets == meets_all(best.outcome)
+  })
+    and if findings.noisiest is some(noisiest) {
+      findings.meets_targets
+        and is_louder(noisiest, @board.minimum_noise, findings.shares)
+        and @passes(noisiest)
+    }
 }
 
 // The search's settings go after those listed, and are ordinary ones from then on.
@@ -45,34 +141,54 @@ pub fn with_findings(take board: Board, findings: Findings?) -> Board {
 }
 
 fn Judge.findings(self) -> Findings {
+  claim @has_found(result) and identical(result.search, @search)
+  claim result.meets_targets or every shares: List<Share> {
+    if @search.divisions.has_shares(shares) { @has_seen_miss(shares) }
+  }
+
   best = @best()
-  meets_targets = best.strains[0] <= verdict.full_strain
+  prove every rival: Candidate {
+    if @has_scored(rival) and meets_all(rival.outcome) and not rival.beats(best) {
+      meets_all(best.outcome)
+    }
+  } by {
+    worst_comes_first(rival)
+    worst_comes_first(best)
+  }
+
+  meets_targets = best.outcome.scores.all(score => score.is_met())
   Findings {
     search: @search,
     shares: best.shares,
-    found: at_minimum(@board.minimum_noise, best.shares),
+    found: best.outcome.setting,
     meets_targets,
     noisiest: if meets_targets { @noisiest(best.shares) } else { none },
   }
 }
 
-fn Judge.outcomes(self, take settings: List<Setting>) -> List<Outcome> {
-  board = Board { ..@board, settings }
-  asked = Trial(board, 0, @search.seed, @search.runs)
+fn Judge.outcomes(self, settings: [Setting]) -> List<Outcome> {
+  claim result.size == settings.size
+  claim every i, outcome in result { outcome.setting == settings[i] and @is_fair(outcome) }
+
+  asked = Trial(Board { ..@board, settings: settings.list() }, 0, @search.seed, @search.runs)
   counted = match @version {
     :plain => tally.plain_tally(@table, asked)
     :simd(core_count) => tally.fast_tally(@table, asked, core_count)
   }
 
-  List.filled_by(board.settings.size, i => {
-    Outcome(board.settings[i], summary.summarize(@table, asked, counted, i), board.targets)
+  List.filled_by(settings.size, i => {
+    Outcome(settings[i], summary.summarize(@table, asked, counted, i), @board.targets)
   })
 }
 
 fn Judge.candidates(self, divisions: [List<Share>]) -> List<Candidate> {
+  claim result.size == divisions.size
+  claim every i, candidate in result { candidate.shares == divisions[i] and @has_scored(candidate) }
+
   outcomes = @outcomes(divisions.map(shares => at_minimum(@board.minimum_noise, shares)))
   List.filled_by(divisions.size, i => Candidate {
     shares: divisions[i],
+    outcome: outcomes[i],
     strains: outcomes[i].scores.map(score => score.strain).sorted().reversed(),
   })
 }
@@ -86,31 +202,62 @@ fn Candidate.beats(self, other: Candidate) -> Bool {
 }
 
 fn Judge.best(self) -> Candidate {
-  var best: Candidate? = none, next: Extras? = @search.divisions.first()
+  claim @is_best(result)
+
+  divisions = @search.divisions
+  var best: Candidate? = none, next: Extras? = divisions.first()
   while next is not none {
-    var batch = List<List<Share>>()
-    while batch.size < divisions_at_once {
-      extras = next else break
-      batch.push(@search.divisions.shares(extras))
-      next = @search.divisions.after(extras)
+    invariant if next is some(extras) { divisions.has(extras) }
+    invariant if best is some(leader) {
+      divisions.has_shares(leader.shares) and @has_scored(leader)
     }
+
+    invariant every shares: List<Share> {
+      if divisions.is_visited(shares, next) {
+        best is some(leader) and @has_weighed(shares, leader)
+      }
+    }
+
+    var batch = divisions.visit(edit next, divisions_at_once)
 
     // Settings that share the lanes are quicker if their towns have much the same noise.
     batch.sort_by(shares => shares[@table.town_depth()])
-    for candidate in @candidates(batch) {
-      if best is some(leader) and not candidate.beats(leader) { continue }
-      best = candidate
+    challenger = @best_of(batch)
+    if best is some(leader) {
+      proof better_one_wins(self, leader, challenger)
+      if not challenger.beats(leader) { continue }
     }
+
+    best = challenger
   }
 
   best else panic("there is a division")
 }
 
+fn Judge.best_of(self, batch: [List<Share>]) -> Candidate {
+  claim batch.has(result.shares) and @has_scored(result)
+  claim every shares in batch { @has_weighed(shares, result) }
+
+  candidates = @candidates(batch)
+  var best: Size = 0
+  for i, candidate in candidates {
+    invariant best <= i and every rival in candidates[..i] { not rival.beats(candidates[best]) }
+
+    if candidate.beats(candidates[best]) { best = i }
+  }
+
+  candidates[best]
+}
+
 // Returns the last of the louder settings before the first that misses a target.
 fn Judge.noisiest(self, shares: [Share]) -> Setting? {
+  claim if result is some(setting) {
+    is_louder(setting, @board.minimum_noise, shares) and @passes(setting)
+  }
+
   var last: Setting? = none
   for batch in louder_settings(@board.minimum_noise, shares).chunks(group_size) {
-    for outcome in @outcomes(batch.list()) {
+    for outcome in @outcomes(batch) {
       if not outcome.scores.all(score => score.is_met()) { return last }
       last = outcome.setting
     }
@@ -121,6 +268,8 @@ fn Judge.noisiest(self, shares: [Share]) -> Setting? {
 
 // They end before the first that would pass the limit on noise.
 fn louder_settings(minimum: Scale, shares: [Share]) -> List<Setting> {
+  claim every setting in result { is_louder(setting, minimum, shares) }
+
   var settings = List<Setting>()
   for percent in 105..=400 by 5 {
     noise = Scale.of(Thousandths.units((minimum.units * percent).ceil_div(100))) else break

@@ -65,7 +65,8 @@ test "the best division is the best of them all, each scored alone" (seed: Int) 
 test "when all the divisions tie, the smallest shares at the top win" {
   (table, board) = (table_of(towns), board_with(0.001, all_targets))
   judge = Judge { table, board, search: search_of(10, 0.001, 2, 0), version: :plain }
-  expect judge.best() == Candidate { shares: [10, 10, 80], strains: [0, 0, 0, 0, 0] }
+  best = judge.best()
+  expect best.shares == [10, 10, 80] and best.strains == [0, 0, 0, 0, 0]
 }
 
 test "the louder settings go up by 5% of the minimum, rounded up, to four times it" {

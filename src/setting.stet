@@ -20,19 +20,29 @@ pub spec fn privacy_loss(scales: [Scale], unit: Int) -> Int {
   scales.sum(scale => unit / scale.units)
 }
 
+// Each level's noise is the overall noise times all the shares over its own, rounded up.
+pub spec fn Setting.has_shares(self, shares: [Share]) -> Bool {
+  @scales.size == shares.size and every depth, share in shares {
+    @scales[depth].units == (@noise.units * shares.sum()).ceil_div(share)
+  }
+}
+
 // A level's share is so small that its noise would be over the largest scale.
 pub data TooNoisy { depth: Size }
 
 pub fn Setting.new(name: Str, noise: Scale, shares: [Share]) -> Setting {
   require shares.size > 0
   claim if succeeds {
-    result.name == name and result.noise == noise and result.scales.size == shares.size
+    result.name == name and result.noise == noise and result.has_shares(shares)
   }
 
   all_shares = shares.sum(share => Int(share))
   var scales = List<Scale>()
   for depth, share in shares {
-    invariant scales.size == depth
+    invariant scales.size == depth and every above in 0..depth {
+      scales[above].units == (noise.units * all_shares).ceil_div(shares[above])
+    }
+
     invariant every unit: Size {
       privacy_loss(scales, unit) * noise.units * all_shares
         <= unit * shares[..depth].sum(each => Int(each))

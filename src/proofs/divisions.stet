@@ -62,3 +62,14 @@ spec fn is_last_from(extras: [Int], room: [Int], start: Int) -> Bool {
     every low in high + 1..room.size { extras[high] == room[high] or extras[low] == 0 }
   }
 }
+
+proof fn one_comes_first(extras: [Int], other: [Int], depth: Int) {
+  require extras.size == other.size, 0 <= depth <= extras.size
+  require every above in 0..depth { extras[above] == other[above] }
+  claim extras == other or comes_before(extras, other) or comes_before(other, extras)
+  decreases extras.size - depth
+
+  if depth < extras.size and extras[depth] == other[depth] {
+    one_comes_first(extras, other, depth + 1)
+  }
+}

@@ -1,0 +1,18 @@
+// Facts about how candidates are ranked.
+part of search
+
+proof fn worst_comes_first(candidate: Candidate) {
+  require candidate.strains
+    == candidate.outcome.scores.map(score => score.strain).sorted().reversed()
+  claim candidate.strains.size > 0
+    and meets_all(candidate.outcome) == (candidate.strains[0] <= verdict.full_strain)
+}
+
+// Whichever of the two is better is as good as all that either was weighed against.
+proof fn better_one_wins(judge: Judge, leader: Candidate, challenger: Candidate) {
+  claim every shares: List<Share> {
+    if judge.has_weighed(shares, leader) or judge.has_weighed(shares, challenger) {
+      judge.has_weighed(shares, if challenger.beats(leader) { challenger } else { leader })
+    }
+  }
+}
