@@ -71,6 +71,12 @@ pub fn parse(text: Str, table: Table) -> Board {
     }
   }
 
+  claim if succeeds and result.search is not none {
+    every setting in result.settings {
+      look(setting.name) != look(found_name) and look(setting.name) != look(noisiest_name)
+    }
+  }
+
   file = json.decode_strict<BoardFile>(text) catch e { fail invalid("{e}") }
   if file.search is none {
     listed = file.settings else fail invalid(`"settings": is needed`)

@@ -117,6 +117,23 @@ fn version(is_plain: Bool) -> Version {
 }
 
 fn run(command: Command) {
+  // With --plain, and only then, the search uses the plain version.
+  claim before search.run(_, _, its_version) {
+    (its_version is :plain) == match command {
+      :report(_, _, options) => options.plain
+      :tables(_, _, options) => options.plain
+    }
+  }
+
+  // Rule 9: the report is that of the board as it was read, with the search's settings added.
+  claim before print_report(studied, its_rules, its_findings, _) {
+    any read_inputs(_, _) returned inputs {
+      identical(studied, inputs.0)
+        and search.run(inputs.0, inputs.1, _) returned its_findings
+        and search.with_findings(inputs.1, its_findings) returned its_rules
+    }
+  }
+
   match command {
     :report(table_file, board_file, options) => {
       (table, rules) = read_inputs(table_file, board_file)

@@ -132,8 +132,16 @@ spec fn Judge.has_found(self, findings: Findings) -> Bool {
     }
 }
 
+spec fn added_settings(findings: Findings?) -> [Setting] {
+  added = findings else return []
+  if added.noisiest is some(noisiest) { [added.found, noisiest] } else { [added.found] }
+}
+
 // The search's settings go after those listed, and are ordinary ones from then on.
 pub fn with_findings(take board: Board, findings: Findings?) -> Board {
+  claim identical(result, Board { ..old board, settings: result.settings })
+  claim result.settings == (old board).settings + added_settings(findings)
+
   added = findings else return board
   board.settings.push(added.found)
   if added.noisiest is some(noisiest) { board.settings.push(noisiest) }
