@@ -135,8 +135,6 @@ fn lowest_first(room: [Int], steps: Int) -> Extras {
         and if each < depth { extras[each] == 0 } else { left == 0 or extras[each] == room[each] }
     }
 
-    invariant is_first_from(extras, room, 0)
-
     extras[depth] = min(room[depth], left)
     left -= extras[depth]
   }
@@ -160,10 +158,6 @@ pub fn Divisions.visit(self, edit next: Extras?, size: Size) -> List<List<Share>
   var batch = List<List<Share>>()
   while batch.size < size {
     invariant if next is some(extras) { @has(extras) }
-    invariant every shares in batch { @has_shares(shares) }
-    invariant every shares: List<Share> {
-      if @is_visited(shares, next) { @is_visited(shares, old next) or batch.has(shares) }
-    }
 
     extras = next else break
     own = @shares(extras)
@@ -187,11 +181,7 @@ pub fn Divisions.visit(self, edit next: Extras?, size: Size) -> List<List<Share>
 // Returns none, without counting them all, if there are more than `limit`.
 pub fn Divisions.count(self, limit: Size) -> Size? {
   var extras = @first()
-  for count in 1..=limit {
-    invariant @has(extras)
-
-    extras = @after(extras) else return count
-  }
+  for count in 1..=limit { extras = @after(extras) else return count }
 
   none
 }

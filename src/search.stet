@@ -161,7 +161,6 @@ fn Judge.findings(self) -> Findings {
     }
   } by {
     worst_comes_first(rival)
-    worst_comes_first(best)
   }
 
   meets_targets = best.outcome.scores.all(score => score.is_met())
@@ -215,7 +214,6 @@ fn Judge.best(self) -> Candidate {
   divisions = @search.divisions
   var best: Candidate? = none, next: Extras? = divisions.first()
   while next is not none {
-    invariant if next is some(extras) { divisions.has(extras) }
     invariant if best is some(leader) {
       divisions.has_shares(leader.shares) and @has_scored(leader)
     }
