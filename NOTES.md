@@ -51,4 +51,3 @@ None. The owner has settled the earlier ones, and their answers are among the ot
 - `tables --setting noisiest` exits with 2 if the search adds no such setting. For a listed or unknown
   name it doesn't search, but it still refuses a faulty `search`.
 - A `null` in place of `search`, or of any of its fields, is refused.
-- A search's memory doesn't grow with its number of divisions, and it's no slower than listing them.

@@ -4,7 +4,8 @@ A census blurs its counts to protect residents, and then repairs them so that to
 A count can't go below zero, so the repair inflates tiny places, and their neighbors pay for it. This
 command simulates that thousands of times, for several ways of dividing the noise among the levels.
 It reports bias by town size, the most inflated towns, how often funding thresholds are wrongly
-crossed, and which division best meets a review board's targets.
+crossed, and which division best meets a review board's targets. It can also search for the best
+division itself.
 
     stet build -o tmp/privacy-noise
     tmp/privacy-noise report examples/towns.csv examples/board.json
@@ -43,6 +44,7 @@ with `population`. The level above them all is called `total`.
 | `funding_thresholds` | Optional. A town is funded when its count is at least the threshold. |
 | `town_sizes` | Optional. Where each band of sizes starts: 1, 10, 100, 1,000 and 10,000 by default. |
 | `targets` | One or more upper limits: `average_error` for any levels and `town_bias` for every band of sizes, both in people, and `wrong_side_percent` of towns at every threshold. |
+| `search` | Optional, and described below. With it, `settings` may be empty or missing. |
 
 Noise is the scale of a discrete Laplace distribution, 1/ε, which is about the average size of a draw
 in people. The repair goes from the top down, and gives each place's parts the nearest nonnegative
@@ -51,6 +53,28 @@ share of its target, is smallest.
 
 The widest lanes have 32 bits, so the limits are 2 billion people, 100 levels and a noise of 10,000 at any
 level. Input beyond them is refused.
+
+## Searching for the best division
+Add `"search": {}` to the board's file, and the command tries every *division* at the board's minimum
+noise. A division gives each level, `total` included, a positive multiple of `step`, and they add up to
+100. One that would put a level's noise over the limit is left out. For the example, the report gains:
+
+    SEARCH
+    Divisions: 969. Runs of each: 10,000. Seed: 0.
+    Shares found: total 5, region 15, county 25, town 55.
+    On these runs they meet every target up to a noise of 4.8.
+
+| Field | Meaning |
+|-|-|
+| `step` | A whole number that divides 100. It's 5 by default. |
+| `shares` | The least and most for any levels, from 1 to 100, as in `{"town": [40, 70]}`. |
+| `runs`, `seed` | The search's own, 10,000 and 0 by default. No option changes what's found. |
+
+The best division becomes a setting named `found`. If it meets every target, its shares are tried at
+105%, 110% and so on to 400% of the minimum, and the last before a miss, or before the limit on noise,
+becomes `noisiest`. Both are then ordinary settings, which `tables --setting` takes too. By default the
+report judges them on fresh runs, where `noisiest` may just miss a target. A search with no division,
+or with over 100,000, is refused.
 
 ## Speed
 `bench/time.sh tmp/privacy-noise` times a made-up national table of 101,000 towns. These are the best
@@ -62,6 +86,11 @@ times on four cores with AVX-512.
 | The same with only AVX2 | 1.4 s | 30 MB |
 | The same for a million towns | 7.5 s | 75 MB |
 | `tables`, for 100 runs, which is 510 MB in a file | 0.15 s | 30 MB |
+
+`bench/search.sh tmp/privacy-noise 10000` compares a search of that table's 969 divisions with listing them
+by hand. Both take about a minute, and the search is level or a few percent quicker. It takes 60 MB
+where the listing takes 630 MB. It simulates 32 divisions at a time, so it needs the memory of a report
+on 32 settings, however many more there are.
 
 The plain version uses one core, and takes 2 s for just 100 of that report's runs.
 
@@ -97,6 +126,13 @@ report's sums. To read a module without its proofs, run `stet doc src/job.stet -
   [NOTES.md](NOTES.md) defines that.
 - That setting has at least the board's minimum noise, and its levels' scales together spend no more
   privacy than that minimum allows.
+- A search scores every division that its step, its shares and the limit on noise allow, and `found` is
+  one of them. `found` has just the board's minimum noise, and `noisiest` has the same shares and more.
+- With `--plain`, on the search's runs: no division beats `found`, `noisiest` meets every target, and
+  the search only concludes that no division meets them all when that's so. Without `--plain` the same
+  code judges what `fast_tally` gives it, so this rests on the tested lines below.
+- After a search, the report is that of the board as it was read, with `found` and any `noisiest` after
+  its settings. No listed setting's name looks like either.
 
 **Where the proofs stop:**
 - A library runs the SIMD report's jobs on the cores, and a proof can't follow its calls. The three
@@ -107,6 +143,7 @@ report's sums. To read a module without its proofs, run `stet doc src/job.stet -
 
 **Checked at run time:**
 - The SIMD report stops if a job comes back twice, or never does.
+- The search stops if a division turns out to be over the limit on noise.
 - The true counts add up, and no table of noise can draw past its reach. The proofs rely on both.
 - The SIMD version stops if a family doesn't add up, or in 32-bit lanes has a negative count. The proofs
   don't rely on this.
@@ -117,6 +154,9 @@ report's sums. To read a module without its proofs, run `stet doc src/job.stet -
 - The noise is symmetric and has the right chances for its scale, and a town gains nothing from its
   position in a list.
 - Which towns are listed as the most inflated.
+- The number of divisions, which noises are tried for `noisiest`, and that it's the last before the first
+  miss. So is what SEARCH prints, and when `tables` searches.
+- Listing the search's settings by hand gives the same tables and, apart from SEARCH, the same report.
 - Telling whether two names look alike, and refusing places and levels whose names do.
 - Reading the two files and the options, the rest of the report's layout and wording, and the tables'
   CSV, including how many runs it has. One test works out the recommendation from the printed tables
