@@ -1,7 +1,11 @@
 # Notes
 
 ## Open questions about the spec
-None. The owner has settled the earlier ones, and their answers are among the other rules.
+- **What if a level is exact and one above it isn't,** as with `"exact_levels": ["state"]` and no `total`?
+  The ticket gives that level noise, but by rule 1 it's the sum of exact counts, and so it's exact too.
+  For now the board is accepted. That level still takes a share, as the ticket says, and the limit on
+  noise still applies to it. But it's published with its true counts, its row in NOISE says `exact`, and
+  its share buys nothing. Should such a level take no share, or should the board be refused?
 
 ## Rules that must always hold
 1. No simulated table has a negative or fractional count, and every place's parts add up exactly to it.
@@ -15,11 +19,16 @@ None. The owner has settled the earlier ones, and their answers are among the ot
 8. The search never offers less noise than the board's minimum.
 9. If I list the added settings by hand in place of `search`, I get the same tables and, apart from
    SEARCH, the same report.
+10. In every table, each place at an exact level has its true count.
+11. The levels that get noise together spend no more privacy than the setting's overall noise allows.
+12. The lowest level is never exact.
 
 ## Other rules
 - A setting's overall noise is 1/ε for its whole privacy budget ε, and that's what is compared with the
   board's minimum. A setting exactly at the minimum is allowed.
-- The grand total gets noise too, since an exact one would have no protection.
+- Making a level exact changes no other level's draws, so long as that level's own noise is the same.
+- An empty `exact_levels` is the same as none. One that's `null`, or has an unknown or repeated level, is
+  refused. So is a share for an exact level, in a setting or in `search`, even a share of 0.
 - If no allowed setting meets every target, the closest is still recommended, and the report says that
   it misses.
 - The report judges the averages of its runs, and shows no margin of error. So a band with few towns can
