@@ -51,7 +51,9 @@ data TargetsFile is Json {
   wrong_side_percent: Limit?,
 }
 
-data SettingFile is Json { name: Text, noise: Scale, shares: Map<Text, Share> }
+data SettingFile is Json { name: Text, noise: Scale, shares: Map<Text, GivenShare> }
+
+type GivenShare = Share where it >= 1, "must be at least 1"
 
 data SearchFile is Json {
   step: Step = 5,

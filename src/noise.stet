@@ -13,7 +13,7 @@ pub type Scale = Thousandths where 0 < it <= max_scale
 const all_rolls = 1 << 32
 
 pub type Sampler {
-  pub readonly scale: Scale,
+  pub readonly scale: Scale?,  // It's none for an exact level, whose every roll draws 0.
   // Column i's own value is i - reach. Its low bits name the column whose value is the other
   // choice, and its high bits count the rolls that choose its own.
   pub readonly columns: List<u32>,
@@ -27,10 +27,10 @@ pub type Sampler {
       entry % columns.size <= 2 * reach and (column <= 2 * reach or entry < columns.size)
     }
 
-pub fn Sampler.new(scale: Scale) -> Sampler {
+pub fn Sampler.new(scale: Scale?) -> Sampler {
   claim result.scale == scale
 
-  rolls = rolls_by_value(scale)
+  rolls: List<Int> = if scale is some(size) { rolls_by_value(size) } else { [all_rolls] }
   Sampler { scale, columns: alias_columns(rolls), reach: i32(rolls.size / 2) }
 }
 

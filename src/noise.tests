@@ -55,6 +55,8 @@ test "noise of any scale is symmetric and has Laplace's chances" (seed: Int) {
   expect_laplace(Scale.units(1 + rng.below(10.pow(1 + rng.below(7)))))
 }
 
+test "with no scale, every roll draws 0" (roll: u32) { expect Sampler(none).draw(roll) == 0 }
+
 test "the largest scale fits its columns" { expect Sampler(10_000).reach < 1 << 17 }
 
 test "runs draw independent noise, with the mean and variance of the theory" {

@@ -6,6 +6,15 @@ test "with next to no noise, the true table is published" (seed: Int) {
   expect publish(table, even_samplers(table, 0.001), seed, 0) == truth
 }
 
+test "an exact level has its true counts, and the rest draw as they would anyway" (seed: Int) {
+  table = any_table(seed)
+  exact = 1 + seed.floor_mod(table.town_depth())
+  below = any_samplers(table, seed)[exact..].list()
+  published = publish(table, List.filled(exact, Sampler(none)) + below, seed, 0)
+  expect published[..exact] == table.levels[..exact].map(level => level.counts.map(n => Int(n)))
+  expect published == publish(table, List.filled(exact, Sampler(0.001)) + below, seed, 0)
+}
+
 test "each level adds at most twice its largest draw, and one, to an error" (seed: Int, run: u16) {
   table = any_table(seed)
   samplers = any_samplers(table, seed)

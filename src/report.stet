@@ -87,7 +87,9 @@ fn Study.search_section(self, findings: Findings) -> Text {
 fn Study.noise_section(self) -> Text {
   var rows: List<Cells> = [@row([""], outcome => outcome.setting.name)]
   for depth, level in @table.levels {
-    rows.push(@row([level.name], outcome => exact(outcome.setting.scales[depth])))
+    rows.push(@row([level.name], outcome => {
+      if outcome.setting.scales[depth] is some(scale) { exact(scale) } else { "exact" }
+    }))
   }
 
   rows.push(@row(["overall"], outcome => exact(outcome.setting.noise)))

@@ -28,7 +28,7 @@ pub fn any_table(seed: Int) -> Table {
   table_of(text)
 }
 
-const scales: List<Scale> = [0.001, 0.4, 1, 3, 12]
+const scales: List<Scale?> = [none, 0.001, 0.4, 1, 3, 12]
 const samplers = scales.map(scale => Sampler(scale))
 
 pub fn any_samplers(table: Table, seed: Int) -> List<Sampler> {

@@ -5,25 +5,31 @@
 // of that. So a level with a larger share gets less noise.
 import ./noise { Scale, Thousandths }
 
-pub type Share = u32 where it >= 1, "must be at least 1"
+// An *exact* level is published as it is, and has a share of 0.
+pub type Share = u32
 
 pub type Setting {
   pub readonly name: Text,
   pub readonly noise: Scale,
-  pub readonly scales: List<Scale>,
+  pub readonly scales: List<Scale?>,  // By depth. A level that gets no noise has none.
 }
-  // The levels together lose no more privacy than the overall noise says.
+  // The levels that get noise together lose no more privacy than the overall noise says.
   claim every unit: Size { privacy_loss(@scales, unit) * @noise.units <= unit }
 
 // The sum of 1 / scale, in fixed point with any precision that `unit` chooses.
-pub spec fn privacy_loss(scales: [Scale], unit: Int) -> Int {
-  scales.sum(scale => unit / scale.units)
+pub spec fn privacy_loss(scales: [Scale?], unit: Int) -> Int {
+  scales.sum(each => if each is some(scale) { unit / scale.units } else { 0 })
 }
 
-// Each level's noise is the overall noise times all the shares over its own, rounded up.
+// Each level's noise is the overall noise times all the shares over its own, rounded up. It has
+// none just if it's at or above an exact level.
 pub spec fn Setting.has_shares(self, shares: [Share]) -> Bool {
   @scales.size == shares.size and every depth, share in shares {
-    @scales[depth].units == (@noise.units * shares.sum()).ceil_div(share)
+    if shares[depth..].has(0) {
+      @scales[depth] is none
+    } else {
+      @scales[depth] is some(scale) and scale.units == (@noise.units * shares.sum()).ceil_div(share)
+    }
   }
 }
 
@@ -31,21 +37,32 @@ pub spec fn Setting.has_shares(self, shares: [Share]) -> Bool {
 pub data TooNoisy { depth: Size }
 
 pub fn Setting.new(name: Str, noise: Scale, shares: [Share]) -> Setting {
-  require shares.size > 0
+  require shares.size > 0, shares[shares.size - 1] > 0
   claim if succeeds {
     result.name == name and result.noise == noise and result.has_shares(shares)
   }
 
   all_shares = shares.sum(share => Int(share))
-  var scales = List<Scale>()
+  var scales = List<Scale?>()
   for depth, share in shares {
     invariant scales.size == depth and every above in 0..depth {
-      scales[above].units == (noise.units * all_shares).ceil_div(shares[above])
+      if shares[above..depth].has(0) {
+        scales[above] is none
+      } else {
+        scales[above] is some(scale)
+          and scale.units == (noise.units * all_shares).ceil_div(shares[above])
+      }
     }
 
     invariant every unit: Size {
       privacy_loss(scales, unit) * noise.units * all_shares
         <= unit * shares[..depth].sum(each => Int(each))
+    }
+
+    // Each place above an exact level is a sum of true counts, so no noise can stay in it either.
+    if share == 0 {
+      scales = List.filled(depth + 1, none)
+      continue
     }
 
     // This rounds up, toward more noise.
@@ -62,3 +79,6 @@ expect Setting("even", 2, [5, 5, 5]).scales == [6, 6, 6]
 expect Setting("uneven", 1, [1, 3]).scales == [4, 1.334]
 expect Setting("widest", 1, [9999, 1]).scales == [1.001, 10_000]
 expect Setting("too wide", 1, [10_000, 1]) fails TooNoisy { depth: 1 }
+expect Setting("exact total", 2, [0, 1, 3]).scales == [none, 8, 2.667]
+expect Setting("only towns", 2, [0, 0, 7]).scales == [none, none, 2]
+expect Setting("above an exact level", 2, [1, 0, 3]).scales == [none, none, 2.667]
