@@ -161,7 +161,7 @@ fn read_setting(entry: SettingFile, table: Table) -> Setting {
 
 fn read_search(entry: SearchFile, minimum: Scale, table: Table) -> Search {
   for name, _ in entry.shares { _ = depth_of(name, table) }
-  ranges = table.levels.map(level => {
+  ranges: List<Range?> = table.levels.map(level => {
     (least, most) = entry.shares.get(level.name) else return Range { least: 1, most: 100 }
     Range { least, most }
   })

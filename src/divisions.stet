@@ -8,7 +8,7 @@ import ./setting { Share }
 pub type Percent = Int where 1 <= it <= 100
 pub type Step = Percent where 100 % it == 0, "must divide 100"
 
-// The shares that a level may have, ends included.
+// The shares that a level may have, ends included. An exact level has no range.
 pub data Range { least: Percent, most: Percent }
 
 // A division, as the number of steps that each level has beyond its least.
@@ -24,12 +24,15 @@ pub type Divisions {
   claim every each in @room { each >= 0 }
 
 // What the board means by a division.
-pub spec fn is_division(shares: [Share], step: Step, ranges: [Range], noise: Scale) -> Bool {
+pub spec fn is_division(shares: [Share], step: Step, ranges: [Range?], noise: Scale) -> Bool {
   shares.size == ranges.size and shares.sum() == 100 and every depth, share in shares {
-    share % step == 0
-      and ranges[depth].least <= share <= ranges[depth].most
-      and noise.units * 100 <= share * max_scale * 1000
+    share % step == 0 and is_allowed(share, ranges[depth], noise)
   }
+}
+
+spec fn is_allowed(share: Share, range: Range?, noise: Scale) -> Bool {
+  ends = range else return share == 0
+  ends.least <= share <= ends.most and noise.units * 100 <= share * max_scale * 1000
 }
 
 pub spec fn Divisions.has(self, extras: [Int]) -> Bool { fits(extras, @room, @spare) }
@@ -61,15 +64,21 @@ pub spec fn comes_before(extras: [Int], other: [Int]) -> Bool {
 }
 
 // Returns none if there's no division at all.
-pub fn Divisions.of(step: Step, ranges: [Range], noise: Scale) -> Divisions? {
+pub fn Divisions.of(step: Step, ranges: [Range?], noise: Scale) -> Divisions? {
   claim every shares: List<Share> {
     is_division(shares, step, ranges, noise) == (result is some(all) and all.has_shares(shares))
   }
 
   // A smaller share than this would put its level's noise over the limit.
   quiet_enough = (noise.units * 100).ceil_div(max_scale * 1000)
-  least = ranges.map(range => max(range.least, quiet_enough).ceil_div(step))
-  room = List.filled_by(ranges.size, depth => ranges[depth].most / step - least[depth])
+  least = ranges.map(range => {
+    if range is some(ends) { max(ends.least, quiet_enough).ceil_div(step) } else { 0 }
+  })
+
+  room = List.filled_by(ranges.size, depth => {
+    if ranges[depth] is some(ends) { ends.most / step - least[depth] } else { 0 }
+  })
+
   spare = 100 / step - least.sum()
   prove every shares: List<Share> {
     is_division(shares, step, ranges, noise) == are_in_steps(shares, step, least, room, spare)

@@ -65,9 +65,12 @@ fn Study.introduction(self) -> Text {
 
 fn Study.search_section(self, findings: Findings) -> Text {
   (count, runs) = (findings.search.count.with_commas(), Int(findings.search.runs).with_commas())
-  shares = List.filled_by(@table.levels.size, depth => {
-    "{as_printed(@table.levels[depth].name)} {findings.shares[depth]}"
-  })
+  var shares = List<Text>()
+  for depth, share in findings.shares {
+    if share > 0 {
+      shares.push("{as_printed(@table.levels[depth].name)} {share}")
+    }
+  }
 
   reach = if findings.meets_targets {
     "they meet every target up to a noise of {exact(findings.noisiest?.noise else findings.found.noise)}"

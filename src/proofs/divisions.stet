@@ -14,15 +14,19 @@ spec fn are_in_steps(shares: [Share], step: Step, least: [Int], room: [Int], spa
 proof fn in_steps(
   shares: [Share],
   step: Step,
-  ranges: [Range],
+  ranges: [Range?],
   noise: Scale,
   least: [Int],
   room: [Int],
 ) {
   require least.size == ranges.size, room.size == ranges.size
   require every depth, range in ranges {
-    least[depth] == max(range.least, (noise.units * 100).ceil_div(max_scale * 1000)).ceil_div(step)
-      and room[depth] == range.most / step - least[depth]
+    if range is some(ends) {
+      least[depth] == max(ends.least, (noise.units * 100).ceil_div(max_scale * 1000)).ceil_div(step)
+        and room[depth] == ends.most / step - least[depth]
+    } else {
+      least[depth] == 0 and room[depth] == 0
+    }
   }
 
   claim is_division(shares, step, ranges, noise)
@@ -32,9 +36,7 @@ proof fn in_steps(
     extras = range_list(0, shares.size).map(depth => shares[depth] / step - least[depth])
     prove every depth in 0..shares.size {
       shares[depth] == (least[depth] + extras[depth]) * step
-        and (0 <= extras[depth] <= room[depth])
-          == (ranges[depth].least <= shares[depth] <= ranges[depth].most
-            and noise.units * 100 <= shares[depth] * max_scale * 1000)
+        and (0 <= extras[depth] <= room[depth]) == is_allowed(shares[depth], ranges[depth], noise)
     }
 
     steps_add_up(shares, step, least, extras, shares.size)
