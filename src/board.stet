@@ -36,6 +36,7 @@ pub data Board {
 
 data BoardFile {
   minimum_noise: Scale,
+  exact_levels: List<Text> = [],
   funding_thresholds: List<Boundary> = [],
   town_sizes: List<Boundary> = [1, 10, 100, 1000, 10_000],
   targets: TargetsFile,
@@ -99,13 +100,15 @@ pub fn parse(text: Str, table: Table) -> Board {
     fail invalid("the target wrong_side_percent needs funding_thresholds")
   }
 
+  exact = file.exact_levels
+  check_exact_levels(exact, table)
   Board {
     minimum_noise: file.minimum_noise,
     thresholds: Set.of(file.funding_thresholds).keys().sorted(),
     town_sizes: Set.of(file.town_sizes).keys().sorted(),
     targets: read_targets(file.targets, table),
-    settings: entries.map(entry => read_setting(entry, table)),
-    search: file.search.map(entry => read_search(entry, file.minimum_noise, table)),
+    settings: entries.map(entry => read_setting(entry, exact, table)),
+    search: file.search.map(entry => read_search(entry, file.minimum_noise, exact, table)),
   }
 }
 
@@ -133,6 +136,16 @@ fn depth_of(name: Str, table: Table) -> Size {
     else fail invalid("the table has no level named {name}")
 }
 
+fn check_exact_levels(exact: [Text], table: Table) {
+  for i, name in exact {
+    if depth_of(name, table) == table.town_depth() {
+      fail invalid("the lowest level, {name}, can't be exact, since nobody would be protected")
+    }
+
+    if exact[..i].has(name) { fail invalid("exact_levels has {name} twice") }
+  }
+}
+
 fn read_targets(file: TargetsFile, table: Table) -> List<Target> {
   var targets = List<Target>()
   for name, limit in file.average_error {
@@ -145,11 +158,19 @@ fn read_targets(file: TargetsFile, table: Table) -> List<Target> {
   targets
 }
 
-fn read_setting(entry: SettingFile, table: Table) -> Setting {
+fn check_share(owner: Str, level: Str, exact: [Text], table: Table) {
+  _ = depth_of(level, table)
+  if exact.has(level) {
+    fail invalid("{owner} can't have a share for {level}, which is exact")
+  }
+}
+
+fn read_setting(entry: SettingFile, exact: [Text], table: Table) -> Setting {
   claim if succeeds { result.name == entry.name and result.noise == entry.noise }
 
-  for name, _ in entry.shares { _ = depth_of(name, table) }
-  shares = table.levels.map(level => {
+  for name, _ in entry.shares { check_share(entry.name, name, exact, table) }
+  shares: List<Share> = table.levels.map(level => {
+    if exact.has(level.name) { return 0 }
     entry.shares.get(level.name) else fail invalid("{entry.name} has no share for {level.name}")
   })
 
@@ -159,9 +180,10 @@ fn read_setting(entry: SettingFile, table: Table) -> Setting {
   }
 }
 
-fn read_search(entry: SearchFile, minimum: Scale, table: Table) -> Search {
-  for name, _ in entry.shares { _ = depth_of(name, table) }
+fn read_search(entry: SearchFile, minimum: Scale, exact: [Text], table: Table) -> Search {
+  for name, _ in entry.shares { check_share("the search", name, exact, table) }
   ranges: List<Range?> = table.levels.map(level => {
+    if exact.has(level.name) { return none }
     (least, most) = entry.shares.get(level.name) else return Range { least: 1, most: 100 }
     Range { least, most }
   })

@@ -154,3 +154,48 @@ test "a search may have 100,000 divisions, and no more" {
     message: "the search has over 100,000 divisions, so raise step or narrow shares",
   }
 }
+
+// A board whose one setting has these shares, for the levels total, county and town.
+fn exact_board(levels: Str, shares: Str) -> Board {
+  setting = "\{\"name\": \"ours\", \"noise\": 2, \"shares\": {shares}}"
+  text = board_ending(", \"exact_levels\": {levels}, \"settings\": [{setting}]")
+  parse(text, table_of("county,town,population\na,b,1\n"))
+}
+
+fn exact_refusal(levels: Str, shares: Str) -> Text {
+  _ = exact_board(levels, shares) catch e { return e.message }
+  "accepted"
+}
+
+test "exact levels come in any order, and the rest divide all the noise" {
+  expect exact_board(`["total"]`, `{"county": 1, "town": 3}`).settings[0].scales == [none, 8, 2.667]
+  levels = each(`["total", "county"]`, `["county", "total"]`)
+  expect exact_board(levels, `{"town": 3}`).settings[0].scales == [none, none, 2]
+}
+
+test "a level above an exact one takes a share, but gets no noise" {
+  expect exact_board(`["county"]`, `{"total": 1, "town": 3}`).settings[0].scales
+    == [none, none, 2.667]
+  expect exact_refusal(`["county"]`, `{"town": 3}`) == "ours has no share for total"
+}
+
+test "exact levels have to be a list of names" {
+  levels = each("null", `"total"`, "[0]", "[null]", `[["total"]]`, `{"total": true}`, "true")
+  expect exact_refusal(levels, `{"total": 1, "county": 1, "town": 1}`).contains("exact_levels")
+}
+
+test "an unknown, repeated or lowest level can't be exact" {
+  shares = `{"county": 1, "town": 1}`
+  expect exact_refusal(`["total", "Total"]`, shares) == "the table has no level named Total"
+  expect exact_refusal(`["total", "county", "total"]`, shares) == "exact_levels has total twice"
+  expect exact_refusal(`["town"]`, `{"total": 1, "county": 1}`)
+    == "the lowest level, town, can't be exact, since nobody would be protected"
+}
+
+test "just the levels that aren't exact have a share" {
+  expect exact_refusal(`["total", "county"]`, `{"county": 1}`)
+    == "ours can't have a share for county, which is exact"
+  expect exact_refusal(`["total"]`, `{"total": 0, "county": 1, "town": 1}`).contains("shares")
+  expect exact_refusal(`["total"]`, `{"county": 0, "town": 1}`).contains("shares")
+  expect exact_refusal(`["total"]`, `{"town": 1}`) == "ours has no share for county"
+}

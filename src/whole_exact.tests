@@ -1,0 +1,335 @@
+// Runs the real main on boards that have exact levels. The outputs that are written out in full are
+// the owner's.
+import server/scenarios { CommandResult, run_command }
+import ./main
+
+const counties = """
+  county,town,population
+  Fell,Ashby,0
+  Fell,Birk,4
+  Fell,Carr,27
+  Fell,Dale,610
+  Moor,Esk,1
+  Moor,Ford,22
+  Moor,Garth,1450
+  """
+
+const states = """
+  state,county,town,population
+  North,Fell,Ashby,0
+  North,Fell,Birk,4
+  North,Fell,Carr,27
+  North,Fell,Dale,610
+  North,Moor,Esk,1
+  North,Moor,Ford,22
+  North,Moor,Garth,1450
+  South,Vale,Holt,0
+  South,Vale,Ince,3
+  South,Wold,Kirk,26
+  """
+
+const exact_states = `
+  {
+    "minimum_noise": 2,
+    "exact_levels": ["state", "total"],
+    "targets": {"average_error": {"state": 1, "county": 6, "town": 4}, "town_bias": 3},
+    "settings": [
+      {"name": "even", "noise": 2, "shares": {"county": 1, "town": 1}}
+    ],
+    "search": {"runs": 400}
+  }
+  `
+
+fn expect_result(towns: Str, board: Str, command: Str, expected: CommandResult) {
+  scenarios.run(main.main, autostart: false, files: [("towns", towns), ("board", board)], () => {
+    expect run_command(command) == expected
+  })
+}
+
+fn refused(message: Str) -> CommandResult {
+  CommandResult { exit_code: 2, stderr: "privacy-noise: board: {message}\n" }
+}
+
+test "the report says which levels are exact" with scenarios {
+  set_time_limit(120s)
+  board = `
+    {
+      "minimum_noise": 2,
+      "exact_levels": ["total"],
+      "funding_thresholds": [25],
+      "targets": {"average_error": {"county": 10, "town": 5}, "town_bias": 3, "wrong_side_percent": 12},
+      "settings": [
+        {"name": "tapered", "noise": 2, "shares": {"county": 1, "town": 3}},
+        {"name": "even", "noise": 2, "shares": {"county": 1, "town": 1}},
+        {"name": "sharp", "noise": 1, "shares": {"county": 1, "town": 3}}
+      ]
+    }
+    `
+  stdout = """
+    WHAT PRIVACY NOISE COSTS
+    Population: 2,114. Towns: 7. Runs of each setting: 1,000. Seed: 1.
+
+    NOISE, in people
+                 tapered   even  sharp
+    total          exact  exact  exact
+    county             8      4      4
+    town           2.667      4  1.334
+    overall            2      2      1
+    at least 2?      yes    yes     NO
+
+    BIAS BY TOWN SIZE, in people that the repair adds to the average town
+    true size       towns  tapered   even  sharp
+    0                   1    +1.35  +1.81  +0.74
+    1 to 9              2    +0.52  +0.79  +0.08
+    10 to 99            2    -0.58  -0.90  -0.26
+    100 to 999          1    -0.73  -0.88  -0.25
+    1,000 to 9,999      1    -0.50  -0.72  -0.12
+
+    MOST INFLATED TOWNS, in people added
+    town          true size  tapered   even  sharp
+    Fell / Ashby          0    +1.35  +1.81  +0.74
+    Moor / Esk            1    +1.11  +1.46  +0.37
+
+    FUNDING THRESHOLDS WRONGLY CROSSED, in towns per run
+                       tapered  even  sharp
+    funded from 25
+      wrongly funded      0.23  0.21   0.07
+      wrongly refused     0.33  0.35   0.12
+      % of all towns      7.99  8.03   2.83
+
+    ACCURACY TARGETS, where * is a miss
+                               at most  tapered  even  sharp
+    average error, county           10     5.88  2.90   2.90
+    average error, town              5     2.67  3.08   1.37
+    bias, worst town size            3     1.35  1.81   0.74
+    % wrong, worst threshold        12     7.99  8.03   2.83
+    worst, as % of its target                67    67     29
+
+    RECOMMENDED: tapered
+    It meets every target.
+    Ruled out: sharp has less noise than the minimum of 2.
+
+    """
+  expect_result(counties, board, "report towns board --runs 1000 --towns 2", CommandResult {
+    stdout,
+  })
+}
+
+test "tables has the true counts at exact levels" with scenarios {
+  set_time_limit(120s)
+  stdout = """
+    run,state,county,town,true,published
+    1,,,,2143,2143
+    1,North,,,2114,2114
+    1,South,,,29,29
+    1,North,Fell,,641,637
+    1,North,Moor,,1473,1477
+    1,South,Vale,,3,3
+    1,South,Wold,,26,26
+    1,North,Fell,Ashby,0,0
+    1,North,Fell,Birk,4,0
+    1,North,Fell,Carr,27,30
+    1,North,Fell,Dale,610,607
+    1,North,Moor,Esk,1,2
+    1,North,Moor,Ford,22,23
+    1,North,Moor,Garth,1450,1452
+    1,South,Vale,Holt,0,0
+    1,South,Vale,Ince,3,3
+    1,South,Wold,Kirk,26,26
+    2,,,,2143,2143
+    2,North,,,2114,2114
+    2,South,,,29,29
+    2,North,Fell,,641,638
+    2,North,Moor,,1473,1476
+    2,South,Vale,,3,4
+    2,South,Wold,,26,25
+    2,North,Fell,Ashby,0,0
+    2,North,Fell,Birk,4,0
+    2,North,Fell,Carr,27,24
+    2,North,Fell,Dale,610,614
+    2,North,Moor,Esk,1,2
+    2,North,Moor,Ford,22,23
+    2,North,Moor,Garth,1450,1451
+    2,South,Vale,Holt,0,0
+    2,South,Vale,Ince,3,4
+    2,South,Wold,Kirk,26,25
+
+    """
+  expect_result(
+    states,
+    exact_states,
+    "tables towns board --setting even --runs 2 --seed 7",
+    CommandResult { stdout },
+  )
+}
+
+test "the search divides the noise among the other levels" with scenarios {
+  set_time_limit(120s)
+  stdout = """
+    WHAT PRIVACY NOISE COSTS
+    Population: 2,143. Towns: 10. Runs of each setting: 500. Seed: 1.
+
+    SEARCH
+    Divisions: 19. Runs of each: 400. Seed: 0.
+    Shares found: county 35, town 65.
+    On these runs they meet every target up to a noise of 3.1.
+
+    NOISE, in people
+                  even  found  noisiest
+    total        exact  exact     exact
+    state        exact  exact     exact
+    county           4  5.715     8.858
+    town             4  3.077      4.77
+    overall          2      2       3.1
+    at least 2?    yes    yes       yes
+
+    BIAS BY TOWN SIZE, in people that the repair adds to the average town
+    true size       towns   even  found  noisiest
+    0                   2  +1.57  +1.41     +2.04
+    1 to 9              3  +0.29  +0.38     +0.87
+    10 to 99            3  -0.84  -0.88     -1.40
+    100 to 999          1  -0.88  -0.79     -1.56
+    1,000 to 9,999      1  -0.61  -0.54     -0.92
+
+    ACCURACY TARGETS, where * is a miss
+                               at most  even  found  noisiest
+    average error, state             1  0.00   0.00      0.00
+    average error, county            6  2.82   3.90      5.50
+    average error, town              4  2.72   2.62      3.76
+    bias, worst town size            3  1.57   1.41      2.04
+    worst, as % of its target             68     66        94
+
+    RECOMMENDED: found
+    It meets every target.
+
+    """
+  expect_result(states, exact_states, "report towns board --runs 500 --towns 0", CommandResult {
+    stdout,
+  })
+}
+
+test "with only towns left, there's one division" with scenarios {
+  set_time_limit(120s)
+  board = `
+    {
+      "minimum_noise": 3,
+      "exact_levels": ["total", "county"],
+      "targets": {"average_error": {"town": 4}},
+      "search": {"runs": 200}
+    }
+    `
+  stdout = """
+    WHAT PRIVACY NOISE COSTS
+    Population: 2,114. Towns: 7. Runs of each setting: 200. Seed: 3.
+
+    SEARCH
+    Divisions: 1. Runs of each: 200. Seed: 0.
+    Shares found: town 100.
+    On these runs they meet every target up to a noise of 5.25.
+
+    NOISE, in people
+                 found  noisiest
+    total        exact     exact
+    county       exact     exact
+    town             3      5.25
+    overall          3      5.25
+    at least 3?    yes       yes
+
+    BIAS BY TOWN SIZE, in people that the repair adds to the average town
+    true size       towns  found  noisiest
+    0                   1  +1.25     +2.32
+    1 to 9              2  +0.63     +1.23
+    10 to 99            2  -0.63     -1.32
+    100 to 999          1  -0.89     -1.04
+    1,000 to 9,999      1  -0.36     -1.10
+
+    ACCURACY TARGETS, where * is a miss
+                               at most  found  noisiest
+    average error, town              4   2.19      3.88
+    worst, as % of its target              55        97
+
+    RECOMMENDED: found
+    It meets every target.
+
+    """
+  expect_result(
+    counties,
+    board,
+    "report towns board --runs 200 --seed 3 --towns 0 --plain",
+    CommandResult { stdout },
+  )
+}
+
+test "an empty list of exact levels is the same as none" with scenarios {
+  board = `
+    {
+      "minimum_noise": 2,
+      "exact_levels": [],
+      "targets": {"town_bias": 3},
+      "settings": [
+        {"name": "even", "noise": 2, "shares": {"total": 1, "county": 1, "town": 1}}
+      ]
+    }
+    `
+  stdout = """
+    run,county,town,true,published
+    1,,,2114,2135
+    1,Fell,,641,659
+    1,Moor,,1473,1476
+    1,Fell,Ashby,0,4
+    1,Fell,Birk,4,7
+    1,Fell,Carr,27,35
+    1,Fell,Dale,610,613
+    1,Moor,Esk,1,0
+    1,Moor,Ford,22,25
+    1,Moor,Garth,1450,1451
+
+    """
+  expect_result(counties, board, "tables towns board --setting even --runs 1", CommandResult {
+    stdout,
+  })
+}
+
+test "a setting can't have a share for an exact level" with scenarios {
+  board = `
+    {
+      "minimum_noise": 2,
+      "exact_levels": ["total"],
+      "targets": {"town_bias": 3},
+      "settings": [
+        {"name": "even", "noise": 2, "shares": {"total": 1, "county": 1, "town": 1}}
+      ]
+    }
+    `
+  command = each("report towns board", "tables towns board --setting even")
+  message = "even can't have a share for total, which is exact"
+  expect_result(counties, board, command, refused(message))
+}
+
+test "a search can't have a share for an exact level" with scenarios {
+  board = `
+    {
+      "minimum_noise": 3,
+      "exact_levels": ["total"],
+      "targets": {"average_error": {"town": 4}},
+      "search": {"shares": {"total": [5, 20]}}
+    }
+    `
+  command = each("tables towns board --setting found", "report towns board")
+  message = "the search can't have a share for total, which is exact"
+  expect_result(counties, board, command, refused(message))
+}
+
+test "the lowest level can't be exact" with scenarios {
+  board = `
+    {
+      "minimum_noise": 3,
+      "exact_levels": ["total", "county", "town"],
+      "targets": {"average_error": {"town": 4}},
+      "search": {"runs": 200}
+    }
+    `
+  command = each("report towns board", "tables towns board --setting found")
+  message = "the lowest level, town, can't be exact, since nobody would be protected"
+  expect_result(counties, board, command, refused(message))
+}
