@@ -1,5 +1,6 @@
 // Runs the real main on boards that have exact levels. The outputs that are written out in full are
 // the owner's.
+import random
 import server/scenarios { CommandResult, run_command }
 import ./main
 
@@ -332,4 +333,70 @@ test "the lowest level can't be exact" with scenarios {
   command = each("report towns board", "tables towns board --setting found")
   message = "the lowest level, town, can't be exact, since nobody would be protected"
   expect_result(counties, board, command, refused(message))
+}
+
+const levels: List<Text> = ["total", "state", "county", "town"]
+
+// A row of `tables` for the states. Its path has a name for each level below the total.
+data Row { path: List<Text>, truth: Int, count: Int }
+
+fn read_rows(text: Str) -> List<Row> {
+  text.lines()[1..].map(line => {
+    cells = line.split(',').map(cell => Text(cell))
+    numbers = cells[4..].map(cell => cell.parse_digits(10) else panic("{cell} isn't a count"))
+    Row { path: cells[1..4].filter(name => name != ""), truth: numbers[0], count: numbers[1] }
+  })
+}
+
+// The levels may leave gaps, as when the states are exact and the total isn't.
+test "whichever levels are exact, they're true, the tables add up and NOISE is honest" (seed: Int)
+    with scenarios {
+  set_time_limit(120s)
+  var rng = random.new(seed)
+  var exact = levels[..3].filter(_ => rng.below(2) == 0)
+  rng.shuffle(edit exact)
+  shares = levels.filter(name => not exact.has(name)).map(name => "\"{name}\": {1 + rng.below(3)}")
+  board = """
+    \{"minimum_noise": 3, "exact_levels": [{exact.map(name => "\"{name}\"").join(", ")}],
+      "targets": \{"town_bias": 9}, "search": \{"step": 25, "runs": 2},
+      "settings": [\{"name": "ours", "noise": 5, "shares": \{{shares.join(", ")}}}]}
+    """
+  options = "towns board --runs 20 --seed={seed}{if rng.below(2) == 0 { "" } else { " --plain" }}"
+  scenarios.run(main.main, autostart: false, files: [("towns", states), ("board", board)], () => {
+    noise = run_command("report {options}").stdout.lines()[10..14].map(line => Text(line))
+    for column, setting in ["ours", "found"] {
+      rows = read_rows(run_command("tables {options} --setting {setting}").stdout)
+      expect rows.size == 20 * 17
+      for depth, level in levels {
+        is_true = rows.all(row => row.path.size != depth or row.count == row.truth)
+        expect is_true == levels[depth..].any(name => exact.has(name))
+        cells = noise[depth].words().list()
+        expect cells[0] == level and (cells[1 + column] == "exact") == is_true
+      }
+
+      for run in rows.chunks(17) {
+        for parent in run.filter(row => row.path.size < 3) {
+          depth = parent.path.size
+          parts = run.filter(row => row.path.size == depth + 1 and row.path[..depth] == parent.path)
+          expect parts.sum(row => row.count) == parent.count
+        }
+      }
+    }
+  })
+}
+
+test "with exact levels too, listing the added settings by hand gives the same report"
+    with scenarios {
+  set_time_limit(120s)
+  shares = `"shares": {"county": 35, "town": 65}`
+  added = `}, {"name": "found", "noise": 2, ?}, {"name": "noisiest", "noise": 3.1, ?}`
+  by_hand = exact_states
+    .replace(",\n  \"search\": \{\"runs\": 400}", "")
+    .replace(`"town": 1}}`, `"town": 1}` + added.replace("?", shares))
+  files: List<(Str, [u8])> = [("towns", states), ("board", exact_states), ("listed", by_hand)]
+  scenarios.run(main.main, autostart: false, files: files, () => {
+    text = run_command("report towns board --runs 9").stdout
+    expect run_command("report towns listed --runs 9")
+      == CommandResult { stdout: text.replace("{text.lines()[3..7].join("\n")}\n\n", "") }
+  })
 }
