@@ -23,6 +23,7 @@ pub type Sampler {
   where 1 <= columns.size <= 1 << 18,
     columns.size == 1 << (columns.size - 1).bit_width(),
     0 <= reach and 2 * reach < columns.size,
+    scale is not none or reach == 0,
     every column, entry in columns {
       entry % columns.size <= 2 * reach and (column <= 2 * reach or entry < columns.size)
     }

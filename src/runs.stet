@@ -3,6 +3,8 @@ import ./dice { Dice }
 import ./model
 import ./noise { Sampler }
 import ./places { Table }
+import ./setting { Setting }
+import ./trial { are_samplers_of }
 
 // One run of one setting.
 pub spec data Run { table: Table, samplers: List<Sampler>, seed: Int, number: Int }
@@ -128,6 +130,31 @@ pub proof fn every_family_adds_up(run: Run, depth: Int, family: Int) {
 
   count_is_in_range(run, depth - 1, family)
   family_adds_up(run, depth, family, run.count(depth - 1, family))
+}
+
+// Rule 10: each place at a level that the setting gives no noise has its true count.
+pub proof fn exact_levels_are_true(run: Run, setting: Setting, depth: Int, place: Int) {
+  require are_samplers_of(run.samplers, setting), run.table.has_place(depth, place)
+  require depth < setting.scales.size, setting.scales[depth] is none
+  decreases depth
+  claim run.count(depth, place) == run.table.levels[depth].counts[place]
+
+  if depth == 0 {
+    total_is_drawn(run)
+  } else {
+    level = run.table.levels[depth]
+    family = level.family_of(place)
+    (truths, start) = (level.family(family), run.dice(depth, family))
+    exact_levels_are_true(run, setting, depth - 1, family)
+    family_is_divided(run, depth, family)
+    noisy = model.with_noise(truths, run.samplers[depth], start)
+    prove noisy == truths.map(count => Int(count))
+    prove noisy.sum() == run.count(depth - 1, family)
+    model.nothing_to_repair(noisy, start.after(truths.size).bits())
+    prove run.count(depth, place)
+      == run.counts(depth, level.bounds[family], level.bounds[family + 1])[place
+        - level.bounds[family]]
+  }
 }
 
 pub proof fn dice_move_on(run: Run, depth: Int, family: Int) {

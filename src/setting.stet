@@ -16,6 +16,10 @@ pub type Setting {
   // The levels that get noise together lose no more privacy than the overall noise says.
   claim every unit: Size { privacy_loss(@scales, unit) * @noise.units <= unit }
 
+  // The lowest level always gets noise, and so does every level below one that does.
+  claim @scales.size > 0 and @scales[@scales.size - 1] is not none
+  claim every depth in 1..@scales.size { @scales[depth - 1] is none or @scales[depth] is not none }
+
 // The sum of 1 / scale, in fixed point with any precision that `unit` chooses.
 pub spec fn privacy_loss(scales: [Scale?], unit: Int) -> Int {
   scales.sum(each => if each is some(scale) { unit / scale.units } else { 0 })
