@@ -65,6 +65,25 @@ data SearchFile is Json {
 
 type Ends = (Percent, Percent) where it.0 <= it.1, "must have its least first"
 
+// The setting gives no noise to the levels that are named, or to those above them, and gives some
+// to every other.
+spec fn honors(setting: Setting, exact: [Text], table: Table) -> Bool {
+  setting.scales.size == table.levels.size and every depth, scale in setting.scales {
+    (scale is none) == any below in depth..table.levels.size { exact.has(table.levels[below].name) }
+  }
+}
+
+// So does any setting that the search could add.
+spec fn Search.honors(self, exact: [Text], table: Table) -> Bool {
+  every shares: List<Share> {
+    every setting: Setting {
+      if @divisions.has_shares(shares) and setting.has_shares(shares) {
+        honors(setting, exact, table)
+      }
+    }
+  }
+}
+
 // Reads the board's JSON, which names the levels of `table`.
 pub fn parse(text: Str, table: Table) -> Board {
   // A name in the report can only mean one setting.
@@ -77,6 +96,14 @@ pub fn parse(text: Str, table: Table) -> Board {
   claim if succeeds and result.search is not none {
     every setting in result.settings {
       look(setting.name) != look(found_name) and look(setting.name) != look(noisiest_name)
+    }
+  }
+
+  // The file's exact levels apply to every setting.
+  claim if succeeds {
+    any json.decode_strict<BoardFile>(_) returned decoded {
+      (every setting in result.settings { honors(setting, decoded.exact_levels, table) })
+        and if result.search is some(search) { search.honors(decoded.exact_levels, table) }
     }
   }
 
@@ -167,6 +194,7 @@ fn check_share(owner: Str, level: Str, exact: [Text], table: Table) {
 
 fn read_setting(entry: SettingFile, exact: [Text], table: Table) -> Setting {
   claim if succeeds { result.name == entry.name and result.noise == entry.noise }
+  claim if succeeds { honors(result, exact, table) }
 
   for name, _ in entry.shares { check_share(entry.name, name, exact, table) }
   shares: List<Share> = table.levels.map(level => {
@@ -181,6 +209,8 @@ fn read_setting(entry: SettingFile, exact: [Text], table: Table) -> Setting {
 }
 
 fn read_search(entry: SearchFile, minimum: Scale, exact: [Text], table: Table) -> Search {
+  claim if succeeds { result.honors(exact, table) }
+
   for name, _ in entry.shares { check_share("the search", name, exact, table) }
   ranges: List<Range?> = table.levels.map(level => {
     if exact.has(level.name) { return none }
@@ -195,5 +225,21 @@ fn read_search(entry: SearchFile, minimum: Scale, exact: [Text], table: Table) -
     "the search has over {max_divisions.with_commas()} divisions, so raise step or narrow shares"
   )
 
+  prove every shares: List<Share> {
+    every setting: Setting {
+      if divisions.has_shares(shares) and setting.has_shares(shares) {
+        honors(setting, exact, table)
+      }
+    }
+  } by {
+    zero_shares_are_honored(setting, shares, exact, table)
+  }
+
   Search { divisions, count, runs: entry.runs, seed: entry.seed }
+}
+
+proof fn zero_shares_are_honored(setting: Setting, shares: [Share], exact: [Text], table: Table) {
+  require setting.has_shares(shares), shares.size == table.levels.size
+  require every depth, share in shares { (share == 0) == exact.has(table.levels[depth].name) }
+  claim honors(setting, exact, table)
 }
