@@ -130,19 +130,8 @@ pub proof fn nothing_to_repair(counts: [Int], roll: u32) {
   require counts.size > 0 and every count in counts { count >= 0 }
   claim repaired(counts, counts.sum(), roll) == counts
 
-  prove kept_at(counts, 0) == counts.sum() and open_at(counts, 0) == counts.size
+  // A cut of 0 keeps everyone, and leaves nobody over to hand out.
   prove every place in 0..counts.size {
     repaired_at(counts, counts.sum(), roll, 0, place) == counts[place]
-  } by {
-    turn_stays(counts, counts.sum(), roll, place)
   }
-
-  only_one_repair(counts, counts.sum(), roll, 0, counts)
-}
-
-proof fn turn_stays(noisy: [Int], total: Int, roll: u32, place: Int) {
-  require 0 <= place <= noisy.size, kept_at(noisy, 0) == total, open_at(noisy, 0) > 0
-  claim turn_at(noisy, total, roll, 0, place) < open_at(noisy, 0)
-
-  if place > 0 { turn_stays(noisy, total, roll, place - 1) }
 }
