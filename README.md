@@ -39,8 +39,9 @@ with `population`. The level above them all is called `total`.
 
 | Field | Meaning |
 |-|-|
-| `settings` | Each has a `name`, an overall `noise`, and whole-number `shares` of the privacy budget for every level. A level's noise is `noise` × all the shares ÷ its own, so a larger share means less noise there. |
+| `settings` | Each has a `name`, an overall `noise`, and whole-number `shares` of the privacy budget for every level that isn't in `exact_levels`. A level's noise is `noise` × all the shares ÷ its own, so a larger share means less noise there. |
 | `minimum_noise` | The least overall noise that the board accepts. |
+| `exact_levels` | Optional. The levels that are published with their true counts, as described below. |
 | `funding_thresholds` | Optional. A town is funded when its count is at least the threshold. |
 | `town_sizes` | Optional. Where each band of sizes starts: 1, 10, 100, 1,000 and 10,000 by default. |
 | `targets` | One or more upper limits: `average_error` for any levels and `town_bias` for every band of sizes, both in people, and `wrong_side_percent` of towns at every threshold. |
@@ -54,10 +55,21 @@ share of its target, is smallest.
 The widest lanes have 32 bits, so the limits are 2 billion people, 100 levels and a noise of 10,000 at any
 level. Input beyond them is refused.
 
+## Publishing some levels exactly
+With `"exact_levels": ["total", "region"]`, every setting publishes the true count of each place at
+those levels, and their rows in NOISE say `exact`. They take no share, so a setting's whole `noise` is
+divided among the other levels. They may still have targets. The lowest level can't be exact.
+
+**Exact counts have no protection, and the minimum noise covers only the other levels.**
+
+Parts always add up, so a level above an exact one is published exactly too, and NOISE says so. List it
+as well. If you don't, it still takes a share, which is wasted.
+
 ## Searching for the best division
 Add `"search": {}` to the board's file, and the command tries every *division* at the board's minimum
-noise. A division gives each level, `total` included, a positive multiple of `step`, and they add up to
-100. One that would put a level's noise over the limit is left out. For the example, the report gains:
+noise. A division gives each level that isn't in `exact_levels`, `total` included, a positive multiple of
+`step`, and they add up to 100. One that would put a level's noise over the limit is left out. For the
+example, the report gains:
 
     SEARCH
     Divisions: 969. Runs of each: 10,000. Seed: 0.
@@ -67,7 +79,7 @@ noise. A division gives each level, `total` included, a positive multiple of `st
 | Field | Meaning |
 |-|-|
 | `step` | A whole number that divides 100. It's 5 by default. |
-| `shares` | The least and most for any levels, from 1 to 100, as in `{"town": [40, 70]}`. |
+| `shares` | The least and most for any levels that take a share, from 1 to 100, as in `{"town": [40, 70]}`. |
 | `runs`, `seed` | The search's own, 10,000 and 0 by default. No option changes what's found. |
 
 The best division becomes a setting named `found`. If it meets every target, its shares are tried at
@@ -109,6 +121,9 @@ report's sums. To read a module without its proofs, run `stet doc src/job.stet -
 **Proved,** for every input on which the code returns:
 - No count is negative, and every place's parts add up exactly to it. In a repaired family, moving a
   person from one part to another can't bring it nearer to the noisy counts.
+- Every setting, whether listed or added by a search, gives no noise to the levels in `exact_levels` and
+  those above them, and each place at those levels has its true count. It has a scale of noise for every
+  other level, and the lowest is always one of those.
 - The plain version and the SIMD one both make the model's tables, in 16-bit lanes and in 32-bit ones.
   So no overflow changes a count, and a generator's leap lands where rolling does. What `tables` is
   given to print has every place once, in order.
@@ -124,8 +139,8 @@ report's sums. To read a module without its proofs, run `stet doc src/job.stet -
   or says that there's none if none is allowed. If any allowed setting meets every target, so does
   that one, and the next line says truly whether it does. No other setting's name looks like it, as
   [NOTES.md](NOTES.md) defines that.
-- That setting has at least the board's minimum noise, and its levels' scales together spend no more
-  privacy than that minimum allows.
+- That setting has at least the board's minimum noise, and the levels that get noise together spend no
+  more privacy than that minimum allows. In every setting, they spend no more than its overall noise allows.
 - A search scores every division that its step, its shares and the limit on noise allow, and `found` is
   one of them. `found` has just the board's minimum noise, and `noisiest` has the same shares and more.
 - With `--plain`, on the search's runs: no division beats `found`, `noisiest` meets every target, and
@@ -145,6 +160,8 @@ report's sums. To read a module without its proofs, run `stet doc src/job.stet -
 - The SIMD report stops if a job comes back twice, or never does.
 - The search stops if a division turns out to be over the limit on noise.
 - The true counts add up, and no table of noise can draw past its reach. The proofs rely on both.
+- An exact level's table of noise has a reach of 0, and a setting's lowest level has a share. The proofs
+  rely on these too.
 - The SIMD version stops if a family doesn't add up, or in 32-bit lanes has a negative count. The proofs
   don't rely on this.
 
@@ -157,6 +174,8 @@ report's sums. To read a module without its proofs, run `stet doc src/job.stet -
 - The number of divisions, which noises are tried for `noisiest`, and that it's the last before the first
   miss. So is what SEARCH prints, and when `tables` searches.
 - Listing the search's settings by hand gives the same tables and, apart from SEARCH, the same report.
+- Refusing a faulty `exact_levels` or a share for an exact level, and which rows of NOISE say `exact`.
+- Making a level exact leaves the other levels' draws as they were.
 - Telling whether two names look alike, and refusing places and levels whose names do.
 - Reading the two files and the options, the rest of the report's layout and wording, and the tables'
   CSV, including how many runs it has. One test works out the recommendation from the printed tables
