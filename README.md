@@ -114,54 +114,54 @@ is loud), or towns that are near more than 16 thresholds each. `tables` always u
 threshold adds time, and each core needs about 130 bytes for every place in the largest family.
 
 ## How sure it is
-Both versions are proved against one model. [src/model.stet](src/model.stet) says what a repaired family
-is, [src/runs.stet](src/runs.stet) a whole table, and [src/figures.stet](src/figures.stet) each of a
-report's sums. To read a module without its proofs, run `stet doc src/job.stet --code`.
+Both versions are proved against one model. [src/model.stet](src/model.stet) defines the repair of a
+*family*, which is one place's parts. [src/runs.stet](src/runs.stet) defines a whole table, and
+[src/figures.stet](src/figures.stet) each of a report's sums. To read a module without its proofs, run
+`stet doc src/job.stet --code`.
 
-**Proved,** for every input on which the code returns:
-- No count is negative, and every place's parts add up exactly to it. In a repaired family, moving a
-  person from one part to another can't bring it nearer to the noisy counts.
-- Every setting, whether listed or added by a search, gives no noise to the levels in `exact_levels` and
-  those above them, and each place at those levels has its true count. It has a scale of noise for every
-  other level, and the lowest is always one of those.
-- The plain version and the SIMD one both make the model's tables, in 16-bit lanes and in 32-bit ones.
-  So no overflow changes a count, and a generator's leap lands where rolling does. What `tables` is
-  given to print has every place once, in order.
-- A report's sums of errors, its bias for each size of town and each listed town, and its crossings
-  are those of the model's tables, with each run counted once. That holds however the work is cut into
-  sections, jobs, blocks and lanes, whichever settings are done again in 32-bit lanes, and in whatever
-  order the jobs finish.
-- The report is made from the tally for the table, seed and number of runs that were asked for. The
-  code that writes `tables` is given those too, and the noise of the setting that was named.
-- Each town is in just one band of sizes. Each setting is simulated with its own scales and judged on
-  its own figures, and a target's score is that of its worst figure, rounded up to a millionth.
-- The report's last section starts with the name of the allowed setting whose worst score is least,
-  or says that there's none if none is allowed. If any allowed setting meets every target, so does
-  that one, and the next line says truly whether it does. No other setting's name looks like it, as
-  [NOTES.md](NOTES.md) defines that.
-- That setting has at least the board's minimum noise, and the levels that get noise together spend no
-  more privacy than that minimum allows. In every setting, they spend no more than its overall noise allows.
-- A search scores every division that its step, its shares and the limit on noise allow, and `found` is
-  one of them. `found` has just the board's minimum noise, and `noisiest` has the same shares and more.
-- With `--plain`, on the search's runs: no division beats `found`, `noisiest` meets every target, and
-  the search only concludes that no division meets them all when that's so. Without `--plain` the same
-  code judges what `fast_tally` gives it, so this rests on the tested lines below.
+A target's *score* is its worst figure as a share of its limit, rounded up to a millionth.
+
+**Proved,** apart from the gaps listed next:
+- No count is negative, and every place's parts add up exactly to it. Moving a person from one part to
+  another can't bring them nearer to their noisy counts.
+- Each place at an exact level, or above one, has its true count. That holds in every setting, whether
+  listed or added by a search. No other level is made exact, and the lowest never is.
+- The plain version and the SIMD one make the same tables from the same seed, with every place once, in
+  order. No overflow changes a count.
+- The average errors, biases and threshold crossings that a report works out are those of these tables,
+  with each run counted once, however the work is shared out. Each town is in just one band of sizes.
+- The report uses the table, seed and number of runs that were asked for. The code that writes `tables`
+  is given those too, and the noise of the setting that was named.
+- Each setting is simulated with its own noise, and scored on its own figures.
+- The report recommends the allowed setting whose worst score is least, or says that there's none if none
+  is allowed. If any allowed setting meets every target, so does that one, and the next line says truly
+  whether it does. No other setting's name looks like it, as [NOTES.md](NOTES.md) defines that.
+- The recommended setting has at least the board's minimum noise. No setting overspends its privacy
+  budget: over the levels that aren't exact, 1 ÷ each level's noise adds up to at most 1 ÷ the overall noise.
+- A search scores every division that's allowed, and `found` is one of them. `found` has exactly the
+  board's minimum noise, and `noisiest` has the same shares and more noise.
+- On the search's runs, no division beats `found`, and `noisiest` meets every target. The search only
+  concludes that no division meets them all when that's so.
 - After a search, the report is that of the board as it was read, with `found` and any `noisiest` after
   its settings. No listed setting's name looks like either.
 
 **Where the proofs stop:**
-- A library runs the SIMD report's jobs on the cores, and a proof can't follow its calls. The three
-  steps that it's given are proved, and so is a loop that takes them in any order (`tally_in_any_order`).
-  The few lines of `fast_tally` that hand them over are only tested.
-- The model uses the program's own seeding and its tables of noise, so it can't show that they're right.
+- Without `--plain`, a report or a search has a library run its jobs on the cores. The jobs are proved,
+  and so is adding them up in any order. Handing them to the library (`fast_tally`) is only tested.
+- The privacy budget is proved of the numbers in NOISE, which doesn't show that anyone is protected. A
+  level whose noise is under 0.044 gets none, and the only town in an exact county has its true count.
+  That the draws are random, and of the right size, is only tested.
+- Reading the board's shares, targets and search is only tested. So the proofs don't show that a share
+  goes to the level that the file names, or that a search keeps to the file's `step` and `shares`.
+- Printing the figures and counts is only tested. With a very loose target, ACCURACY TARGETS can show a
+  figure that isn't the worst, though the score is right (see [REVIEWS.md](REVIEWS.md)).
 - Nothing proves that the program finishes, or never stops at one of its checks.
 
 **Checked at run time:**
 - The SIMD report stops if a job comes back twice, or never does.
 - The search stops if a division turns out to be over the limit on noise.
-- The true counts add up, and no table of noise can draw past its reach. The proofs rely on both.
-- An exact level's table of noise has a reach of 0, and a setting's lowest level has a share. The proofs
-  rely on these too.
+- The true counts add up, each level's draws keep within a set size, an exact level only draws 0, and a
+  setting's lowest level has a share. The proofs rely on all four.
 - The SIMD version stops if a family doesn't add up, or in 32-bit lanes has a negative count. The proofs
   don't rely on this.
 
