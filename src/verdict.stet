@@ -88,6 +88,13 @@ pub fn Outcome.worst_strain(self) -> Int {
 
 pub fn is_allowed(setting: Setting, minimum: Scale) -> Bool { setting.noise >= minimum }
 
+// It scores as well as the other on every target, and better on one.
+spec fn Outcome.outdoes(self, other: Outcome) -> Bool {
+  @scores.size == other.scores.size
+    and (every i in 0..@scores.size { @scores[i].strain <= other.scores[i].strain })
+    and any i in 0..@scores.size { @scores[i].strain < other.scores[i].strain }
+}
+
 // Rules 3 and 4, and how a tie is settled.
 pub spec fn is_best(outcomes: [Outcome], minimum: Scale, best: Int) -> Bool {
   0 <= best < outcomes.size
@@ -130,6 +137,13 @@ pub fn recommend(outcomes: [Outcome], minimum: Scale) -> Size? {
       if other.setting.noise >= minimum and other.scores.all(score => score.is_met()) {
         outcomes[best].scores.all(score => score.is_met())
       }
+    }
+  }
+
+  // Nor is it told to give up accuracy on one target for nothing on the others.
+  claim if result is some(best) {
+    every other in outcomes {
+      if other.setting.noise >= minimum { not other.outdoes(outcomes[best]) }
     }
   }
 
