@@ -11,7 +11,8 @@
 1. No simulated table has a negative or fractional count, and every place's parts add up exactly to it.
 2. The same seed gives the same tables, from the SIMD version and the plain one, on any number of cores.
 3. A setting with less noise than the board's minimum is never recommended.
-4. No allowed setting meets the board's targets better than the recommended one.
+4. No allowed setting meets the board's targets better than the recommended one. None scores as well on
+   every target and better on one.
 5. Apart from chance, any bias that I'm shown comes from the repair: the noise leans neither way, and
    no town gains from its place in a list.
 6. The report counts each run that I asked for once, and no others.
@@ -42,7 +43,8 @@
 - Every setting is simulated from the same seed, so adding or reordering settings changes no other's
   figures. A report's runs are the first runs that `tables` prints for that seed.
 - Targets are judged on exact figures, so one that's printed as equal to its limit may still be a miss.
-- Settings are ranked to a millionth of a target. A tie goes to more noise, and then to the first listed.
+- Settings are ranked by their worst score, to a millionth of a target, then by their second-worst, and so
+  on. Only a tie on every score goes to more noise, and then to the first listed.
 - The most inflated towns are ranked by their bias over all the settings, including any ruled out.
 - A size of town that the table doesn't have is left out. Thresholds and sizes may come in any order.
 - Two names *look alike* if they differ only in invisible characters, in which control characters they
@@ -53,8 +55,8 @@
 - `tables` prints names exactly as they were given, even one that a spreadsheet would run as a formula.
 - An unknown or repeated field in the board's file is refused, as is a target of 0.
 - A report that recommends nothing still exits with 0. Faulty input exits with 2, and lost output with 3.
-- Divisions are ranked by their worst score, to a millionth of a target. A tie goes to the least
-  second-worst, and so on, then to the smallest share for `total`, and then for each level below.
+- Divisions are ranked by their scores in the same way. A tie on every score goes to the smallest share for
+  `total`, and then for each level below.
 - The search for `noisiest` stops at the first noise that misses a target or passes the limit, even if a
   louder one would meet them all. Each noise is a percentage of the minimum, rounded up to a thousandth.
 - With `search`, a listed setting can't look like `found` or `noisiest`, even if no `noisiest` is added.

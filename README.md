@@ -50,7 +50,7 @@ with `population`. The level above them all is called `total`.
 Noise is the scale of a discrete Laplace distribution, 1/ε, which is about the average size of a draw
 in people. The repair goes from the top down, and gives each place's parts the nearest nonnegative
 whole counts that add up to it. The recommended setting is the allowed one whose worst figure, as a
-share of its target, is smallest.
+share of its target, is smallest. A tie goes to the smallest second-worst, and so on.
 
 The widest lanes have 32 bits, so the limits are 2 billion people, 100 levels and a noise of 10,000 at any
 level. Input beyond them is refused.
@@ -134,8 +134,9 @@ A target's *score* is its worst figure as a share of its limit, rounded up to a 
   is given those too, and the noise of the setting that was named.
 - Each setting is simulated with its own noise, and scored on its own figures.
 - The report recommends the allowed setting whose worst score is least, or says that there's none if none
-  is allowed. If any allowed setting meets every target, so does that one, and the next line says truly
-  whether it does. No other setting's name looks like it, as [NOTES.md](NOTES.md) defines that.
+  is allowed. No allowed setting scores as well on every target and better on one. If any meets every
+  target, so does the recommended one, and the next line says truly whether it does. No other setting's
+  name looks like it, as [NOTES.md](NOTES.md) defines that.
 - The recommended setting has at least the board's minimum noise. No setting overspends its privacy
   budget: over the levels that aren't exact, 1 ÷ each level's noise adds up to at most 1 ÷ the overall noise.
 - A search scores every division that's allowed, and `found` is one of them. `found` has exactly the

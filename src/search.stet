@@ -56,7 +56,7 @@ spec fn Judge.has_scored(self, candidate: Candidate) -> Bool {
     and setting.name == found_name
     and setting.noise == @board.minimum_noise
     and setting.has_shares(candidate.shares)
-    and candidate.strains == candidate.outcome.scores.map(score => score.strain).sorted().reversed()
+    and candidate.strains == candidate.outcome.strains()
 }
 
 // This division was scored, and doesn't beat `best`.
@@ -196,7 +196,7 @@ fn Judge.candidates(self, divisions: [List<Share>]) -> List<Candidate> {
   List.filled_by(divisions.size, i => Candidate {
     shares: divisions[i],
     outcome: outcomes[i],
-    strains: outcomes[i].scores.map(score => score.strain).sorted().reversed(),
+    strains: outcomes[i].strains(),
   })
 }
 

@@ -1,4 +1,6 @@
 // Judges each setting against the board's targets, and recommends one.
+part proofs/verdict
+
 import ./board { Limit, Target }
 import ./noise { Scale }
 import ./setting { Setting, privacy_loss }
@@ -86,6 +88,13 @@ pub fn Outcome.worst_strain(self) -> Int {
   worst_of(@scores).strain
 }
 
+// Settings and divisions are both ranked by these, which go from the worst down.
+pub fn Outcome.strains(self) -> List<Int> {
+  claim result.size == @scores.size and result[0] == @worst_strain()
+
+  @scores.map(score => score.strain).sorted().reversed()
+}
+
 pub fn is_allowed(setting: Setting, minimum: Scale) -> Bool { setting.noise >= minimum }
 
 // It scores as well as the other on every target, and better on one.
@@ -100,7 +109,7 @@ pub spec fn is_best(outcomes: [Outcome], minimum: Scale, best: Int) -> Bool {
   0 <= best < outcomes.size
     and outcomes[best].setting.noise >= minimum
     and every i, other in outcomes {
-      (least, theirs) = (outcomes[best].worst_strain(), other.worst_strain())
+      (least, theirs) = (outcomes[best].strains(), other.strains())
       (noise, their_noise) = (outcomes[best].setting.noise, other.setting.noise)
       their_noise < minimum
         or least < theirs
@@ -109,7 +118,7 @@ pub spec fn is_best(outcomes: [Outcome], minimum: Scale, best: Int) -> Bool {
 }
 
 // Returns the position of the allowed setting whose worst target is least strained. A tie goes to
-// the one with more noise, and then to the first.
+// the least second-worst, and so on, then to the one with more noise, and then to the first.
 pub fn recommend(outcomes: [Outcome], minimum: Scale) -> Size? {
   claim (result is none) == every outcome in outcomes { outcome.setting.noise < minimum }
   claim if result is some(best) {
@@ -160,10 +169,18 @@ pub fn recommend(outcomes: [Outcome], minimum: Scale) -> Size? {
     best = i
   }
 
+  if best is some(winner) {
+    prove every other in outcomes {
+      if other.outdoes(outcomes[winner]) { other.strains() < outcomes[winner].strains() }
+    } by {
+      outdoing_ranks_first(other, outcomes[winner])
+    }
+  }
+
   best
 }
 
 fn Outcome.beats(self, other: Outcome) -> Bool {
-  (mine, theirs) = (@worst_strain(), other.worst_strain())
+  (mine, theirs) = (@strains(), other.strains())
   mine < theirs or (mine == theirs and @setting.noise > other.setting.noise)
 }

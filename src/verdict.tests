@@ -22,7 +22,12 @@ test "the worst target decides, as a share of its limit" {
   expect recommend([outcome(2, 0, 3), outcome(2, 14, 2)], 2) == 1
 }
 
-test "a tie goes to more noise, and then to the first" {
+test "a tie on the worst score goes to the second-worst, whichever target that is" {
+  expect recommend([outcome(3, 20, 3), outcome(2, 20, 1)], 2) == 1
+  expect recommend([outcome(2, 20, 3), outcome(2, 10, 4), outcome(2, 20, 2)], 2) == 1
+}
+
+test "a tie on every score goes to more noise, and then to the first" {
   expect recommend([outcome(2, 5, 1), outcome(3, 5, 1), outcome(3, 5, 1)], 2) == 1
 }
 

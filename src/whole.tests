@@ -26,25 +26,24 @@ fn strain(sum: Int, rows: Size, limit: Int) -> Int {
   (sum.abs() * 1_000_000).ceil_div(rows * limit)
 }
 
-// The limits are 6 for a region's error, 5 for a town's, 2 for bias and 25% for crossings.
-fn worst_strain(rows: [Row]) -> Int {
+// Each target's strain, from the worst down. The limits are 6 for a region's error, 5 for a town's,
+// 2 for bias and 25% for crossings.
+fn target_strains(rows: [Row]) -> List<Int> {
   (regions, towns) =
     (rows.filter(row => row.path.size == 1), rows.filter(row => row.path.size == 2))
-  var strains: List<Int> = [
-    strain(regions.sum(row => (row.count - row.truth).abs()), regions.size, 6),
-    strain(towns.sum(row => (row.count - row.truth).abs()), towns.size, 5),
-  ]
-
+  var bias = 0, crossings = 0
   for _, band in towns.group_by(row => (row.truth >= 1, row.truth >= 10)) {
-    strains.push(strain(band.sum(row => row.count - row.truth), band.size, 2))
+    bias = max(bias, strain(band.sum(row => row.count - row.truth), band.size, 2))
   }
 
   for threshold in thresholds {
     wrong = towns.count(row => (row.count >= threshold) != (row.truth >= threshold))
-    strains.push(strain(100 * wrong, towns.size, 25))
+    crossings = max(crossings, strain(100 * wrong, towns.size, 25))
   }
 
-  strains.max() else panic("there is a target")
+  region_error = strain(regions.sum(row => (row.count - row.truth).abs()), regions.size, 6)
+  town_error = strain(towns.sum(row => (row.count - row.truth).abs()), towns.size, 5)
+  [region_error, town_error, bias, crossings].sorted_by(each => -each)
 }
 
 fn expect_to_add_up(rows: [Row], runs: Int) {
@@ -88,19 +87,19 @@ test "the report recommends what the printed tables call for" (seed: Int) with s
     strains = names.map(name => {
       rows = read_rows(run_command("tables {inputs} --setting {name}").stdout)
       expect_to_add_up(rows, runs)
-      worst_strain(rows)
+      target_strains(rows)
     })
 
     lines = run_command("report {inputs}").stdout.lines().map(line => Text(line))
     worst =
       lines.first_where(line => line.starts_with("worst, as")) else panic("there is a last row")
     expect worst.words().list().last_items(names.size).map(cell => number(cell.replace(",", "")))
-      == strains.map(each => each.ceil_div(10_000))
+      == strains.map(each => each[0].ceil_div(10_000))
 
     allowed = List.filled_by(names.size, i => i).filter(i => noises[i] >= minimum)
     best = allowed.min_by(i => (strains[i], -noises[i], i))
     expect lines.filter(line => line.contains("RECOMMENDED"))
       == [if best is some(i) { "RECOMMENDED: {names[i]}" } else { "NO SETTING IS RECOMMENDED" }]
-    expect lines.has("It meets every target.") == (best is some(i) and strains[i] <= 1_000_000)
+    expect lines.has("It meets every target.") == (best is some(i) and strains[i][0] <= 1_000_000)
   })
 }

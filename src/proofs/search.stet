@@ -2,8 +2,7 @@
 part of search
 
 proof fn worst_comes_first(candidate: Candidate) {
-  require candidate.strains
-    == candidate.outcome.scores.map(score => score.strain).sorted().reversed()
+  require candidate.strains == candidate.outcome.strains()
   claim candidate.strains.size > 0
     and meets_all(candidate.outcome) == (candidate.strains[0] <= verdict.full_strain)
 }
