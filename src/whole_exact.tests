@@ -261,6 +261,59 @@ test "with only towns left, there's one division" with scenarios {
   )
 }
 
+test "a level above an exact one takes no share, in a setting or in the search" with scenarios {
+  set_time_limit(120s)
+  board = `
+    {
+      "minimum_noise": 2,
+      "exact_levels": ["state"],
+      "targets": {"average_error": {"county": 6, "town": 4}, "town_bias": 3},
+      "settings": [
+        {"name": "even", "noise": 2, "shares": {"county": 1, "town": 1}}
+      ],
+      "search": {"step": 10, "runs": 200}
+    }
+    `
+  stdout = """
+    WHAT PRIVACY NOISE COSTS
+    Population: 2,143. Towns: 10. Runs of each setting: 300. Seed: 1.
+
+    SEARCH
+    Divisions: 9. Runs of each: 200. Seed: 0.
+    Shares found: county 40, town 60.
+    On these runs they meet every target up to a noise of 3.2.
+
+    NOISE, in people
+                  even  found  noisiest
+    total        exact  exact     exact
+    state        exact  exact     exact
+    county           4      5         8
+    town             4  3.334     5.334
+    overall          2      2       3.2
+    at least 2?    yes    yes       yes
+
+    BIAS BY TOWN SIZE, in people that the repair adds to the average town
+    true size       towns   even  found  noisiest
+    0                   2  +1.54  +1.51     +2.11
+    1 to 9              3  +0.37  +0.37     +1.02
+    10 to 99            3  -0.68  -0.70     -1.47
+    100 to 999          1  -1.00  -0.97     -1.52
+    1,000 to 9,999      1  -1.18  -1.09     -1.37
+
+    ACCURACY TARGETS, where * is a miss
+                               at most  even  found  noisiest
+    average error, county            6  2.78   3.46      5.08
+    average error, town              4  2.77   2.65      3.91
+    bias, worst town size            3  1.54   1.51      2.11
+    worst, as % of its target             70     67        98
+
+    RECOMMENDED: found
+    It meets every target.
+
+    """
+  expect_result(states, board, "report towns board --runs 300 --towns 0", CommandResult { stdout })
+}
+
 test "an empty list of exact levels is the same as none" with scenarios {
   board = `
     {
@@ -305,6 +358,21 @@ test "a setting can't have a share for an exact level" with scenarios {
   command = each("report towns board", "tables towns board --setting even")
   message = "even can't have a share for total, which is exact"
   expect_result(counties, board, command, refused(message))
+}
+
+test "nor can it have one for a level above an exact one" with scenarios {
+  board = `
+    {
+      "minimum_noise": 2,
+      "exact_levels": ["total", "county"],
+      "targets": {"town_bias": 3},
+      "settings": [
+        {"name": "even", "noise": 2, "shares": {"state": 1, "town": 1}}
+      ]
+    }
+    `
+  message = "even can't have a share for state, which is exact"
+  expect_result(states, board, "tables towns board --setting even --runs 1", refused(message))
 }
 
 test "a search can't have a share for an exact level" with scenarios {
