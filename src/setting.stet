@@ -25,11 +25,11 @@ pub spec fn privacy_loss(scales: [Scale?], unit: Int) -> Int {
   scales.sum(each => if each is some(scale) { unit / scale.units } else { 0 })
 }
 
-// Each level's noise is the overall noise times all the shares over its own, rounded up. It has
-// none just if it's at or above an exact level.
+// Each level's noise is the overall noise times all the shares over its own, rounded up. No share is
+// wasted: a level goes without noise only if it has none.
 pub spec fn Setting.has_shares(self, shares: [Share]) -> Bool {
   @scales.size == shares.size and every depth, share in shares {
-    if shares[depth..].has(0) {
+    if share == 0 {
       @scales[depth] is none
     } else {
       @scales[depth] is some(scale) and scale.units == (@noise.units * shares.sum()).ceil_div(share)

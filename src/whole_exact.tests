@@ -1,5 +1,6 @@
 // Runs the real main on boards that have exact levels. The outputs that are written out in full are
 // the owner's.
+import json
 import random
 import server/scenarios { CommandResult, run_command }
 import ./main
@@ -466,5 +467,32 @@ test "with exact levels too, listing the added settings by hand gives the same r
     text = run_command("report towns board --runs 9").stdout
     expect run_command("report towns listed --runs 9")
       == CommandResult { stdout: text.replace("{text.lines()[3..7].join("\n")}\n\n", "") }
+  })
+}
+
+// Some settings and searches give an exact level a share, leave another without, or are too loud.
+test "listing a level above an exact one, or leaving it out, changes no answer" (seed: Int)
+    with scenarios {
+  set_time_limit(120s)
+  var rng = random.new(seed)
+  lowest = rng.below(3)
+  sharing = levels[if rng.below(3) == 0 { rng.below(4) } else { lowest + 1 }..]
+  shares = sharing.map(name => "\"{name}\": {1 + rng.below(3)}").join(", ")
+  range = if rng.below(3) == 0 { "\"{levels[rng.below(4)]}\": [25, 75]" } else { "" }
+  noise = [2, 2, 2, 4000][rng.below(4)]
+  board = """
+    \{"minimum_noise": {noise}, "exact_levels": LISTED, "targets": \{"town_bias": 3},
+      "search": \{"step": 25, "runs": 2, "shares": \{{range}}},
+      "settings": [\{"name": "ours", "noise": {noise}, "shares": \{{shares}}}]}
+    """
+  some_listed = levels[..lowest].filter(_ => rng.below(2) == 0) + [levels[lowest]]
+  command = ["report towns board", "tables towns board --setting found"][rng.below(2)]
+  scenarios.run(main.main, autostart: false, files: [("towns", states)], () => {
+    answers = [levels[..lowest + 1].list(), some_listed].map(listed => {
+      scenarios.write_file("board", board.replace("LISTED", json.encode(listed)))
+      run_command("{command} --runs 3")
+    })
+
+    expect answers[1] == answers[0]
   })
 }
