@@ -1,11 +1,7 @@
 # Notes
 
 ## Open questions about the spec
-- **What if a level is exact and one above it isn't,** as with `"exact_levels": ["state"]` and no `total`?
-  The ticket gives that level noise, but by rule 1 it's the sum of exact counts, and so it's exact too.
-  For now the board is accepted. That level still takes a share, as the ticket says, and the limit on
-  noise still applies to it. But it's published with its true counts, its row in NOISE says `exact`, and
-  its share buys nothing. Should such a level take no share, or should the board be refused?
+None.
 
 ## Rules that must always hold
 1. No simulated table has a negative or fractional count, and every place's parts add up exactly to it.
@@ -23,6 +19,7 @@
 10. In every table, each place at an exact level has its true count.
 11. The levels that get noise together spend no more privacy than the setting's overall noise allows.
 12. The lowest level is never exact.
+13. Listing a level above an exact one, or leaving it out, changes no answer.
 
 ## Other rules
 - A setting's overall noise is 1/ε for its whole privacy budget ε, and that's what is compared with the

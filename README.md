@@ -39,7 +39,7 @@ with `population`. The level above them all is called `total`.
 
 | Field | Meaning |
 |-|-|
-| `settings` | Each has a `name`, an overall `noise`, and whole-number `shares` of the privacy budget for every level that isn't in `exact_levels`. A level's noise is `noise` × all the shares ÷ its own, so a larger share means less noise there. |
+| `settings` | Each has a `name`, an overall `noise`, and whole-number `shares` of the privacy budget for every level that isn't exact. A level's noise is `noise` × all the shares ÷ its own, so a larger share means less noise there. |
 | `minimum_noise` | The least overall noise that the board accepts. |
 | `exact_levels` | Optional. The levels that are published with their true counts, as described below. |
 | `funding_thresholds` | Optional. A town is funded when its count is at least the threshold. |
@@ -62,12 +62,11 @@ divided among the other levels. They may still have targets. The lowest level ca
 
 **Exact counts have no protection, and the minimum noise covers only the other levels.**
 
-Parts always add up, so a level above an exact one is published exactly too, and NOISE says so. List it
-as well. If you don't, it still takes a share, which is wasted.
+Parts always add up, so every level above an exact one is exact too, whether or not you list it.
 
 ## Searching for the best division
 Add `"search": {}` to the board's file, and the command tries every *division* at the board's minimum
-noise. A division gives each level that isn't in `exact_levels`, `total` included, a positive multiple of
+noise. A division gives each level that isn't exact, `total` included, a positive multiple of
 `step`, and they add up to 100. One that would put a level's noise over the limit is left out. For the
 example, the report gains:
 
@@ -125,7 +124,8 @@ A target's *score* is its worst figure as a share of its limit, rounded up to a 
 - No count is negative, and every place's parts add up exactly to it. Moving a person from one part to
   another can't bring them nearer to their noisy counts.
 - Each place at an exact level, or above one, has its true count. That holds in every setting, whether
-  listed or added by a search. No other level is made exact, and the lowest never is.
+  listed or added by a search. No other level is made exact, and the lowest never is. No share goes to a
+  level that gets no noise.
 - The plain version and the SIMD one make the same tables from the same seed, with every place once, in
   order. No overflow changes a count.
 - The average errors, biases and threshold crossings that a report works out are those of these tables,
@@ -161,8 +161,8 @@ A target's *score* is its worst figure as a share of its limit, rounded up to a 
 **Checked at run time:**
 - The SIMD report stops if a job comes back twice, or never does.
 - The search stops if a division turns out to be over the limit on noise.
-- The true counts add up, each level's draws keep within a set size, an exact level only draws 0, and a
-  setting's lowest level has a share. The proofs rely on all four.
+- The true counts add up, each level's draws keep within a set size, an exact level only draws 0, a
+  setting's lowest level has a share, and no level above an exact one has. The proofs rely on all five.
 - The SIMD version stops if a family doesn't add up, or in 32-bit lanes has a negative count. The proofs
   don't rely on this.
 
@@ -176,6 +176,7 @@ A target's *score* is its worst figure as a share of its limit, rounded up to a 
   miss. So is what SEARCH prints, and when `tables` searches.
 - Listing the search's settings by hand gives the same tables and, apart from SEARCH, the same report.
 - Refusing a faulty `exact_levels` or a share for an exact level, and which rows of NOISE say `exact`.
+- Listing a level above an exact one changes nothing that's printed.
 - Making a level exact leaves the other levels' draws as they were.
 - Telling whether two names look alike, and refusing places and levels whose names do.
 - Reading the two files and the options, the rest of the report's layout and wording, and the tables'

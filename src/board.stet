@@ -65,16 +65,22 @@ data SearchFile is Json {
 
 type Ends = (Percent, Percent) where it.0 <= it.1, "must have its least first"
 
-// The setting gives no noise to the levels that are named, or to those above them, and gives some
-// to every other.
-spec fn honors(setting: Setting, exact: [Text], table: Table) -> Bool {
-  setting.scales.size == table.levels.size and every depth, scale in setting.scales {
-    (scale is none) == any below in depth..table.levels.size { exact.has(table.levels[below].name) }
+// The first `exact` levels are just those that are listed, or are above one that is.
+spec fn are_exact(exact: Size, listed: [Text], table: Table) -> Bool {
+  every depth in 0..table.levels.size {
+    (depth < exact)
+      == any below in depth..table.levels.size { listed.has(table.levels[below].name) }
   }
 }
 
+// The setting gives no noise to the first `exact` levels, and gives some to every other.
+spec fn honors(setting: Setting, exact: Size, table: Table) -> Bool {
+  setting.scales.size == table.levels.size
+    and every depth, scale in setting.scales { (scale is none) == (depth < exact) }
+}
+
 // So does any setting that the search could add.
-spec fn Search.honors(self, exact: [Text], table: Table) -> Bool {
+spec fn Search.honors(self, exact: Size, table: Table) -> Bool {
   every shares: List<Share> {
     every setting: Setting {
       if @divisions.has_shares(shares) and setting.has_shares(shares) {
@@ -102,8 +108,10 @@ pub fn parse(text: Str, table: Table) -> Board {
   // The file's exact levels apply to every setting.
   claim if succeeds {
     any json.decode_strict<BoardFile>(_) returned decoded {
-      (every setting in result.settings { honors(setting, decoded.exact_levels, table) })
-        and if result.search is some(search) { search.honors(decoded.exact_levels, table) }
+      exact = exact_count(decoded.exact_levels, table)
+      are_exact(exact, decoded.exact_levels, table)
+        and (every setting in result.settings { honors(setting, exact, table) })
+        and if result.search is some(search) { search.honors(exact, table) }
     }
   }
 
@@ -127,8 +135,8 @@ pub fn parse(text: Str, table: Table) -> Board {
     fail invalid("the target wrong_side_percent needs funding_thresholds")
   }
 
-  exact = file.exact_levels
-  check_exact_levels(exact, table)
+  check_exact_levels(file.exact_levels, table)
+  exact = exact_count(file.exact_levels, table)
   Board {
     minimum_noise: file.minimum_noise,
     thresholds: Set.of(file.funding_thresholds).keys().sorted(),
@@ -173,6 +181,15 @@ fn check_exact_levels(exact: [Text], table: Table) {
   }
 }
 
+// How many levels are exact, from the top down. One above a listed level is exact too, since each
+// of its places is a sum of true counts.
+fn exact_count(listed: [Text], table: Table) -> Size {
+  claim are_exact(result, listed, table)
+
+  lowest = table.levels.find_last_where(level => listed.has(level.name)) else return 0
+  lowest + 1
+}
+
 fn read_targets(file: TargetsFile, table: Table) -> List<Target> {
   var targets = List<Target>()
   for name, limit in file.average_error {
@@ -185,36 +202,36 @@ fn read_targets(file: TargetsFile, table: Table) -> List<Target> {
   targets
 }
 
-fn check_share(owner: Str, level: Str, exact: [Text], table: Table) {
-  _ = depth_of(level, table)
-  if exact.has(level) {
+fn check_share(owner: Str, level: Str, exact: Size, table: Table) {
+  if depth_of(level, table) < exact {
     fail invalid("{owner} can't have a share for {level}, which is exact")
   }
 }
 
-fn read_setting(entry: SettingFile, exact: [Text], table: Table) -> Setting {
+fn read_setting(entry: SettingFile, exact: Size, table: Table) -> Setting {
   claim if succeeds { result.name == entry.name and result.noise == entry.noise }
   claim if succeeds { honors(result, exact, table) }
 
   for name, _ in entry.shares { check_share(entry.name, name, exact, table) }
-  shares: List<Share> = table.levels.map(level => {
-    if exact.has(level.name) { return 0 }
+  given: List<Share> = table.levels[exact..].map(level => {
     entry.shares.get(level.name) else fail invalid("{entry.name} has no share for {level.name}")
   })
 
+  shares = List<Share>.filled(exact, 0) + given
   Setting(entry.name, entry.noise, shares) catch TooNoisy { depth } {
     level = table.levels[depth].name
     fail invalid("{entry.name} would give {level} a noise of over {max_scale.with_commas()}")
   }
 }
 
-fn read_search(entry: SearchFile, minimum: Scale, exact: [Text], table: Table) -> Search {
+fn read_search(entry: SearchFile, minimum: Scale, exact: Size, table: Table) -> Search {
   claim if succeeds { result.honors(exact, table) }
 
   for name, _ in entry.shares { check_share("the search", name, exact, table) }
-  ranges: List<Range?> = table.levels.map(level => {
-    if exact.has(level.name) { return none }
-    (least, most) = entry.shares.get(level.name) else return Range { least: 1, most: 100 }
+  ranges: List<Range?> = List.filled_by(table.levels.size, depth => {
+    if depth < exact { return none }
+    (least, most) = entry.shares.get(table.levels[depth].name)
+      else return Range { least: 1, most: 100 }
     Range { least, most }
   })
 
@@ -238,8 +255,8 @@ fn read_search(entry: SearchFile, minimum: Scale, exact: [Text], table: Table) -
   Search { divisions, count, runs: entry.runs, seed: entry.seed }
 }
 
-proof fn zero_shares_are_honored(setting: Setting, shares: [Share], exact: [Text], table: Table) {
+proof fn zero_shares_are_honored(setting: Setting, shares: [Share], exact: Size, table: Table) {
   require setting.has_shares(shares), shares.size == table.levels.size
-  require every depth, share in shares { (share == 0) == exact.has(table.levels[depth].name) }
+  require every depth, share in shares { (share == 0) == (depth < exact) }
   claim honors(setting, exact, table)
 }

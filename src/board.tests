@@ -173,10 +173,10 @@ test "exact levels come in any order, and the rest divide all the noise" {
   expect exact_board(levels, `{"town": 3}`).settings[0].scales == [none, none, 2]
 }
 
-test "a level above an exact one takes a share, but gets no noise" {
-  expect exact_board(`["county"]`, `{"total": 1, "town": 3}`).settings[0].scales
-    == [none, none, 2.667]
-  expect exact_refusal(`["county"]`, `{"town": 3}`) == "ours has no share for total"
+test "a level above an exact one is exact, and takes no share" {
+  expect exact_board(`["county"]`, `{"town": 3}`).settings[0].scales == [none, none, 2]
+  expect exact_refusal(`["county"]`, `{"total": 1, "town": 3}`)
+    == "ours can't have a share for total, which is exact"
 }
 
 test "exact levels have to be a list of names" {

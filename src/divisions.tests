@@ -25,7 +25,7 @@ fn by_brute_force(step: Step, ranges: [Range?], noise: Scale) -> List<List<Share
 
   all.filter(shares => {
     if shares.sum(share => Int(share)) != 100 { return false }
-    _ = Setting("any", noise, shares) catch _ { return false }
+    _ = Setting("any", noise, shares.filter(share => share > 0)) catch _ { return false }
     true
   })
 }

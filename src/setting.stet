@@ -5,7 +5,7 @@
 // of that. So a level with a larger share gets less noise.
 import ./noise { Scale, Thousandths }
 
-// An *exact* level is published as it is, and has a share of 0.
+// An *exact* level is published as it is, and has a share of 0. So has every level above it.
 pub type Share = u32
 
 pub type Setting {
@@ -25,8 +25,8 @@ pub spec fn privacy_loss(scales: [Scale?], unit: Int) -> Int {
   scales.sum(each => if each is some(scale) { unit / scale.units } else { 0 })
 }
 
-// Each level's noise is the overall noise times all the shares over its own, rounded up. No share is
-// wasted: a level goes without noise only if it has none.
+// Each level's noise is the overall noise times all the shares over its own, rounded up. No share
+// is wasted: a level goes without noise only if it has none.
 pub spec fn Setting.has_shares(self, shares: [Share]) -> Bool {
   @scales.size == shares.size and every depth, share in shares {
     if share == 0 {
@@ -42,6 +42,7 @@ pub data TooNoisy { depth: Size }
 
 pub fn Setting.new(name: Str, noise: Scale, shares: [Share]) -> Setting {
   require shares.size > 0, shares[shares.size - 1] > 0
+  require every depth in 1..shares.size { shares[depth - 1] == 0 or shares[depth] > 0 }
   claim if succeeds {
     result.name == name and result.noise == noise and result.has_shares(shares)
   }
@@ -50,7 +51,7 @@ pub fn Setting.new(name: Str, noise: Scale, shares: [Share]) -> Setting {
   var scales = List<Scale?>()
   for depth, share in shares {
     invariant scales.size == depth and every above in 0..depth {
-      if shares[above..depth].has(0) {
+      if shares[above] == 0 {
         scales[above] is none
       } else {
         scales[above] is some(scale)
@@ -63,9 +64,8 @@ pub fn Setting.new(name: Str, noise: Scale, shares: [Share]) -> Setting {
         <= unit * shares[..depth].sum(each => Int(each))
     }
 
-    // Each place above an exact level is a sum of true counts, so no noise can stay in it either.
     if share == 0 {
-      scales = List.filled(depth + 1, none)
+      scales.push(none)
       continue
     }
 
@@ -85,4 +85,3 @@ expect Setting("widest", 1, [9999, 1]).scales == [1.001, 10_000]
 expect Setting("too wide", 1, [10_000, 1]) fails TooNoisy { depth: 1 }
 expect Setting("exact total", 2, [0, 1, 3]).scales == [none, 8, 2.667]
 expect Setting("only towns", 2, [0, 0, 7]).scales == [none, none, 2]
-expect Setting("above an exact level", 2, [1, 0, 3]).scales == [none, none, 2.667]

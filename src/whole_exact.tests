@@ -424,7 +424,8 @@ test "whichever levels are exact, they're true, the tables add up and NOISE is h
   var rng = random.new(seed)
   var exact = levels[..3].filter(_ => rng.below(2) == 0)
   rng.shuffle(edit exact)
-  shares = levels.filter(name => not exact.has(name)).map(name => "\"{name}\": {1 + rng.below(3)}")
+  lowest = levels.find_last_where(name => exact.has(name)) else -1
+  shares = levels[lowest + 1..].map(name => "\"{name}\": {1 + rng.below(3)}")
   board = """
     \{"minimum_noise": 3, "exact_levels": [{exact.map(name => "\"{name}\"").join(", ")}],
       "targets": \{"town_bias": 9}, "search": \{"step": 25, "runs": 2},
