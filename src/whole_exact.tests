@@ -390,6 +390,34 @@ test "a search can't have a share for an exact level" with scenarios {
   expect_result(counties, board, command, refused(message))
 }
 
+test "a share of 0 for an exact level is refused as one for an exact level" with scenarios {
+  board = `
+    {
+      "minimum_noise": 2,
+      "exact_levels": ["total"],
+      "targets": {"town_bias": 3},
+      "settings": [
+        {"name": "even", "noise": 2, "shares": {"total": 0, "county": 1, "town": 1}}
+      ]
+    }
+    `
+  message = "even can't have a share for total, which is exact"
+  expect_result(counties, board, "report towns board", refused(message))
+}
+
+test "so is a search's range of 0 to 0" with scenarios {
+  board = `
+    {
+      "minimum_noise": 2,
+      "exact_levels": ["county"],
+      "targets": {"town_bias": 3},
+      "search": {"shares": {"total": [0, 0]}}
+    }
+    `
+  message = "the search can't have a share for total, which is exact"
+  expect_result(counties, board, "report towns board", refused(message))
+}
+
 test "the lowest level can't be exact" with scenarios {
   board = `
     {
