@@ -195,7 +195,52 @@ test "an unknown, repeated or lowest level can't be exact" {
 test "just the levels that aren't exact have a share" {
   expect exact_refusal(`["total", "county"]`, `{"county": 1}`)
     == "ours can't have a share for county, which is exact"
-  expect exact_refusal(`["total"]`, `{"total": 0, "county": 1, "town": 1}`).contains("shares")
   expect exact_refusal(`["total"]`, `{"county": 0, "town": 1}`).contains("shares")
   expect exact_refusal(`["total"]`, `{"town": 1}`) == "ours has no share for county"
+}
+
+// Fair shares and ranges, and those that are faulty in each way.
+const written_shares: List<Text> = [
+  "1",
+  "0",
+  "-1",
+  "0.5",
+  "4294967296",
+  "null",
+  "false",
+  `"exact"`,
+  "\{}",
+  "[5, 90]",
+  "[0, 0]",
+  "[0, 50]",
+  "[1, 101]",
+  "[60, 50]",
+  "[]",
+]
+
+// `?` stands for a level and what's written for it.
+fn share_refusal(exact: Str, rest: Str, level: Str, written: Str) -> Text {
+  text = board_ending(", \"exact_levels\": {exact}, {rest.replace("?", "\"{level}\": {written}")}")
+  _ = parse(text, table_of("county,town,population\na,b,1\n")) catch e { return e.message }
+  "accepted"
+}
+
+test "whatever is written for an exact level, the refusal says that it's exact" {
+  (level, written) = (each("total", "county"), written_shares[each(0..written_shares.size)])
+  fair = `{"name": "fair", "noise": 2, "shares": {"town": 1}}`
+  ours = `{"name": "ours", "noise": 2, "shares": {"town": 1, ?}}`
+  expect share_refusal(`["county"]`, "\"settings\": [{fair}, {ours}]", level, written)
+    == "ours can't have a share for {level}, which is exact"
+  expect share_refusal(`["county"]`, `"search": {"shares": {?}}`, level, written)
+    == "the search can't have a share for {level}, which is exact"
+}
+
+test "a share for any other level is judged as if none were exact" {
+  written = written_shares[each(0..written_shares.size)]
+  ours = `"settings": [{"name": "ours", "noise": 2, "shares": {?, "county": 1, "total": 1}}]`
+  expect share_refusal(`["total"]`, ours.replace(`, "total": 1`, ""), "town", written)
+    == share_refusal("[]", ours, "town", written)
+  search = `"search": {"shares": {?}}`
+  expect share_refusal(`["total"]`, search, "town", written)
+    == share_refusal("[]", search, "town", written)
 }
