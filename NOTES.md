@@ -26,8 +26,8 @@ None.
   board's minimum. A setting exactly at the minimum is allowed.
 - Making a level exact changes no other level's draws, so long as that level's own noise is the same.
 - An empty `exact_levels` is the same as none. One that's `null`, or has an unknown or repeated level, is
-  refused. So is a share for an exact level, in a setting or in `search`, and the message names the level.
-  But a share that's faulty in itself, such as 0, gets the message that it would at any level.
+  refused. So is a share for an exact level, in a setting or in `search`, and whatever its value, the
+  message names the level and says that it's exact.
 - If no allowed setting meets every target, the closest is still recommended, and the report says that
   it misses.
 - The report judges the averages of its runs, and shows no margin of error. So a band with few towns can

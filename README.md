@@ -57,8 +57,8 @@ level. Input beyond them is refused.
 
 ## Publishing some levels exactly
 With `"exact_levels": ["total", "region"]`, every setting publishes the true count of each place at
-those levels, and their rows in NOISE say `exact`. They take no share, so a setting's whole `noise` is
-divided among the other levels. They may still have targets. The lowest level can't be exact.
+those levels, and their rows in NOISE say `exact`. They take no share, not even 0, so a setting's whole
+`noise` is divided among the other levels. They may still have targets. The lowest level can't be exact.
 
 **Exact counts have no protection, and the minimum noise covers only the other levels.**
 

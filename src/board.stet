@@ -1,5 +1,5 @@
 // What the review board asks for: its minimum noise, its targets and the settings to compare.
-import json { Json }
+import json { Json, RawJson }
 import ./divisions { Divisions, Percent, Range, Step }
 import ./noise { Scale, Thousandths, max_scale }
 import ./places { Invalid, Population, Table }
@@ -65,6 +65,16 @@ data SearchFile is Json {
 
 type Ends = (Percent, Percent) where it.0 <= it.1, "must have its least first"
 
+// Just which levels a board's file gives shares to, whatever it gives them.
+data SharesFile is Json {
+  exact_levels: List<Text> = [],
+  settings: List<SettingShares> = [],
+  search: SearchShares = SearchShares {},
+}
+
+data SettingShares is Json { name: Text, shares: Map<Text, RawJson> }
+data SearchShares is Json { shares: Map<Text, RawJson> = Map() }
+
 // The first `exact` levels are just those that are listed, or are above one that is.
 spec fn are_exact(exact: Size, listed: [Text], table: Table) -> Bool {
   every depth in 0..table.levels.size {
@@ -115,7 +125,12 @@ pub fn parse(text: Str, table: Table) -> Board {
     }
   }
 
-  file = json.decode_strict<BoardFile>(text) catch e { fail invalid("{e}") }
+  file = json.decode_strict<BoardFile>(text) catch e {
+    // It's no help to say what a share must be, if its level can't have one.
+    if e.path.contains(".shares") { check_faulty_shares(text, table) }
+    fail invalid("{e}")
+  }
+
   if file.search is none {
     listed = file.settings else fail invalid(`"settings": is needed`)
     if listed.is_empty() { fail invalid("there are no settings") }
@@ -203,9 +218,25 @@ fn read_targets(file: TargetsFile, table: Table) -> List<Target> {
 }
 
 fn check_share(owner: Str, level: Str, exact: Size, table: Table) {
-  if depth_of(level, table) < exact {
-    fail invalid("{owner} can't have a share for {level}, which is exact")
+  if depth_of(level, table) < exact { fail share_refused(owner, level) }
+}
+
+// Looks for a share for an exact level, in a file whose shares couldn't be read.
+fn check_faulty_shares(text: Str, table: Table) {
+  file = json.decode<SharesFile>(text) catch _ { return }
+  check_exact_levels(file.exact_levels, table)
+  exact = exact_count(file.exact_levels, table)
+  for level in table.levels[..exact] {
+    for entry in file.settings {
+      if entry.shares.has(level.name) { fail share_refused(entry.name, level.name) }
+    }
+
+    if file.search.shares.has(level.name) { fail share_refused("the search", level.name) }
   }
+}
+
+fn share_refused(owner: Str, level: Str) -> Invalid {
+  invalid("{owner} can't have a share for {level}, which is exact")
 }
 
 fn read_setting(entry: SettingFile, exact: Size, table: Table) -> Setting {
