@@ -432,6 +432,96 @@ test "the lowest level can't be exact" with scenarios {
   expect_result(counties, board, command, refused(message))
 }
 
+test "NOISE counts a town that's alone in an exact state" with scenarios {
+  set_time_limit(120s)
+  board = `
+    {
+      "minimum_noise": 2,
+      "exact_levels": ["total", "state"],
+      "targets": {"town_bias": 3},
+      "settings": [{"name": "even", "noise": 2, "shares": {"county": 1, "town": 1}}]
+    }
+    `
+  stdout = """
+    WHAT PRIVACY NOISE COSTS
+    Population: 2,145. Towns: 11. Runs of each setting: 300. Seed: 1.
+
+    NOISE, in people
+                  even
+    total        exact
+    state        exact
+    county           4
+    town             4
+    overall          2
+    at least 2?    yes
+    Towns with no protection: 1. Each is the only town in a place that's published exactly.
+
+    BIAS BY TOWN SIZE, in people that the repair adds to the average town
+    true size       towns   even
+    0                   2  +1.58
+    1 to 9              4  +0.12
+    10 to 99            3  -0.64
+    100 to 999          1  -0.92
+    1,000 to 9,999      1  -0.79
+
+    ACCURACY TARGETS, where * is a miss
+                               at most  even
+    bias, worst town size            3  1.58
+    worst, as % of its target             53
+
+    RECOMMENDED: even
+    It meets every target.
+
+    """
+  towns = "{states}\nWest,Holm,Lund,2"
+  expect_result(towns, board, "report towns board --runs 300 --towns 0", CommandResult { stdout })
+}
+
+test "a town that's alone in both its county and its state is counted once" with scenarios {
+  set_time_limit(120s)
+  board = `
+    {
+      "minimum_noise": 2,
+      "exact_levels": ["county"],
+      "targets": {"town_bias": 3},
+      "settings": [{"name": "only", "noise": 2, "shares": {"town": 1}}]
+    }
+    `
+  stdout = """
+    WHAT PRIVACY NOISE COSTS
+    Population: 2,145. Towns: 11. Runs of each setting: 300. Seed: 1.
+
+    NOISE, in people
+                  only
+    total        exact
+    state        exact
+    county       exact
+    town             2
+    overall          2
+    at least 2?    yes
+    Towns with no protection: 2. Each is the only town in a place that's published exactly.
+
+    BIAS BY TOWN SIZE, in people that the repair adds to the average town
+    true size       towns   only
+    0                   2  +0.78
+    1 to 9              4  -0.13
+    10 to 99            3  -0.16
+    100 to 999          1  -0.43
+    1,000 to 9,999      1  -0.12
+
+    ACCURACY TARGETS, where * is a miss
+                               at most  only
+    bias, worst town size            3  0.78
+    worst, as % of its target             27
+
+    RECOMMENDED: only
+    It meets every target.
+
+    """
+  command = "report towns board --runs 300 --towns 0 --plain"
+  expect_result("{states}\nWest,Holm,Lund,2", board, command, CommandResult { stdout })
+}
+
 const levels: List<Text> = ["total", "state", "county", "town"]
 
 // A row of `tables` for the states. Its path has a name for each level below the total.
