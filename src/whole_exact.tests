@@ -615,3 +615,63 @@ test "listing a level above an exact one, or leaving it out, changes no answer" 
     expect answers[1] == answers[0]
   })
 }
+
+fn warning(count: Str) -> Text {
+  "Towns with no protection: {count}. Each is the only town in a place that's published exactly."
+}
+
+// The line that's directly under the last row of NOISE.
+fn line_under_noise(report: Str) -> Text {
+  lines = report.lines()
+  last = lines.find_where(line => line.starts_with("at least")) else panic("NOISE has a last row")
+  lines[last + 1]
+}
+
+test "every town that's always published truly is counted, unless its place is empty" (seed: Int)
+    with scenarios {
+  set_time_limit(120s)
+  var rng = random.new(seed)
+  towns = List.filled_by(1 + rng.below(6), i => {
+    "s{rng.below(3)},c{rng.below(2)},t{i},{1000 * min(rng.below(4), 1)}\n"
+  })
+
+  exact = rng.below(4)
+  shares = levels[exact..].map(name => "\"{name}\": 1").join(", ")
+  board = """
+    \{"minimum_noise": {2 + rng.below(2)}, "exact_levels": {json.encode(levels[..exact].list())},
+      "targets": \{"town_bias": 3}, "settings": [\{"name": "ours", "noise": 2, "shares": \{{shares}}}]}
+    """
+  table = "state,county,town,population\n{towns.join("")}"
+  scenarios.run(main.main, autostart: false, files: [("towns", table), ("board", board)], () => {
+    text = run_command("tables towns board --setting ours --runs 150").stdout
+    rows = read_rows(text).filter(row => row.path.size == 3)
+    first_run = rows[..towns.size]
+    var bare = 0
+    for town in first_run {
+      places = List.filled_by(exact, depth => {
+        first_run.filter(other => other.path[..depth] == town.path[..depth])
+      })
+
+      is_alone = places.any(place => place.size == 1)
+      is_in_empty_place = places.any(place => place.all(each => each.truth == 0))
+      expect rows.all(row => row.path != town.path or row.count == row.truth)
+        == (is_alone or is_in_empty_place)
+      bare += Int(is_alone)
+    }
+
+    expect line_under_noise(run_command("report towns board --runs 1").stdout)
+      == if bare == 0 { "" } else { warning("{bare}") }
+  })
+}
+
+test "the count of such towns has commas" with scenarios {
+  set_time_limit(120s)
+  table =
+    "county,town,population\n" + List.filled_by(1002, i => "c{min(i, 1000)},t{i},0\n").join("")
+  board = `
+    {"minimum_noise": 2, "exact_levels": ["county"], "targets": {"town_bias": 3}, "search": {"runs": 1}}
+    `
+  scenarios.run(main.main, autostart: false, files: [("towns", table), ("board", board)], () => {
+    expect line_under_noise(run_command("report towns board --runs 1").stdout) == warning("1,000")
+  })
+}
