@@ -1,7 +1,9 @@
 # Notes
 
 ## Open questions about the spec
-None.
+- **Should the towns of an empty exact place count as having no protection?** If an exact county has
+  nobody in it, each of its towns is always published as 0, however many there are. The ticket only counts
+  a town that's alone in its place, so for now NOISE leaves these out.
 
 ## Rules that must always hold
 1. No simulated table has a negative or fractional count, and every place's parts add up exactly to it.

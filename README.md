@@ -62,7 +62,10 @@ those levels, and their rows in NOISE say `exact`. They take no share, not even 
 
 **Exact counts have no protection, and the minimum noise covers only the other levels.**
 
-Parts always add up, so every level above an exact one is exact too, whether or not you list it.
+Parts always add up, so every level above an exact one is exact too, whether or not you list it. And a
+town that's the only one in an exact place always has its true count. If there are any, NOISE ends with:
+
+    Towns with no protection: 2. Each is the only town in a place that's published exactly.
 
 ## Searching for the best division
 Add `"search": {}` to the board's file, and the command tries every *division* at the board's minimum
@@ -175,7 +178,8 @@ A target's *score* is its worst figure as a share of its limit, rounded up to a 
 - The number of divisions, which noises are tried for `noisiest`, and that it's the last before the first
   miss. So is what SEARCH prints, and when `tables` searches.
 - Listing the search's settings by hand gives the same tables and, apart from SEARCH, the same report.
-- Refusing a faulty `exact_levels` or a share for an exact level, and which rows of NOISE say `exact`.
+- Refusing a faulty `exact_levels` or a share for an exact level, which rows of NOISE say `exact`, and
+  its count of towns with no protection.
 - Listing a level above an exact one changes nothing that's printed.
 - Making a level exact leaves the other levels' draws as they were.
 - Telling whether two names look alike, and refusing places and levels whose names do.

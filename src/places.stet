@@ -85,6 +85,19 @@ pub fn Table.path(self, depth: Size, place: Size) -> List<Text> {
   @path(depth - 1, level.family_of(place)) + [Text(level.names.get(place))]
 }
 
+// How many of a level's places have just one town.
+pub fn Table.places_of_one_town(self, depth: Size) -> Size {
+  // Where each place's parts start, at each level below in turn.
+  var bounds = List.filled_by(@levels[depth].counts.size + 1, place => Size(place))
+  for level in @levels[depth + 1..] {
+    for edit bound in bounds { bound = level.bounds[bound] }
+  }
+
+  var count: Size = 0
+  for i in 1..bounds.size { count += Int(bounds[i] - bounds[i - 1] == 1) }
+  count
+}
+
 // Reads CSV whose header names the levels, from the top down, and then "population". Each row is a
 // town. The towns are sorted, so that the order of the rows has no effect on a simulation.
 pub fn parse(take text: Text) -> Table {

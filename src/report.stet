@@ -100,7 +100,17 @@ fn Study.noise_section(self) -> Text {
     if is_allowed(outcome.setting, @board.minimum_noise) { "yes" } else { "NO" }
   }))
 
-  section("NOISE, in people", rows)
+  section("NOISE, in people", rows) + @unprotected_towns()
+}
+
+// Every setting has the same exact levels. A town that's alone at any of them is alone at the
+// lowest, so only that one is counted.
+fn Study.unprotected_towns(self) -> Text {
+  lowest = @outcomes[0].setting.scales.find_last_where(scale => scale is none) else return ""
+  count = @table.places_of_one_town(lowest)
+  if count == 0 { return "" }
+  reason = "Each is the only town in a place that's published exactly."
+  "Towns with no protection: {count.with_commas()}. {reason}\n"
 }
 
 fn Study.bias_section(self) -> Text {
