@@ -116,3 +116,58 @@ test "only a tie on every score goes to more noise, and then to the first listed
     """
   expect_output(counties, board, "report towns board --runs 500 --towns 0 --plain", expected)
 }
+
+test "a loose target shows the worst figure, though all its figures score alike" with scenarios {
+  set_time_limit(120s)
+  board = `
+    {
+      "minimum_noise": 4,
+      "funding_thresholds": [20, 500, 900],
+      "targets": {"town_bias": 1000000000, "wrong_side_percent": 1000000000},
+      "settings": [{"name": "s", "noise": 4, "shares": {"total": 1, "town": 1}}]
+    }
+    `
+  expected = """
+    WHAT PRIVACY NOISE COSTS
+    Population: 500. Towns: 5. Runs of each setting: 1,000. Seed: 1.
+
+    NOISE, in people
+                   s
+    total          8
+    town           8
+    overall        4
+    at least 4?  yes
+
+    BIAS BY TOWN SIZE, in people that the repair adds to the average town
+    true size   towns      s
+    0               4  +1.91
+    100 to 999      1  -7.88
+
+    FUNDING THRESHOLDS WRONGLY CROSSED, in towns per run
+                           s
+    funded from 20
+      wrongly funded    0.03
+      wrongly refused   0.00
+      % of all towns    0.68
+    funded from 500
+      wrongly funded    0.00
+      wrongly refused   0.80
+      % of all towns   15.92
+    funded from 900
+      wrongly funded    0.00
+      wrongly refused   0.00
+      % of all towns    0.00
+
+    ACCURACY TARGETS, where * is a miss
+                                  at most      s
+    bias, worst town size      1000000000   7.88
+    % wrong, worst threshold   1000000000  15.92
+    worst, as % of its target                  1
+
+    RECOMMENDED: s
+    It meets every target.
+
+    """
+  towns = "town,population\na,0\nb,0\nc,0\nd,0\ne,500\n"
+  expect_output(towns, board, "report towns board --runs 1000 --towns 0", expected)
+}
