@@ -1,7 +1,7 @@
 // Judges each setting against the board's targets, and recommends one.
 part proofs/verdict
 
-import ./board { Limit, Target }
+import ./board { Limit, Measure, Target }
 import ./noise { Scale }
 import ./setting { Setting, privacy_loss }
 import ./summary { Mean, Summary }
@@ -28,10 +28,31 @@ pub spec fn fits(figure: Mean, limit: Limit, strain: Int) -> Bool {
   max(figure.sum, -figure.sum) * 1000 * full_strain <= figure.count * limit.units * strain
 }
 
-// Each target's strain is the least that all of its figures are within.
+// It's the size of the largest of the measure's figures, either way. No limit comes into it.
+pub spec fn is_worst(figure: Mean, summary: Summary, measure: Measure) -> Bool {
+  all: [Mean] = match measure {
+    :average_error(depth) => if summary.average_errors.get(depth) is some(each) {
+      [each]
+    } else {
+      []
+    }
+    :town_bias => summary.bands.map(band => band.bias)
+    :wrong_side => summary.crossings.map(each => each.percent)
+  }
+
+  (any each in all {
+    max(each.sum, -each.sum) == figure.sum and each.count == figure.count
+  })
+    and every each in all {
+      max(each.sum, -each.sum) * figure.count <= figure.sum * each.count
+    }
+}
+
+// Each target has its worst figure, and its strain is the least that all of its figures are within.
 pub spec fn Outcome.is_scored(self, targets: [Target]) -> Bool {
   @scores.size == targets.size and every i in 0..targets.size {
-    is_within(@summary, targets[i], @scores[i].strain)
+    is_worst(@scores[i].figure, @summary, targets[i].measure)
+      and is_within(@summary, targets[i], @scores[i].strain)
       and not is_within(@summary, targets[i], @scores[i].strain - 1)
   }
 }
@@ -45,6 +66,7 @@ pub fn Outcome.new(take setting: Setting, take summary: Summary, targets: [Targe
 }
 
 fn score_of(summary: Summary, target: Target) -> Score {
+  claim is_worst(result.figure, summary, target.measure)
   claim is_within(summary, target, result.strain)
     and not is_within(summary, target, result.strain - 1)
   claim result.is_met() == is_within(summary, target, full_strain)
