@@ -22,6 +22,7 @@
 11. The levels that get noise together spend no more privacy than the setting's overall noise allows.
 12. The lowest level is never exact.
 13. Listing a level above an exact one, or leaving it out, changes no answer.
+14. A target's limit never changes the figure that's shown for a setting.
 
 ## Other rules
 - A setting's overall noise is 1/ε for its whole privacy budget ε, and that's what is compared with the

@@ -135,7 +135,8 @@ A target's *score* is its worst figure as a share of its limit, rounded up to a 
   with each run counted once, however the work is shared out. Each town is in just one band of sizes.
 - The report uses the table, seed and number of runs that were asked for. The code that writes `tables`
   is given those too, and the noise of the setting that was named.
-- Each setting is simulated with its own noise, and scored on its own figures.
+- Each setting is simulated with its own noise, and scored on its own figures. A target's figure is the
+  worst of those that it covers, whatever its limit.
 - The report recommends the allowed setting whose worst score is least, or says that there's none if none
   is allowed. No allowed setting scores as well on every target and better on one. If any meets every
   target, so does the recommended one, and the next line says truly whether it does. No other setting's
@@ -157,8 +158,7 @@ A target's *score* is its worst figure as a share of its limit, rounded up to a 
   That the draws are random, and of the right size, is only tested.
 - Reading the board's shares, targets and search is only tested. So the proofs don't show that a share
   goes to the level that the file names, or that a search keeps to the file's `step` and `shares`.
-- Printing the figures and counts is only tested. With a very loose target, ACCURACY TARGETS can show a
-  figure that isn't the worst, though the score is right (see [REVIEWS.md](REVIEWS.md)).
+- Printing the figures and counts is only tested.
 - Nothing proves that the program finishes, or never stops at one of its checks.
 
 **Checked at run time:**

@@ -74,14 +74,32 @@ fn score_of(summary: Summary, target: Target) -> Score {
     and not fits(result.figure, target.limit, result.strain - 1)
 
   figures = summary.figures(target.measure)
-  scores = figures.map(figure => Score { figure, strain: strain(figure, target.limit) })
-  prove every i in 0..figures.size {
+  figure = largest(figures)
+  prove every each in figures {
     every bound: Int {
-      fits(figures[i], target.limit, bound) == (bound >= scores[i].strain)
+      if fits(figure, target.limit, bound) { fits(each, target.limit, bound) }
     }
+  } by {
+    smaller_fits(each, figure, target.limit, bound)
   }
 
-  worst_of(scores)
+  Score { figure, strain: strain(figure, target.limit) }
+}
+
+fn largest(figures: [Mean]) -> Mean {
+  require figures.size > 0, every each in figures { each.sum >= 0 }
+  claim figures.has(result)
+    and every each in figures { each.sum * result.count <= result.sum * each.count }
+
+  var most = figures[0]
+  for i, figure in figures {
+    invariant figures.has(most)
+      and every each in figures[..i] { each.sum * most.count <= most.sum * each.count }
+
+    if figure.sum * most.count > most.sum * figure.count { most = figure }
+  }
+
+  most
 }
 
 // Rounds up, so that the smallest miss is still a miss.
@@ -94,20 +112,13 @@ fn strain(figure: Mean, limit: Limit) -> Int {
   Int((figure.sum * 1000 * full_strain + allowed - 1) / allowed)
 }
 
-fn worst_of(scores: [Score]) -> Score {
-  require scores.size > 0
-  claim scores.has(result) and every score in scores { score.strain <= result.strain }
-
-  scores.max_by(score => score.strain) else panic("there is a score")
-}
-
 pub fn Score.is_met(self) -> Bool { @strain <= full_strain }
 
 pub fn Outcome.worst_strain(self) -> Int {
   claim (any score in @scores { score.strain == result })
     and every score in @scores { score.strain <= result }
 
-  worst_of(@scores).strain
+  @scores.map(score => score.strain).max() else panic("there is a score")
 }
 
 // Settings and divisions are both ranked by these, which go from the worst down.

@@ -37,6 +37,12 @@ test "a figure at its limit meets it, and the least bit more doesn't" {
   expect strain(Mean { sum: count / 10 + 1, count }, 0.1) == full_strain + 1
 }
 
+test "the worst figure is found exactly, even where floats would tie" {
+  count: i128 = 1_000_000_000_000_000_000
+  (less, more) = (Mean { sum: count + 1, count }, Mean { sum: count, count: count - 1 })
+  expect largest([less, more]) == more and largest([more, less]) == more
+}
+
 test "a target is scored by its worst figure" {
   bands = [2, -6, 4].map(sum => Band { low: 0, high: none, towns: 1, bias: Mean { sum, count: 2 } })
   summary = Summary { average_errors: [], bands, crossings: [], town_biases: [] }

@@ -1,6 +1,19 @@
-// Why ranking by the strains, from the worst down, never prefers a setting that another outdoes.
+// Facts about how settings are scored and ranked.
 part of verdict
 
+proof fn smaller_fits(small: Mean, large: Mean, limit: Limit, bound: Int) {
+  require small.sum >= 0, large.sum >= 0, small.sum * large.count <= large.sum * small.count
+  claim if fits(large, limit, bound) { fits(small, limit, bound) }
+
+  if fits(large, limit, bound) {
+    (scale, room) = (1000 * full_strain, limit.units * bound)
+    prove large.sum * scale * small.count <= large.count * room * small.count
+    prove small.sum * scale * large.count <= small.count * room * large.count
+    prove small.sum * scale <= small.count * room
+  }
+}
+
+// Ranking by the strains, from the worst down, never prefers a setting that another outdoes.
 proof fn outdoing_ranks_first(better: Outcome, worse: Outcome) {
   claim if better.outdoes(worse) { better.strains() < worse.strains() }
 
