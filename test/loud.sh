@@ -22,6 +22,17 @@ in_time() {
     { echo "failed, or took over $limit s: $*" >&2; head -c 200 board.json >&2; exit 1; }
 }
 
-searching 100
-in_time report "$towns" board.json
-grep -qx 'Shares found: total 4, region 40, county 8, town 48.' out.txt
+# Checks each command that searches, at a minimum of $1, where it should find the shares $2.
+check() {
+  searching "$1"
+  in_time tables "$towns" board.json --setting found
+  for version in '' --plain; do
+    in_time report "$towns" board.json $version
+    grep -qx "Shares found: $2." out.txt
+  done
+}
+
+# From noise that mostly fits 16-bit lanes, to noise that never does.
+check 25 'total 18, region 18, county 16, town 48'
+check 100 'total 4, region 40, county 8, town 48'
+check 1000 'total 24, region 21, county 22, town 33'
