@@ -103,8 +103,9 @@ times on four cores with AVX-512.
 
 `bench/search.sh tmp/privacy-noise 10000` compares a search of that table's 969 divisions with listing them
 by hand. Both take about a minute, and the search is level or a few percent quicker. It takes 60 MB
-where the listing takes 630 MB. It simulates 32 divisions at a time, so it needs the memory of a report
-on 32 settings, however many more there are.
+where the listing takes 630 MB. It simulates 32 divisions at a time, so it needs about the memory of a
+report on 32 settings, however many more there are. A loud minimum adds little time: one run each of 98,770
+divisions of the example takes 1 to 2 s at any minimum, and from 9 MB at 4 to 43 MB at 1,000.
 
 The plain version uses one core, and takes 2 s for just 100 of that report's runs.
 
@@ -175,6 +176,7 @@ A target's *score* is its worst figure as a share of its limit, rounded up to a 
 - The noise is symmetric and has the right chances for its scale, and a town gains nothing from its
   position in a list.
 - Which towns are listed as the most inflated.
+- A search takes about as long at a loud minimum as at a quiet one.
 - The number of divisions, which noises are tried for `noisiest`, and that it's the last before the first
   miss. So is what SEARCH prints, and when `tables` searches.
 - Listing the search's settings by hand gives the same tables and, apart from SEARCH, the same report.

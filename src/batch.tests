@@ -23,13 +23,12 @@ test "each lane makes the plain version's table" (seed: Int, first_run: u32) {
   expect_plain_tables(table, any_samplers(table, seed), seed, first_run)
 }
 
-const loudest = Sampler(10_000)
-
 fn flat_table(people: [Int]) -> Table {
   table_of("town,population\n" + List.filled_by(people.size, i => "t{i},{people[i]}\n").join(""))
 }
 
 test "the largest noise on empty and full tables" {
   table = flat_table(each([0], [0, 0, 0, 0], [2_000_000_000], [0, 1_999_999_999, 1, 0]).map(n => n))
+  loudest = Sampler(10_000)
   expect_plain_tables(table, [loudest, loudest], 5, 0)
 }

@@ -2,18 +2,18 @@ import ./dice { Dice }
 import ./noise { Scale }
 
 const scales: List<Scale> = [8, 0.001, 40, 1000, 0.4, 3, 200, 12]
-const samplers = scales.map(scale => Sampler(scale))
 
 test "each setting gets its own sampler's draws" (seed: Int, places: u8) {
   (settings, size) = (each(1, 3, 4, 8), 1 + places % 20)
-  deck = Deck(samplers[..settings])
+  samplers = scales[..settings].map(scale => Sampler(scale))
+  deck = Deck(samplers)
   var dice = [LaneDice.for_runs(seed, 0), LaneDice.for_runs(seed, lane_count)]
   var sums = [[i16(0); batch_size]; group_size]
   var slots = List.filled(size, Slot {})
   deck.draw(edit dice, edit slots, edit sums)
 
   next = [dice[0].roll(), dice[1].roll()]
-  for setting, sampler in samplers[..settings] {
+  for setting, sampler in samplers {
     expect (deck.reaches[setting] is none) == (scales[setting] == 1000)
     reach = deck.reaches[setting] else continue
     rows = slots.map(each => each.rows[setting])
@@ -28,7 +28,7 @@ test "each setting gets its own sampler's draws" (seed: Int, places: u8) {
 
 // Random rolls would almost never tie with an entry.
 test "the smaller of a roll and its entry is the draw, around every column's boundary" {
-  sampler = samplers[each(0..samplers.size)]
+  sampler = Sampler(scales[each(0..scales.size)])
   size = sampler.columns.size
   for column, entry in sampler.columns[..min(size, max_columns)] {
     boundary = Int(entry) / size * size + column

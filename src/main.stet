@@ -5,7 +5,7 @@ import io
 import system
 import ./board { Board, found_name, noisiest_name }
 import ./listing
-import ./noise { Sampler }
+import ./noise { Sampler, Stock }
 import ./places { Invalid, Table }
 import ./report { Study }
 import ./search { Findings, Version }
@@ -69,7 +69,8 @@ fn print_report(take table: Table, take rules: Board, findings: Findings?, optio
       }
   }
 
-  asked = Trial(rules, options.towns, options.seed, options.runs)
+  var stock = Stock()
+  asked = Trial(rules, options.towns, options.seed, options.runs, edit stock)
   counted = if options.plain {
     tally.plain_tally(table, asked)
   } else {
@@ -104,7 +105,8 @@ fn print_tables(table: Table, rules: Board, options: TablesOptions) {
 
   setting = rules.settings.first_where(each => each.name == options.setting)
     else fail Invalid { message: "the board has no setting named {options.setting}" }
-  (samplers, seed, runs) = (trial.samplers_of(setting), options.seed, options.runs)
+  var stock = Stock()
+  (samplers, seed, runs) = (trial.samplers_of(setting, edit stock), options.seed, options.runs)
   if options.plain {
     io.with_stdout(add => listing.write_plain_tables(table, samplers, seed, runs, add))
   } else {

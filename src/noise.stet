@@ -15,8 +15,8 @@ const all_rolls = 1 << 32
 pub type Sampler {
   pub readonly scale: Scale?,  // It's none for an exact level, whose every roll draws 0.
   // Column i's own value is i - reach. Its low bits name the column whose value is the other
-  // choice, and its high bits count the rolls that choose its own.
-  pub readonly columns: List<u32>,
+  // choice, and its high bits count the rolls that choose its own. Copies of a sampler share them.
+  pub readonly columns: Frozen<List<u32>>,
   // The size of the largest draw. Anything larger has less than one chance in 2^33.
   pub readonly reach: i32,
 }
@@ -32,7 +32,23 @@ pub fn Sampler.new(scale: Scale?) -> Sampler {
   claim result.scale == scale
 
   rolls: List<Int> = if scale is some(size) { rolls_by_value(size) } else { [all_rolls] }
-  Sampler { scale, columns: alias_columns(rolls), reach: i32(rolls.size / 2) }
+  Sampler { scale, columns: Frozen.of(alias_columns(rolls)), reach: i32(rolls.size / 2) }
+}
+
+// The samplers that have been asked for so far. A loud one takes far longer to make than a small
+// table takes to simulate, so each is made just once.
+pub type Stock { by_scale: Map<Scale?, Sampler> }
+  claim every scale, sampler in @by_scale { sampler.scale == scale }
+
+pub fn Stock.new() -> Stock { Stock { by_scale: Map() } }
+
+pub fn Stock.sampler(edit self, scale: Scale?) -> Sampler {
+  claim result.scale == scale
+
+  if @by_scale.get(scale) is some(known) { return known }
+  made = Sampler(scale)
+  @by_scale[scale] = made
+  made
 }
 
 pub fn Sampler.draw(self, roll: u32) -> Int {

@@ -57,6 +57,14 @@ test "noise of any scale is symmetric and has Laplace's chances" (seed: Int) {
 
 test "with no scale, every roll draws 0" (roll: u32) { expect Sampler(none).draw(roll) == 0 }
 
+test "a stock gives each scale its own sampler, however often it's asked" (picks: List<u8>) {
+  scales: List<Scale?> = [none, 0.001, 4, 4.001]
+  var stock = Stock()
+  for pick in picks {
+    expect stock.sampler(scales[pick % 4]) == Sampler(scales[pick % 4])
+  }
+}
+
 test "the largest scale fits its columns" { expect Sampler(10_000).reach < 1 << 17 }
 
 test "runs draw independent noise, with the mean and variance of the theory" {

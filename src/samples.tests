@@ -29,11 +29,10 @@ pub fn any_table(seed: Int) -> Table {
 }
 
 const scales: List<Scale?> = [none, 0.001, 0.4, 1, 3, 12]
-const samplers = scales.map(scale => Sampler(scale))
 
 pub fn any_samplers(table: Table, seed: Int) -> List<Sampler> {
   var rng = random.stream(seed, 1)
-  table.levels.map(_ => samplers[rng.below(samplers.size)])
+  table.levels.map(_ => Sampler(scales[rng.below(scales.size)]))
 }
 
 pub fn even_samplers(table: Table, scale: Scale) -> List<Sampler> {

@@ -4,7 +4,7 @@ part proofs/search
 
 import ./board { Board, Search, found_name, noisiest_name }
 import ./divisions { Extras }
-import ./noise { Scale, Thousandths }
+import ./noise { Scale, Stock, Thousandths }
 import ./places { Table }
 import ./setting { Setting, Share }
 import ./slot { group_size }
@@ -173,11 +173,12 @@ fn Judge.findings(self) -> Findings {
   }
 }
 
-fn Judge.outcomes(self, settings: [Setting]) -> List<Outcome> {
+fn Judge.outcomes(self, settings: [Setting], edit stock: Stock) -> List<Outcome> {
   claim result.size == settings.size
   claim every i, outcome in result { outcome.setting == settings[i] and @is_fair(outcome) }
 
-  asked = Trial(Board { ..@board, settings: settings.list() }, 0, @search.seed, @search.runs)
+  asked =
+    Trial(Board { ..@board, settings: settings.list() }, 0, @search.seed, @search.runs, edit stock)
   counted = match @version {
     :plain => tally.plain_tally(@table, asked)
     :simd(core_count) => tally.fast_tally(@table, asked, core_count)
@@ -188,11 +189,12 @@ fn Judge.outcomes(self, settings: [Setting]) -> List<Outcome> {
   })
 }
 
-fn Judge.candidates(self, divisions: [List<Share>]) -> List<Candidate> {
+fn Judge.candidates(self, divisions: [List<Share>], edit stock: Stock) -> List<Candidate> {
   claim result.size == divisions.size
   claim every i, candidate in result { candidate.shares == divisions[i] and @has_scored(candidate) }
 
-  outcomes = @outcomes(divisions.map(shares => at_minimum(@board.minimum_noise, shares)))
+  outcomes =
+    @outcomes(divisions.map(shares => at_minimum(@board.minimum_noise, shares)), edit stock)
   List.filled_by(divisions.size, i => Candidate {
     shares: divisions[i],
     outcome: outcomes[i],
@@ -211,6 +213,8 @@ fn Candidate.beats(self, other: Candidate) -> Bool {
 fn Judge.best(self) -> Candidate {
   claim @is_best(result)
 
+  // At one noise, a level's scale goes just by its share, so there are at most 100 to keep.
+  var stock = Stock()
   divisions = @search.divisions
   var best: Candidate? = none, next: Extras? = divisions.first()
   while next is not none {
@@ -228,7 +232,7 @@ fn Judge.best(self) -> Candidate {
 
     // Settings that share the lanes are quicker if their towns have much the same noise.
     batch.sort_by(shares => shares[@table.town_depth()])
-    challenger = @best_of(batch)
+    challenger = @best_of(batch, edit stock)
     if best is some(leader) {
       proof better_one_wins(self, leader, challenger)
       if not challenger.beats(leader) { continue }
@@ -240,16 +244,21 @@ fn Judge.best(self) -> Candidate {
   best else panic("there is a division")
 }
 
-fn Judge.best_of(self, batch: [List<Share>]) -> Candidate {
+fn Judge.best_of(self, batch: [List<Share>], edit stock: Stock) -> Candidate {
   claim batch.has(result.shares) and @has_scored(result)
   claim every shares in batch { @has_weighed(shares, result) }
 
-  candidates = @candidates(batch)
+  candidates = @candidates(batch, edit stock)
   var best: Size = 0
   for i, candidate in candidates {
     invariant best <= i and every rival in candidates[..i] { not rival.beats(candidates[best]) }
 
-    if candidate.beats(candidates[best]) { best = i }
+    if not candidate.beats(candidates[best]) { continue }
+    prove every rival in candidates[..i] { not rival.beats(candidate) } by {
+      beating_carries_on(rival, candidate, candidates[best])
+    }
+
+    best = i
   }
 
   candidates[best]
@@ -263,7 +272,8 @@ fn Judge.noisiest(self, shares: [Share]) -> Setting? {
 
   var last: Setting? = none
   for batch in louder_settings(@board.minimum_noise, shares).chunks(group_size) {
-    for outcome in @outcomes(batch) {
+    var stock = Stock()  // Each noise has scales of its own, which aren't worth keeping.
+    for outcome in @outcomes(batch, edit stock) {
       if not outcome.scores.all(score => score.is_met()) { return last }
       last = outcome.setting
     }

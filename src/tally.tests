@@ -1,6 +1,6 @@
 import random
 import ./board { Boundary }
-import ./noise { Sampler }
+import ./noise { Sampler, Scale, Stock }
 import ./samples { any_samplers, any_table, even_samplers, table_of }
 
 type FewRuns = u32 where 1 <= it <= 100
@@ -30,14 +30,16 @@ fn expect_plain_tally(table: Table, asked: Trial) {
 }
 
 // From next to nothing, to the loudest that a deck holds, and past it.
-const mixed = [Sampler(0.001), Sampler(3), Sampler(12), Sampler(200), Sampler(250), Sampler(10_000)]
+const mixed: List<Scale> = [0.001, 3, 12, 200, 250, 10_000]
 
 test "groups of quiet and loud settings give the plain tally" (seed: Int) {
   set_time_limit(120s)
   table = any_table(seed)
-  var rng = random.stream(seed, 2)
-  samplers =
-    List.filled_by(4 + rng.below(7), _ => table.levels.map(_ => mixed[rng.below(mixed.size)]))
+  var rng = random.stream(seed, 2), stock = Stock()
+  samplers = List.filled_by(
+    4 + rng.below(7),
+    _ => table.levels.map(_ => stock.sampler(mixed[rng.below(mixed.size)])),
+  )
   expect_plain_tally(table, trial_of(samplers, [1, 10, 300, 9000], seed, u32(1 + rng.below(70))))
 }
 
@@ -62,7 +64,7 @@ test "a family with too many towns for 16-bit lanes gives the plain tally" {
 test "a family whose errors add up past 16 bits gives the plain tally" {
   set_time_limit(120s)
   table = table_of("county,town,population\n" + List.filled_by(340, i => "c,t{i},5000\n").join(""))
-  expect_plain_tally(table, trial_of([[mixed[1], mixed[1], Sampler(180)]], [1], 3, 9))
+  expect_plain_tally(table, trial_of([[Sampler(3), Sampler(3), Sampler(180)]], [1], 3, 9))
 }
 
 test "more thresholds than an outline lists give the plain tally" {

@@ -1,6 +1,6 @@
 // What to simulate.
 import ./board { Board, Boundary }
-import ./noise { Sampler }
+import ./noise { Sampler, Stock }
 import ./setting { Setting }
 
 pub type Runs = u32 where it >= 1, "must be at least 1"
@@ -27,12 +27,18 @@ pub spec fn are_samplers_of(samplers: [Sampler], setting: Setting) -> Bool {
     and every depth, scale in setting.scales { samplers[depth].scale == scale }
 }
 
-pub fn Trial.new(board: Board, listed_towns: Size, seed: Int, runs: Runs) -> Trial {
+pub fn Trial.new(
+  board: Board,
+  listed_towns: Size,
+  seed: Int,
+  runs: Runs,
+  edit stock: Stock,
+) -> Trial {
   claim result.is_for(board) and result.seed == seed and result.runs == runs
   claim result.listed_towns == listed_towns
 
   Trial {
-    samplers: board.settings.map(setting => samplers_of(setting)),
+    samplers: board.settings.map(setting => samplers_of(setting, edit stock)),
     thresholds: board.thresholds,
     town_sizes: board.town_sizes,
     listed_towns,
@@ -41,10 +47,10 @@ pub fn Trial.new(board: Board, listed_towns: Size, seed: Int, runs: Runs) -> Tri
   }
 }
 
-pub fn samplers_of(setting: Setting) -> List<Sampler> {
+pub fn samplers_of(setting: Setting, edit stock: Stock) -> List<Sampler> {
   claim are_samplers_of(result, setting)
 
-  setting.scales.map(scale => Sampler(scale))
+  setting.scales.map(scale => stock.sampler(scale))
 }
 
 pub fn Trial.setting_count(self) -> Size { @samplers.size }

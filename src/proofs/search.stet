@@ -7,6 +7,10 @@ proof fn worst_comes_first(candidate: Candidate) {
     and meets_all(candidate.outcome) == (candidate.strains[0] <= verdict.full_strain)
 }
 
+proof fn beating_carries_on(first: Candidate, second: Candidate, third: Candidate) {
+  claim if first.beats(second) and second.beats(third) { first.beats(third) }
+}
+
 // Whichever of the two is better is as good as all that either was weighed against.
 proof fn better_one_wins(judge: Judge, leader: Candidate, challenger: Candidate) {
   claim every shares: List<Share> {
