@@ -36,16 +36,18 @@
 - The report judges the averages of its runs, and shows no margin of error. So a band with few towns can
   show a bias that's only chance, and miss a tight target.
 - Spaces around a name or a count in the table are ignored. A town that's listed twice under the same
-  parent is refused, and the order of the rows has no effect.
+  parent is refused, and the order of the rows has no effect. Every row is a town, even a row of totals.
 - A level's noise is rounded up to a thousandth, so rounding never lessens it.
 - A draw's chances are rounded to one in 2^32, and 0 gets what's left over. So a level whose noise is
   under 0.044 gets none, and at 10,000 a draw of 0 is 3% likelier than it should be.
 - Every setting is simulated from the same seed, so adding or reordering settings changes no other's
   figures. A report's runs are the first runs that `tables` prints for that seed.
 - Targets are judged on exact figures, so one that's printed as equal to its limit may still be a miss.
+  So may one that's printed as under it, since a figure has two decimals and a limit has three.
 - Settings are ranked by their worst score, to a millionth of a target, then by their second-worst, and so
   on. Only a tie on every score goes to more noise, and then to the first listed.
 - The most inflated towns are ranked by their bias over all the settings, including any ruled out.
+  If too few towns gain to fill the list, it goes on to those that lose people.
 - A size of town that the table doesn't have is left out. Thresholds and sizes may come in any order.
 - Two names *look alike* if they differ only in invisible characters, in which control characters they
   have, in the kind or amount of space, or in how an accent was typed. Two settings, two levels or two
@@ -53,7 +55,8 @@
 - Names that differ in case, or in a letter from another alphabet, are different. A level may be called
   `run`, `true`, `published` or `overall`, though the output has a column or row of that name.
 - `tables` prints names exactly as they were given, even one that a spreadsheet would run as a formula.
-- An unknown or repeated field in the board's file is refused, as is a target of 0.
+- An unknown or repeated field in the board's file is refused, as is a target of 0. A `null` for
+  `town_bias` or `wrong_side_percent` is the same as leaving it out.
 - A report that recommends nothing still exits with 0. Faulty input exits with 2, and lost output with 3.
 - Divisions are ranked by their scores in the same way. A tie on every score goes to the smallest share for
   `total`, and then for each level below.
