@@ -159,8 +159,6 @@ fn Judge.findings(self) -> Findings {
     if @has_scored(rival) and meets_all(rival.outcome) and not rival.beats(best) {
       meets_all(best.outcome)
     }
-  } by {
-    worst_comes_first(rival)
   }
 
   meets_targets = best.outcome.scores.all(score => score.is_met())

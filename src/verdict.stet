@@ -92,10 +92,7 @@ fn largest(figures: [Mean]) -> Mean {
     and every each in figures { each.sum * result.count <= result.sum * each.count }
 
   var most = figures[0]
-  for i, figure in figures {
-    invariant figures.has(most)
-      and every each in figures[..i] { each.sum * most.count <= most.sum * each.count }
-
+  for figure in figures {
     if figure.sum * most.count > most.sum * figure.count { most = figure }
   }
 

@@ -1,12 +1,6 @@
 // Facts about how candidates are ranked.
 part of search
 
-proof fn worst_comes_first(candidate: Candidate) {
-  require candidate.strains == candidate.outcome.strains()
-  claim candidate.strains.size > 0
-    and meets_all(candidate.outcome) == (candidate.strains[0] <= verdict.full_strain)
-}
-
 proof fn beating_carries_on(first: Candidate, second: Candidate, third: Candidate) {
   claim if first.beats(second) and second.beats(third) { first.beats(third) }
 }

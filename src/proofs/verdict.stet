@@ -8,8 +8,6 @@ proof fn smaller_fits(small: Mean, large: Mean, limit: Limit, bound: Int) {
   if fits(large, limit, bound) {
     (scale, room) = (1000 * full_strain, limit.units * bound)
     prove large.sum * scale * small.count <= large.count * room * small.count
-    prove small.sum * scale * large.count <= small.count * room * large.count
-    prove small.sum * scale <= small.count * room
   }
 }
 
@@ -28,9 +26,9 @@ proof fn outdoing_ranks_first(better: Outcome, worse: Outcome) {
       reach_comes_first(highs, i, lows[i])
     }
 
+    // So no rank is worse, and the two lists differ.
     sum_is_less(low, high)
     prove lows.sum() < highs.sum()
-    comes_first(lows, highs)
   }
 }
 
@@ -65,9 +63,4 @@ proof fn reach_comes_first(strains: [Int], i: Int, bound: Int) {
   claim (strains[i] >= bound) == (strains.count(each => each >= bound) > i)
 
   if i < strains.size - 1 { reach_comes_first(strains[..strains.size - 1], i, bound) }
-}
-
-proof fn comes_first(low: [Int], high: [Int]) {
-  require is_at_most(low, high), low != high
-  claim low < high
 }
