@@ -128,8 +128,8 @@ A target's *score* is its worst figure as a share of its limit, rounded up to a 
 - No count is negative, and every place's parts add up exactly to it. Moving a person from one part to
   another can't bring them nearer to their noisy counts.
 - Each place at an exact level, or above one, has its true count. That holds in every setting, whether
-  listed or added by a search. No other level is made exact, and the lowest never is. No share goes to a
-  level that gets no noise.
+  listed or added by a search. No other level is made exact, and the lowest never is. No share is spent
+  on an exact level.
 - The plain version and the SIMD one make the same tables from the same seed, with every place once, in
   order. No overflow changes a count.
 - The average errors, biases and threshold crossings that a report works out are those of these tables,

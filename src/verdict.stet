@@ -121,6 +121,8 @@ pub fn Outcome.worst_strain(self) -> Int {
 // Settings and divisions are both ranked by these, which go from the worst down.
 pub fn Outcome.strains(self) -> List<Int> {
   claim result.size == @scores.size and result[0] == @worst_strain()
+  claim is_permutation(result, @scores.map(score => score.strain))
+    and every i in 1..result.size { result[i - 1] >= result[i] }
 
   @scores.map(score => score.strain).sorted().reversed()
 }
