@@ -12,4 +12,10 @@ proof fn better_one_wins(judge: Judge, leader: Candidate, challenger: Candidate)
       judge.has_weighed(shares, if challenger.beats(leader) { challenger } else { leader })
     }
   }
+
+  // Without this step, the proof takes a long search.
+  winner = if challenger.beats(leader) { challenger } else { leader }
+  prove every rival: Candidate {
+    if rival.beats(winner) { rival.beats(leader) and rival.beats(challenger) }
+  }
 }
