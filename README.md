@@ -35,13 +35,16 @@ The noise comes from a seed and protects nobody, so don't publish real data with
 **The table** is CSV with a row for each town. Its header names the levels from the top down, and ends
 with `population`. The level above them all is called `total`.
 
+**Delete any row of totals from a spreadsheet first.** Every row is taken for a town, with no warning, so
+a row of totals would double the population.
+
 **The board's file** is JSON, like [examples/board.json](examples/board.json).
 
 | Field | Meaning |
 |-|-|
 | `settings` | Each has a `name`, an overall `noise`, and whole-number `shares` of the privacy budget for every level that isn't exact. A level's noise is `noise` × all the shares ÷ its own, so a larger share means less noise there. |
-| `minimum_noise` | The least overall noise that the board accepts. |
-| `exact_levels` | Optional. The levels that are published with their true counts, as described below. |
+| `minimum_noise` | The least overall noise that the board accepts. A setting with at least this much is *allowed*. |
+| `exact_levels` | Optional, and may be empty. The levels that are published with their true counts, as described below. |
 | `funding_thresholds` | Optional. A town is funded when its count is at least the threshold. |
 | `town_sizes` | Optional. Where each band of sizes starts: 1, 10, 100, 1,000 and 10,000 by default. |
 | `targets` | One or more upper limits: `average_error` for any levels and `town_bias` for every band of sizes, both in people, and `wrong_side_percent` of towns at every threshold. |
@@ -50,10 +53,11 @@ with `population`. The level above them all is called `total`.
 Noise is the scale of a discrete Laplace distribution, 1/ε, which is about the average size of a draw
 in people. The repair goes from the top down, and gives each place's parts the nearest nonnegative
 whole counts that add up to it. The recommended setting is the allowed one whose worst figure, as a
-share of its target, is smallest. A tie goes to the smallest second-worst, and so on.
+share of its target, is smallest. If it still misses a target, the report says so.
 
 The widest lanes have 32 bits, so the limits are 2 billion people, 100 levels and a noise of 10,000 at any
-level. Input beyond them is refused.
+level. Input beyond them is refused. The exit code is 2 for faulty input, 3 if output was lost, and
+otherwise 0, even when no setting is recommended.
 
 ## Publishing some levels exactly
 With `"exact_levels": ["total", "region"]`, every setting publishes the true count of each place at
@@ -66,6 +70,9 @@ Parts always add up, so every level above an exact one is exact too, whether or 
 town that's the only one in an exact place always has its true count. If there are any, NOISE ends with:
 
     Towns with no protection: 2. Each is the only town in a place that's published exactly.
+
+The towns of an exact place with nobody in it are always published as 0. They aren't counted in that line
+unless they're alone, since nobody lives there.
 
 ## Searching for the best division
 Add `"search": {}` to the board's file, and the command tries every *division* at the board's minimum

@@ -127,7 +127,7 @@ fn run(command: Command) {
     }
   }
 
-  // Rule 9: the report is that of the board as it was read, with the search's settings added.
+  // Rule 8: the report is that of the board as it was read, with the search's settings added.
   claim before print_report(studied, its_rules, its_findings, _) {
     any read_inputs(_, _) returned inputs {
       identical(studied, inputs.0)

@@ -132,7 +132,7 @@ pub proof fn every_family_adds_up(run: Run, depth: Int, family: Int) {
   family_adds_up(run, depth, family, run.count(depth - 1, family))
 }
 
-// Rule 10: each place at a level that the setting gives no noise has its true count.
+// Rule 9: each place at a level that the setting gives no noise has its true count.
 pub proof fn exact_levels_are_true(run: Run, setting: Setting, depth: Int, place: Int) {
   require are_samplers_of(run.samplers, setting), run.table.has_place(depth, place)
   require depth < setting.scales.size, setting.scales[depth] is none

@@ -108,7 +108,7 @@ pub fn run(table: Table, board: Board, version: Version) -> Findings? {
     }
   }
 
-  // Rule 8.
+  // Rule 3.
   claim if result is some(findings) {
     findings.found.noise == board.minimum_noise
       and if findings.noisiest is some(noisiest) { noisiest.noise > board.minimum_noise }
