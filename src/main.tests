@@ -1,6 +1,7 @@
-// These tests run the real main on a simulated machine.
+// Runs the real main, to try the command line, the two files and the layout of the output.
 import tasks
 import server/scenarios { CommandResult, run_command, start_command }
+import ./harness { expect_output, expect_refusal, refused, with_files }
 
 const towns = """
   region,town,population
@@ -22,10 +23,6 @@ const rules = `
   }
   `
 
-fn with_tool(scene: fn()) {
-  scenarios.run(main, autostart: false, files: [("towns", towns), ("board", rules)], scene)
-}
-
 test "tables prints every place of a run" with scenarios {
   expected = """
     run,region,town,true,published
@@ -37,13 +34,11 @@ test "tables prints every place of a run" with scenarios {
     1,South,Holme,7,7
 
     """
-  with_tool(() => {
-    expect run_command("tables towns board --setting exact") == CommandResult { stdout: expected }
-  })
+  expect_output(towns, rules, "tables towns board --setting exact", expected)
 }
 
 test "the seed alone decides the tables" with scenarios {
-  with_tool(() => {
+  with_files(towns, rules, () => {
     command = "tables towns board --setting even --runs 35"
     tables = run_command("{command} --seed 9").stdout
     expect tables.lines().size == 1 + 35 * 6
@@ -62,9 +57,8 @@ test "both versions print awkward names and large counts alike" with scenarios {
     "long".repeat(20),
   ]
   rows = List.filled_by(36, i => "{names[i / 6]},{names[i % 6]},{10.pow(i % 9)}\n")
-  with_tool(() => {
-    scenarios.write_file("odd", "region,town,population\n" + rows.join(""))
-    command = "tables odd board --setting even --runs 11"
+  with_files("region,town,population\n" + rows.join(""), rules, () => {
+    command = "tables towns board --setting even --runs 11"
     expect run_command(command) == CommandResult { stdout: run_command("{command} --plain").stdout }
   })
 }
@@ -73,10 +67,8 @@ test "both versions print awkward names and large counts alike" with scenarios {
 const expected_report: [u8] = embed "../test/report.out"
 
 test "the report, from both versions" with scenarios {
-  with_tool(() => {
-    expect run_command("report towns board --runs 50 --towns 2{each("", " --plain")}")
-      == CommandResult { stdout: expected_report.utf8_lossy() }
-  })
+  command = "report towns board --runs 50 --towns 2{each("", " --plain")}"
+  expect_output(towns, rules, command, expected_report.utf8_lossy())
 }
 
 fn report_with(before: Str, after: Str) -> Text {
@@ -85,7 +77,7 @@ fn report_with(before: Str, after: Str) -> Text {
 }
 
 test "nothing is recommended if every setting is under the minimum" with scenarios {
-  with_tool(() => {
+  with_files(towns, rules, () => {
     expect report_with(`"minimum_noise": 1`, `"minimum_noise": 1.001`).lines().last_items(4) == [
       "NO SETTING IS RECOMMENDED",
       "Ruled out: exact has less noise than the minimum of 1.001.",
@@ -96,7 +88,7 @@ test "nothing is recommended if every setting is under the minimum" with scenari
 }
 
 test "a recommendation that misses a target says so" with scenarios {
-  with_tool(() => {
+  with_files(towns, rules, () => {
     text = report_with(`"town": 4`, `"town": 0.1`)
     expect text.contains("RECOMMENDED: even\nNo allowed setting meets every target.")
     expect text.contains("This one comes closest, and misses: average error, town.\n")
@@ -105,18 +97,14 @@ test "a recommendation that misses a target says so" with scenarios {
 }
 
 test "a setting's name can't add a line to the report" with scenarios {
-  with_tool(() => {
+  with_files(towns, rules, () => {
     lines = report_with("exact", `x\nRECOMMENDED: x`).lines()
     expect lines.filter(line => line.starts_with("RECOMMENDED")) == ["RECOMMENDED: even"]
   })
 }
 
-fn refused(message: Str) -> CommandResult {
-  CommandResult { exit_code: 2, stderr: "privacy-noise: {message}\n" }
-}
-
 test "faulty input is refused, with the name of its file" with scenarios {
-  with_tool(() => {
+  with_files(towns, rules, () => {
     scenarios.write_file("bad", "town,population\nWeir,-1\n")
     expect run_command("tables bad board --setting even")
       == refused("bad: line 2: a population is a whole number from 0 to 2,000,000,000")
@@ -129,11 +117,9 @@ test "faulty input is refused, with the name of its file" with scenarios {
 }
 
 test "a name can't be both recommended and ruled out" with scenarios {
-  with_tool(() => {
-    scenarios.write_file("twins", rules.replace(`"exact"`, `"even "`))
-    expect run_command("report towns twins --runs 50")
-      == refused("twins: each setting needs a name of its own")
-  })
+  twins = rules.replace(`"exact"`, `"even "`)
+  message = "board: each setting needs a name of its own"
+  expect_refusal(towns, twins, "report towns board --runs 50", message)
 }
 
 fn damaged(text: Str, position: Size, new_byte: u8?) -> Text {
@@ -152,7 +138,7 @@ test "damaged input doesn't crash or hang the readers" (position: u16, new_byte:
 }
 
 test "a reader that goes away ends the tool with 141" with scenarios {
-  with_tool(() => {
+  with_files(towns, rules, () => {
     process = start_command("tables towns board --setting even")
     process.close_output()
     expect process.wait_for_exit(1m) == 141

@@ -2,24 +2,11 @@
 // model.
 import random
 import server/scenarios { run_command }
-import ./main
+import ./harness { Row, expect_to_add_up, number, read_rows, with_files }
 
 const names = ["a", "b", "c"]
 const thresholds = [2, 12]
 const minimum = 2
-
-// A row of `tables`. A place's path has as many names as its depth.
-data Row { run: Int, path: List<Text>, truth: Int, count: Int }
-
-fn number(cell: Str) -> Int { cell.parse_digits(10) else panic("{cell} isn't a count") }
-
-fn read_rows(text: Str) -> List<Row> {
-  text.lines()[1..].map(line => {
-    cells = line.split(',').map(cell => Text(cell))
-    path = cells[1..3].filter(name => not name.is_empty())
-    Row { run: number(cells[0]), path, truth: number(cells[3]), count: number(cells[4]) }
-  })
-}
 
 // A figure over its limit, in millionths, rounded up.
 fn strain(sum: Int, rows: Size, limit: Int) -> Int {
@@ -46,20 +33,6 @@ fn target_strains(rows: [Row]) -> List<Int> {
   [region_error, town_error, bias, crossings].sorted_by(each => -each)
 }
 
-fn expect_to_add_up(rows: [Row], runs: Int) {
-  expect rows.filter(row => row.path.is_empty()).map(row => row.run)
-    == List.filled_by(runs, i => i + 1)
-  for _, run in rows.group_by(row => row.run) {
-    for parent in run.filter(row => row.path.size < 2) {
-      parts = run.filter(
-        row => row.path.size == parent.path.size + 1
-          and row.path[..parent.path.size] == parent.path[..]
-      )
-      expect parts.sum(row => row.count) == parent.count
-    }
-  }
-}
-
 test "the report recommends what the printed tables call for" (seed: Int) with scenarios {
   set_time_limit(120s)
   var rng = random.new(seed)
@@ -83,10 +56,10 @@ test "the report recommends what the printed tables call for" (seed: Int) with s
   runs = [1, 31, 33, 65][rng.below(4)]
   inputs = "towns board --runs {runs} --seed={seed}"
   table = "region,town,population\n" + towns.join("")
-  scenarios.run(main.main, autostart: false, files: [("towns", table), ("board", board)], () => {
+  with_files(table, board, () => {
     strains = names.map(name => {
       rows = read_rows(run_command("tables {inputs} --setting {name}").stdout)
-      expect_to_add_up(rows, runs)
+      expect_to_add_up(rows, runs, town_depth: 2)
       target_strains(rows)
     })
 

@@ -3,18 +3,9 @@
 import json
 import random
 import server/scenarios { CommandResult, run_command }
-import ./main
-
-const counties = """
-  county,town,population
-  Fell,Ashby,0
-  Fell,Birk,4
-  Fell,Carr,27
-  Fell,Dale,610
-  Moor,Esk,1
-  Moor,Ford,22
-  Moor,Garth,1450
-  """
+import ./harness {
+  counties, expect_output, expect_refusal, expect_to_add_up, read_rows, with_files,
+}
 
 const states = """
   state,county,town,population
@@ -41,16 +32,6 @@ const exact_states = `
     "search": {"runs": 400}
   }
   `
-
-fn expect_result(towns: Str, board: Str, command: Str, expected: CommandResult) {
-  scenarios.run(main.main, autostart: false, files: [("towns", towns), ("board", board)], () => {
-    expect run_command(command) == expected
-  })
-}
-
-fn refused(message: Str) -> CommandResult {
-  CommandResult { exit_code: 2, stderr: "privacy-noise: board: {message}\n" }
-}
 
 test "the report says which levels are exact" with scenarios {
   set_time_limit(120s)
@@ -112,9 +93,7 @@ test "the report says which levels are exact" with scenarios {
     Ruled out: sharp has less noise than the minimum of 2.
 
     """
-  expect_result(counties, board, "report towns board --runs 1000 --towns 2", CommandResult {
-    stdout,
-  })
+  expect_output(counties, board, "report towns board --runs 1000 --towns 2", stdout)
 }
 
 test "tables has the true counts at exact levels" with scenarios {
@@ -157,12 +136,7 @@ test "tables has the true counts at exact levels" with scenarios {
     2,South,Wold,Kirk,26,25
 
     """
-  expect_result(
-    states,
-    exact_states,
-    "tables towns board --setting even --runs 2 --seed 7",
-    CommandResult { stdout },
-  )
+  expect_output(states, exact_states, "tables towns board --setting even --runs 2 --seed 7", stdout)
 }
 
 test "the search divides the noise among the other levels" with scenarios {
@@ -205,9 +179,7 @@ test "the search divides the noise among the other levels" with scenarios {
     It meets every target.
 
     """
-  expect_result(states, exact_states, "report towns board --runs 500 --towns 0", CommandResult {
-    stdout,
-  })
+  expect_output(states, exact_states, "report towns board --runs 500 --towns 0", stdout)
 }
 
 test "with only towns left, there's one division" with scenarios {
@@ -254,12 +226,7 @@ test "with only towns left, there's one division" with scenarios {
     It meets every target.
 
     """
-  expect_result(
-    counties,
-    board,
-    "report towns board --runs 200 --seed 3 --towns 0 --plain",
-    CommandResult { stdout },
-  )
+  expect_output(counties, board, "report towns board --runs 200 --seed 3 --towns 0 --plain", stdout)
 }
 
 test "a level above an exact one takes no share, in a setting or in the search" with scenarios {
@@ -312,7 +279,7 @@ test "a level above an exact one takes no share, in a setting or in the search" 
     It meets every target.
 
     """
-  expect_result(states, board, "report towns board --runs 300 --towns 0", CommandResult { stdout })
+  expect_output(states, board, "report towns board --runs 300 --towns 0", stdout)
 }
 
 test "an empty list of exact levels is the same as none" with scenarios {
@@ -340,9 +307,7 @@ test "an empty list of exact levels is the same as none" with scenarios {
     1,Moor,Garth,1450,1451
 
     """
-  expect_result(counties, board, "tables towns board --setting even --runs 1", CommandResult {
-    stdout,
-  })
+  expect_output(counties, board, "tables towns board --setting even --runs 1", stdout)
 }
 
 test "a setting can't have a share for an exact level" with scenarios {
@@ -357,8 +322,8 @@ test "a setting can't have a share for an exact level" with scenarios {
     }
     `
   command = each("report towns board", "tables towns board --setting even")
-  message = "even can't have a share for total, which is exact"
-  expect_result(counties, board, command, refused(message))
+  message = "board: even can't have a share for total, which is exact"
+  expect_refusal(counties, board, command, message)
 }
 
 test "nor can it have one for a level above an exact one" with scenarios {
@@ -372,8 +337,8 @@ test "nor can it have one for a level above an exact one" with scenarios {
       ]
     }
     `
-  message = "even can't have a share for state, which is exact"
-  expect_result(states, board, "tables towns board --setting even --runs 1", refused(message))
+  message = "board: even can't have a share for state, which is exact"
+  expect_refusal(states, board, "tables towns board --setting even --runs 1", message)
 }
 
 test "a search can't have a share for an exact level" with scenarios {
@@ -386,8 +351,8 @@ test "a search can't have a share for an exact level" with scenarios {
     }
     `
   command = each("tables towns board --setting found", "report towns board")
-  message = "the search can't have a share for total, which is exact"
-  expect_result(counties, board, command, refused(message))
+  message = "board: the search can't have a share for total, which is exact"
+  expect_refusal(counties, board, command, message)
 }
 
 test "a share of 0 for an exact level is refused as one for an exact level" with scenarios {
@@ -401,8 +366,8 @@ test "a share of 0 for an exact level is refused as one for an exact level" with
       ]
     }
     `
-  message = "even can't have a share for total, which is exact"
-  expect_result(counties, board, "report towns board", refused(message))
+  message = "board: even can't have a share for total, which is exact"
+  expect_refusal(counties, board, "report towns board", message)
 }
 
 test "so is a search's range of 0 to 0" with scenarios {
@@ -414,8 +379,8 @@ test "so is a search's range of 0 to 0" with scenarios {
       "search": {"shares": {"total": [0, 0]}}
     }
     `
-  message = "the search can't have a share for total, which is exact"
-  expect_result(counties, board, "report towns board", refused(message))
+  message = "board: the search can't have a share for total, which is exact"
+  expect_refusal(counties, board, "report towns board", message)
 }
 
 test "the lowest level can't be exact" with scenarios {
@@ -428,8 +393,8 @@ test "the lowest level can't be exact" with scenarios {
     }
     `
   command = each("report towns board", "tables towns board --setting found")
-  message = "the lowest level, town, can't be exact, since nobody would be protected"
-  expect_result(counties, board, command, refused(message))
+  message = "board: the lowest level, town, can't be exact, since nobody would be protected"
+  expect_refusal(counties, board, command, message)
 }
 
 test "NOISE counts a town that's alone in an exact state" with scenarios {
@@ -474,7 +439,7 @@ test "NOISE counts a town that's alone in an exact state" with scenarios {
 
     """
   towns = "{states}\nWest,Holm,Lund,2"
-  expect_result(towns, board, "report towns board --runs 300 --towns 0", CommandResult { stdout })
+  expect_output(towns, board, "report towns board --runs 300 --towns 0", stdout)
 }
 
 test "a town that's alone in both its county and its state is counted once" with scenarios {
@@ -519,21 +484,10 @@ test "a town that's alone in both its county and its state is counted once" with
 
     """
   command = "report towns board --runs 300 --towns 0 --plain"
-  expect_result("{states}\nWest,Holm,Lund,2", board, command, CommandResult { stdout })
+  expect_output("{states}\nWest,Holm,Lund,2", board, command, stdout)
 }
 
 const levels: List<Text> = ["total", "state", "county", "town"]
-
-// A row of `tables` for the states. Its path has a name for each level below the total.
-data Row { path: List<Text>, truth: Int, count: Int }
-
-fn read_rows(text: Str) -> List<Row> {
-  text.lines()[1..].map(line => {
-    cells = line.split(',').map(cell => Text(cell))
-    numbers = cells[4..].map(cell => cell.parse_digits(10) else panic("{cell} isn't a count"))
-    Row { path: cells[1..4].filter(name => name != ""), truth: numbers[0], count: numbers[1] }
-  })
-}
 
 // The levels may leave gaps, as when the states are exact and the total isn't.
 test "whichever levels are exact, they're true, the tables add up and NOISE is honest" (seed: Int)
@@ -550,24 +504,17 @@ test "whichever levels are exact, they're true, the tables add up and NOISE is h
       "settings": [\{"name": "ours", "noise": 5, "shares": \{{shares.join(", ")}}}]}
     """
   options = "towns board --runs 20 --seed={seed}{if rng.below(2) == 0 { "" } else { " --plain" }}"
-  scenarios.run(main.main, autostart: false, files: [("towns", states), ("board", board)], () => {
+  with_files(states, board, () => {
     noise = run_command("report {options}").stdout.lines()[10..14].map(line => Text(line))
     for column, setting in ["ours", "found"] {
       rows = read_rows(run_command("tables {options} --setting {setting}").stdout)
       expect rows.size == 20 * 17
+      expect_to_add_up(rows, 20, town_depth: 3)
       for depth, level in levels {
         is_true = rows.all(row => row.path.size != depth or row.count == row.truth)
         expect is_true == levels[depth..].any(name => exact.has(name))
         cells = noise[depth].words().list()
         expect cells[0] == level and (cells[1 + column] == "exact") == is_true
-      }
-
-      for run in rows.chunks(17) {
-        for parent in run.filter(row => row.path.size < 3) {
-          depth = parent.path.size
-          parts = run.filter(row => row.path.size == depth + 1 and row.path[..depth] == parent.path)
-          expect parts.sum(row => row.count) == parent.count
-        }
       }
     }
   })
@@ -581,8 +528,8 @@ test "with exact levels too, listing the added settings by hand gives the same r
   by_hand = exact_states
     .replace(",\n  \"search\": \{\"runs\": 400}", "")
     .replace(`"town": 1}}`, `"town": 1}` + added.replace("?", shares))
-  files: List<(Str, [u8])> = [("towns", states), ("board", exact_states), ("listed", by_hand)]
-  scenarios.run(main.main, autostart: false, files: files, () => {
+  with_files(states, exact_states, () => {
+    scenarios.write_file("listed", by_hand)
     text = run_command("report towns board --runs 9").stdout
     expect run_command("report towns listed --runs 9")
       == CommandResult { stdout: text.replace("{text.lines()[3..7].join("\n")}\n\n", "") }
@@ -606,7 +553,7 @@ test "listing a level above an exact one, or leaving it out, changes no answer" 
     """
   some_listed = levels[..lowest].filter(_ => rng.below(2) == 0) + [levels[lowest]]
   command = ["report towns board", "tables towns board --setting found"][rng.below(2)]
-  scenarios.run(main.main, autostart: false, files: [("towns", states)], () => {
+  with_files(states, board, () => {
     answers = [levels[..lowest + 1].list(), some_listed].map(listed => {
       scenarios.write_file("board", board.replace("LISTED", json.encode(listed)))
       run_command("{command} --runs 3")
@@ -642,7 +589,7 @@ test "every town that's always published truly is counted, unless its place is e
       "targets": \{"town_bias": 3}, "settings": [\{"name": "ours", "noise": 2, "shares": \{{shares}}}]}
     """
   table = "state,county,town,population\n{towns.join("")}"
-  scenarios.run(main.main, autostart: false, files: [("towns", table), ("board", board)], () => {
+  with_files(table, board, () => {
     text = run_command("tables towns board --setting ours --runs 150").stdout
     rows = read_rows(text).filter(row => row.path.size == 3)
     first_run = rows[..towns.size]
@@ -671,7 +618,7 @@ test "the count of such towns has commas" with scenarios {
   board = `
     {"minimum_noise": 2, "exact_levels": ["county"], "targets": {"town_bias": 3}, "search": {"runs": 1}}
     `
-  scenarios.run(main.main, autostart: false, files: [("towns", table), ("board", board)], () => {
+  with_files(table, board, () => {
     expect line_under_noise(run_command("report towns board --runs 1").stdout) == warning("1,000")
   })
 }

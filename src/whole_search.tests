@@ -1,17 +1,6 @@
 // Runs the real main on boards that ask for a search. The exact outputs are the owner's.
 import server/scenarios { CommandResult, run_command }
-import ./main
-
-const towns = """
-  county,town,population
-  Fell,Ashby,0
-  Fell,Birk,4
-  Fell,Carr,27
-  Fell,Dale,610
-  Moor,Esk,1
-  Moor,Ford,22
-  Moor,Garth,1450
-  """
+import ./harness { counties, expect_output, expect_refusal, refused, with_files }
 
 const two_listed = `
   {
@@ -25,14 +14,6 @@ const two_listed = `
     "search": {"runs": 400}
   }
   `
-
-fn with_board(board: Str, scene: fn()) {
-  scenarios.run(main.main, autostart: false, files: [("towns", towns), ("board", board)], scene)
-}
-
-fn expect_output(board: Str, command: Str, stdout: Str) {
-  with_board(board, () => { expect run_command(command) == CommandResult { stdout } })
-}
 
 test "the report has both of the search's settings, after those listed" with scenarios {
   set_time_limit(120s)
@@ -86,7 +67,7 @@ test "the report has both of the search's settings, after those listed" with sce
     Ruled out: sharp has less noise than the minimum of 2.
 
     """
-  expect_output(two_listed, "report towns board --runs 1000 --towns 2", expected)
+  expect_output(counties, two_listed, "report towns board --runs 1000 --towns 2", expected)
 }
 
 test "tables takes the name of a setting that the search adds" with scenarios {
@@ -115,7 +96,8 @@ test "tables takes the name of a setting that the search adds" with scenarios {
     2,Moor,Garth,1450,1450
 
     """
-  expect_output(two_listed, "tables towns board --setting noisiest --runs 2 --seed 7", expected)
+  command = "tables towns board --setting noisiest --runs 2 --seed 7"
+  expect_output(counties, two_listed, command, expected)
 }
 
 test "the report says if no division meets every target" with scenarios {
@@ -162,7 +144,8 @@ test "the report says if no division meets every target" with scenarios {
     No allowed setting meets every target. This one comes closest, and misses: average error, total.
 
     """
-  expect_output(board, "report towns board --runs 200 --seed 3 --towns 0 --plain", expected)
+  command = "report towns board --runs 200 --seed 3 --towns 0 --plain"
+  expect_output(counties, board, command, expected)
 }
 
 test "the limit on noise leaves out divisions, and ends the search for more noise" with scenarios {
@@ -209,7 +192,7 @@ test "the limit on noise leaves out divisions, and ends the search for more nois
     It meets every target.
 
     """
-  expect_output(board, "report towns board --runs 100 --towns 0", expected)
+  expect_output(counties, board, "report towns board --runs 100 --towns 0", expected)
 }
 
 test "a listed setting wins a tie with the one that's found" with scenarios {
@@ -258,11 +241,7 @@ test "a listed setting wins a tie with the one that's found" with scenarios {
     It meets every target.
 
     """
-  expect_output(board, "report towns board --runs 100 --towns 0", expected)
-}
-
-fn refused(message: Str) -> CommandResult {
-  CommandResult { exit_code: 2, stderr: "privacy-noise: {message}\n" }
+  expect_output(counties, board, "report towns board --runs 100 --towns 0", expected)
 }
 
 // A board with one listed setting.
@@ -274,40 +253,33 @@ fn board_of(name: Str, search: Str) -> Text {
     """
 }
 
-fn expect_both_to_refuse(message: Str) {
-  expect run_command("report towns board") == refused("board: {message}")
-  expect run_command("tables towns board --setting even") == refused("board: {message}")
+fn either_command() -> Str {
+  each("report towns board", "tables towns board --setting even")
 }
 
 test "a listed setting can't look like one that the search adds" with scenarios {
-  with_board(board_of("found ", `{}`), () => {
-    expect_both_to_refuse("no setting may be named found, since the search adds its own")
-  })
+  message = "board: no setting may be named found, since the search adds its own"
+  expect_refusal(counties, board_of("found ", `{}`), either_command(), message)
 }
 
 test "a search with no division is refused" with scenarios {
-  with_board(
-    board_of("even", `{"step": 10, "shares": {"total": [41, 60], "town": [50, 90]}}`),
-    () => {
-      expect_both_to_refuse(
-        "the search has no division that fits its step, its shares and the limit on noise"
-      )
-    },
-  )
+  board = board_of("even", `{"step": 10, "shares": {"total": [41, 60], "town": [50, 90]}}`)
+  message = "the search has no division that fits its step, its shares and the limit on noise"
+  expect_refusal(counties, board, either_command(), "board: {message}")
 }
 
 test "a search with too many divisions is refused" with scenarios {
   set_time_limit(120s)
   header = List.filled_by(49, i => "l{i + 1},").join("")
-  with_board(`{"minimum_noise": 2, "targets": {"town_bias": 3}, "search": {"step": 1}}`, () => {
-    scenarios.write_file("towns", "{header}population\n{"a,".repeat(49)}5\n")
-    expect_both_to_refuse("the search has over 100,000 divisions, so raise step or narrow shares")
-  })
+  towns = "{header}population\n{"a,".repeat(49)}5\n"
+  board = `{"minimum_noise": 2, "targets": {"town_bias": 3}, "search": {"step": 1}}`
+  message = "board: the search has over 100,000 divisions, so raise step or narrow shares"
+  expect_refusal(towns, board, either_command(), message)
 }
 
 // This search would take days.
 test "tables doesn't search for a listed or unknown name" with scenarios {
-  with_board(board_of("even", `{"step": 1, "runs": 4294967295}`), () => {
+  with_files(counties, board_of("even", `{"step": 1, "runs": 4294967295}`), () => {
     expect run_command("tables towns board --setting even").stdout.lines().size == 11
     expect run_command("tables towns board --setting odd")
       == refused("the board has no setting named odd")
@@ -318,7 +290,7 @@ test "there's no noisiest if the targets bear no more noise" with scenarios {
   // Any more noise would be over the limit.
   search = `{"step": 25, "runs": 3, "shares": {"town": [50, 50]}}`
   board = "\{\"minimum_noise\": 2500, \"targets\": \{\"town_bias\": 90000}, \"search\": {search}}"
-  with_board(board, () => {
+  with_files(counties, board, () => {
     text = run_command("report towns board --runs 3").stdout
     expect text.contains("they meet every target up to a noise of 2500.\n")
     expect not text.contains("noisiest")
@@ -328,14 +300,11 @@ test "there's no noisiest if the targets bear no more noise" with scenarios {
 }
 
 test "a level's name can't add a line to SEARCH" with scenarios {
-  with_board(
-    `{"minimum_noise": 2, "targets": {"town_bias": 3}, "search": {"step": 50, "runs": 1}}`,
-    () => {
-      scenarios.write_file("towns", "\"a\nb\u{200e}\",population\nAshby,5\n")
-      expect run_command("report towns board --runs 1").stdout
-        .contains("\nShares found: total 50, a\u{fffd}b 50.\n")
-    },
-  )
+  board = `{"minimum_noise": 2, "targets": {"town_bias": 3}, "search": {"step": 50, "runs": 1}}`
+  with_files("\"a\nb\u{200e}\",population\nAshby,5\n", board, () => {
+    expect run_command("report towns board --runs 1").stdout
+      .contains("\nShares found: total 50, a\u{fffd}b 50.\n")
+  })
 }
 
 // Writes out the settings that a SEARCH section describes.
@@ -357,7 +326,7 @@ test "listing the added settings by hand gives the same tables and report" (seed
     with scenarios {
   set_time_limit(120s)
   searching = board_of("even", "\{\"step\": 20, \"runs\": 5, \"seed\": {seed}}")
-  with_board(searching, () => {
+  with_files(counties, searching, () => {
     options = "--runs 9 --seed 4{if seed % 2 == 0 { "" } else { " --plain" }}"
     text = run_command("report towns board {options}").stdout
     section = text.lines()[3..7]

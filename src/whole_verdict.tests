@@ -1,23 +1,6 @@
 // Runs the real main on boards whose scores tie. The outputs are the owner's.
-import server/scenarios { CommandResult, run_command }
-import ./main
-
-const counties = """
-  county,town,population
-  Fell,Ashby,0
-  Fell,Birk,4
-  Fell,Carr,27
-  Fell,Dale,610
-  Moor,Esk,1
-  Moor,Ford,22
-  Moor,Garth,1450
-  """
-
-fn expect_output(towns: Str, board: Str, command: Str, stdout: Str) {
-  scenarios.run(main.main, autostart: false, files: [("towns", towns), ("board", board)], () => {
-    expect run_command(command) == CommandResult { stdout }
-  })
-}
+import server/scenarios
+import ./harness { counties, expect_output }
 
 test "a tie on the worst target goes to the setting that's better on the others" with scenarios {
   set_time_limit(120s)
