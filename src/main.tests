@@ -1,7 +1,7 @@
 // Runs the real main, to try the command line, the two files and the layout of the output.
 import tasks
 import server/scenarios { CommandResult, run_command, start_command }
-import ./harness { expect_output, expect_refusal, refused, with_files }
+import ./harness { counties, expect_output, expect_refusal, refused, with_files }
 
 const towns = """
   region,town,population
@@ -37,6 +37,41 @@ test "tables prints every place of a run" with scenarios {
   expect_output(towns, rules, "tables towns board --setting exact", expected)
 }
 
+test "a noise too faint to change a count is accepted, and names are quoted" with scenarios {
+  table = """
+    county,town,population
+    Moor,"Esk, Upper",1
+    Fell,"The \"\"Old\"\" Mill",27
+    Fell,Ashby,0
+    """
+  board = `
+    {
+      "minimum_noise": 0.01,
+      "targets": {"town_bias": 1},
+      "settings": [
+        {"name": "faint", "noise": 0.01, "shares": {"total": 1, "county": 1, "town": 2}}
+      ]
+    }
+    `
+  expected = """
+    run,county,town,true,published
+    1,,,28,28
+    1,Fell,,27,27
+    1,Moor,,1,1
+    1,Fell,Ashby,0,0
+    1,Fell,"The \"\"Old\"\" Mill",27,27
+    1,Moor,"Esk, Upper",1,1
+    2,,,28,28
+    2,Fell,,27,27
+    2,Moor,,1,1
+    2,Fell,Ashby,0,0
+    2,Fell,"The \"\"Old\"\" Mill",27,27
+    2,Moor,"Esk, Upper",1,1
+
+    """
+  expect_output(table, board, "tables towns board --setting faint --runs 2", expected)
+}
+
 test "the seed alone decides the tables" with scenarios {
   with_files(towns, rules, () => {
     command = "tables towns board --setting even --runs 35"
@@ -69,6 +104,110 @@ const expected_report: [u8] = embed "../test/report.out"
 test "the report, from both versions" with scenarios {
   command = "report towns board --runs 50 --towns 2{each("", " --plain")}"
   expect_output(towns, rules, command, expected_report.utf8_lossy())
+}
+
+test "a row of totals is taken for a town" with scenarios {
+  set_time_limit(120s)
+  board = `
+    {
+      "minimum_noise": 2,
+      "targets": {"town_bias": 3},
+      "settings": [
+        {"name": "even", "noise": 2, "shares": {"total": 1, "county": 1, "town": 1}}
+      ]
+    }
+    `
+  expected = """
+    WHAT PRIVACY NOISE COSTS
+    Population: 4,228. Towns: 8. Runs of each setting: 200. Seed: 1.
+
+    NOISE, in people
+                 even
+    total           6
+    county          6
+    town            6
+    overall         2
+    at least 2?   yes
+
+    BIAS BY TOWN SIZE, in people that the repair adds to the average town
+    true size       towns   even
+    0                   1  +3.04
+    1 to 9              2  +1.49
+    10 to 99            2  -1.11
+    100 to 999          1  -1.25
+    1,000 to 9,999      2  -1.05
+
+    ACCURACY TARGETS, where * is a miss
+                               at most    even
+    bias, worst town size            3  * 3.04
+    worst, as % of its target              102
+
+    RECOMMENDED: even
+    No allowed setting meets every target. This one comes closest, and misses: bias, worst town size.
+
+    """
+  expect_output(
+    "{counties}\nTotal,Total,2114",
+    board,
+    "report towns board --runs 200 --towns 0",
+    expected,
+  )
+}
+
+test "if too few towns gain, the most inflated go on to those that lose people" with scenarios {
+  set_time_limit(120s)
+  table = """
+    county,town,population
+    B,c,7
+     A , b , 50
+    A,a,1
+    """
+  board = `
+    {
+      "minimum_noise": 5,
+      "town_sizes": [20, 2],
+      "targets": {"average_error": {"town": 9}},
+      "settings": [
+        {"name": "even", "noise": 4, "shares": {"total": 1, "county": 1, "town": 1}},
+        {"name": "quiet", "noise": 3, "shares": {"total": 1, "county": 1, "town": 1}}
+      ]
+    }
+    `
+  expected = """
+    WHAT PRIVACY NOISE COSTS
+    Population: 58. Towns: 3. Runs of each setting: 300. Seed: 1.
+
+    NOISE, in people
+                 even  quiet
+    total          12      9
+    county         12      9
+    town           12      9
+    overall         4      3
+    at least 5?    NO     NO
+
+    BIAS BY TOWN SIZE, in people that the repair adds to the average town
+    true size  towns   even  quiet
+    0 to 1         1  +4.65  +3.32
+    2 to 19        1  +2.10  +2.11
+    20 and up      1  -7.25  -4.47
+
+    MOST INFLATED TOWNS, in people added
+    town   true size   even  quiet
+    A / a          1  +4.65  +3.32
+    B / c          7  +2.10  +2.11
+    A / b         50  -7.25  -4.47
+
+    ACCURACY TARGETS, where * is a miss
+                               at most  even  quiet
+    average error, town              9  8.36   6.50
+    worst, as % of its target             93     73
+
+    NO SETTING IS RECOMMENDED
+    Ruled out: even has less noise than the minimum of 5.
+    Ruled out: quiet has less noise than the minimum of 5.
+
+    """
+  expect_output(table, board, "report towns board --runs 300 --towns 3 --plain", expected)
 }
 
 fn report_with(before: Str, after: Str) -> Text {

@@ -383,6 +383,37 @@ test "so is a search's range of 0 to 0" with scenarios {
   expect_refusal(counties, board, "report towns board", message)
 }
 
+test "so is a null, in any setting" with scenarios {
+  board = `
+    {
+      "minimum_noise": 2,
+      "exact_levels": ["county"],
+      "targets": {"town_bias": 3},
+      "settings": [
+        {"name": "fair", "noise": 2, "shares": {"town": 1}},
+        {"name": "ours", "noise": 2, "shares": {"county": null, "town": 1}}
+      ]
+    }
+    `
+  message = "board: ours can't have a share for county, which is exact"
+  expect_refusal(counties, board, "report towns board", message)
+}
+
+test "a share of 0 for a level that isn't exact is refused as too small" with scenarios {
+  board = `
+    {
+      "minimum_noise": 2,
+      "exact_levels": ["total"],
+      "targets": {"town_bias": 3},
+      "settings": [
+        {"name": "ours", "noise": 2, "shares": {"county": 0, "town": 1}}
+      ]
+    }
+    `
+  message = `board: "settings[0].shares.*, line 6": must be at least 1`
+  expect_refusal(counties, board, "report towns board", message)
+}
+
 test "the lowest level can't be exact" with scenarios {
   board = `
     {
@@ -485,6 +516,57 @@ test "a town that's alone in both its county and its state is counted once" with
     """
   command = "report towns board --runs 300 --towns 0 --plain"
   expect_output("{states}\nWest,Holm,Lund,2", board, command, stdout)
+}
+
+test "the towns of an empty exact place aren't counted as having no protection" with scenarios {
+  set_time_limit(120s)
+  towns = """
+    county,town,population
+    Fell,Ashby,3
+    Fell,Birk,40
+    Moor,Esk,0
+    Moor,Ford,0
+    Vale,Holt,9
+    """
+  board = `
+    {
+      "minimum_noise": 2,
+      "exact_levels": ["county"],
+      "targets": {"town_bias": 3},
+      "settings": [
+        {"name": "only", "noise": 2, "shares": {"town": 1}}
+      ]
+    }
+    `
+  stdout = """
+    WHAT PRIVACY NOISE COSTS
+    Population: 52. Towns: 5. Runs of each setting: 300. Seed: 1.
+
+    NOISE, in people
+                  only
+    total        exact
+    county       exact
+    town             2
+    overall          2
+    at least 2?    yes
+    Towns with no protection: 1. Each is the only town in a place that's published exactly.
+
+    BIAS BY TOWN SIZE, in people that the repair adds to the average town
+    true size  towns   only
+    0              2   0.00
+    1 to 9         2  +0.04
+    10 to 99       1  -0.08
+
+    ACCURACY TARGETS, where * is a miss
+                               at most  only
+    bias, worst town size            3  0.08
+    worst, as % of its target              3
+
+    RECOMMENDED: only
+    It meets every target.
+
+    """
+  expect_output(towns, board, "report towns board --runs 300 --towns 0", stdout)
 }
 
 const levels: List<Text> = ["total", "state", "county", "town"]

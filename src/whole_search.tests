@@ -299,6 +299,18 @@ test "there's no noisiest if the targets bear no more noise" with scenarios {
   })
 }
 
+test "there's no noisiest if no division meets every target" with scenarios {
+  board = `
+    {
+      "minimum_noise": 4,
+      "targets": {"average_error": {"total": 1}},
+      "search": {"step": 25, "runs": 50}
+    }
+    `
+  message = "the board has no setting named noisiest"
+  expect_refusal(counties, board, "tables towns board --setting noisiest", message)
+}
+
 test "a level's name can't add a line to SEARCH" with scenarios {
   board = `{"minimum_noise": 2, "targets": {"town_bias": 3}, "search": {"step": 50, "runs": 1}}`
   with_files("\"a\nb\u{200e}\",population\nAshby,5\n", board, () => {

@@ -154,3 +154,54 @@ test "a loose target shows the worst figure, though all its figures score alike"
   towns = "town,population\na,0\nb,0\nc,0\nd,0\ne,500\n"
   expect_output(towns, board, "report towns board --runs 1000 --towns 0", expected)
 }
+
+test "a null target is left out, and a miss may be printed as under its limit" with scenarios {
+  set_time_limit(120s)
+  board = `
+    {
+      "minimum_noise": 2,
+      "funding_thresholds": [1476],
+      "targets": {"town_bias": null, "wrong_side_percent": 0.001},
+      "settings": [
+        {"name": "even", "noise": 2, "shares": {"total": 1, "county": 1, "town": 1}}
+      ]
+    }
+    `
+  expected = """
+    WHAT PRIVACY NOISE COSTS
+    Population: 2,114. Towns: 7. Runs of each setting: 5,000. Seed: 1.
+
+    NOISE, in people
+                 even
+    total           6
+    county          6
+    town            6
+    overall         2
+    at least 2?   yes
+
+    BIAS BY TOWN SIZE, in people that the repair adds to the average town
+    true size       towns   even
+    0                   1  +2.60
+    1 to 9              2  +1.51
+    10 to 99            2  -1.35
+    100 to 999          1  -1.61
+    1,000 to 9,999      1  -1.05
+
+    FUNDING THRESHOLDS WRONGLY CROSSED, in towns per run
+                       even
+    funded from 1,476
+      wrongly funded   0.00
+      wrongly refused  0.00
+      % of all towns   0.00
+
+    ACCURACY TARGETS, where * is a miss
+                               at most    even
+    % wrong, worst threshold     0.001  * 0.00
+    worst, as % of its target              286
+
+    RECOMMENDED: even
+    No allowed setting meets every target. This one comes closest, and misses: % wrong, worst threshold.
+
+    """
+  expect_output(counties, board, "report towns board --runs 5000 --towns 0", expected)
+}
