@@ -250,3 +250,55 @@ test "a share for any other level is judged as if none were exact" {
   expect refusal(with_exact(`["total"]`, search), with_counties)
     == refusal(with_exact("[]", search), with_counties)
 }
+
+// Each fault is a piece of `faultless`, what takes its place, and part of the refusal.
+const faults: List<(Text, Text, Text)> = [
+  (`"minimum_noise": 1`, `"minimum_noise": 0`, "minimum_noise"),
+  (`"name": "b"`, `"name": "a"`, "each setting needs a name of its own"),
+  (`"name": "c"`, `"name": "found"`, "no setting may be named found"),
+  ("[5]", "[]", "needs funding_thresholds"),
+  (`["total"]`, `["total", "total"]`, "exact_levels has total twice"),
+  (`{"town": 9}`, `{"city": 9}`, "no level named city"),
+  (`"county": 2, `, "", "a has no share for county"),
+  (`"county": 3`, `"total": 3`, "b can't have a share for total"),
+  (`"county": 4`, `"county": 40000`, "c would give town a noise of over"),
+  (`"shares": {}`, `"shares": {"total": [5, 5]}`, "the search can't have a share for total"),
+  (`"step": 5`, `"step": 100`, "the search has no division"),
+]
+
+const faultless = `
+  {
+    "exact_levels": ["total"],
+    "search": {"step": 5, "shares": {}},
+    "settings": [
+      {"name": "a", "noise": 1, "shares": {"county": 2, "town": 1}},
+      {"name": "b", "noise": 1, "shares": {"county": 3, "town": 1}},
+      {"name": "c", "noise": 1, "shares": {"county": 4, "town": 1}}
+    ],
+    "targets": {"average_error": {"town": 9}, "wrong_side_percent": 9},
+    "funding_thresholds": [5],
+    "minimum_noise": 1
+  }
+  `
+
+test "a board with several faults is refused for the first of these" {
+  var text = Text(faultless)
+  expect refusal(text, with_counties) == "accepted"
+  for (before, after, message) in faults.reversed() {
+    text = text.replace(before, after)
+    expect refusal(text, with_counties).contains(message)
+  }
+}
+
+test "a share that can't be read gives way to a fault in the exact levels or their shares" {
+  text = faultless.replace(`"county": 2`, `"county": 0`)
+  expect refusal(text.replace(`"name": "b"`, `"name": "a"`), with_counties).contains("at least 1")
+  expect refusal(text.replace(`["total"]`, `["town"]`), with_counties).contains("the lowest level")
+  expect refusal(text.replace(`"county": 3`, `"total": 3`), with_counties)
+    == "b can't have a share for total, which is exact"
+}
+
+test "but a fault that comes before it in the JSON doesn't" {
+  text = faultless.replace(`"step": 5`, `"step": 3`).replace(`"county": 3`, `"total": 0`)
+  expect refusal(text, with_counties).contains("must divide 100")
+}
