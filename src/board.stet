@@ -1,6 +1,7 @@
 // What the review board asks for: its minimum noise, its targets and the settings to compare.
 import json { Json, RawJson }
 import ./divisions { Divisions, Percent, Range, Step }
+import ./exact_levels { ExactLevels }
 import ./noise { Scale, Thousandths, max_scale }
 import ./places { Invalid, Population, Table }
 import ./printed { look }
@@ -25,8 +26,12 @@ pub data Target { measure: Measure, limit: Limit }
 
 pub data Search { divisions: Divisions, count: Size, runs: Runs, seed: Int }
 
+// `exact` is the one source of which levels are exact. `parse` gives each of them a share of 0 in a
+// setting, and no range in the search, where that becomes a share of 0 too. A share of 0 then gives
+// the level no scale, and so no noise.
 pub data Board {
   minimum_noise: Scale,
+  exact: ExactLevels,
   thresholds: List<Boundary>,  // A town is funded if its count is at least this. They ascend.
   town_sizes: List<Boundary>,  // Where each band of sizes starts, after the one at 0. They ascend.
   targets: List<Target>,
@@ -75,22 +80,14 @@ data SharesFile is Json {
 data SettingShares is Json { name: Text, shares: Map<Text, RawJson> }
 data SearchShares is Json { shares: Map<Text, RawJson> = Map() }
 
-// The first `exact` levels are just those that are listed, or are above one that is.
-spec fn are_exact(exact: Size, listed: [Text], table: Table) -> Bool {
-  every depth in 0..table.levels.size {
-    (depth < exact)
-      == any below in depth..table.levels.size { listed.has(table.levels[below].name) }
-  }
-}
-
-// The setting gives no noise to the first `exact` levels, and gives some to every other.
-spec fn honors(setting: Setting, exact: Size, table: Table) -> Bool {
+// The setting gives no noise to the exact levels, and gives some to every other.
+spec fn honors(setting: Setting, exact: ExactLevels, table: Table) -> Bool {
   setting.scales.size == table.levels.size
-    and every depth, scale in setting.scales { (scale is none) == (depth < exact) }
+    and every depth, scale in setting.scales { (scale is none) == (depth < exact.count) }
 }
 
 // So does any setting that the search could add.
-spec fn Search.honors(self, exact: Size, table: Table) -> Bool {
+spec fn Search.honors(self, exact: ExactLevels, table: Table) -> Bool {
   every shares: List<Share> {
     every setting: Setting {
       if @divisions.has_shares(shares) and setting.has_shares(shares) {
@@ -118,8 +115,8 @@ pub fn parse(text: Str, table: Table) -> Board {
   // The file's exact levels apply to every setting.
   claim if succeeds {
     any json.decode_strict<BoardFile>(_) returned decoded {
-      exact = exact_count(decoded.exact_levels, table)
-      are_exact(exact, decoded.exact_levels, table)
+      exact = result.exact
+      exact.are_those_of(decoded.exact_levels, table)
         and (every setting in result.settings { honors(setting, exact, table) })
         and if result.search is some(search) { search.honors(exact, table) }
     }
@@ -150,10 +147,10 @@ pub fn parse(text: Str, table: Table) -> Board {
     fail invalid("the target wrong_side_percent needs funding_thresholds")
   }
 
-  check_exact_levels(file.exact_levels, table)
-  exact = exact_count(file.exact_levels, table)
+  exact = ExactLevels(file.exact_levels, table)
   Board {
     minimum_noise: file.minimum_noise,
+    exact,
     thresholds: Set.of(file.funding_thresholds).keys().sorted(),
     town_sizes: Set.of(file.town_sizes).keys().sorted(),
     targets: read_targets(file.targets, table),
@@ -181,34 +178,10 @@ fn have_own_names(entries: [SettingFile]) -> Bool {
 
 fn invalid(message: Str) -> Invalid { Invalid { message } }
 
-fn depth_of(name: Str, table: Table) -> Size {
-  table.levels.find_where(level => level.name == name)
-    else fail invalid("the table has no level named {name}")
-}
-
-fn check_exact_levels(exact: [Text], table: Table) {
-  for i, name in exact {
-    if depth_of(name, table) == table.town_depth() {
-      fail invalid("the lowest level, {name}, can't be exact, since nobody would be protected")
-    }
-
-    if exact[..i].has(name) { fail invalid("exact_levels has {name} twice") }
-  }
-}
-
-// How many levels are exact, from the top down. One above a listed level is exact too, since each
-// of its places is a sum of true counts.
-fn exact_count(listed: [Text], table: Table) -> Size {
-  claim are_exact(result, listed, table)
-
-  lowest = table.levels.find_last_where(level => listed.has(level.name)) else return 0
-  lowest + 1
-}
-
 fn read_targets(file: TargetsFile, table: Table) -> List<Target> {
   var targets = List<Target>()
   for name, limit in file.average_error {
-    targets.push(Target { measure: :average_error(depth_of(name, table)), limit })
+    targets.push(Target { measure: :average_error(table.depth_of(name)), limit })
   }
 
   if file.town_bias is some(limit) { targets.push(Target { measure: :town_bias, limit }) }
@@ -217,50 +190,41 @@ fn read_targets(file: TargetsFile, table: Table) -> List<Target> {
   targets
 }
 
-fn check_share(owner: Str, level: Str, exact: Size, table: Table) {
-  if depth_of(level, table) < exact { fail share_refused(owner, level) }
-}
-
 // Looks for a share for an exact level, in a file whose shares couldn't be read.
 fn check_faulty_shares(text: Str, table: Table) {
   file = json.decode<SharesFile>(text) catch _ { return }
-  check_exact_levels(file.exact_levels, table)
-  exact = exact_count(file.exact_levels, table)
-  for level in table.levels[..exact] {
+  exact = ExactLevels(file.exact_levels, table)
+  for level in table.levels {
     for entry in file.settings {
-      if entry.shares.has(level.name) { fail share_refused(entry.name, level.name) }
+      if entry.shares.has(level.name) { exact.check_share(entry.name, level.name, table) }
     }
 
-    if file.search.shares.has(level.name) { fail share_refused("the search", level.name) }
+    if file.search.shares.has(level.name) { exact.check_share("the search", level.name, table) }
   }
 }
 
-fn share_refused(owner: Str, level: Str) -> Invalid {
-  invalid("{owner} can't have a share for {level}, which is exact")
-}
-
-fn read_setting(entry: SettingFile, exact: Size, table: Table) -> Setting {
+fn read_setting(entry: SettingFile, exact: ExactLevels, table: Table) -> Setting {
   claim if succeeds { result.name == entry.name and result.noise == entry.noise }
   claim if succeeds { honors(result, exact, table) }
 
-  for name, _ in entry.shares { check_share(entry.name, name, exact, table) }
-  given: List<Share> = table.levels[exact..].map(level => {
+  for name, _ in entry.shares { exact.check_share(entry.name, name, table) }
+  given: List<Share> = table.levels[exact.count..].map(level => {
     entry.shares.get(level.name) else fail invalid("{entry.name} has no share for {level.name}")
   })
 
-  shares = List<Share>.filled(exact, 0) + given
+  shares = List<Share>.filled(exact.count, 0) + given
   Setting(entry.name, entry.noise, shares) catch TooNoisy { depth } {
     level = table.levels[depth].name
     fail invalid("{entry.name} would give {level} a noise of over {max_scale.with_commas()}")
   }
 }
 
-fn read_search(entry: SearchFile, minimum: Scale, exact: Size, table: Table) -> Search {
+fn read_search(entry: SearchFile, minimum: Scale, exact: ExactLevels, table: Table) -> Search {
   claim if succeeds { result.honors(exact, table) }
 
-  for name, _ in entry.shares { check_share("the search", name, exact, table) }
+  for name, _ in entry.shares { exact.check_share("the search", name, table) }
   ranges: List<Range?> = List.filled_by(table.levels.size, depth => {
-    if depth < exact { return none }
+    if exact.has(depth) { return none }
     (least, most) = entry.shares.get(table.levels[depth].name)
       else return Range { least: 1, most: 100 }
     Range { least, most }
@@ -286,8 +250,13 @@ fn read_search(entry: SearchFile, minimum: Scale, exact: Size, table: Table) -> 
   Search { divisions, count, runs: entry.runs, seed: entry.seed }
 }
 
-proof fn zero_shares_are_honored(setting: Setting, shares: [Share], exact: Size, table: Table) {
+proof fn zero_shares_are_honored(
+  setting: Setting,
+  shares: [Share],
+  exact: ExactLevels,
+  table: Table,
+) {
   require setting.has_shares(shares), shares.size == table.levels.size
-  require every depth, share in shares { (share == 0) == (depth < exact) }
+  require every depth, share in shares { (share == 0) == (depth < exact.count) }
   claim honors(setting, exact, table)
 }

@@ -181,7 +181,8 @@ test "exact levels come in any order, and the rest divide all the noise" {
 }
 
 test "a level above an exact one is exact, and takes no share" {
-  expect scales_in(exact_board(`["county"]`, `{"town": 3}`)) == [none, none, 2]
+  text = exact_board(`["county"]`, `{"town": 3}`)
+  expect read(text, with_counties).exact.count == 2 and scales_in(text) == [none, none, 2]
   expect refusal(exact_board(`["county"]`, `{"total": 1, "town": 3}`), with_counties)
     == "ours can't have a share for total, which is exact"
 }

@@ -47,6 +47,11 @@ pub fn Table.town_depth(self) -> Size { @levels.size - 1 }
 
 pub fn Table.towns(self) -> read Level { @levels[@town_depth()] }
 
+pub fn Table.depth_of(self, name: Str) -> Size {
+  @levels.find_where(level => level.name == name)
+    else fail Invalid { message: "the table has no level named {name}" }
+}
+
 // This is also the position of the place's parent.
 pub fn Level.family_of(self, place: Size) -> Size {
   claim if place < @counts.size {

@@ -103,11 +103,9 @@ fn Study.noise_section(self) -> Text {
   section("NOISE, in people", rows) + @unprotected_towns()
 }
 
-// Every setting has the same exact levels. A town that's alone at any of them is alone at the
-// lowest, so only that one is counted.
+// A town that's alone at any exact level is alone at the lowest, so only that one is counted.
 fn Study.unprotected_towns(self) -> Text {
-  lowest = @outcomes[0].setting.scales.find_last_where(scale => scale is none) else return ""
-  count = @table.places_of_one_town(lowest)
+  count = @table.places_of_one_town(@board.exact.lowest() else return "")
   if count == 0 { return "" }
   reason = "Each is the only town in a place that's published exactly."
   "Towns with no protection: {count.with_commas()}. {reason}\n"

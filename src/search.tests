@@ -1,6 +1,7 @@
 import random
 import ./board { Target }
 import ./divisions { Divisions, Range, Step }
+import ./exact_levels { ExactLevels }
 import ./samples { table_of }
 import ./trial { Runs }
 
@@ -14,7 +15,8 @@ const towns = """
   """
 
 fn board_with(minimum_noise: Scale, targets: [Target]) -> Board {
-  Board { minimum_noise, thresholds: [25], town_sizes: [1, 10], targets, settings: [] }
+  exact = ExactLevels { count: 0 }
+  Board { minimum_noise, exact, thresholds: [25], town_sizes: [1, 10], targets, settings: [] }
 }
 
 fn search_of(step: Step, minimum: Scale, runs: Runs, seed: Int) -> Search {

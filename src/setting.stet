@@ -5,7 +5,7 @@
 // of that. So a level with a larger share gets less noise.
 import ./noise { Scale, Thousandths }
 
-// An *exact* level is published as it is, and has a share of 0. So has every level above it.
+// Each of the board's exact levels has a share of 0, and no other level has.
 pub type Share = u32
 
 pub type Setting {
