@@ -1,4 +1,6 @@
 // What the review board asks for: its minimum noise, its targets and the settings to compare.
+part board_file
+
 import json { Json, RawJson }
 import ./divisions { Divisions, Percent, Range, Step }
 import ./exact_levels { ExactLevels }
@@ -39,47 +41,6 @@ pub data Board {
   search: Search? = none,
 }
 
-data BoardFile {
-  minimum_noise: Scale,
-  exact_levels: List<Text> = [],
-  funding_thresholds: List<Boundary> = [],
-  town_sizes: List<Boundary> = [1, 10, 100, 1000, 10_000],
-  targets: TargetsFile,
-  settings: List<SettingFile>?,
-  search: SearchFile?,
-}
-
-BoardFile is Json { null_is_none = false }
-
-data TargetsFile is Json {
-  average_error: Map<Text, Limit> = Map(),
-  town_bias: Limit?,
-  wrong_side_percent: Limit?,
-}
-
-data SettingFile is Json { name: Text, noise: Scale, shares: Map<Text, GivenShare> }
-
-type GivenShare = Share where it >= 1, "must be at least 1"
-
-data SearchFile is Json {
-  step: Step = 5,
-  shares: Map<Text, Ends> = Map(),
-  runs: Runs = 10_000,
-  seed: Int = 0,
-}
-
-type Ends = (Percent, Percent) where it.0 <= it.1, "must have its least first"
-
-// Just which levels a board's file gives shares to, whatever it gives them.
-data SharesFile is Json {
-  exact_levels: List<Text> = [],
-  settings: List<SettingShares> = [],
-  search: SearchShares = SearchShares {},
-}
-
-data SettingShares is Json { name: Text, shares: Map<Text, RawJson> }
-data SearchShares is Json { shares: Map<Text, RawJson> = Map() }
-
 // The setting gives no noise to the exact levels, and gives some to every other.
 spec fn honors(setting: Setting, exact: ExactLevels, table: Table) -> Bool {
   setting.scales.size == table.levels.size
@@ -97,7 +58,8 @@ spec fn Search.honors(self, exact: ExactLevels, table: Table) -> Bool {
   }
 }
 
-// Reads the board's JSON, which names the levels of `table`.
+// Reads the board's JSON, which names the levels of `table`. A file with several faults is refused
+// by the first of the steps below that finds one.
 pub fn parse(text: Str, table: Table) -> Board {
   // A name in the report can only mean one setting.
   claim if succeeds {
@@ -122,40 +84,40 @@ pub fn parse(text: Str, table: Table) -> Board {
     }
   }
 
-  file = json.decode_strict<BoardFile>(text) catch e {
-    // It's no help to say what a share must be, if its level can't have one.
-    if e.path.contains(".shares") { check_faulty_shares(text, table) }
-    fail invalid("{e}")
-  }
-
-  if file.search is none {
-    listed = file.settings else fail invalid(`"settings": is needed`)
-    if listed.is_empty() { fail invalid("there are no settings") }
-  }
-
-  entries = file.settings else []
-  if not have_own_names(entries) { fail invalid("each setting needs a name of its own") }
-  if file.search is not none {
-    for name in [found_name, noisiest_name] {
-      if entries.any(entry => look(entry.name) == look(name)) {
-        fail invalid("no setting may be named {name}, since the search adds its own")
-      }
-    }
-  }
-
-  if file.targets.wrong_side_percent is not none and file.funding_thresholds.is_empty() {
-    fail invalid("the target wrong_side_percent needs funding_thresholds")
-  }
-
+  file = decode(text, table)
+  entries = listed_settings(file)
+  check_names(entries, has_search: file.search is not none)
+  check_thresholds(file)
   exact = ExactLevels(file.exact_levels, table)
+  targets = read_targets(file.targets, table)
+  settings = entries.map(entry => read_setting(entry, exact, table))
+  search = file.search.map(entry => read_search(entry, file.minimum_noise, exact, table))
   Board {
     minimum_noise: file.minimum_noise,
     exact,
-    thresholds: Set.of(file.funding_thresholds).keys().sorted(),
-    town_sizes: Set.of(file.town_sizes).keys().sorted(),
-    targets: read_targets(file.targets, table),
-    settings: entries.map(entry => read_setting(entry, exact, table)),
-    search: file.search.map(entry => read_search(entry, file.minimum_noise, exact, table)),
+    thresholds: ascending(file.funding_thresholds),
+    town_sizes: ascending(file.town_sizes),
+    targets,
+    settings,
+    search,
+  }
+}
+
+// Only a board with a search may have none.
+fn listed_settings(file: BoardFile) -> [SettingFile] {
+  if file.search is not none { return file.settings else [] }
+  listed = file.settings else fail invalid(`"settings": is needed`)
+  if listed.is_empty() { fail invalid("there are no settings") }
+  listed
+}
+
+fn check_names(entries: [SettingFile], has_search: Bool) {
+  if not have_own_names(entries) { fail invalid("each setting needs a name of its own") }
+  if not has_search { return }
+  for name in [found_name, noisiest_name] {
+    if entries.any(entry => look(entry.name) == look(name)) {
+      fail invalid("no setting may be named {name}, since the search adds its own")
+    }
   }
 }
 
@@ -176,6 +138,14 @@ fn have_own_names(entries: [SettingFile]) -> Bool {
   true
 }
 
+fn check_thresholds(file: BoardFile) {
+  if file.targets.wrong_side_percent is not none and file.funding_thresholds.is_empty() {
+    fail invalid("the target wrong_side_percent needs funding_thresholds")
+  }
+}
+
+fn ascending(boundaries: [Boundary]) -> List<Boundary> { Set.of(boundaries).keys().sorted() }
+
 fn invalid(message: Str) -> Invalid { Invalid { message } }
 
 fn read_targets(file: TargetsFile, table: Table) -> List<Target> {
@@ -188,19 +158,6 @@ fn read_targets(file: TargetsFile, table: Table) -> List<Target> {
   if file.wrong_side_percent is some(limit) { targets.push(Target { measure: :wrong_side, limit }) }
   if targets.is_empty() { fail invalid("there are no targets") }
   targets
-}
-
-// Looks for a share for an exact level, in a file whose shares couldn't be read.
-fn check_faulty_shares(text: Str, table: Table) {
-  file = json.decode<SharesFile>(text) catch _ { return }
-  exact = ExactLevels(file.exact_levels, table)
-  for level in table.levels {
-    for entry in file.settings {
-      if entry.shares.has(level.name) { exact.check_share(entry.name, level.name, table) }
-    }
-
-    if file.search.shares.has(level.name) { exact.check_share("the search", level.name, table) }
-  }
 }
 
 fn read_setting(entry: SettingFile, exact: ExactLevels, table: Table) -> Setting {
