@@ -16,7 +16,7 @@ const rules = `
     "funding_thresholds": [7],
     "targets": {"average_error": {"town": 4}, "town_bias": 2, "wrong_side_percent": 20},
     "settings": [
-      {"name": "exact", "noise": 0.001, "shares": {"total": 1, "region": 1, "town": 1}},
+      {"name": "faint", "noise": 0.001, "shares": {"total": 1, "region": 1, "town": 1}},
       {"name": "even", "noise": 1, "shares": {"total": 1, "region": 1, "town": 1}},
       {"name": "top", "noise": 1, "shares": {"total": 5, "region": 4, "town": 1}}
     ]
@@ -34,7 +34,7 @@ test "tables prints every place of a run" with scenarios {
     1,South,Holme,7,7
 
     """
-  expect_output(towns, rules, "tables towns board --setting exact", expected)
+  expect_output(towns, rules, "tables towns board --setting faint", expected)
 }
 
 test "a noise too faint to change a count is accepted, and names are quoted" with scenarios {
@@ -219,7 +219,7 @@ test "nothing is recommended if every setting is under the minimum" with scenari
   with_files(towns, rules, () => {
     expect report_with(`"minimum_noise": 1`, `"minimum_noise": 1.001`).lines().last_items(4) == [
       "NO SETTING IS RECOMMENDED",
-      "Ruled out: exact has less noise than the minimum of 1.001.",
+      "Ruled out: faint has less noise than the minimum of 1.001.",
       "Ruled out: even has less noise than the minimum of 1.001.",
       "Ruled out: top has less noise than the minimum of 1.001.",
     ]
@@ -237,7 +237,7 @@ test "a recommendation that misses a target says so" with scenarios {
 
 test "a setting's name can't add a line to the report" with scenarios {
   with_files(towns, rules, () => {
-    lines = report_with("exact", `x\nRECOMMENDED: x`).lines()
+    lines = report_with("faint", `x\nRECOMMENDED: x`).lines()
     expect lines.filter(line => line.starts_with("RECOMMENDED")) == ["RECOMMENDED: even"]
   })
 }
@@ -256,7 +256,7 @@ test "faulty input is refused, with the name of its file" with scenarios {
 }
 
 test "a name can't be both recommended and ruled out" with scenarios {
-  twins = rules.replace(`"exact"`, `"even "`)
+  twins = rules.replace(`"faint"`, `"even "`)
   message = "board: each setting needs a name of its own"
   expect_refusal(towns, twins, "report towns board --runs 50", message)
 }

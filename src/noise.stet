@@ -86,10 +86,10 @@ pub proof fn mask_divides(roll: u32, entry: u32, mask: u32, bits: Int) {
 fn rolls_by_value(scale: Scale) -> List<Int> {
   ratio = (-1000.0 / F64(scale.units)).exp()
   var tail = List<Int>()
-  var exact = F64(all_rolls) * (1.0 - ratio) / (1.0 + ratio) * ratio
-  while exact >= 0.5 {
-    tail.push(Int(exact.round()))
-    exact *= ratio
+  var unrounded = F64(all_rolls) * (1.0 - ratio) / (1.0 + ratio) * ratio
+  while unrounded >= 0.5 {
+    tail.push(Int(unrounded.round()))
+    unrounded *= ratio
   }
 
   tail.reversed() + [all_rolls - 2 * tail.sum()] + tail

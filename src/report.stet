@@ -73,7 +73,7 @@ fn Study.search_section(self, findings: Findings) -> Text {
   }
 
   reach = if findings.meets_targets {
-    "they meet every target up to a noise of {exact(findings.noisiest?.noise else findings.found.noise)}"
+    "they meet every target up to a noise of {in_full(findings.noisiest?.noise else findings.found.noise)}"
   } else {
     "no division meets every target"
   }
@@ -91,12 +91,12 @@ fn Study.noise_section(self) -> Text {
   var rows: List<Cells> = [@row([""], outcome => outcome.setting.name)]
   for depth, level in @table.levels {
     rows.push(@row([level.name], outcome => {
-      if outcome.setting.scales[depth] is some(scale) { exact(scale) } else { "exact" }
+      if outcome.setting.scales[depth] is some(scale) { in_full(scale) } else { "exact" }
     }))
   }
 
-  rows.push(@row(["overall"], outcome => exact(outcome.setting.noise)))
-  rows.push(@row(["at least {exact(@board.minimum_noise)}?"], outcome => {
+  rows.push(@row(["overall"], outcome => in_full(outcome.setting.noise)))
+  rows.push(@row(["at least {in_full(@board.minimum_noise)}?"], outcome => {
     if is_allowed(outcome.setting, @board.minimum_noise) { "yes" } else { "NO" }
   }))
 
@@ -150,7 +150,7 @@ fn Study.thresholds_section(self) -> Text {
 fn Study.targets_section(self) -> Text {
   var rows: List<Cells> = [@row(["", "at most"], outcome => outcome.setting.name)]
   for i, target in @board.targets {
-    rows.push(@row([@measure_name(target.measure), exact(target.limit)], outcome => {
+    rows.push(@row([@measure_name(target.measure), in_full(target.limit)], outcome => {
       score = outcome.scores[i]
       "{if score.is_met() { "" } else { "* " }}{fixed(score.figure)}"
     }))
@@ -187,7 +187,7 @@ fn Study.recommendation(self) -> Text {
 }
 
 fn Study.ruled_out(self) -> Text {
-  minimum = exact(@board.minimum_noise)
+  minimum = in_full(@board.minimum_noise)
   var lines = ""
   for outcome in @outcomes {
     if not is_allowed(outcome.setting, @board.minimum_noise) {
@@ -246,7 +246,7 @@ fn band_name(band: Band) -> Text {
   if high == band.low { low } else { "{low} to {high.with_commas()}" }
 }
 
-fn exact(number: Thousandths) -> Text { number.text().without_trailing_zeros() }
+fn in_full(number: Thousandths) -> Text { number.text().without_trailing_zeros() }
 
 fn fixed(mean: Mean) -> Text { mean.value().to_fixed(2) }
 
