@@ -14,7 +14,7 @@ import ./figures { Figure }
 import ./held { Held, Spot }
 import ./lanes { LaneDice, Row, are_at, lane_count }
 import ./model
-import ./narrow { Search, SplitRolls, Unsigned, counts_in, max_error, max_family, too_large }
+import ./narrow { Hunt, SplitRolls, Unsigned, counts_in, max_error, max_family, too_large }
 import ./outline { Near, Outline }
 import ./places { Population }
 import ./plan as plans { Plan }
@@ -40,7 +40,7 @@ pub type Worker {
   held: List<Held>,  // Each level's latest family, by place, batch and setting. Towns aren't held.
   slots: List<Slot>,
   draw_sums: [Short; group_size] = [[0; batch_size]; group_size],
-  searches: [Search; group_size] = [Search(); group_size],
+  hunts: [Hunt; group_size] = [Hunt(); group_size],
   wide: List<Row> = [],
 }
 

@@ -49,24 +49,15 @@ simd fn Worker.run_narrow(
   subject.block.group.decks[subject.family.depth].draw(edit dice, edit slots, edit @draw_sums)
   rolls = SplitRolls([dice[0].roll(), dice[1].roll()])
   proof dice_are_used(subject, batch, old dice, dice)
-  start_searches(
-    edit @searches,
-    subject,
-    seats,
-    batch,
-    slots,
-    @draw_sums,
-    @held,
-    proof_only(old dice),
-  )
-  found = narrow.find_cuts(edit @searches, seats, edit slots, subject.by_size, subject.error_limit)
+  start_hunts(edit @hunts, subject, seats, batch, slots, @draw_sums, @held, proof_only(old dice))
+  found = narrow.find_cuts(edit @hunts, seats, edit slots, subject.by_size, subject.error_limit)
   prove every seat in 0..group_size {
-    if has_seat(found, seat) { is_the_models(@searches[seat], subject, seat, batch, rolls) }
+    if has_seat(found, seat) { is_the_models(@hunts[seat], subject, seat, batch, rolls) }
   } by {
-    finds_the_models(@searches[seat], subject, seat, batch, old dice, rolls)
+    finds_the_models(@hunts[seat], subject, seat, batch, old dice, rolls)
   }
 
-  count_seats(edit @sums, edit @held, edit slots, @searches, subject, found, batch, rolls)
+  count_seats(edit @sums, edit @held, edit slots, @hunts, subject, found, batch, rolls)
 }
 
 // Each slot is for its own place of the family, and has that place's floor.
@@ -104,8 +95,8 @@ spec fn in_slots(slots: [Slot], subject: Subject, figure: Figure) -> Int {
   }
 }
 
-inline fn start_searches(
-  edit searches: [Search; group_size],
+inline fn start_hunts(
+  edit hunts: [Hunt; group_size],
   subject: Subject,
   seats: u8,
   batch: Size,
@@ -129,25 +120,25 @@ inline fn start_searches(
   }
 
   claim every seat in 0..group_size {
-    if has_seat(seats, seat) { is_set_up(searches[seat], subject, seat, batch, slots, dice) }
+    if has_seat(seats, seat) { is_set_up(hunts[seat], subject, seat, batch, slots, dice) }
   }
 
   (depth, shared) = (subject.family.depth, subject.block.group.decks[subject.family.depth])
   for seat in Seats(seats) {
     invariant every each in 0..group_size {
       if has_seat(seats, each) and not has_seat(_rest.mask, each) {
-        is_set_up(searches[each], subject, each, batch, slots, dice)
+        is_set_up(hunts[each], subject, each, batch, slots, dice)
       }
     }
 
     reach = shared.reaches[seat] else panic("the setting is in the deck")
     spot = Spot { place: subject.family.parent, batch, seat }
-    searches[seat].start(slots, reach, draw_sums[seat], held[depth - 1].short_errors(spot))
+    hunts[seat].start(slots, reach, draw_sums[seat], held[depth - 1].short_errors(spot))
     prove every k in 0..batch_size {
       subject.block.is_held(held, spot, k, depth - 1, subject.family.index)
     }
 
-    proof starts_from_the_model(searches[seat], subject, seat, batch, slots, dice, draw_sums[seat])
+    proof starts_from_the_model(hunts[seat], subject, seat, batch, slots, dice, draw_sums[seat])
   }
 }
 
@@ -156,7 +147,7 @@ inline fn count_seats(
   edit sums: Sums,
   edit held: [Held],
   edit slots: [Slot],
-  searches: [Search; group_size],
+  hunts: [Hunt; group_size],
   subject: Subject,
   found: u8,
   batch: Size,
@@ -168,8 +159,7 @@ inline fn count_seats(
     and have_room(slots, subject, batch)
   proved require every seat in 0..group_size {
     if has_seat(found, seat) {
-      is_the_models(searches[seat], subject, seat, batch, rolls)
-        and searches[seat].is_of(seat, slots)
+      is_the_models(hunts[seat], subject, seat, batch, rolls) and hunts[seat].is_of(seat, slots)
     }
   }
 
@@ -193,7 +183,7 @@ inline fn count_seats(
       if has_seat(_rest.mask, each) {
         has_seat(found, each)
           and not has_seat(done, each)
-          and searches[each].is_of(each, slots)
+          and hunts[each].is_of(each, slots)
           and has_room(slots, subject, each, batch)
       } else {
         has_room(slots, subject, each, batch + 1)
@@ -212,7 +202,7 @@ inline fn count_seats(
           }
     }
 
-    if count_seat(edit sums, edit slots, searches[seat], subject, seat, batch, rolls) {
+    if count_seat(edit sums, edit slots, hunts[seat], subject, seat, batch, rolls) {
       done = with_seat(done, seat)
       if not subject.is_towns {
         hold_rows(edit held[subject.family.depth], slots, batch, seat)
@@ -227,14 +217,14 @@ inline fn count_seats(
 inline fn count_seat(
   edit sums: Sums,
   edit slots: [Slot],
-  search: Search,
+  hunt: Hunt,
   subject: Subject,
   seat: Seat,
   batch: Size,
   rolls: SplitRolls,
 ) -> Bool {
   proved require subject.is_outlined and subject.block.wanted(batch) > 0
-  proved require is_the_models(search, subject, seat, batch, rolls) and search.is_of(seat, slots)
+  proved require is_the_models(hunt, subject, seat, batch, rolls) and hunt.is_of(seat, slots)
   proved require slots.size == subject.truths.size
     and are_assigned(slots, subject)
     and has_room(slots, subject, seat, batch)
@@ -252,7 +242,7 @@ inline fn count_seat(
   }
 
   var distances: Unsigned = [0; batch_size]
-  adds_up = search.apply(seat, edit slots, rolls, edit distances)
+  adds_up = hunt.apply(seat, edit slots, rolls, edit distances)
   spec applied = slots
   wanted: Size = if adds_up { subject.block.wanted(batch) } else { 0 }
   if wanted < batch_size { take_back(seat, edit slots, edit distances, wanted) }
@@ -262,11 +252,11 @@ inline fn count_seat(
   }
 
   prove every i in 0..slots.size { has_added(slots[i], (old slots)[i], seat, wanted) }
-  prove if adds_up { has_errors(slots, subject, seat, batch, search.error_bound) } by {
-    errors_are_the_models(search, subject, seat, batch, rolls, slots)
+  prove if adds_up { has_errors(slots, subject, seat, batch, hunt.error_bound) } by {
+    errors_are_the_models(hunt, subject, seat, batch, rolls, slots)
   }
 
-  proof nets_are_counted(slots, old slots, subject, seat, batch, wanted, search.error_bound)
+  proof nets_are_counted(slots, old slots, subject, seat, batch, wanted, hunt.error_bound)
   if not adds_up { return false }
 
   if subject.family.is_owned {
@@ -275,14 +265,14 @@ inline fn count_seat(
       kind: :distance(subject.family.depth),
     }
 
-    proof distances_add_up(slots, subject, whole, seat, batch, search.error_bound, slots.size)
+    proof distances_add_up(slots, subject, whole, seat, batch, hunt.error_bound, slots.size)
     prove range_list(0, wanted).sum(k => Int(distances[k]))
       == lane_distances(slots, seat, wanted, slots.size)
     sums.add(whole, add_distances(distances, proof_only(wanted)))
   }
 
   if subject.is_towns {
-    count_crossings(edit sums, subject, seat, batch, slots, search.error_bound)
+    count_crossings(edit sums, subject, seat, batch, slots, hunt.error_bound)
   }
 
   true

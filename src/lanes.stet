@@ -12,7 +12,7 @@ import ./places { Population, Table }
 import ./runs { Run }
 import ./walk { Family }
 
-// Two AVX-512 vectors or four of AVX2. Small families wait on each step of the search for their
+// Two AVX-512 vectors or four of AVX2. Small families wait on each step of the hunt for their
 // cut, and this gives the processor more to do meanwhile.
 pub const lane_count = 32
 

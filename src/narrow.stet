@@ -2,7 +2,7 @@
 // rather than counts, since those are small whatever the size of a place.
 //
 // Sums over a family may wrap, so the cut that's found is only right for some total that agrees
-// with the parent's in its low 16 bits. `Search.apply` settles whether that's the parent's own. A
+// with the parent's in its low 16 bits. `Hunt.apply` settles whether that's the parent's own. A
 // family that this code gives up on is repaired in 32-bit lanes.
 part proofs/narrow
 
@@ -22,7 +22,7 @@ pub const max_error = 8191
 // A parent's error that's this large, either way, stands for one that doesn't fit.
 pub const too_large = 32_767
 
-// A search that has taken this many passes is given up.
+// A hunt that has taken this many passes is given up.
 const max_passes = 40
 
 pub type Unsigned = [u16; batch_size]
@@ -30,9 +30,9 @@ pub type Unsigned = [u16; batch_size]
 // A place's position in its family, and its true count.
 pub data Member { position: u16, truth: i16 }
 
-// One setting's search for the cut, as in `repair.repair`, but with the reach added to the cut, as
+// One setting's hunt for the cut, as in `repair.repair`, but with the reach added to the cut, as
 // it is to the draws. Only small places are ever stopped at zero, so a pass looks at just those.
-pub type Search {
+pub type Hunt {
   pub readonly parent: Short = [0; batch_size],  // The error that the family's have to add up to.
   pub readonly base: Short = [0; batch_size],    // That, less all the draws.
   cut: Short = [0; batch_size],
@@ -41,11 +41,11 @@ pub type Search {
   pub readonly reach: i16 = 0,
   pub readonly small_count: Size = 0,
   pub readonly error_bound: Int = 0,  // Once the cut is found, no error's size is over this.
-  // The slots as the search found them.
+  // The slots as the hunt found them.
   pub readonly drawn: ProofOnly<List<Slot>> = proof_only([]),
 }
 
-pub fn Search.new() -> Search { Search {} }
+pub fn Hunt.new() -> Hunt { Hunt {} }
 
 pub spec fn population(slots: [Slot]) -> Int { slots.sum(place => Int(place.truth)) }
 
@@ -56,21 +56,21 @@ pub spec fn counts_in(slots: [Slot], seat: Seat, k: Int) -> [Int] {
   slots.map(place => place.truth + place.rows[seat][k])
 }
 
-pub spec fn Search.noisy(self, seat: Seat, k: Int) -> [Int] {
+pub spec fn Hunt.noisy(self, seat: Seat, k: Int) -> [Int] {
   require 0 <= k < batch_size
 
   @drawn.map(place => place.truth + place.rows[seat][k] - @reach)
 }
 
 // The parent's count.
-pub spec fn Search.total(self, k: Int) -> Int {
+pub spec fn Hunt.total(self, k: Int) -> Int {
   require 0 <= k < batch_size
 
   population(@drawn) + @parent[k]
 }
 
-// The slots still have the places and the draws that the search started with.
-pub spec fn Search.is_of(self, seat: Seat, slots: [Slot]) -> Bool {
+// The slots still have the places and the draws that the hunt started with.
+pub spec fn Hunt.is_of(self, seat: Seat, slots: [Slot]) -> Bool {
   slots.size == @drawn.size and every i in 0..slots.size {
     slots[i].truth == @drawn[i].truth
       and slots[i].floor == @drawn[i].floor
@@ -86,7 +86,7 @@ pub spec fn are_drawn(seat: Seat, slots: [Slot], reach: Int) -> Bool {
 }
 
 // What the cut leaves over is right in its low 16 bits.
-pub spec fn Search.has_cut(self, seat: Seat) -> Bool {
+pub spec fn Hunt.has_cut(self, seat: Seat) -> Bool {
   are_drawn(seat, @drawn, @reach) and @error_bound <= max_error and every k in 0..batch_size {
     noisy = @noisy(seat, k)
     max(@cut[k], 2 * @reach - @cut[k]) < @error_bound
@@ -113,7 +113,7 @@ pub spec fn is_by_size(members: [Member], truths: [Population]) -> Bool {
 
 pub spec fn truths_in(slots: [Slot]) -> [Population] { slots.map(place => place.truth) }
 
-pub spec fn Search.is_started(self, seat: Seat, members: [Member]) -> Bool {
+pub spec fn Hunt.is_started(self, seat: Seat, members: [Member]) -> Bool {
   are_drawn(seat, @drawn, @reach)
     and is_by_size(members, truths_in(@drawn))
     and every k in 0..batch_size {
@@ -144,7 +144,7 @@ pub fn by_size(truths: [Population]) -> List<Member> {
 
 // Starts from about the cut that would be right if no place were stopped at zero. `sum` is that of
 // the family's draws.
-pub inline fn Search.start(edit self, slots: [Slot], reach: i16, sum: Short, parent: Short) {
+pub inline fn Hunt.start(edit self, slots: [Slot], reach: i16, sum: Short, parent: Short) {
   claim identical(@drawn, slots) and @reach == reach and @parent == parent
   claim @small_count == 0 and every k in 0..batch_size { @base[k] == parent[k] -% sum[k] }
 
@@ -161,11 +161,11 @@ pub inline fn Search.start(edit self, slots: [Slot], reach: i16, sum: Short, par
   @drawn = proof_only(slots)
 }
 
-// Finishes the searches that have a bit in `seats`, and returns the bits of those that found a cut
+// Finishes the hunts that have a bit in `seats`, and returns the bits of those that found a cut
 // with an error bound of at most `error_limit`. They take each pass together, so that one's
 // division overlaps the next one's work.
 pub inline fn find_cuts(
-  edit searches: [Search; group_size],
+  edit hunts: [Hunt; group_size],
   seats: u8,
   edit slots: [Slot],
   members: [Member],
@@ -174,81 +174,81 @@ pub inline fn find_cuts(
   proved require error_limit <= max_error
   proved require every seat in 0..group_size {
     if has_seat(seats, seat) {
-      searches[seat].is_started(seat, members)
-        and searches[seat].is_of(seat, slots)
-        and searches[seat].small_count == 0
+      hunts[seat].is_started(seat, members)
+        and hunts[seat].is_of(seat, slots)
+        and hunts[seat].small_count == 0
     }
   }
 
   claim same_draws(slots, old slots)
   claim every seat in 0..group_size {
-    searches[seat].has_same_start((old searches)[seat])
+    hunts[seat].has_same_start((old hunts)[seat])
       and if has_seat(result, seat) {
         has_seat(seats, seat)
-          and searches[seat].has_cut(seat)
-          and searches[seat].error_bound <= error_limit
+          and hunts[seat].has_cut(seat)
+          and hunts[seat].error_bound <= error_limit
       }
   }
 
   // A reach is about 20 scales, and a place of over 6 is seldom stopped.
   for seat in Seats(seats) {
     invariant every each in 0..group_size {
-      searches[each].has_same_start((old searches)[each])
-        and if has_seat(seats, each) { searches[each].is_watching(each, slots, members) }
+      hunts[each].has_same_start((old hunts)[each])
+        and if has_seat(seats, each) { hunts[each].is_watching(each, slots, members) }
         and if has_seat(_rest.mask, each) { has_seat(seats, each) }
     }
 
-    searches[seat].watch(seat, edit slots, members, (Int(searches[seat].reach) * 5) >> 4)
+    hunts[seat].watch(seat, edit slots, members, (Int(hunts[seat].reach) * 5) >> 4)
   }
 
-  var searching = seats, found: u8 = 0
+  var hunting = seats, found: u8 = 0
   for _ in 0..max_passes {
     invariant every each in 0..group_size {
-      searches[each].has_same_start((old searches)[each])
-        and if has_seat(searching, each) {
+      hunts[each].has_same_start((old hunts)[each])
+        and if has_seat(hunting, each) {
           has_seat(seats, each)
             and not has_seat(found, each)
-            and searches[each].is_watching(each, slots, members)
+            and hunts[each].is_watching(each, slots, members)
         }
         and if has_seat(found, each) {
           has_seat(seats, each)
-            and searches[each].has_cut(each)
-            and searches[each].error_bound <= error_limit
+            and hunts[each].has_cut(each)
+            and hunts[each].error_bound <= error_limit
         }
     }
 
-    var wrong = try_cuts(edit searches, searching, slots, proof_only(members))
-    for seat in Seats(searching & ~wrong) {
+    var wrong = try_cuts(edit hunts, hunting, slots, proof_only(members))
+    for seat in Seats(hunting & ~wrong) {
       invariant every each in 0..group_size {
-        searches[each].has_same_start((old searches)[each])
+        hunts[each].has_same_start((old hunts)[each])
           and if has_seat(_rest.mask, each) {
             has_seat(seats, each)
               and not has_seat(found, each)
               and not has_seat(wrong, each)
-              and searches[each].is_watching(each, slots, members)
-              and searches[each].fits_smalls(each, members)
+              and hunts[each].is_watching(each, slots, members)
+              and hunts[each].fits_smalls(each, members)
           }
           and if has_seat(wrong, each) {
             has_seat(seats, each)
               and not has_seat(found, each)
-              and searches[each].is_watching(each, slots, members)
+              and hunts[each].is_watching(each, slots, members)
           }
           and if has_seat(found, each) {
             has_seat(seats, each)
-              and searches[each].has_cut(each)
-              and searches[each].error_bound <= error_limit
+              and hunts[each].has_cut(each)
+              and hunts[each].error_bound <= error_limit
           }
       }
 
-      match searches[seat].confirm(seat, edit slots, members, error_limit) {
+      match hunts[seat].confirm(seat, edit slots, members, error_limit) {
         :right => found = with_seat(found, seat)
         :missed_a_place => wrong = with_seat(wrong, seat)
-        :too_large => {}
+        :over_the_limit => {}
       }
     }
 
-    searching = wrong
-    if searching == 0 { break }
+    hunting = wrong
+    if hunting == 0 { break }
   }
 
   found
@@ -259,7 +259,7 @@ pub spec fn same_draws(slots: [Slot], before: [Slot]) -> Bool {
   slot.same_places(slots, before) and every i in 0..slots.size { slots[i].rows == before[i].rows }
 }
 
-pub spec fn Search.has_same_start(self, before: Search) -> Bool {
+pub spec fn Hunt.has_same_start(self, before: Hunt) -> Bool {
   identical(@drawn, before.drawn)
     and @reach == before.reach
     and @parent == before.parent
@@ -268,22 +268,22 @@ pub spec fn Search.has_same_start(self, before: Search) -> Bool {
 
 // Tries each of the `seats`' cuts, takes a step from those that are wrong, and returns their bits.
 inline fn try_cuts(
-  edit searches: [Search; group_size],
+  edit hunts: [Hunt; group_size],
   seats: u8,
   slots: [Slot],
   members: ProofOnly<[Member]>,
 ) -> u8 {
   proved require every seat in 0..group_size {
-    if has_seat(seats, seat) { searches[seat].is_watching(seat, slots, members) }
+    if has_seat(seats, seat) { hunts[seat].is_watching(seat, slots, members) }
   }
 
   claim every seat in 0..group_size {
     if has_seat(seats, seat) {
-      searches[seat].has_same_start((old searches)[seat])
-        and searches[seat].small_count == (old searches)[seat].small_count
-        and (has_seat(result, seat) or searches[seat].fits_smalls(seat, members))
+      hunts[seat].has_same_start((old hunts)[seat])
+        and hunts[seat].small_count == (old hunts)[seat].small_count
+        and (has_seat(result, seat) or hunts[seat].fits_smalls(seat, members))
     } else {
-      identical(searches[seat], (old searches)[seat]) and not has_seat(result, seat)
+      identical(hunts[seat], (old hunts)[seat]) and not has_seat(result, seat)
     }
   }
 
@@ -291,44 +291,44 @@ inline fn try_cuts(
   for seat in Seats(seats) {
     invariant every each in 0..group_size {
       if has_seat(seats, each) and not has_seat(_rest.mask, each) {
-        searches[each].has_same_start((old searches)[each])
-          and searches[each].small_count == (old searches)[each].small_count
-          and (has_seat(wrong, each) or searches[each].fits_smalls(each, members))
+        hunts[each].has_same_start((old hunts)[each])
+          and hunts[each].small_count == (old hunts)[each].small_count
+          and (has_seat(wrong, each) or hunts[each].fits_smalls(each, members))
       } else {
-        identical(searches[each], (old searches)[each])
+        identical(hunts[each], (old hunts)[each])
           and not has_seat(wrong, each)
           and has_seat(_rest.mask, each) == has_seat(seats, each)
       }
     }
 
-    wrong = with_seat(wrong, seat, not searches[seat].try_cut(seat, slots, members))
+    wrong = with_seat(wrong, seat, not hunts[seat].try_cut(seat, slots, members))
   }
 
-  spec tried = searches
+  spec tried = hunts
   for seat in Seats(wrong) {
     invariant every each in 0..group_size {
-      searches[each].has_same_start(tried[each])
-        and searches[each].small_count == tried[each].small_count
+      hunts[each].has_same_start(tried[each])
+        and hunts[each].small_count == tried[each].small_count
         and (has_seat(wrong, each)
-          or (identical(searches[each], tried[each]) and not has_seat(_rest.mask, each)))
+          or (identical(hunts[each], tried[each]) and not has_seat(_rest.mask, each)))
     }
 
-    searches[seat].step()
+    hunts[seat].step()
   }
 
   wrong
 }
 
-type Finding = right | missed_a_place | too_large
+type CutCheck = right | missed_a_place | over_the_limit
 
 // Looks at whether a cut that suits the small places is right for them all.
-inline fn Search.confirm(
+inline fn Hunt.confirm(
   edit self,
   seat: Seat,
   edit slots: [Slot],
   members: [Member],
   error_limit: Int,
-) -> Finding {
+) -> CutCheck {
   proved require @is_watching(seat, slots, members)
     and @fits_smalls(seat, members)
     and error_limit <= max_error
@@ -338,7 +338,7 @@ inline fn Search.confirm(
   claim if result == :right { @has_cut(seat) and @error_bound <= error_limit }
 
   @bound_errors()
-  if @error_bound > error_limit { return :too_large }
+  if @error_bound > error_limit { return :over_the_limit }
   if @misses_a_place(seat, slots, members) {
     @watch(seat, edit slots, members, @error_bound)
     return :missed_a_place
@@ -349,7 +349,7 @@ inline fn Search.confirm(
 }
 
 // Adds the places with fewer than `limit` people to the small ones.
-inline fn Search.watch(edit self, seat: Seat, edit slots: [Slot], members: [Member], limit: Int) {
+inline fn Hunt.watch(edit self, seat: Seat, edit slots: [Slot], members: [Member], limit: Int) {
   proved require @is_watching(seat, slots, members)
   claim @has_same_start(old self)
     and @is_watching(seat, slots, members)
@@ -383,12 +383,7 @@ inline fn noisy_counts(place: Slot, seat: Seat) -> Short {
 }
 
 // Works out what the cut leaves over, and returns whether that's right in every lane.
-inline fn Search.try_cut(
-  edit self,
-  seat: Seat,
-  slots: [Slot],
-  members: ProofOnly<[Member]>,
-) -> Bool {
+inline fn Hunt.try_cut(edit self, seat: Seat, slots: [Slot], members: ProofOnly<[Member]>) -> Bool {
   proved require @is_watching(seat, slots, members)
   claim @has_same_start(old self) and @small_count == old @small_count
   claim if result { @fits_smalls(seat, members) }
@@ -424,8 +419,8 @@ inline fn Search.try_cut(
 }
 
 // Takes a step of Newton's method, as `lanes.find_cuts` does.
-inline fn Search.step(edit self) {
-  claim identical(self, Search { ..old self, cut: @cut })
+inline fn Hunt.step(edit self) {
+  claim identical(self, Hunt { ..old self, cut: @cut })
 
   for half in 0..2 {
     var left_over: Row = [0; lane_count], open: Row = [0; lane_count], steps: Row = [0; lane_count]
@@ -445,8 +440,8 @@ inline fn Search.step(edit self) {
   }
 }
 
-inline fn Search.bound_errors(edit self) {
-  claim identical(self, Search { ..old self, error_bound: @error_bound })
+inline fn Hunt.bound_errors(edit self) {
+  claim identical(self, Hunt { ..old self, error_bound: @error_bound })
   claim if 0 <= @reach and @error_bound <= max_error {
     every k in 0..batch_size { max(@cut[k], 2 * @reach - @cut[k]) < @error_bound }
   }
@@ -459,7 +454,7 @@ inline fn Search.bound_errors(edit self) {
 }
 
 // Returns whether the cut stops a place that wasn't taken to be small.
-inline fn Search.misses_a_place(self, seat: Seat, slots: [Slot], members: [Member]) -> Bool {
+inline fn Hunt.misses_a_place(self, seat: Seat, slots: [Slot], members: [Member]) -> Bool {
   proved require @is_watching(seat, slots, members)
   claim if not result {
     every j in @small_count..members.size {
@@ -591,7 +586,7 @@ inline fn keep_errors(edit place: Slot, seat: Seat, errors: Short) {
 // Once the cut is found, this turns each place's draws into its errors, adds those to its nets, and
 // sets `distances` to the sum of their sizes. It returns false if they're too large to tell that
 // they add up to the parent's, and then they may be wrong.
-pub inline fn Search.apply(
+pub inline fn Hunt.apply(
   self,
   seat: Seat,
   edit slots: [Slot],

@@ -10,7 +10,7 @@ fn repair_lanes(
   rolls: [Rolls; 2],
 ) -> List<Short>? {
   seat = 5
-  var slots = List.filled(truths.size, Slot {}), searches = [Search(); group_size]
+  var slots = List.filled(truths.size, Slot {}), hunts = [Hunt(); group_size]
   for i, edit place in slots {
     place.assign(truths[i])
     place.rows[seat] = draws[i]
@@ -18,17 +18,15 @@ fn repair_lanes(
 
   var sum: Short = [0; batch_size], distances: Unsigned = [0; batch_size]
   for k in 0..batch_size { sum[k] = i16.wrap(draws.sum(row => Int(row[k]))) }
-  searches[seat].start(slots, reach, sum, parent)
-  if find_cuts(edit searches, 1 << seat, edit slots, by_size(truths), max_error) == 0 {
-    return none
-  }
+  hunts[seat].start(slots, reach, sum, parent)
+  if find_cuts(edit hunts, 1 << seat, edit slots, by_size(truths), max_error) == 0 { return none }
 
-  if not searches[seat].apply(seat, edit slots, SplitRolls(rolls), edit distances) { return none }
+  if not hunts[seat].apply(seat, edit slots, SplitRolls(rolls), edit distances) { return none }
 
   errors = slots.map(place => place.rows[seat])
   for i, row in errors {
     expect slots[i].nets[seat].sum(net => Int(net)) == row.sum(error => Int(error))
-    expect row.all(error => error.abs() <= searches[seat].error_bound)
+    expect row.all(error => error.abs() <= hunts[seat].error_bound)
   }
 
   for k in 0..batch_size { expect distances[k] == errors.sum(row => Int(row[k].abs())) }

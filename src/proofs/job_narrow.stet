@@ -20,40 +20,34 @@ proof fn dice_are_used(subject: Subject, batch: Size, before: BatchDice, dice: B
   }
 }
 
-// The search has the model's noisy counts, and its parent's count unless that error didn't fit.
-spec fn has_inputs(
-  search: Search,
-  subject: Subject,
-  seat: Seat,
-  batch: Int,
-  dice: BatchDice,
-) -> Bool {
+// The hunt has the model's noisy counts, and its parent's count unless that error didn't fit.
+spec fn has_inputs(hunt: Hunt, subject: Subject, seat: Seat, batch: Int, dice: BatchDice) -> Bool {
   seat < subject.block.group.size and every k in 0..batch_size {
     run = subject.block.run(seat, batch, k)
-    search.noisy(seat, k)
+    hunt.noisy(seat, k)
         == model.with_noise(subject.truths, run.samplers[subject.family.depth], dice_in(dice, k))
-      and if subject.block.is_simulated(batch, k) and search.parent[k] != too_large {
-        search.total(k) == run.count(subject.family.depth - 1, subject.family.index)
+      and if subject.block.is_simulated(batch, k) and hunt.parent[k] != too_large {
+        hunt.total(k) == run.count(subject.family.depth - 1, subject.family.index)
       }
   }
 }
 
 spec fn is_set_up(
-  search: Search,
+  hunt: Hunt,
   subject: Subject,
   seat: Seat,
   batch: Int,
   slots: [Slot],
   dice: BatchDice,
 ) -> Bool {
-  search.is_started(seat, subject.by_size)
-    and search.is_of(seat, slots)
-    and search.small_count == 0
-    and has_inputs(search, subject, seat, batch, dice)
+  hunt.is_started(seat, subject.by_size)
+    and hunt.is_of(seat, slots)
+    and hunt.small_count == 0
+    and has_inputs(hunt, subject, seat, batch, dice)
 }
 
 proof fn starts_from_the_model(
-  search: Search,
+  hunt: Hunt,
   subject: Subject,
   seat: Seat,
   batch: Size,
@@ -63,8 +57,8 @@ proof fn starts_from_the_model(
 ) {
   require subject.is_outlined, subject.family.depth > 0, seat < subject.block.group.size
   require slots.size == subject.truths.size, are_assigned(slots, subject)
-  require identical(search.drawn, slots), search.small_count == 0
-  require subject.block.group.decks[subject.family.depth].reaches[seat] == some(search.reach)
+  require identical(hunt.drawn, slots), hunt.small_count == 0
+  require subject.block.group.decks[subject.family.depth].reaches[seat] == some(hunt.reach)
   require every k in 0..batch_size {
     subject.block.group.decks[subject.family.depth].has_drawn(
       seat,
@@ -73,15 +67,15 @@ proof fn starts_from_the_model(
       slots,
       sums[k],
     )
-      and search.base[k] == search.parent[k] -% sums[k]
-      and if subject.block.is_simulated(batch, k) and search.parent[k] != too_large {
+      and hunt.base[k] == hunt.parent[k] -% sums[k]
+      and if subject.block.is_simulated(batch, k) and hunt.parent[k] != too_large {
         subject.block.table.levels[subject.family.depth - 1].counts[subject.family.index]
-            + search.parent[k]
+            + hunt.parent[k]
           == subject.block.run(seat, batch, k).count(subject.family.depth - 1, subject.family.index)
       }
   }
 
-  claim is_set_up(search, subject, seat, batch, slots, dice)
+  claim is_set_up(hunt, subject, seat, batch, slots, dice)
 
   (block, depth) = (subject.block, subject.family.depth)
   (shared, sampler) =
@@ -89,39 +83,39 @@ proof fn starts_from_the_model(
   prove shared.stands_for(seat, sampler)
   prove every i in 0..slots.size {
     every k in 0..batch_size {
-      slots[i].rows[seat][k] == sampler.draw(dice_in(dice, k).after(i).bits()) + search.reach
+      slots[i].rows[seat][k] == sampler.draw(dice_in(dice, k).after(i).bits()) + hunt.reach
     }
   }
 
   prove narrow.truths_in(slots) == subject.truths
   prove narrow.population(slots) == subject.truths.sum(truth => Int(truth))
   prove narrow.population(slots) == block.table.levels[depth - 1].counts[subject.family.index]
-  prove narrow.are_drawn(seat, slots, search.reach)
+  prove narrow.are_drawn(seat, slots, hunt.reach)
   prove every k in 0..batch_size {
     column(slots, seat, k).sum()
       == range_list(0, slots.size).sum(i => shared.drawn(seat, dice_in(dice, k).after(i).bits()))
   }
 
-  prove search.is_started(seat, subject.by_size)
+  prove hunt.is_started(seat, subject.by_size)
   prove every k in 0..batch_size {
-    search.noisy(seat, k) == model.with_noise(subject.truths, sampler, dice_in(dice, k))
+    hunt.noisy(seat, k) == model.with_noise(subject.truths, sampler, dice_in(dice, k))
   }
 }
 
-// The search has found a cut, and the repair that it stands for is the model's family.
+// The hunt has found a cut, and the repair that it stands for is the model's family.
 spec fn is_the_models(
-  search: Search,
+  hunt: Hunt,
   subject: Subject,
   seat: Seat,
   batch: Int,
   rolls: SplitRolls,
 ) -> Bool {
   seat < subject.block.group.size
-    and search.has_cut(seat)
-    and search.error_bound <= subject.error_limit
+    and hunt.has_cut(seat)
+    and hunt.error_bound <= subject.error_limit
     and every k in 0..batch_size {
-      if subject.block.is_simulated(batch, k) and search.parent[k] != too_large {
-        model.repaired(search.noisy(seat, k), search.total(k), rolls.whole(k))
+      if subject.block.is_simulated(batch, k) and hunt.parent[k] != too_large {
+        model.repaired(hunt.noisy(seat, k), hunt.total(k), rolls.whole(k))
           == subject.block.run(seat, batch, k)
             .counts(subject.family.depth, subject.family.start, subject.family.end)
       }
@@ -129,7 +123,7 @@ spec fn is_the_models(
 }
 
 proof fn finds_the_models(
-  search: Search,
+  hunt: Hunt,
   subject: Subject,
   seat: Seat,
   batch: Size,
@@ -138,18 +132,18 @@ proof fn finds_the_models(
 ) {
   require subject.family.depth > 0,
     subject.block.has_dice(dice, batch, subject.family.depth, subject.family.index)
-  require has_inputs(search, subject, seat, batch, dice),
-    search.has_cut(seat),
-    search.error_bound <= subject.error_limit
+  require has_inputs(hunt, subject, seat, batch, dice),
+    hunt.has_cut(seat),
+    hunt.error_bound <= subject.error_limit
   require every k in 0..batch_size {
     rolls.whole(k) == dice_in(dice, k).after(subject.truths.size).bits()
   }
 
-  claim is_the_models(search, subject, seat, batch, rolls)
+  claim is_the_models(hunt, subject, seat, batch, rolls)
 
   prove every k in 0..batch_size {
-    if subject.block.is_simulated(batch, k) and search.parent[k] != too_large {
-      model.repaired(search.noisy(seat, k), search.total(k), rolls.whole(k))
+    if subject.block.is_simulated(batch, k) and hunt.parent[k] != too_large {
+      model.repaired(hunt.noisy(seat, k), hunt.total(k), rolls.whole(k))
         == subject.block.run(seat, batch, k)
           .counts(subject.family.depth, subject.family.start, subject.family.end)
     }
@@ -163,20 +157,20 @@ proof fn finds_the_models(
 }
 
 proof fn errors_are_the_models(
-  search: Search,
+  hunt: Hunt,
   subject: Subject,
   seat: Seat,
   batch: Size,
   rolls: SplitRolls,
   slots: [Slot],
 ) {
-  require is_the_models(search, subject, seat, batch, rolls),
+  require is_the_models(hunt, subject, seat, batch, rolls),
     slots.size == subject.truths.size,
     are_assigned(slots, subject)
   require every k in 0..batch_size {
-    search.parent[k] != too_large
+    hunt.parent[k] != too_large
       and counts_in(slots, seat, k)
-        == model.repaired(search.noisy(seat, k), search.total(k), rolls.whole(k))
+        == model.repaired(hunt.noisy(seat, k), hunt.total(k), rolls.whole(k))
   }
 
   claim every i in 0..slots.size {
