@@ -164,8 +164,8 @@ pub fn Divisions.visit(self, edit next: Extras?, size: Size) -> List<List<Share>
     if @is_visited(shares, next) { @is_visited(shares, old next) or result.has(shares) }
   }
 
-  var batch = List<List<Share>>()
-  while batch.size < size {
+  var visited = List<List<Share>>()
+  while visited.size < size {
     invariant if next is some(extras) { @has(extras) }
 
     extras = next else break
@@ -180,11 +180,11 @@ pub fn Divisions.visit(self, edit next: Extras?, size: Size) -> List<List<Share>
       one_comes_first(@extras_of(shares), extras, 0)
     }
 
-    batch.push(own)
+    visited.push(own)
     next = @after(extras)
   }
 
-  batch
+  visited
 }
 
 // Returns none, without counting them all, if there are more than `limit`.

@@ -1,4 +1,4 @@
-// The SIMD version of the simulation. It makes a batch of tables at once, with one run in each
+// The SIMD version of the simulation. It makes several tables at once, with one run in each
 // lane, and gives exactly the tables of plain.stet. These lanes are 32 bits wide. A report uses
 // narrow.stet's where it can.
 //
@@ -16,7 +16,7 @@ import ./walk { Family }
 // cut, and this gives the processor more to do meanwhile.
 pub const lane_count = 32
 
-// One place's count in each run of a batch.
+// One place's count in each lane's run.
 pub type Row = [i32; lane_count]
 pub type Rolls = [u32; lane_count]
 

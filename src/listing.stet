@@ -1,10 +1,10 @@
 // Writes simulated tables as CSV, with a row for each place in each run.
 import cores
 import csv
-import ./batch { Piece }
 import ./labels { Labels }
 import ./lanes { lane_count }
 import ./noise { Sampler }
+import ./piece { Piece, publish_lanes }
 import ./places { Table }
 import ./plain { Published }
 import ./trial { Runs }
@@ -12,7 +12,7 @@ import ./trial { Runs }
 // Enough to make a write worth its call, and few enough to stay in the cache.
 const rows_per_write = 4096
 
-// Some rows of one run, as positions in a piece of its batch.
+// Some rows of one run, as positions in a piece.
 data Stretch { lane: Size, piece: Size, start: Size, end: Size }
 
 pub fn write_plain_tables<E>(
@@ -61,7 +61,7 @@ pub fn write_tables<E: Copy>(
   write(header(table))
   labels = Labels(table)
   for first_run in 0..Int(runs) by lane_count {
-    pieces = batch.publish_batch(table, samplers, seed, first_run)
+    pieces = publish_lanes(table, samplers, seed, first_run)
     _ = cores.fold(
       plan_writes(pieces, min(lane_count, runs - first_run), rows_per_write),
       :in_order,

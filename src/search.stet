@@ -13,9 +13,9 @@ import ./tally
 import ./trial { Trial }
 import ./verdict { Outcome }
 
-// How many divisions are simulated at once. The search's memory goes by this, and not by how many
-// there are. Each tally has to make its plan again, so fewer would be slower.
-const divisions_at_once = 4 * group_size
+// A *round* is the divisions that are simulated at once. The search's memory goes by its size, and
+// not by how many there are. Each tally has to make its plan again, so fewer would be slower.
+const round_size = 4 * group_size
 
 pub type Version = plain | simd(core_count: Int)
 
@@ -226,11 +226,11 @@ fn Judge.best(self) -> Candidate {
       }
     }
 
-    var batch = divisions.visit(edit next, divisions_at_once)
+    var round = divisions.visit(edit next, round_size)
 
     // Settings that share the lanes are quicker if their towns have much the same noise.
-    batch.sort_by(shares => shares[@table.town_depth()])
-    challenger = @best_of(batch, edit stock)
+    round.sort_by(shares => shares[@table.town_depth()])
+    challenger = @best_of(round, edit stock)
     if best is some(leader) {
       proof better_one_wins(self, leader, challenger)
       if not challenger.beats(leader) { continue }
@@ -242,11 +242,11 @@ fn Judge.best(self) -> Candidate {
   best else panic("there is a division")
 }
 
-fn Judge.best_of(self, batch: [List<Share>], edit stock: Stock) -> Candidate {
-  claim batch.has(result.shares) and @has_scored(result)
-  claim every shares in batch { @has_weighed(shares, result) }
+fn Judge.best_of(self, round: [List<Share>], edit stock: Stock) -> Candidate {
+  claim round.has(result.shares) and @has_scored(result)
+  claim every shares in round { @has_weighed(shares, result) }
 
-  candidates = @candidates(batch, edit stock)
+  candidates = @candidates(round, edit stock)
   var best: Size = 0
   for i, candidate in candidates {
     invariant best <= i and every rival in candidates[..i] { not rival.beats(candidates[best]) }
@@ -269,9 +269,9 @@ fn Judge.noisiest(self, shares: [Share]) -> Setting? {
   }
 
   var last: Setting? = none
-  for batch in louder_settings(@board.minimum_noise, shares).chunks(group_size) {
+  for group in louder_settings(@board.minimum_noise, shares).chunks(group_size) {
     var stock = Stock()  // Each noise has scales of its own, which aren't worth keeping.
-    for outcome in @outcomes(batch, edit stock) {
+    for outcome in @outcomes(group, edit stock) {
       if not outcome.scores.all(score => score.is_met()) { return last }
       last = outcome.setting
     }

@@ -41,7 +41,7 @@ const all_targets: List<Target> = [
   Target { measure: :wrong_side, limit: 10 },
 ]
 
-// With so few runs and such little noise, scores often tie. There's more than one batch.
+// With so few runs and such little noise, scores often tie. There's more than one round.
 test "the best division is the best of them all, each scored alone" (seed: Int) {
   set_time_limit(120s)
   var rng = random.new(seed)

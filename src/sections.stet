@@ -1,4 +1,4 @@
-// Cuts a table into sections that can be simulated apart, so that cores can share one batch of runs
+// Cuts a table into sections that can be simulated apart, so that cores can share the same runs
 // and need memory for only a part of the table.
 //
 // A section is some consecutive families of towns, and every family above them. Neighboring

@@ -7,7 +7,8 @@ import ./places { Population }
 pub const group_size = 8
 pub type Seat = Int where 0 <= it < group_size
 
-// Two of lanes.stet's batches, so that a repair has two chains of steps to work on.
+// A *batch* is the runs that a job simulates together. Each *half* of it has `lane_count`, so that
+// a repair has two chains of steps to work on.
 pub const batch_size = 64
 
 // One number for each run of a batch.

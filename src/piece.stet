@@ -1,4 +1,4 @@
-// Holds the whole tables of one batch of runs, compactly enough to print them one after another.
+// Holds a whole table for each 32-bit lane, compactly enough to print them one after another.
 import parallel
 import cpu/simd
 import cpu/simd512
@@ -35,8 +35,8 @@ spec fn Piece.is_right(self, first: Run, done: Int) -> Bool {
   }
 }
 
-// Returns the batch's pieces, in the order of the table's places.
-pub fn publish_batch(
+// Simulates `lane_count` runs, and returns their pieces in the order of the table's places.
+pub fn publish_lanes(
   table: Table,
   samplers: [Sampler],
   seed: Int,

@@ -12,7 +12,7 @@ fn unpack(table: Table, pieces: [Piece], lane: Size) -> Published {
 }
 
 fn expect_plain_tables(table: Table, samplers: [Sampler], seed: Int, first_run: Size) {
-  pieces = publish_batch(table, samplers, seed, first_run, each(0, 1000))
+  pieces = publish_lanes(table, samplers, seed, first_run, each(0, 1000))
   for k in 0..lane_count {
     expect unpack(table, pieces, k) == plain.publish(table, samplers, seed, first_run + k)
   }
