@@ -201,7 +201,7 @@ fn Study.ruled_out(self) -> Text {
 }
 
 spec fn opening_words(outcome: Outcome) -> Str {
-  if every score in outcome.scores { score.strain <= verdict.full_strain } {
+  if verdict.meets_all(outcome) {
     "It meets every target."
   } else {
     "No allowed setting meets every target."
@@ -211,7 +211,7 @@ spec fn opening_words(outcome: Outcome) -> Str {
 fn Study.misses(self, outcome: Outcome) -> Text {
   claim result.starts_with(opening_words(outcome))
 
-  if outcome.scores.all(score => score.is_met()) { return "It meets every target." }
+  if outcome.meets_targets() { return "It meets every target." }
   var missed = List<Text>()
   for i, target in @board.targets {
     if not outcome.scores[i].is_met() { missed.push(@measure_name(target.measure)) }

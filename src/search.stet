@@ -11,7 +11,7 @@ import ./slot { group_size }
 import ./summary
 import ./tally
 import ./trial { Trial }
-import ./verdict { Outcome }
+import ./verdict { Outcome, meets_all }
 
 // A *round* is the divisions that are simulated at once. The search's memory goes by its size, and
 // not by how many there are. Each tally has to make its plan again, so fewer would be slower.
@@ -22,7 +22,8 @@ pub type Version = plain | simd(core_count: Int)
 // Scores settings as the report would, on the search's runs.
 data Judge { table: read Table, board: read Board, search: read Search, version: Version }
 
-// A division at the board's minimum noise, with its targets' strains from the worst down.
+// A division at the board's minimum noise. It keeps its outcome's `strains()`, since working those
+// out takes a sort, and the leader is compared with every rival.
 data Candidate { shares: List<Share>, outcome: Outcome, strains: List<Int> }
 
 pub data Findings {
@@ -70,10 +71,6 @@ spec fn Judge.is_best(self, best: Candidate) -> Bool {
   @search.divisions.has_shares(best.shares) and @has_scored(best) and every shares: List<Share> {
     if @search.divisions.has_shares(shares) { @has_weighed(shares, best) }
   }
-}
-
-spec fn meets_all(outcome: Outcome) -> Bool {
-  every score in outcome.scores { score.strain <= verdict.full_strain }
 }
 
 spec fn Judge.has_seen_miss(self, shares: [Share]) -> Bool {
@@ -161,7 +158,7 @@ fn Judge.findings(self) -> Findings {
     }
   }
 
-  meets_targets = best.outcome.scores.all(score => score.is_met())
+  meets_targets = best.outcome.meets_targets()
   Findings {
     search: @search,
     shares: best.shares,
@@ -272,7 +269,7 @@ fn Judge.noisiest(self, shares: [Share]) -> Setting? {
   for group in louder_settings(@board.minimum_noise, shares).chunks(group_size) {
     var stock = Stock()  // Each noise has scales of its own, which aren't worth keeping.
     for outcome in @outcomes(group, edit stock) {
-      if not outcome.scores.all(score => score.is_met()) { return last }
+      if not outcome.meets_targets() { return last }
       last = outcome.setting
     }
   }

@@ -111,6 +111,16 @@ fn strain(figure: Mean, limit: Limit) -> Int {
 
 pub fn Score.is_met(self) -> Bool { @strain <= full_strain }
 
+pub spec fn meets_all(outcome: Outcome) -> Bool {
+  every score in outcome.scores { score.strain <= full_strain }
+}
+
+pub fn Outcome.meets_targets(self) -> Bool {
+  claim result == meets_all(self)
+
+  @scores.all(score => score.is_met())
+}
+
 pub fn Outcome.worst_strain(self) -> Int {
   claim (any score in @scores { score.strain == result })
     and every score in @scores { score.strain <= result }
