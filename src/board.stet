@@ -18,6 +18,7 @@ const max_divisions = 100_000
 
 pub type Limit = Thousandths where it > 0, "must be above 0"
 pub type Boundary = Population where it >= 1, "must be at least 1"
+pub type Boundaries = List<Boundary> where it.is_sorted()
 
 pub type Measure =
   | average_error(depth: Size)  // The mean distance from the truth at one level, in people.
@@ -34,8 +35,8 @@ pub data Search { divisions: Divisions, count: Size, runs: Runs, seed: Int }
 pub data Board {
   minimum_noise: Scale,
   exact: ExactLevels,
-  thresholds: List<Boundary>,  // A town is funded if its count is at least this. They ascend.
-  town_sizes: List<Boundary>,  // Where each band of sizes starts, after the one at 0. They ascend.
+  thresholds: Boundaries,  // A town is funded if its count is at least this.
+  town_sizes: Boundaries,  // Where each band of sizes starts, after the one at 0.
   targets: List<Target>,
   settings: List<Setting>,
   search: Search? = none,
@@ -144,7 +145,7 @@ fn check_thresholds(file: BoardFile) {
   }
 }
 
-fn ascending(boundaries: [Boundary]) -> List<Boundary> { Set.of(boundaries).keys().sorted() }
+fn ascending(boundaries: [Boundary]) -> Boundaries { Set.of(boundaries).keys().sorted() }
 
 fn invalid(message: Str) -> Invalid { Invalid { message } }
 

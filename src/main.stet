@@ -70,7 +70,7 @@ fn print_report(take table: Table, take rules: Board, findings: Findings?, optio
   }
 
   var stock = Stock()
-  asked = Trial(rules, options.towns, options.seed, options.runs, edit stock)
+  asked = Trial(rules, rules.settings, options.towns, options.seed, options.runs, edit stock)
   counted = if options.plain {
     tally.plain_tally(table, asked)
   } else {

@@ -24,7 +24,7 @@ pub type Study {
   }
 
 pub fn Study.new(take table: Table, take board: Board, trial: Trial, tally: Tally) -> Study {
-  proved require trial.is_for(board)
+  proved require trial.is_for(board, board.settings)
   claim identical(result.board, old board)
 
   // Each setting is judged on its own figures.

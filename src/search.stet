@@ -172,8 +172,7 @@ fn Judge.outcomes(self, settings: [Setting], edit stock: Stock) -> List<Outcome>
   claim result.size == settings.size
   claim every i, outcome in result { outcome.setting == settings[i] and @is_fair(outcome) }
 
-  asked =
-    Trial(Board { ..@board, settings: settings.list() }, 0, @search.seed, @search.runs, edit stock)
+  asked = Trial(@board, settings, 0, @search.seed, @search.runs, edit stock)
   counted = match @version {
     :plain => tally.plain_tally(@table, asked)
     :simd(core_count) => tally.fast_tally(@table, asked, core_count)

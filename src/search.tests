@@ -28,7 +28,7 @@ fn search_of(step: Step, minimum: Scale, runs: Runs, seed: Int) -> Search {
 // Simulates just the one setting, with the plain version.
 fn strains_alone(table: Table, board: Board, search: Search, setting: Setting) -> List<Int> {
   var stock = Stock()
-  asked = Trial(Board { ..board, settings: [setting] }, 0, search.seed, search.runs, edit stock)
+  asked = Trial(board, [setting], 0, search.seed, search.runs, edit stock)
   figures = summary.summarize(table, asked, tally.plain_tally(table, asked), 0)
   Outcome(setting, figures, board.targets).scores.map(score => score.strain)
 }

@@ -1,5 +1,5 @@
 // What to simulate.
-import ./board { Board, Boundary }
+import ./board { Board, Boundaries, Boundary }
 import ./noise { Sampler, Stock }
 import ./setting { Setting }
 
@@ -7,19 +7,19 @@ pub type Runs = u32 where it >= 1, "must be at least 1"
 
 pub data Trial {
   samplers: List<List<Sampler>>,  // By setting, and then by depth.
-  thresholds: List<Boundary>,
-  town_sizes: List<Boundary>,
+  thresholds: Boundaries,
+  town_sizes: Boundaries,
   listed_towns: Size,  // How many of the most inflated towns to keep.
   seed: Int,
   runs: Runs,
-} where samplers.size > 0, thresholds.is_sorted(), town_sizes.is_sorted()
+} where samplers.size > 0
 
 // Each setting is simulated with its own scales, and at the board's thresholds and sizes.
-pub spec fn Trial.is_for(self, board: Board) -> Bool {
+pub spec fn Trial.is_for(self, board: Board, settings: [Setting]) -> Bool {
   @thresholds == board.thresholds
     and @town_sizes == board.town_sizes
-    and @samplers.size == board.settings.size
-    and every i, setting in board.settings { are_samplers_of(@samplers[i], setting) }
+    and @samplers.size == settings.size
+    and every i, setting in settings { are_samplers_of(@samplers[i], setting) }
 }
 
 pub spec fn are_samplers_of(samplers: [Sampler], setting: Setting) -> Bool {
@@ -29,16 +29,18 @@ pub spec fn are_samplers_of(samplers: [Sampler], setting: Setting) -> Bool {
 
 pub fn Trial.new(
   board: Board,
+  settings: [Setting],
   listed_towns: Size,
   seed: Int,
   runs: Runs,
   edit stock: Stock,
 ) -> Trial {
-  claim result.is_for(board) and result.seed == seed and result.runs == runs
+  require settings.size > 0
+  claim result.is_for(board, settings) and result.seed == seed and result.runs == runs
   claim result.listed_towns == listed_towns
 
   Trial {
-    samplers: board.settings.map(setting => samplers_of(setting, edit stock)),
+    samplers: settings.map(setting => samplers_of(setting, edit stock)),
     thresholds: board.thresholds,
     town_sizes: board.town_sizes,
     listed_towns,
