@@ -5,12 +5,12 @@ import io
 import system
 import ./board { Board, found_name, noisiest_name }
 import ./listing
-import ./noise { Sampler, Stock }
+import ./noise { Sampler }
 import ./places { Invalid, Table }
 import ./report { Study }
-import ./search { Findings, Version }
-import ./tally
-import ./trial { Runs, Trial }
+import ./search { Findings }
+import ./simulation { Simulation, Version }
+import ./trial { Runs }
 
 // Shows what protective noise, and making the totals agree, does to small places.
 data Options { command: Command }
@@ -48,36 +48,31 @@ fn read_inputs(table_file: cli.File, board_file: cli.File) -> (Table, Board) {
   (table, rules)
 }
 
-fn print_report(take table: Table, take rules: Board, findings: Findings?, options: ReportOptions) {
+fn print_report(table: Table, rules: Board, findings: Findings?, options: ReportOptions) {
   claim if succeeds {
     any Study.report(study, shown) returned text {
-      identical(study.board, old rules)
-        and identical(shown, findings)
-        and io.printed() == text.bytes
+      identical(study.board, rules) and identical(shown, findings) and io.printed() == text.bytes
     }
   }
 
-  // The study is of this table and these options, and its tally was counted for them.
-  claim before Study.new(studied, _, its_trial, its_tally) {
-    identical(studied, old table)
-      and (its_trial.seed, its_trial.runs) == (options.seed, options.runs)
-      and its_trial.listed_towns == options.towns
-      and if options.plain {
-        tally.plain_tally(studied, its_trial) returned its_tally
-      } else {
-        tally.fast_tally(studied, its_trial) returned its_tally
-      }
+  // The study is of this table and these options.
+  claim before Study.new(asked) {
+    identical(asked.table, table)
+      and (asked.seed, asked.runs) == (options.seed, options.runs)
+      and asked.listed_towns == options.towns
+      and (asked.version is :plain) == options.plain
   }
 
-  var stock = Stock()
-  asked = Trial(rules, rules.settings, options.towns, options.seed, options.runs, edit stock)
-  counted = if options.plain {
-    tally.plain_tally(table, asked)
-  } else {
-    tally.fast_tally(table, asked, cores.count())
+  simulation = Simulation {
+    table,
+    board: rules,
+    version: version(options.plain),
+    seed: options.seed,
+    runs: options.runs,
+    listed_towns: options.towns,
   }
 
-  text = Study(table, rules, asked, counted).report(findings)
+  text = Study(simulation).report(findings)
   io.with_stdout(add => add(text))
 }
 
@@ -105,8 +100,7 @@ fn print_tables(table: Table, rules: Board, options: TablesOptions) {
 
   setting = rules.settings.first_where(each => each.name == options.setting)
     else fail Invalid { message: "the board has no setting named {options.setting}" }
-  var stock = Stock()
-  (samplers, seed, runs) = (trial.samplers_of(setting, edit stock), options.seed, options.runs)
+  (samplers, seed, runs) = (trial.samplers_of(setting), options.seed, options.runs)
   if options.plain {
     io.with_stdout(add => listing.write_plain_tables(table, samplers, seed, runs, add))
   } else {

@@ -5,14 +5,14 @@ import ./noise { Thousandths }
 import ./places { Table }
 import ./printed { as_printed }
 import ./search { Findings }
+import ./simulation { Results, Simulation }
 import ./summary { Band, Mean }
-import ./tally { Tally }
-import ./trial { Runs, Trial }
+import ./trial { Runs }
 import ./verdict { Outcome, is_allowed, recommend }
 
 pub type Study {
-  table: Table,
-  pub readonly board: Board,
+  table: read Table,
+  pub readonly board: read Board,
   seed: Int,
   runs: Runs,
   most_inflated: List<Size>,
@@ -23,21 +23,17 @@ pub type Study {
     identical(outcome.setting, @board.settings[i]) and outcome.is_scored(@board.targets)
   }
 
-pub fn Study.new(take table: Table, take board: Board, trial: Trial, tally: Tally) -> Study {
-  proved require trial.is_for(board, board.settings)
-  claim identical(result.board, old board)
-
-  // Each setting is judged on its own figures.
-  claim if tally.is_right(old table, trial) {
-    every i, outcome in result.outcomes { outcome.summary.is_right(old table, trial, i) }
+pub fn Study.new(simulation: Simulation) -> Study {
+  claim identical(result.board, simulation.board)
+  claim any Simulation.run(asked, settings) returned results {
+    identical(asked, simulation)
+      and identical(settings, simulation.board.settings)
+      and identical(result.outcomes, results.outcomes)
   }
 
-  outcomes = List.filled_by(board.settings.size, i => {
-    Outcome(board.settings[i], summary.summarize(table, trial, tally, i), board.targets)
-  })
-
-  most_inflated = tally.most_inflated.map(gain => gain.town)
-  Study { table, board, seed: trial.seed, runs: trial.runs, most_inflated, outcomes }
+  Simulation { table, board, seed, runs, .. } = simulation
+  Results { outcomes, most_inflated } = simulation.run(board.settings)
+  Study { table, board, seed, runs, most_inflated, outcomes }
 }
 
 type Cells = List<Text>

@@ -7,17 +7,13 @@ import ./divisions { Extras }
 import ./noise { Scale, Stock, Thousandths }
 import ./places { Table }
 import ./setting { Setting, Share }
+import ./simulation { Simulation, Version }
 import ./slot { group_size }
-import ./summary
-import ./tally
-import ./trial { Trial }
 import ./verdict { Outcome, meets_all }
 
 // A *round* is the divisions that are simulated at once. The search's memory goes by its size, and
 // not by how many there are. Each tally has to make its plan again, so fewer would be slower.
 const round_size = 4 * group_size
-
-pub type Version = plain | simd(core_count: Int)
 
 // Scores settings as the report would, on the search's runs.
 data Judge { table: read Table, board: read Board, search: read Search, version: Version }
@@ -34,21 +30,10 @@ pub data Findings {
   noisiest: Setting?,
 }
 
-// The outcome's figures are those of its setting on the search's runs, and are scored by the
-// board's targets. It's only tested that `fast_tally` gives the same figures as `plain_tally`.
+// The outcome is that of its setting on the search's runs.
 spec fn Judge.is_fair(self, outcome: Outcome) -> Bool {
-  outcome.is_scored(@board.targets) and any asked: Trial {
-    @has_asked(asked) and any i in 0..asked.samplers.size {
-      trial.are_samplers_of(asked.samplers[i], outcome.setting)
-        and (@version is :simd(_) or outcome.summary.is_right(@table, asked, i))
-    }
-  }
-}
-
-spec fn Judge.has_asked(self, asked: Trial) -> Bool {
-  (asked.seed, asked.runs) == (@search.seed, @search.runs)
-    and asked.thresholds == @board.thresholds
-    and asked.town_sizes == @board.town_sizes
+  (seed, runs) = (@search.seed, @search.runs)
+  Simulation { table: @table, board: @board, version: @version, seed, runs }.is_fair(outcome)
 }
 
 spec fn Judge.has_scored(self, candidate: Candidate) -> Bool {
@@ -168,27 +153,18 @@ fn Judge.findings(self) -> Findings {
   }
 }
 
-fn Judge.outcomes(self, settings: [Setting], edit stock: Stock) -> List<Outcome> {
-  claim result.size == settings.size
-  claim every i, outcome in result { outcome.setting == settings[i] and @is_fair(outcome) }
-
-  asked = Trial(@board, settings, 0, @search.seed, @search.runs, edit stock)
-  counted = match @version {
-    :plain => tally.plain_tally(@table, asked)
-    :simd(core_count) => tally.fast_tally(@table, asked, core_count)
-  }
-
-  List.filled_by(settings.size, i => {
-    Outcome(settings[i], summary.summarize(@table, asked, counted, i), @board.targets)
-  })
+// The claims don't call this, so that they would catch a slip in it.
+fn Judge.simulation(self) -> Simulation {
+  (seed, runs) = (@search.seed, @search.runs)
+  Simulation { table: @table, board: @board, version: @version, seed, runs }
 }
 
 fn Judge.candidates(self, divisions: [List<Share>], edit stock: Stock) -> List<Candidate> {
   claim result.size == divisions.size
   claim every i, candidate in result { candidate.shares == divisions[i] and @has_scored(candidate) }
 
-  outcomes =
-    @outcomes(divisions.map(shares => at_minimum(@board.minimum_noise, shares)), edit stock)
+  settings = divisions.map(shares => at_minimum(@board.minimum_noise, shares))
+  outcomes = @simulation().run_with(settings, edit stock).outcomes
   List.filled_by(divisions.size, i => Candidate {
     shares: divisions[i],
     outcome: outcomes[i],
@@ -266,8 +242,8 @@ fn Judge.noisiest(self, shares: [Share]) -> Setting? {
 
   var last: Setting? = none
   for group in louder_settings(@board.minimum_noise, shares).chunks(group_size) {
-    var stock = Stock()  // Each noise has scales of its own, which aren't worth keeping.
-    for outcome in @outcomes(group, edit stock) {
+    // Each noise has scales of its own, whose samplers aren't worth keeping.
+    for outcome in @simulation().run(group).outcomes {
       if not outcome.meets_targets() { return last }
       last = outcome.setting
     }

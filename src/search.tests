@@ -3,7 +3,9 @@ import ./board { Target }
 import ./divisions { Divisions, Range, Step }
 import ./exact_levels { ExactLevels }
 import ./samples { table_of }
-import ./trial { Runs }
+import ./summary
+import ./tally
+import ./trial { Runs, Trial }
 
 const towns = """
   county,town,population

@@ -40,7 +40,7 @@ pub fn Trial.new(
   claim result.listed_towns == listed_towns
 
   Trial {
-    samplers: settings.map(setting => samplers_of(setting, edit stock)),
+    samplers: settings.map(setting => samplers_from(edit stock, setting)),
     thresholds: board.thresholds,
     town_sizes: board.town_sizes,
     listed_towns,
@@ -49,7 +49,15 @@ pub fn Trial.new(
   }
 }
 
-pub fn samplers_of(setting: Setting, edit stock: Stock) -> List<Sampler> {
+pub fn samplers_of(setting: Setting) -> List<Sampler> {
+  claim are_samplers_of(result, setting)
+
+  // Many of its levels may have the same scale.
+  var stock = Stock()
+  samplers_from(edit stock, setting)
+}
+
+fn samplers_from(edit stock: Stock, setting: Setting) -> List<Sampler> {
   claim are_samplers_of(result, setting)
 
   setting.scales.map(scale => stock.sampler(scale))
