@@ -1,15 +1,15 @@
 // The sums that a tally keeps, and what each of them has to be. Only the types are compiled.
 part proofs/figures
 
+import ./crossed { Way }
 import ./places { Table }
 import ./runs { Run }
 import ./trial as trials { Trial }
 
 pub type Kind =
-  | distance(depth: Size)  // The sizes of one level's errors.
-  // Each threshold has the towns that wrongly reached it, and then those that fell short.
-  | crossed(counter: Size)
-  | net(town: Size)  // One town's errors.
+  | distance(depth: Size)               // The sizes of one level's errors.
+  | crossed(threshold: Size, way: Way)  // The towns that crossed the threshold at this position.
+  | net(town: Size)                     // One town's errors.
 
 pub data Figure { setting: Size, kind: Kind }
 
@@ -22,9 +22,9 @@ pub spec fn Kind.score(self, trial: Trial, place: Int, truth: Int, count: Int) -
   match self {
     :distance(_) => max(count - truth, truth - count)
     :net(town) => if place == town { count - truth } else { 0 }
-    :crossed(counter) => {
-      threshold = trial.thresholds.get(counter / 2) else return 0
-      Int(if counter % 2 == 0 { truth < threshold <= count } else { count < threshold <= truth })
+    :crossed(i, way) => {
+      threshold = trial.thresholds.get(i) else return 0
+      Int(if way is :gained { truth < threshold <= count } else { count < threshold <= truth })
     }
   }
 }

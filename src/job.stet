@@ -8,6 +8,7 @@ import masks
 import cpu/simd
 import cpu/simd512
 import ./board { Boundary }
+import ./crossed { Way }
 import ./deck { BatchDice, dice_in }
 import ./dice { Leap }
 import ./figures { Figure }
@@ -30,9 +31,6 @@ import ./trial { Trial }
 import ./walk { Family, Walk }
 
 pub data Job { section: Size, first_run: Size, end_run: Size }
-
-// Sums over the runs of the towns that wrongly reached a threshold, and that wrongly fell short.
-pub data Crossed { gained: Int = 0, lost: Int = 0 }
 
 // Room for any job of a plan. Each core keeps one from job to job.
 pub type Worker {

@@ -366,14 +366,16 @@ inline fn count_crossings(
   claim every figure: Figure {
     sums.get(figure)
       == (old sums).get(figure)
-        + if figure.setting == subject.block.group.first + seat and figure.kind is :crossed(_) {
+        + if figure.setting == subject.block.group.first + seat and figure.kind is :crossed(_, _) {
           subject.adds(figure, batch * batch_size, subject.block.wanted(batch))
         } else {
           0
         }
   }
 
-  (setting, wanted) = (subject.block.group.first + seat, subject.block.wanted(batch))
+  // With its type here, the range of `setting` isn't checked again for each town.
+  setting: Size = subject.block.group.first + seat
+  wanted = subject.block.wanted(batch)
   spec var done = 0
   for i, near in subject.nears {
     invariant done == i and every figure: Figure {
@@ -386,16 +388,16 @@ inline fn count_crossings(
           }
     }
 
-    if near.distance > bound { break }
+    if not -bound <= near.gap <= bound { break }
     crossed = crossed_lanes(slots[Int(near.position)].rows[seat], near, wanted)
-    figure = Figure { setting, kind: :crossed(near.counter) }
+    figure = Figure { setting, kind: :crossed(near.threshold, near.way) }
     prove crossed == place_adds(subject, figure, slots, seat, wanted, near.position)
     sums.add(figure, crossed)
     spec done += 1
   }
 
   prove every figure: Figure {
-    if figure.setting == setting and figure.kind is :crossed(_) {
+    if figure.setting == setting and figure.kind is :crossed(_, _) {
       nears_add(subject, figure, slots, seat, wanted, done)
         == subject.adds(figure, batch * batch_size, wanted)
     }
@@ -408,13 +410,13 @@ inline fn count_crossings(
 inline fn crossed_lanes(errors: Short, near: Near, wanted: Size) -> Int {
   proved require 0 < wanted <= batch_size
   claim result
-    == range_list(0, wanted).sum(k => Int((errors[k] >= near.gap) != (near.counter % 2 == 1)))
+    == range_list(0, wanted).sum(k => Int((errors[k] >= near.gap) != (near.way is :lost)))
 
   funded = masks.bitmask_x64(k => errors[k] >= near.gap)
-  truly_funded = 0 -% u64(near.counter & 1)
+  truly_funded = 0 -% u64(Int(near.way))  // Every bit is set for :lost, and none for :gained.
   crossed = (funded ^ truly_funded) & (u64.max_value() >> ((batch_size - wanted) & 63))
   prove every k in 0..batch_size {
-    has_bit(crossed, k) == (k < wanted and (errors[k] >= near.gap) != (near.counter % 2 == 1))
+    has_bit(crossed, k) == (k < wanted and (errors[k] >= near.gap) != (near.way is :lost))
   }
 
   proof bits_are_counted(crossed, errors, near, wanted, 64)

@@ -144,7 +144,7 @@ inline fn count_errors(
   claim every figure: Figure {
     sums.get(figure)
       == (old sums).get(figure)
-        + if figure.setting == setting and figure.kind is not :crossed(_) {
+        + if figure.setting == setting and figure.kind is not :crossed(_, _) {
           subject.adds(figure, first, wanted)
         } else {
           0
@@ -231,7 +231,7 @@ inline fn count_wide_crossings(
   claim every figure: Figure {
     sums.get(figure)
       == (old sums).get(figure)
-        + if figure.setting == setting and figure.kind is :crossed(_) {
+        + if figure.setting == setting and figure.kind is :crossed(_, _) {
           subject.adds(figure, first, wanted)
         } else {
           0
@@ -244,7 +244,7 @@ inline fn count_wide_crossings(
     invariant every figure: Figure {
       sums.get(figure)
         == (old sums).get(figure)
-          + if figure.setting == setting and figure.kind is :crossed(counter) and counter < 2 * i {
+          + if figure.setting == setting and figure.kind is :crossed(done, _) and done < i {
             subject.adds(figure, first, wanted)
           } else {
             0
@@ -253,7 +253,7 @@ inline fn count_wide_crossings(
 
     (gained, lost) = lane_crossings(threshold, rows, subject.truths)
     (gains, losses) =
-      (Figure { setting, kind: :crossed(2 * i) }, Figure { setting, kind: :crossed(2 * i + 1) })
+      (Figure { setting, kind: :crossed(i, :gained) }, Figure { setting, kind: :crossed(i, :lost) })
     proof lanes_add_up(subject, gains, rows, first, wanted, rows.size)
     proof lanes_add_up(subject, losses, rows, first, wanted, rows.size)
     prove every k in 0..wanted {

@@ -1,6 +1,7 @@
 // What the 16-bit lanes need to know about a section's families at one level. It's the same for
 // every run and setting, so it's worked out once.
 import ./board { Boundary }
+import ./crossed { Way }
 import ./narrow { Member, max_family }
 import ./places { Level, Population }
 import ./sections { Span }
@@ -8,9 +9,9 @@ import ./sections { Span }
 // A town that could cross a threshold.
 pub data Near {
   position: u16,
-  gap: i16,       // It's funded when its error is at least this.
-  distance: u16,  // The size of the gap.
-  counter: u16,   // Twice the threshold's position, and one more if the town is truly funded.
+  gap: i16,        // It's funded when its error is at least this.
+  threshold: u16,  // The threshold's position.
+  way: Way,        // A town that's truly funded can only lose by crossing.
 }
 
 // Past this many for each town, a list of them would take too much memory.
@@ -21,16 +22,21 @@ data Ends { members: Size, nears: Size, is_outlined: Bool }
 
 pub type Outline { first: Size, ends: List<Ends>, members: List<Member>, nears: List<Near> }
 
+pub spec fn Near.distance(self) -> Int { max(@gap, -@gap) }
+
 pub spec fn Near.is_of(self, truths: [Population], thresholds: [Boundary]) -> Bool {
   @position < truths.size
-    and @counter / 2 < thresholds.size
-    and @gap == thresholds[@counter / 2] - truths[@position]
-    and @distance == max(@gap, -@gap)
-    and @counter % 2 == Int(@gap <= 0)
+    and @threshold < thresholds.size
+    and @gap == thresholds[@threshold] - truths[@position]
+    and (@way is :lost) == (@gap <= 0)
+}
+
+pub spec fn Near.is_for(self, threshold: Int, way: Way) -> Bool {
+  @threshold == threshold and @way == way
 }
 
 pub spec fn times_listed(nears: [Near], place: Int, threshold: Int) -> Int {
-  nears.count(near => near.position == place and near.counter / 2 == threshold)
+  nears.count(near => near.position == place and near.threshold == threshold)
 }
 
 // Each town is there once for each threshold that it's within `limit` of, from the nearest up.
@@ -42,7 +48,7 @@ pub spec fn are_nears(
 ) -> Bool {
   (every near in nears { near.is_of(truths, thresholds) })
     and (every j in 0..nears.size {
-      every i in 0..j { nears[i].distance <= nears[j].distance }
+      every i in 0..j { nears[i].distance() <= nears[j].distance() }
     })
     and every place in 0..truths.size {
       every i in 0..thresholds.size {
@@ -118,7 +124,7 @@ fn nears_in(truths: [Population], thresholds: [Boundary], limit: Int) -> List<Ne
   proved require thresholds.is_sorted()
   claim if result is some(nears) { are_nears(nears, truths, thresholds, limit) }
 
-  if 2 * thresholds.size > u16.max_value() { return none }
+  if thresholds.size > u16.max_value() { return none }
   var nears = List<Near>()
   for position, truth in truths {
     invariant every place in 0..truths.size {
@@ -139,14 +145,14 @@ fn nears_in(truths: [Population], thresholds: [Boundary], limit: Int) -> List<Ne
 
       gap = Int(thresholds[i]) - truth
       if gap > limit { break }
-      counter = u16(2 * i + Int(gap <= 0))
-      nears.push(Near { position: u16(position), gap: i16(gap), distance: u16(gap.abs()), counter })
+      way: Way = if gap <= 0 { :lost } else { :gained }
+      nears.push(Near { position: u16(position), gap: i16(gap), threshold: u16(i), way })
     }
 
     if nears.size > max_nears * truths.size { return none }
   }
 
-  nears.sort_by(near => near.distance)
+  nears.sort_by_int(near => near.gap.abs())
   nears
 }
 

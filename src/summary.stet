@@ -1,10 +1,10 @@
 // Turns one setting's tally into the figures that the board looks at.
 import ./board { Boundary, Measure }
+import ./crossed { Crossed, Way }
 import ./figures { Figure, band_net, town_net }
-import ./job { Crossed }
 import ./places { Table }
 import ./tally { Tally }
-import ./trial { Runs, Trial, is_in_band }
+import ./trial { Trial, is_in_band }
 
 // An exact average, so that rounding never decides whether a target is met.
 pub data Mean { sum: i128, count: i128 } where count > 0
@@ -51,8 +51,8 @@ pub spec fn Band.is_at(self, starts: [Boundary], i: Int) -> Bool {
 pub spec fn Crossings.are_right(self, table: Table, trial: Trial, setting: Size, i: Size) -> Bool {
   i < trial.thresholds.size
     and @threshold == trial.thresholds[i]
-    and @gained.sum == Figure { setting, kind: :crossed(2 * i) }.total(table, trial)
-    and @lost.sum == Figure { setting, kind: :crossed(2 * i + 1) }.total(table, trial)
+    and @gained.sum == Figure { setting, kind: :crossed(i, :gained) }.total(table, trial)
+    and @lost.sum == Figure { setting, kind: :crossed(i, :lost) }.total(table, trial)
     and @gained.count == @lost.count == trial.runs
     and @percent.sum == 100 * (@gained.sum + @lost.sum)
     and @percent.count == table.towns().counts.size * trial.runs
@@ -81,9 +81,8 @@ pub fn summarize(table: Table, trial: Trial, tally: Tally, setting: Size) -> Sum
   }
 
   (totals, runs) = (tally.totals[setting], trial.runs)
-  prove every i in 0..totals.crossed.size {
-    totals.crossed[i].gained == totals.get(:crossed(2 * i))
-      and totals.crossed[i].lost == totals.get(:crossed(2 * i + 1))
+  prove every i in 0..trial.thresholds.size {
+    every way: Way { totals.crossed.count(i, way) == totals.get(:crossed(i, way)) }
   }
 
   Summary {
@@ -93,7 +92,7 @@ pub fn summarize(table: Table, trial: Trial, tally: Tally, setting: Size) -> Sum
     }),
     bands: bands(table, trial, totals.band_nets, proof_only(setting)),
     crossings: List.filled_by(trial.thresholds.size, i => {
-      crossings(table, trial.thresholds[i], totals.crossed[i], runs)
+      crossings(table, trial, totals.crossed, i)
     }),
     town_biases: tally.most_inflated.map(gain => Mean { sum: gain.nets[setting], count: runs }),
   }
@@ -155,13 +154,14 @@ proof fn has_its_towns(band: Band, table: Table, trial: Trial, setting: Size, i:
   if towns > 0 { has_its_towns(band, table, trial, setting, i, towns - 1) }
 }
 
-fn crossings(table: Table, threshold: Boundary, crossed: Crossed, runs: Runs) -> Crossings {
+fn crossings(table: Table, trial: Trial, crossed: Crossed, i: Size) -> Crossings {
+  (gained, lost, runs) = (crossed.get(i, :gained), crossed.get(i, :lost), trial.runs)
   decisions = i128(table.towns().counts.size) * runs
   Crossings {
-    threshold,
-    gained: Mean { sum: crossed.gained, count: runs },
-    lost: Mean { sum: crossed.lost, count: runs },
-    percent: Mean { sum: 100 * (i128(crossed.gained) + crossed.lost), count: decisions },
+    threshold: trial.thresholds[i],
+    gained: Mean { sum: gained, count: runs },
+    lost: Mean { sum: lost, count: runs },
+    percent: Mean { sum: 100 * (i128(gained) + lost), count: decisions },
   }
 }
 

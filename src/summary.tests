@@ -15,12 +15,10 @@ fn example() -> Summary {
     runs: 10,
   }
 
-  totals = Totals {
-    distances: [15, 125],
-    band_nets: [35, -2, 0, -40],
-    crossed: [Crossed { gained: 5, lost: 3 }, Crossed {}],
-  }
-
+  var crossed = Crossed(2)
+  crossed.add(0, :gained, 5)
+  crossed.add(0, :lost, 3)
+  totals = Totals { distances: [15, 125], band_nets: [35, -2, 0, -40], crossed }
   most_inflated = List.filled_by(4, town => {
     net = [30, 5, -2, -40][town]
     Gain { town, nets: [net], overall: net }

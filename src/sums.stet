@@ -1,9 +1,10 @@
 // What one job has added up.
+import ./crossed { Crossed }
 import ./figures { Figure }
 
 pub type Sums {
   pub readonly distances: List<List<i128>>,  // By setting, and then by depth.
-  pub readonly crossed: List<List<Int>>,     // By setting, and then by counter.
+  pub readonly crossed: List<Crossed>,       // By setting.
   pub readonly nets: List<Int>,              // By the section's town, and then by setting.
   pub readonly first_town: Size = 0,
 }
@@ -18,11 +19,7 @@ pub spec fn Sums.get(self, figure: Figure) -> Int {
     } else {
       0
     }
-    :crossed(counter) => if setting < @crossed.size and counter < @crossed[setting].size {
-      @crossed[setting][counter]
-    } else {
-      0
-    }
+    :crossed(i, way) => if setting < @crossed.size { @crossed[setting].count(i, way) } else { 0 }
     :net(town) => net_in(@nets, @distances.size, town - @first_town, setting)
   }
 }
@@ -35,7 +32,7 @@ pub spec fn net_in(nets: [Int], settings: Int, town: Int, setting: Int) -> Int {
 pub fn Sums.new(settings: Size, levels: Size, thresholds: Size, most_towns: Size) -> Sums {
   Sums {
     distances: List.filled(settings, List.filled(levels, 0)),
-    crossed: List.filled(settings, List.filled(2 * thresholds, 0)),
+    crossed: List.filled(settings, Crossed(thresholds)),
     nets: List.filled(most_towns * settings, 0),
   }
 }
@@ -45,7 +42,7 @@ pub fn Sums.reset(edit self, first_town: Size, towns: Size) {
   claim @first_town == first_town and @nets.size == towns * @distances.size
 
   for edit distances in @distances { distances.fill(0) }
-  for edit crossed in @crossed { crossed.fill(0) }
+  for edit crossed in @crossed { crossed.clear() }
   @nets.clear()
   @nets.grow_to(towns * @distances.size, 0)
   @first_town = first_town
@@ -59,7 +56,7 @@ pub inline fn Sums.add(edit self, figure: Figure, amount: Int) {
   setting = figure.setting
   match figure.kind {
     :distance(depth) => @distances[setting][depth] += amount
-    :crossed(counter) => @crossed[setting][counter] += amount
+    :crossed(i, way) => @crossed[setting].add(i, way, amount)
     :net(town) => @nets[net_index(@distances.size, town - @first_town, setting)] += amount
   }
 }
@@ -80,8 +77,9 @@ test "each sum is kept apart" {
   var sums = Sums(2, 2, 1, 1)
   sums.reset(10, 2)
   sums.add(Figure { setting: 1, kind: :distance(0) }, 3)
-  sums.add(Figure { setting: 0, kind: :crossed(1) }, 4)
+  sums.add(Figure { setting: 0, kind: :crossed(0, :lost) }, 4)
   sums.add(Figure { setting: 0, kind: :net(11) }, -5)
-  expect sums.distances == [[0, 0], [3, 0]] and sums.crossed == [[0, 4], [0, 0]]
+  expect sums.distances == [[0, 0], [3, 0]]
+  expect sums.crossed.map(each => (each.get(0, :gained), each.get(0, :lost))) == [(0, 4), (0, 0)]
   expect sums.nets == [0, 0, -5, 0]
 }

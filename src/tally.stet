@@ -3,8 +3,9 @@
 part tally_plain, proofs/tally
 
 import parallel
+import ./crossed { Crossed, Way }
 import ./figures { Figure, Kind, band_net, town_net }
-import ./job { Crossed, Job, Worker }
+import ./job { Job, Worker }
 import ./places { Table }
 import ./plain { Published }
 import ./plan { Plan, max_block_runs }
@@ -16,9 +17,9 @@ import ./sections
 
 // One setting's sums over all the runs.
 pub data Totals {
-  distances: List<i128>,   // The sizes of the errors, by depth.
-  band_nets: List<i128>,   // The towns' errors, by band of sizes.
-  crossed: List<Crossed>,  // By threshold.
+  distances: List<i128>,  // The sizes of the errors, by depth.
+  band_nets: List<i128>,  // The towns' errors, by band of sizes.
+  crossed: Crossed,
 }
 
 // One town's errors over all the runs, by setting, and over all the settings too.
@@ -32,7 +33,7 @@ pub data Tally {
 pub spec fn Totals.has(self, kind: Kind) -> Bool {
   match kind {
     :distance(depth) => depth < @distances.size
-    :crossed(counter) => counter < 2 * @crossed.size
+    :crossed(i, _) => i < @crossed.thresholds()
     :net(_) => false
   }
 }
@@ -40,17 +41,14 @@ pub spec fn Totals.has(self, kind: Kind) -> Bool {
 pub spec fn Totals.get(self, kind: Kind) -> Int {
   match kind {
     :distance(depth) => if depth < @distances.size { @distances[depth] } else { 0 }
-    :crossed(counter) => {
-      crossed = @crossed.get(counter / 2) else return 0
-      if counter % 2 == 0 { crossed.gained } else { crossed.lost }
-    }
+    :crossed(i, way) => @crossed.count(i, way)
     :net(_) => 0
   }
 }
 
 pub spec fn Totals.fits(self, table: Table, trial: Trial) -> Bool {
   @distances.size == table.levels.size
-    and @crossed.size == trial.thresholds.size
+    and @crossed.thresholds() == trial.thresholds.size
     and @band_nets.size == trial.town_sizes.size + 1
 }
 
@@ -85,7 +83,7 @@ fn Totals.new(table: Table, trial: Trial) -> Totals {
   Totals {
     distances: List.filled(table.levels.size, 0),
     band_nets: List.filled(trial.town_sizes.size + 1, 0),
-    crossed: trial.thresholds.map(_ => Crossed {}),
+    crossed: Crossed(trial.thresholds.size),
   }
 }
 
@@ -232,15 +230,9 @@ fn Tally.add_totals(edit self, sums: Sums) {
 fn Totals.add(edit self, sums: Sums, setting: Size) {
   claim @has_added(old self, sums, setting)
 
-  (distances, counters) =
-    (sums.distances[setting][..@distances.size], sums.crossed[setting][..2 * @crossed.size])
+  distances = sums.distances[setting][..@distances.size]
   for depth, edit distance in @distances { distance += distances[depth] }
-  for i, edit crossed in @crossed {
-    crossed = Crossed {
-      gained: crossed.gained + counters[2 * i],
-      lost: crossed.lost + counters[2 * i + 1],
-    }
-  }
+  @crossed.add_all(sums.crossed[setting])
 }
 
 // Keeps just what the report needs of a section's towns.

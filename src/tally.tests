@@ -86,10 +86,10 @@ test "each run is counted once, at the edges of batches too" {
   expect tally.totals[0].distances[1] == counts.sum(count => (count - 5).abs())
 
   // A town that's exactly at a threshold is funded, so it can only lose by crossing.
-  expect tally.totals[0].crossed == [
-    Crossed { gained: 0, lost: counts.count(count => count <= 4) },
-    Crossed { gained: counts.count(count => count >= 6), lost: 0 },
-  ]
+  var crossed = Crossed(2)
+  crossed.add(0, :lost, counts.count(count => count <= 4))
+  crossed.add(1, :gained, counts.count(count => count >= 6))
+  expect tally.totals[0].crossed == crossed
 }
 
 test "towns that gain the same are listed in order, across sections too" {

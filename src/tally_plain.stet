@@ -120,7 +120,7 @@ fn Totals.add_run(
       or @get(kind)
         == (old self).get(kind) + in_runs(Figure { setting, kind }, table, trial, run, 1)
   } by {
-    if kind is :crossed(counter) and counter >= 2 * trial.thresholds.size {
+    if kind is :crossed(i, _) and i >= trial.thresholds.size {
       figures.nothing_to_add(
         Figure { setting, kind },
         table,
@@ -157,35 +157,27 @@ fn Totals.add_run(
 
   for i, threshold in trial.thresholds {
     invariant every each in 0..trial.thresholds.size {
-      @crossed[each].gained
-          == (old @crossed)[each].gained
-            + (if each < i {
-              in_runs(Figure { setting, kind: :crossed(2 * each) }, table, trial, run, 1)
-            } else {
-              0
-            })
-        and @crossed[each].lost
-          == (old @crossed)[each].lost
-            + (if each < i {
-              in_runs(Figure { setting, kind: :crossed(2 * each + 1) }, table, trial, run, 1)
-            } else {
-              0
-            })
+      every way: Way {
+        figure = Figure { setting, kind: :crossed(each, way) }
+        @crossed.count(each, way)
+          == (old @crossed).count(each, way)
+            + if each < i { in_runs(figure, table, trial, run, 1) } else { 0 }
+      }
     }
 
     var gained = 0, lost = 0
     for town, count in published[table.town_depth()] {
       invariant gained
-        == Figure { setting, kind: :crossed(2 * i) }.over(table, trial, 0, town, run, 1)
+        == Figure { setting, kind: :crossed(i, :gained) }.over(table, trial, 0, town, run, 1)
       invariant lost
-        == Figure { setting, kind: :crossed(2 * i + 1) }.over(table, trial, 0, town, run, 1)
+        == Figure { setting, kind: :crossed(i, :lost) }.over(table, trial, 0, town, run, 1)
 
       truth = table.towns().counts[town]
       if truth < threshold <= count { gained += 1 }
       if count < threshold <= truth { lost += 1 }
     }
 
-    @crossed[i].gained += gained
-    @crossed[i].lost += lost
+    @crossed.add(i, :gained, gained)
+    @crossed.add(i, :lost, lost)
   }
 }

@@ -69,7 +69,7 @@ pub proof fn nothing_to_add(
 ) {
   require runs == 0
     or figure.setting >= trial.samplers.size
-    or (figure.kind is :crossed(counter) and counter >= 2 * trial.thresholds.size)
+    or (figure.kind is :crossed(i, _) and i >= trial.thresholds.size)
   decreases end - start
   claim figure.over(table, trial, start, end, first_run, runs) == 0
 

@@ -376,11 +376,11 @@ proof fn distances_add_up(
 proof fn bits_are_counted(crossed: u64, errors: Short, near: Near, wanted: Int, bits: Int) {
   require 0 <= wanted <= batch_size, 0 <= bits <= batch_size
   require every k in 0..batch_size {
-    has_bit(crossed, k) == (k < wanted and (errors[k] >= near.gap) != (near.counter % 2 == 1))
+    has_bit(crossed, k) == (k < wanted and (errors[k] >= near.gap) != (near.way is :lost))
   }
 
   claim count_ones(crossed, bits) == range_list(0, min(wanted, bits))
-    .sum(k => Int((errors[k] >= near.gap) != (near.counter % 2 == 1)))
+    .sum(k => Int((errors[k] >= near.gap) != (near.way is :lost)))
 
   if bits > 0 { bits_are_counted(crossed, errors, near, wanted, bits - 1) }
 }
@@ -397,7 +397,7 @@ spec fn nears_add(
   if not 0 < done <= subject.nears.size { return 0 }
   near = subject.nears[done - 1]
   nears_add(subject, figure, slots, seat, wanted, done - 1)
-    + if figure.kind == :crossed(near.counter) {
+    + if figure.kind == :crossed(near.threshold, near.way) {
       place_adds(subject, figure, slots, seat, wanted, near.position)
     } else {
       0
@@ -418,27 +418,27 @@ proof fn nears_are_enough(
     subject.is_outlined,
     has_errors(slots, subject, seat, batch, bound),
     bound <= subject.error_limit
-  require figure.setting == subject.block.group.first + seat, figure.kind is :crossed(_)
+  require figure.setting == subject.block.group.first + seat, figure.kind is :crossed(_, _)
   require 0 <= done <= subject.nears.size,
-    every j in done..subject.nears.size { subject.nears[j].distance > bound }
+    every j in done..subject.nears.size { subject.nears[j].distance() > bound }
   claim nears_add(subject, figure, slots, seat, subject.block.wanted(batch), done)
     == subject.adds(figure, batch * batch_size, subject.block.wanted(batch))
 
   wanted = subject.block.wanted(batch)
-  :crossed(counter) = figure.kind else return
+  :crossed(threshold, way) = figure.kind else return
   values = range_list(0, slots.size).map(i => place_adds(subject, figure, slots, seat, wanted, i))
   prove every i in 0..slots.size {
-    values[i] == 0 or listed(subject.nears, counter, done).count_of(i) == 1
+    values[i] == 0 or listed(subject.nears, threshold, way, done).count_of(i) == 1
   } by {
     if values[i] != 0 {
-      crossing_is_listed(subject, figure, counter, slots, seat, batch, bound, done, i)
+      crossing_is_listed(subject, figure, threshold, way, slots, seat, batch, bound, done, i)
     }
   }
 
-  lists.listed_once(listed(subject.nears, counter, done), values)
+  lists.listed_once(listed(subject.nears, threshold, way, done), values)
   prove every n in 0..done + 1 {
     nears_add(subject, figure, slots, seat, wanted, n)
-      == listed(subject.nears, counter, n).sum(at => lists.value_at(values, at))
+      == listed(subject.nears, threshold, way, n).sum(at => lists.value_at(values, at))
   }
 
   prove every n in 0..slots.size + 1 {
@@ -450,23 +450,24 @@ proof fn nears_are_enough(
   }
 }
 
-// The positions that the first `done` of the nears have for one counter.
-spec fn listed(nears: [Near], counter: Int, done: Int) -> [Int] {
+// The positions that the first `done` of the nears have for one threshold, crossed one way.
+spec fn listed(nears: [Near], threshold: Int, way: Way, done: Int) -> [Int] {
   require 0 <= done <= nears.size
   claim every at: Int {
     result.count_of(at)
-      == nears[..done].count(near => near.counter == counter and near.position == at)
+      == nears[..done].count(near => near.is_for(threshold, way) and near.position == at)
   }
 
   if done == 0 { return [] }
-  listed(nears, counter, done - 1)
-    + if nears[done - 1].counter == counter { [Int(nears[done - 1].position)] } else { [] }
+  listed(nears, threshold, way, done - 1)
+    + if nears[done - 1].is_for(threshold, way) { [Int(nears[done - 1].position)] } else { [] }
 }
 
 proof fn crossing_is_listed(
   subject: Subject,
   figure: Figure,
-  counter: Size,
+  threshold: Size,
+  way: Way,
   slots: [Slot],
   seat: Seat,
   batch: Size,
@@ -478,17 +479,17 @@ proof fn crossing_is_listed(
     subject.is_outlined,
     has_errors(slots, subject, seat, batch, bound),
     bound <= subject.error_limit
-  require figure.kind == :crossed(counter), 0 <= i < slots.size
+  require figure.kind == :crossed(threshold, way), 0 <= i < slots.size
   require 0 <= done <= subject.nears.size,
-    every j in done..subject.nears.size { subject.nears[j].distance > bound }
+    every j in done..subject.nears.size { subject.nears[j].distance() > bound }
   require place_adds(subject, figure, slots, seat, subject.block.wanted(batch), i) != 0
-  claim listed(subject.nears, counter, done).count_of(i) == 1
+  claim listed(subject.nears, threshold, way, done).count_of(i) == 1
 
   (thresholds, nears) = (subject.block.trial.thresholds, subject.nears)
-  prove counter / 2 < thresholds.size
-  gap = thresholds[counter / 2] - subject.truths[i]
-  prove -bound <= gap <= bound and counter % 2 == Int(gap <= 0)
-  prove outline.times_listed(nears, i, counter / 2) == 1
-  prove nears.count(near => near.counter == counter and near.position == i) == 1
-  prove nears[done..].count(near => near.counter == counter and near.position == i) == 0
+  prove threshold < thresholds.size
+  gap = thresholds[threshold] - subject.truths[i]
+  prove -bound <= gap <= bound and (way is :lost) == (gap <= 0)
+  prove outline.times_listed(nears, i, threshold) == 1
+  prove nears.count(near => near.is_for(threshold, way) and near.position == i) == 1
+  prove nears[done..].count(near => near.is_for(threshold, way) and near.position == i) == 0
 }

@@ -45,10 +45,10 @@ proof fn lane_is_scored(
   require 0 <= k < wanted <= lane_count,
     rows.size == subject.truths.size,
     i < subject.block.trial.thresholds.size
-  claim by_lane(subject, Figure { setting, kind: :crossed(2 * i) }, rows, wanted, rows.size)[k]
+  claim by_lane(subject, Figure { setting, kind: :crossed(i, :gained) }, rows, wanted, rows.size)[k]
     == range_list(0, rows.size)
       .sum(j => Int(subject.truths[j] < subject.block.trial.thresholds[i] <= rows[j][k]))
-  claim by_lane(subject, Figure { setting, kind: :crossed(2 * i + 1) }, rows, wanted, rows.size)[k]
+  claim by_lane(subject, Figure { setting, kind: :crossed(i, :lost) }, rows, wanted, rows.size)[k]
     == range_list(0, rows.size)
       .sum(j => Int(rows[j][k] < subject.block.trial.thresholds[i] <= subject.truths[j]))
 }

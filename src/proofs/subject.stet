@@ -36,7 +36,7 @@ pub proof fn one_more_place(
     )
 }
 
-// A net is just one town's, and there's no counter past the last threshold's.
+// A net is just one town's, and nothing is crossed past the last threshold.
 pub proof fn what_is_left_out(subject: Subject, figure: Figure, first: Int, runs: Int) {
   claim if figure.kind is :net(town) {
     subject.adds(figure, first, runs)
@@ -54,7 +54,7 @@ pub proof fn what_is_left_out(subject: Subject, figure: Figure, first: Int, runs
   }
 
   claim if runs == 0
-      or (figure.kind is :crossed(counter) and counter >= 2 * subject.block.trial.thresholds.size) {
+      or (figure.kind is :crossed(i, _) and i >= subject.block.trial.thresholds.size) {
     subject.adds(figure, first, runs) == 0
   }
 
@@ -68,7 +68,7 @@ pub proof fn what_is_left_out(subject: Subject, figure: Figure, first: Int, runs
     subject.block.first_run + first,
     runs,
   )
-  if runs == 0 or (figure.kind is :crossed(counter) and counter >= 2 * trial.thresholds.size) {
+  if runs == 0 or (figure.kind is :crossed(i, _) and i >= trial.thresholds.size) {
     figures.nothing_to_add(
       figure,
       table,

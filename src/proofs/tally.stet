@@ -84,7 +84,7 @@ spec fn are_town_nets(nets: [Int], table: Table, trial: Trial, first: Int, end: 
 spec fn Totals.has_added(self, before: Totals, sums: Sums, setting: Size) -> Bool {
   @band_nets == before.band_nets
     and @distances.size == before.distances.size
-    and @crossed.size == before.crossed.size
+    and @crossed.thresholds() == before.crossed.thresholds()
     and every kind: Kind {
       not @has(kind) or @get(kind) == before.get(kind) + sums.get(Figure { setting, kind })
     }
