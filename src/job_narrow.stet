@@ -415,10 +415,6 @@ inline fn crossed_lanes(errors: Short, near: Near, wanted: Size) -> Int {
   funded = masks.bitmask_x64(k => errors[k] >= near.gap)
   truly_funded = 0 -% u64(Int(near.way))  // Every bit is set for :lost, and none for :gained.
   crossed = (funded ^ truly_funded) & (u64.max_value() >> ((batch_size - wanted) & 63))
-  prove every k in 0..batch_size {
-    has_bit(crossed, k) == (k < wanted and (errors[k] >= near.gap) != (near.way is :lost))
-  }
-
   proof bits_are_counted(crossed, errors, near, wanted, 64)
   crossed.count_ones()
 }

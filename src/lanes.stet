@@ -73,6 +73,8 @@ pub inline fn simulate(
   truths = table.levels[family.depth].counts[family.start..family.end]
   if family.depth == 0 {
     rows[0] = publish_total(truths[0], sampler, edit dice)
+
+    // The total has no repair, so its draw alone gives the model's count.
     prove every k in 0..lane_count { rows[0][k] == first.later(k).count(0, 0) } by {
       runs.total_is_drawn(first.later(k))
     }

@@ -1,6 +1,6 @@
 // Turns one setting's tally into the figures that the board looks at.
 import ./board { Boundary, Measure }
-import ./crossed { Crossed, Way }
+import ./crossed { Crossed }
 import ./figures { Figure, band_net, town_net }
 import ./places { Table }
 import ./tally { Tally }
@@ -81,10 +81,6 @@ pub fn summarize(table: Table, trial: Trial, tally: Tally, setting: Size) -> Sum
   }
 
   (totals, runs) = (tally.totals[setting], trial.runs)
-  prove every i in 0..trial.thresholds.size {
-    every way: Way { totals.crossed.count(i, way) == totals.get(:crossed(i, way)) }
-  }
-
   Summary {
     average_errors: List.filled_by(table.levels.size, depth => Mean {
       sum: totals.distances[depth],

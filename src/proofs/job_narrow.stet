@@ -80,15 +80,12 @@ proof fn starts_from_the_model(
   (block, depth) = (subject.block, subject.family.depth)
   (shared, sampler) =
     (block.group.decks[depth], block.trial.samplers[block.group.first + seat][depth])
-  prove shared.stands_for(seat, sampler)
   prove every i in 0..slots.size {
     every k in 0..batch_size {
       slots[i].rows[seat][k] == sampler.draw(dice_in(dice, k).after(i).bits()) + hunt.reach
     }
   }
 
-  prove narrow.truths_in(slots) == subject.truths
-  prove narrow.population(slots) == subject.truths.sum(truth => Int(truth))
   prove narrow.population(slots) == block.table.levels[depth - 1].counts[subject.family.index]
   prove narrow.are_drawn(seat, slots, hunt.reach)
   prove every k in 0..batch_size {

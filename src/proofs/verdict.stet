@@ -26,8 +26,9 @@ proof fn outdoing_ranks_first(better: Outcome, worse: Outcome) {
       reach_comes_first(highs, i, lows[i])
     }
 
-    // So no rank is worse, and the two lists differ.
     sum_is_less(low, high)
+
+    // So no rank is worse, and the two lists differ.
     prove lows.sum() < highs.sum()
   }
 }
